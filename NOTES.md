@@ -1,0 +1,16 @@
+# Notes
+
+## Open questions
+SPEC.md is silent on these. Each says what the package does until the owner decides.
+- **Do "surface directions" include tangents?** They're taken to be normals. A vertex has at most one normal and one pair of texture coordinates.
+- **How wide may a "narrow integer" be?** 24 bits, which is the most that a 32-bit float holds exactly. With more, a shader would round, and could open a seam. A mesh that needs more is refused.
+- **Has a triangle flipped if it turns by exactly a right angle?** Yes, since it no longer faces the side that it did.
+- **Is a triangle listed if it had no area to begin with?** No, since it had no area to lose and no side to face.
+
+## Rules that must always hold
+1. Vertices that shared a position before packing share exactly the same position afterward, even across parts.
+2. My parts, vertices and triangles stay in their order, and no vertex index changes.
+3. Every position, normal and texture coordinate comes back within its tolerance.
+4. A mesh is refused only for a real fault, and the refusal names the vertex, triangle or tolerance that has it.
+5. Every triangle that collapsed or flipped is listed, and no other is.
+6. No mesh crashes the packer, and no saved data crashes the unpacker.
