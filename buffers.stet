@@ -1,0 +1,105 @@
+// A vertex buffer that holds n narrow unsigned integers, or codes, for each vertex.
+//
+// The codes follow each other with no gaps, lowest bit first, and vertex i starts at bit
+// i * stride. Zeros pad them to a whole 32-bit word, and then fill two spare words, so that a
+// reader can load 64 bits wherever a code starts.
+
+// An F32 holds every integer of up to 24 bits, so a shader can convert any code without rounding.
+pub const max_width = 24
+
+pub type Width = Int where 0 <= it <= max_width
+
+// A triangle's u32 indices can't reach any more vertices than this.
+pub type VertexCount = Int where 0 <= it <= 1 << 32
+
+// Vertices are handled a block at a time, so that the arithmetic on them is vectorized even though
+// moving their bits isn't.
+const block_size = 256
+
+// A 64-bit load has at least this many bits left after a shift of up to 7.
+const max_bits_per_load = 57
+
+pub data Buffer<n> { count: VertexCount, widths: [Width; n], bytes: List<u8> }
+  where bytes.size == size_for(count, stride_of(widths))
+
+// Stores codes_of(i) for each vertex i. Each code has to fit its width.
+pub inline fn write<n>(
+  count: VertexCount,
+  widths: [Width; n],
+  codes_of: fn(Int) -> [i32; n],
+) -> Buffer<n> {
+  var bytes = List.filled(size_for(count, stride_of(widths)), u8(0))
+  var block = [[i32(0); block_size]; n]
+  var pending = u64(0), pending_bits = 0, offset = 0
+  for first in 0..count by block_size {
+    size = min(block_size, count - first)
+    for i in 0..size {
+      codes = codes_of(first + i)
+      for k in 0..n { block[k][i] = codes[k] }
+    }
+
+    for i in 0..size {
+      for k in 0..n {
+        pending |= u64(block[k][i]) << pending_bits
+        pending_bits += widths[k]
+        bytes.store_le64(offset, pending)
+        offset += pending_bits / 8
+        pending >>= pending_bits & ~7
+        pending_bits &= 7
+      }
+    }
+  }
+
+  Buffer { count, widths, bytes }
+}
+
+// Calls visit with the index and the codes of each vertex, in order.
+pub inline fn read<n>(buffer: Buffer<n>, visit: fn(Int, [i32; n])) {
+  widths = buffer.widths
+  stride = buffer.stride()
+  if stride > max_bits_per_load {
+    for vertex in 0..buffer.count { visit(vertex, buffer.codes(vertex)) }
+    return
+  }
+
+  var words = [u64(0); block_size]
+  for first in 0..buffer.count by block_size {
+    size = min(block_size, buffer.count - first)
+    for i in 0..size { words[i] = load_bits(buffer.bytes, (first + i) * stride) }
+    for i in 0..size {
+      var codes = [i32(0); n], word = words[i]
+      for k in 0..n {
+        codes[k] = low_bits(word, widths[k])
+        word >>= widths[k]
+      }
+
+      visit(first + i, codes)
+    }
+  }
+}
+
+// Returns the codes of one vertex.
+pub inline fn Buffer.codes<n>(self, vertex: Size) -> [i32; n] {
+  require vertex < @count
+
+  var codes = [i32(0); n], bit = vertex * @stride()
+  for k in 0..n {
+    codes[k] = low_bits(load_bits(@bytes, bit), @widths[k])
+    bit += @widths[k]
+  }
+
+  codes
+}
+
+// Returns the number of bits from one vertex to the next.
+pub fn Buffer.stride<n>(self) -> Int { stride_of(@widths) }
+
+// A vertex takes a bit even if it needs none. Otherwise a few bytes of a damaged file could claim
+// billions of vertices, and unpacking them would fill the memory.
+fn stride_of<n>(widths: [Width; n]) -> Int { max(1, widths.sum()) }
+
+fn size_for(count: VertexCount, stride: Int) -> Int { (count * stride + 31) / 32 * 4 + 8 }
+
+inline fn load_bits(bytes: [u8], bit: Int) -> u64 { bytes.load_le64(bit >> 3) >> (bit & 7) }
+
+inline fn low_bits(word: u64, width: Width) -> i32 { i32.wrap(word) & i32((1 << width) - 1) }

@@ -1,0 +1,54 @@
+import arrays
+import random
+
+// Follows the format one bit at a time. A round trip would miss a mistake that both ends share.
+fn plain_bytes(vertices: [[i32; 3]], widths: [Width; 3]) -> List<u8> {
+  var bits = List<Int>()
+  for codes in vertices {
+    if widths == [0, 0, 0] { bits.push(0) }
+    for k, code in codes {
+      for place in 0..widths[k] { bits.push((code >> place) & 1) }
+    }
+  }
+
+  bits.grow_to(bits.size.round_up(32) + 64, 0)
+  var bytes = List.filled(bits.size / 8, u8(0))
+  for at, bit in bits { bytes[at / 8] |= u8(bit << (at % 8)) }
+  bytes
+}
+
+fn expect_round_trip(vertices: [[i32; 3]], widths: [Width; 3]) {
+  buffer = write(vertices.size, widths, i => vertices[i])
+  expect buffer.bytes == plain_bytes(vertices, widths)
+
+  var seen = List<[i32; 3]>()
+  read(buffer, (i, codes) => {
+    expect i == seen.size and codes == buffer.codes(i)
+    seen.push(codes)
+  })
+
+  expect seen == vertices
+}
+
+test "the format, worked by hand" {
+  vertices: [[i32; 2]; 2] = [[0b101, 0b10], [0b011, 0b11]]
+  buffer = write<2>(2, [3, 2], i => vertices[i])
+  expect buffer.stride() == 5
+  expect buffer.bytes == [0b011_10_101, 0b11, 0, 0, 0, 0, 0, 0, 0, 0, 0, 0]
+}
+
+test "codes of any widths read back" (widths: [Width; 3], count: u8, seed: u8) {
+  var rng = random.new(seed)
+  vertices = List.filled_by(count, _ => arrays.map(widths, width => i32(rng.below(1 << width))))
+  expect_round_trip(vertices, widths)
+}
+
+test "large codes read back at the edges of a block, and of a 64-bit load" {
+  layouts: [[Width; 3]; 5] = [[0, 0, 0], [19, 19, 19], [19, 19, 20], [19, 20, 20], [24, 24, 24]]
+  widths = layouts[each(0..5)]
+  vertices = List.filled_by(each(0, 255, 256, 257, 513), i => {
+    arrays.map(widths, width => i32((-1 - i).floor_mod(1 << width)))
+  })
+
+  expect_round_trip(vertices, widths)
+}
