@@ -6,11 +6,14 @@
 
 // An F32 holds every integer of up to 24 bits, so a shader can convert any code without rounding.
 pub const max_width = 24
+pub const max_code = (1 << max_width) - 1
 
 pub type Width = Int where 0 <= it <= max_width
 
 // A triangle's u32 indices can't reach any more vertices than this.
-pub type VertexCount = Int where 0 <= it <= 1 << 32
+pub const max_vertices = 1 << 32
+
+pub type VertexCount = Int where 0 <= it <= max_vertices
 
 // Vertices are handled a block at a time, so that the arithmetic on them is vectorized even though
 // moving their bits isn't.
@@ -52,6 +55,10 @@ pub inline fn write<n>(
 
   Buffer { count, widths, bytes }
 }
+
+// Converts a whole number that's known to fit a code. Nothing is clamped, but unlike `to_int`, this
+// conversion has no branch to keep a loop from being vectorized.
+pub inline fn code(whole: F64) -> i32 { i32(whole.to_int_clamped(0, max_code)) }
 
 // Calls visit with the index and the codes of each vertex, in order.
 pub inline fn read<n>(buffer: Buffer<n>, visit: fn(Int, [i32; n])) {

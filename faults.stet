@@ -1,0 +1,8 @@
+// What can be wrong with one value of one vertex.
+
+pub table Fault | description: Str {
+  not_finite    | "isn't finite"
+  too_far       | "is too far from the rest of its part for 24 bits at this tolerance"
+}
+
+pub data BadValue { vertex: Size, fault: Fault }

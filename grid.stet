@@ -1,0 +1,120 @@
+// Snaps points to a grid, and stores each as its offset in steps from a local origin.
+//
+// The grid passes through zero and its step is a power of two, which is what keeps seams shut.
+// Snapping then only rounds away a float's low bits, so the origin, `offset * step` and their sum
+// are all exact F32s. Unpacking never rounds, and so can't depend on which origin was used. Any
+// other step would save up to a bit on each axis, and lose that.
+
+import arrays
+import ./buffers { Buffer, Width, max_code, max_vertices }
+import ./faults { BadValue }
+
+// Every F32 is a multiple of the finest step. The largest F32 is a multiple of the coarsest, so
+// nothing snaps to infinity.
+const finest_step = F64(1).ldexp(-149)
+const coarsest_step = F64(1).ldexp(104)
+
+// Coordinate k of a point is origin[k] + offset[k] * step.
+pub data Points<n> { origin: [F32; n], step: F32, buffer: Buffer<n> }
+
+// Packs points so that none moves by more than the tolerance, in a straight line.
+pub fn pack<n>(points: [[F32; n]], tolerance: F64) -> Points<n> {
+  require tolerance > 0.0, points.size <= max_vertices
+
+  step = step_for(tolerance, n)
+  (low, high) = bounds(points)
+  var widths: [Width; n] = [0; n]
+  for axis in 0..n {
+    span = nearest_line(high[axis], 1.0 / step) - nearest_line(low[axis], 1.0 / step)
+    largest_offset = span.to_int(0, max_code)
+      else fail BadValue { vertex: outlier(points, axis), fault: :too_far }
+
+    widths[axis] = u32(largest_offset).bit_width()
+  }
+
+  origin_lines = arrays.map(low, x => nearest_line(x, 1.0 / step))
+  Points {
+    origin: arrays.map(origin_lines, line => F32(line * step)),
+    step: F32(step),
+    buffer: write_offsets(points, origin_lines, 1.0 / step, widths),
+  }
+}
+
+pub fn Points.unpack<n>(self) -> List<[F32; n]> {
+  var points = List.filled(@buffer.count, [F32(0); n])
+  @unpack_into(edit points)
+  points
+}
+
+// Unpacks into memory that the caller already has.
+pub simd fn Points.unpack_into<n>(self, edit points: [[F32; n]]) {
+  require points.size == @buffer.count
+
+  (origin, step) = (@origin, @step)
+  buffers.read(@buffer, (vertex, offsets) => {
+    for axis in 0..n {
+      points[vertex][axis] = origin[axis] + F32(offsets[axis]) * step
+    }
+  })
+}
+
+// Returns the largest power of two for which half a cell's diagonal is within the tolerance.
+fn step_for(tolerance: F64, dimensions: Int) -> F64 {
+  // The factor is just under 2, so that rounding here can't allow a step that's too large.
+  limit = tolerance * (2.0 - 1e-15) / F64(dimensions).sqrt()
+  (_, exponent) = limit.clamp(finest_step, coarsest_step).frexp()
+  F64(1).ldexp(exponent - 1)
+}
+
+// Returns the number of the nearest grid line, which can be too large for an Int. A tie goes to the
+// even line, so that a model's mirrored halves snap alike.
+inline fn nearest_line(x: F32, lines_per_unit: F64) -> F64 {
+  (F64(x) * lines_per_unit).round_half_even()
+}
+
+// Returns the lowest and highest corners of the box around the points, which have to be finite.
+simd fn bounds<n>(points: [[F32; n]]) -> ([F32; n], [F32; n]) {
+  var low = points.first() else { [F32(0); n] }
+  var high = low
+  for point in points {
+    for axis in 0..n {
+      low[axis] = min(low[axis], point[axis])
+      high[axis] = max(high[axis], point[axis])
+    }
+  }
+
+  // min and max pass a NaN on, so the corners show whether any point has one.
+  if not (is_finite(low) and is_finite(high)) {
+    vertex = points.find_where(point => not is_finite(point)) else panic("a point gave that corner")
+    fail BadValue { vertex, fault: :not_finite }
+  }
+
+  (low, high)
+}
+
+fn is_finite<n>(point: [F32; n]) -> Bool { point.all(x => x.is_finite()) }
+
+// Returns the point that's farthest from the median along an axis. The first one that doesn't fit
+// would often be innocent, since a stray point on the low side drags the origin with it.
+fn outlier<n>(points: [[F32; n]], axis: Size) -> Size {
+  coordinates = points.map(point => F64(point[axis]))
+  median = coordinates.sorted().get(points.size / 2) else panic("a span takes two points")
+  coordinates.find_max_by(x => (x - median).abs()) else panic("a span takes two points")
+}
+
+simd fn write_offsets<n>(
+  points: [[F32; n]],
+  origin_lines: [F64; n],
+  lines_per_unit: F64,
+  widths: [Width; n],
+) -> Buffer<n> {
+  buffers.write(points.size, widths, vertex => {
+    var offsets = [i32(0); n]
+    for axis in 0..n {
+      line = nearest_line(points[vertex][axis], lines_per_unit)
+      offsets[axis] = buffers.code(line - origin_lines[axis])
+    }
+
+    offsets
+  })
+}

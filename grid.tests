@@ -1,0 +1,64 @@
+test "points, worked by hand" {
+  // Half the diagonal of a square of side 0.25 is 0.177.
+  packed = pack<2>([[10.1, -1.0], [11.7, -0.95], [10.4, -1.1]], 0.2)
+  expect packed.step == 0.25 and packed.origin == [10.0, -1.0]
+  expect packed.buffer.widths == [3, 0]
+  expect packed.buffer.codes(1) == [7, 0]
+  expect packed.unpack() == [[10.0, -1.0], [11.75, -1.0], [10.5, -1.0]]
+}
+
+test "the step is the coarsest that keeps a cell's center within the tolerance" {
+  expect step_for(0.867, 3) == 1.0 and step_for(0.866, 3) == 0.5
+  expect step_for(0.708, 2) == 1.0 and step_for(0.707, 2) == 0.5
+
+  // This F64 is a little less than half the true diagonal.
+  expect step_for(F64(3).sqrt() / 2.0, 3) == 0.5
+}
+
+test "ties snap alike on both sides of a mirror, and zero has one sign" {
+  unpacked = pack<2>([[0.5, 1.5], [-0.5, -1.5], [-0.0, 2.5]], 1.0).unpack()
+  expect unpacked == [[0.0, 2.0], [0.0, -2.0], [0.0, 2.0]]
+  expect unpacked.all(point => point[0].bits() == 0)
+  expect pack<2>([[-0.0, -0.1]], 1.0).unpack()[0].all(x => x.bits() == 0)
+}
+
+test "a span of 24 bits fits, and one step more doesn't" {
+  widest: List<[F32; 2]> = [[-1.0, 0.0], [16_777_214.0, 0.0]]
+  expect pack(widest, 1.0).buffer.widths == [24, 0]
+  expect pack(widest, 1.0).unpack() == widest
+  expect pack<2>([[-1.0, 0.0], [0.0, 0.0], [16_777_215.0, 0.0]], 1.0) fails BadValue {
+    vertex: 2,
+    fault: :too_far,
+  }
+}
+
+test "the stray point is named, on either side" {
+  stray: F32 = each(-1e9, 1e9)
+  expect pack<2>([[0.0, 0.0], [0.0, stray], [0.0, 1.0]], 1.0) fails BadValue {
+    vertex: 1,
+    fault: :too_far,
+  }
+}
+
+test "the first point that isn't finite is named" {
+  var points = List.filled(70, [F32(1); 3])
+  vertex = each(0, 1, 33, 68)
+  points[vertex][each(0..3)] = each(F32.nan(), F32.infinity(), -F32.infinity())
+  points[69][0] = each(1.0, F32.nan())
+  _ = pack(points, 1.0) catch bad {
+    expect bad == BadValue { vertex, fault: :not_finite }
+    return
+  }
+
+  expect false
+}
+
+test "the ends of F32's range survive any tolerance" {
+  largest: List<[F32; 2]> = [[F32.max_value(), -F32.max_value()]]
+  expect pack(largest, each(5e-324, 1.0, 1e300, F64.infinity())).unpack() == largest
+
+  smallest: List<[F32; 2]> = [[F32.from_bits(1), 0.0], [0.0, -F32.from_bits(3)]]
+  expect pack(smallest, 5e-324).unpack() == smallest
+}
+
+expect pack<3>([], 1.0).unpack().is_empty()
