@@ -1,0 +1,65 @@
+const millimeter = Tolerances { position: 0.001 }
+
+// A wall between two x coordinates. Vertices 0 and 3 are on its left, and 1 and 2 on its right.
+fn wall(left: F32, right: F32) -> Part {
+  Part {
+    positions: [[left, 0.1, 0.3], [right, 0.1, 0.3], [right, 2.7, 0.3], [left, 2.7, 0.3]],
+    uvs: [[0.0, 0.0], [1.0, 0.0], [1.0, 1.0], [0.0, 1.0]],
+    triangles: [[2, 3, 0], [0, 1, 2]],
+  }
+}
+
+// Returns the message for a mesh whose second part is the one given.
+fn refusal_of(part: Part, tolerances: Tolerances = millimeter) -> Text {
+  _ = pack([wall(0.0, 1.0), part], tolerances) catch refusal { return "{refusal}" }
+  "accepted"
+}
+
+test "a small part stays sealed to a large one" {
+  mesh = pack([wall(-900.3, 0.7), wall(0.7, 0.9)], millimeter)
+  expect mesh.parts[0].positions.buffer.widths == [20, 12, 0]
+  expect mesh.parts[1].positions.buffer.widths == [8, 12, 0]
+
+  (large, small) = (mesh.parts[0].unpack(), mesh.parts[1].unpack())
+  expect large.positions[1] == small.positions[0] and large.positions[2] == small.positions[3]
+  expect small.triangles == [[2, 3, 0], [0, 1, 2]]
+  expect small.uvs == wall(0.7, 0.9).uvs
+}
+
+test "a mesh, a part or an attribute may be empty" {
+  expect pack([], millimeter).parts.is_empty()
+
+  empty = Part { positions: [], triangles: [] }
+  expect pack([empty], millimeter).parts[0].unpack() == empty
+  expect pack([Part { ..wall(0.0, 1.0), uvs: [] }], millimeter).parts[0].uvs is none
+}
+
+test "texture coordinates may lie outside the texture" {
+  tiled = Part { ..wall(0.0, 1.0), uvs: [[-8.0, 0.5], [24.0, 0.5], [24.0, 3.25], [-8.0, 3.25]] }
+  expect pack([tiled], millimeter).parts[0].unpack().uvs == tiled.uvs
+}
+
+test "a tolerance has to be above zero" {
+  bad = each(0.0, -1.0, F64.nan())
+  expect pack([], Tolerances { position: bad }) fails :bad_tolerance(:position)
+  expect refusal_of(wall(1.0, 2.0), Tolerances { ..millimeter, uv: bad })
+    == "the texture coordinate tolerance isn't above zero"
+}
+
+test "a refusal names the vertex" {
+  var stray = wall(1.0, 2.0)
+  stray.positions[2][1] = -20_000.0
+  expect refusal_of(stray)
+    == "part 1, vertex 2: its position is too far from the rest of its part for 24 bits at this tolerance"
+
+  var unmapped = wall(1.0, 2.0)
+  unmapped.uvs[3][0] = F32.nan()
+  expect refusal_of(unmapped) == "part 1, vertex 3: its texture coordinate isn't finite"
+}
+
+test "a part's lists have to fit together" {
+  expect refusal_of(Part { ..wall(1.0, 2.0), uvs: [[0.0, 0.0]] })
+    == "part 1 has 1 texture coordinate for 4 vertices"
+  expect refusal_of(Part { ..wall(1.0, 2.0), triangles: [[0, 1, 2], [0, 1, 3], [0, 4, 1]] })
+    == "part 1, triangle 2: there's no vertex 4"
+}
