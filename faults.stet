@@ -3,6 +3,8 @@
 pub table Fault | description: Str {
   not_finite    | "isn't finite"
   too_far       | "is too far from the rest of its part for 24 bits at this tolerance"
+  zero_length   | "has no length"
+  too_precise   | "needs more than 24 bits at this tolerance"
 }
 
 pub data BadValue { vertex: Size, fault: Fault }

@@ -1,0 +1,119 @@
+// Folds directions onto an octahedron, so that each becomes two small numbers.
+//
+// A direction is moved to the nearest point with whole coordinates on |x| + |y| + |z| = radius.
+// Seen from above, the upper half covers a diamond, and the lower half is folded out into the
+// corners of the square around it. The codes are the place in that square, from 0 to 2 * radius.
+
+import vectors { Vec3, vec3 }
+import ./buffers { Buffer, max_vertices, max_width }
+import ./faults { BadValue }
+
+// Two bits hold -1, 0 and 1, which is enough for the six axes.
+const min_width = 2
+
+type Width = Int where min_width <= it <= max_width
+
+// Rounding a unit vector to F32s turns it by less than this many radians.
+const rounding_angle = 1e-7
+
+pub data Directions { buffer: Buffer<2> }
+  where buffer.widths[0] >= min_width and buffer.widths[1] == buffer.widths[0]
+
+// Packs vectors of any length so that none turns by more than the tolerance.
+pub fn pack(directions: [[F32; 3]], tolerance_degrees: F64) -> Directions {
+  require tolerance_degrees > 0.0, directions.size <= max_vertices
+
+  for vertex, direction in directions {
+    length = taxicab_length(direction)
+    if not length.is_finite() { fail BadValue { vertex, fault: :not_finite } }
+    if length == 0.0 { fail BadValue { vertex, fault: :zero_length } }
+  }
+
+  tolerance = tolerance_degrees.to_radians()
+  for width in min_width..=max_width {
+    if worst_angle(width) <= tolerance { return write_codes(directions, width) }
+  }
+
+  // No width is enough for every direction, but the widest may be enough for these.
+  packed = write_codes(directions, max_width)
+  for vertex, unpacked in packed.unpack() {
+    if angle_between(directions[vertex], unpacked) > tolerance {
+      fail BadValue { vertex, fault: :too_precise }
+    }
+  }
+
+  packed
+}
+
+// Returns unit vectors.
+pub fn Directions.unpack(self) -> List<[F32; 3]> {
+  var directions = List.filled(@buffer.count, [F32(0); 3])
+  @unpack_into(edit directions)
+  directions
+}
+
+// Unpacks into memory that the caller already has.
+pub simd fn Directions.unpack_into(self, edit directions: [[F32; 3]]) {
+  require directions.size == @buffer.count
+
+  radius = F32(radius_for(@buffer.widths[0]))
+  buffers.read(@buffer, (vertex, codes) => { directions[vertex] = unfold(codes, radius) })
+}
+
+simd fn write_codes(directions: [[F32; 3]], width: Width) -> Directions {
+  radius = F64(radius_for(width))
+  buffer = buffers.write<2>(directions.size, [width, width], i => fold(directions[i], radius))
+  Directions { buffer }
+}
+
+fn radius_for(width: Width) -> Int { (1 << (width - 1)) - 1 }
+
+// A face's whole points form equilateral triangles, so one is always within sqrt(2 / 3). The face
+// is at least radius / sqrt(3) from the center, and the angle is at most the ratio of the two.
+fn worst_angle(width: Width) -> F64 { F64(2).sqrt() / F64(radius_for(width)) + rounding_angle }
+
+inline fn fold(direction: [F32; 3], radius: F64) -> [i32; 2] {
+  signed = widen(direction)
+  point = nearest_whole_point(signed.abs() * (radius / taxicab_length(direction)), radius)
+  u = if signed.z < 0.0 { radius - point.y } else { point.x }
+  v = if signed.z < 0.0 { radius - point.x } else { point.y }
+  [
+    buffers.code(if signed.x < 0.0 { radius - u } else { radius + u }),
+    buffers.code(if signed.y < 0.0 { radius - v } else { radius + v }),
+  ]
+}
+
+// Rounds a point on the face x + y + z = radius. If that takes it off the face, the coordinate that
+// was rounded farthest that way goes back. Rounding only x and y would be up to 1.5 times as far
+// out.
+inline fn nearest_whole_point(point: Vec3<F64>, radius: F64) -> Vec3<F64> {
+  whole = point.map(F64.round_half_even)
+  excess = whole.x + whole.y + whole.z - radius
+  blame = (whole - point) * excess
+  moves_x = (blame.x >= blame.y) & (blame.x >= blame.z)
+  moves_y = (not moves_x) & (blame.y >= blame.z)
+  x = if moves_x { whole.x - excess } else { whole.x }
+  y = if moves_y { whole.y - excess } else { whole.y }
+  vec3(x, y, radius - x - y)
+}
+
+inline fn unfold(codes: [i32; 2], radius: F32) -> [F32; 3] {
+  (u, v) = (F32(codes[0]) - radius, F32(codes[1]) - radius)
+  z = radius - u.abs() - v.abs()
+  depth = if z < 0.0 { -z } else { 0.0 }
+  x = if u < 0.0 { u + depth } else { u - depth }
+  y = if v < 0.0 { v + depth } else { v - depth }
+  length = (x * x + y * y + z * z).sqrt()
+  [x / length, y / length, z / length]
+}
+
+inline fn taxicab_length(direction: [F32; 3]) -> F64 {
+  size = widen(direction).abs()
+  size.x + size.y + size.z
+}
+
+fn angle_between(a: [F32; 3], b: [F32; 3]) -> F64 {
+  widen(a).cross(widen(b)).length().atan2(widen(a).dot(widen(b)))
+}
+
+inline fn widen(v: [F32; 3]) -> Vec3<F64> { vec3(F64(v[0]), F64(v[1]), F64(v[2])) }
