@@ -11,6 +11,7 @@ pub module
 import ./buffers { max_vertices }
 import ./faults { BadValue }
 import ./grid
+import ./octahedron
 
 pub type Width = buffers.Width
 
@@ -18,26 +19,40 @@ pub type VertexCount = buffers.VertexCount
 
 pub type Buffer<n> = buffers.Buffer<n>
 pub type Points<n> = grid.Points<n>
+pub type Directions = octahedron.Directions
 pub type Fault = faults.Fault
 
 // The indices of a triangle's corners among the vertices of its part.
 pub type Triangle = [u32; 3]
 
-// One separately stored piece of a model. `uvs` has an item for each position, or is empty.
-pub data Part { positions: List<[F32; 3]>, uvs: List<[F32; 2]> = [], triangles: List<Triangle> }
+// One separately stored piece of a model. `normals` and `uvs` each have an item for every position,
+// or are empty.
+pub data Part {
+  positions: List<[F32; 3]>,
+  normals: List<[F32; 3]> = [],
+  uvs: List<[F32; 2]> = [],
+  triangles: List<Triangle>,
+}
 
 // How far each kind of value may move. Each has to be above zero.
 pub data Tolerances {
-  position: F64,           // a straight-line distance, in the model's units
-  uv: F64 = 1.0 / 8192.0,  // a straight-line distance, where a texture is 1 wide
+  position: F64,              // a straight-line distance, in the model's units
+  normal_degrees: F64 = 1.0,  // an angle
+  uv: F64 = 1.0 / 8192.0,     // a straight-line distance, where a texture is 1 wide
 }
 
 pub data PackedMesh { parts: List<PackedPart> }
 
-pub data PackedPart { positions: Points<3>, uvs: Points<2>?, triangles: List<Triangle> }
+pub data PackedPart {
+  positions: Points<3>,
+  normals: Directions?,
+  uvs: Points<2>?,
+  triangles: List<Triangle>,
+}
 
 pub table Attribute | noun: Str {
   position          | "position"
+  normal            | "normal"
   uv                | "texture coordinate"
 }
 
@@ -71,6 +86,7 @@ Refusal is Shown {
 pub fn pack(parts: [Part], tolerances: Tolerances) -> PackedMesh fails Refusal {
   // These are written with `not` so that they refuse a NaN too.
   if not tolerances.position > 0.0 { fail :bad_tolerance(:position) }
+  if not tolerances.normal_degrees > 0.0 { fail :bad_tolerance(:normal) }
   if not tolerances.uv > 0.0 { fail :bad_tolerance(:uv) }
 
   var mesh = PackedMesh { parts: [] }
@@ -83,7 +99,12 @@ pub fn pack(parts: [Part], tolerances: Tolerances) -> PackedMesh fails Refusal {
 }
 
 pub fn PackedPart.unpack(self) -> Part {
-  Part { positions: @positions.unpack(), uvs: @uvs?.unpack() else [], triangles: @triangles }
+  Part {
+    positions: @positions.unpack(),
+    normals: @normals?.unpack() else [],
+    uvs: @uvs?.unpack() else [],
+    triangles: @triangles,
+  }
 }
 
 // Refuses a part whose lists don't fit together.
@@ -91,7 +112,7 @@ fn check_shape(part: Part, number: Size) fails Refusal {
   vertex_count = part.positions.size
   if vertex_count > max_vertices { fail :too_many_vertices(number) }
 
-  for (attribute, count) in [(Attribute.uv, part.uvs.size)] {
+  for (attribute, count) in [(Attribute.normal, part.normals.size), (Attribute.uv, part.uvs.size)] {
     if count != 0 and count != vertex_count {
       fail :wrong_count(WrongCount { part: number, attribute, count, vertex_count })
     }
@@ -111,7 +132,13 @@ fn pack_part(part: Part, number: Size, tolerances: Tolerances) -> PackedPart {
     fail refusal_for(bad, number, :position)
   }
 
-  var packed = PackedPart { positions, uvs: none, triangles: part.triangles }
+  var packed = PackedPart { positions, normals: none, uvs: none, triangles: part.triangles }
+  if not part.normals.is_empty() {
+    packed.normals = octahedron.pack(part.normals, tolerances.normal_degrees) catch bad {
+      fail refusal_for(bad, number, :normal)
+    }
+  }
+
   if not part.uvs.is_empty() {
     packed.uvs = grid.pack(part.uvs, tolerances.uv) catch bad { fail refusal_for(bad, number, :uv) }
   }

@@ -4,6 +4,7 @@ const millimeter = Tolerances { position: 0.001 }
 fn wall(left: F32, right: F32) -> Part {
   Part {
     positions: [[left, 0.1, 0.3], [right, 0.1, 0.3], [right, 2.7, 0.3], [left, 2.7, 0.3]],
+    normals: List.filled(4, [0.0, 0.0, 1.0]),
     uvs: [[0.0, 0.0], [1.0, 0.0], [1.0, 1.0], [0.0, 1.0]],
     triangles: [[2, 3, 0], [0, 1, 2]],
   }
@@ -23,7 +24,7 @@ test "a small part stays sealed to a large one" {
   (large, small) = (mesh.parts[0].unpack(), mesh.parts[1].unpack())
   expect large.positions[1] == small.positions[0] and large.positions[2] == small.positions[3]
   expect small.triangles == [[2, 3, 0], [0, 1, 2]]
-  expect small.uvs == wall(0.7, 0.9).uvs
+  expect small.normals == wall(0.7, 0.9).normals and small.uvs == wall(0.7, 0.9).uvs
 }
 
 test "a mesh, a part or an attribute may be empty" {
@@ -32,6 +33,7 @@ test "a mesh, a part or an attribute may be empty" {
   empty = Part { positions: [], triangles: [] }
   expect pack([empty], millimeter).parts[0].unpack() == empty
   expect pack([Part { ..wall(0.0, 1.0), uvs: [] }], millimeter).parts[0].uvs is none
+  expect pack([Part { ..wall(0.0, 1.0), normals: [] }], millimeter).parts[0].normals is none
 }
 
 test "texture coordinates may lie outside the texture" {
@@ -42,6 +44,7 @@ test "texture coordinates may lie outside the texture" {
 test "a tolerance has to be above zero" {
   bad = each(0.0, -1.0, F64.nan())
   expect pack([], Tolerances { position: bad }) fails :bad_tolerance(:position)
+  expect pack([], Tolerances { ..millimeter, normal_degrees: bad }) fails :bad_tolerance(:normal)
   expect refusal_of(wall(1.0, 2.0), Tolerances { ..millimeter, uv: bad })
     == "the texture coordinate tolerance isn't above zero"
 }
@@ -52,6 +55,10 @@ test "a refusal names the vertex" {
   expect refusal_of(stray)
     == "part 1, vertex 2: its position is too far from the rest of its part for 24 bits at this tolerance"
 
+  var unlit = wall(1.0, 2.0)
+  unlit.normals[1] = [0.0, 0.0, 0.0]
+  expect refusal_of(unlit) == "part 1, vertex 1: its normal has no length"
+
   var unmapped = wall(1.0, 2.0)
   unmapped.uvs[3][0] = F32.nan()
   expect refusal_of(unmapped) == "part 1, vertex 3: its texture coordinate isn't finite"
@@ -60,6 +67,8 @@ test "a refusal names the vertex" {
 test "a part's lists have to fit together" {
   expect refusal_of(Part { ..wall(1.0, 2.0), uvs: [[0.0, 0.0]] })
     == "part 1 has 1 texture coordinate for 4 vertices"
+  expect refusal_of(Part { ..wall(1.0, 2.0), normals: List.filled(5, [0.0, 0.0, 1.0]) })
+    == "part 1 has 5 normals for 4 vertices"
   expect refusal_of(Part { ..wall(1.0, 2.0), triangles: [[0, 1, 2], [0, 1, 3], [0, 4, 1]] })
     == "part 1, triangle 2: there's no vertex 4"
 }
