@@ -8,7 +8,9 @@
 
 pub module
 
+import arrays
 import ./buffers { max_vertices }
+import ./damage
 import ./faults { BadValue }
 import ./grid
 import ./octahedron
@@ -20,6 +22,7 @@ pub type VertexCount = buffers.VertexCount
 pub type Buffer<n> = buffers.Buffer<n>
 pub type Points<n> = grid.Points<n>
 pub type Directions = octahedron.Directions
+pub type Damage = damage.Damage
 pub type Fault = faults.Fault
 
 // The indices of a triangle's corners among the vertices of its part.
@@ -41,7 +44,10 @@ pub data Tolerances {
   uv: F64 = 1.0 / 8192.0,     // a straight-line distance, where a texture is 1 wide
 }
 
-pub data PackedMesh { parts: List<PackedPart> }
+// The damaged triangles are listed in order, and are still in their parts.
+pub data PackedMesh { parts: List<PackedPart>, damaged: List<DamagedTriangle> }
+
+pub data DamagedTriangle { part: Size, triangle: Size, damage: Damage }
 
 pub data PackedPart {
   positions: Points<3>,
@@ -89,10 +95,12 @@ pub fn pack(parts: [Part], tolerances: Tolerances) -> PackedMesh fails Refusal {
   if not tolerances.normal_degrees > 0.0 { fail :bad_tolerance(:normal) }
   if not tolerances.uv > 0.0 { fail :bad_tolerance(:uv) }
 
-  var mesh = PackedMesh { parts: [] }
+  var mesh = PackedMesh { parts: [], damaged: [] }
   for number, part in parts {
     check_shape(part, number)
-    mesh.parts.push(pack_part(part, number, tolerances))
+    packed = pack_part(part, number, tolerances)
+    mesh.damaged.append(damaged_triangles(part, number, packed.positions.unpack()))
+    mesh.parts.push(packed)
   }
 
   mesh
@@ -144,6 +152,19 @@ fn pack_part(part: Part, number: Size, tolerances: Tolerances) -> PackedPart {
   }
 
   packed
+}
+
+fn damaged_triangles(part: Part, number: Size, snapped: [[F32; 3]]) -> List<DamagedTriangle> {
+  var damaged = List<DamagedTriangle>()
+  for triangle, corners in part.triangles {
+    before = arrays.map(corners, vertex => part.positions[vertex])
+    after = arrays.map(corners, vertex => snapped[vertex])
+    if damage.assess(before, after) is some(kind) {
+      damaged.push(DamagedTriangle { part: number, triangle, damage: kind })
+    }
+  }
+
+  damaged
 }
 
 fn refusal_for(bad: BadValue, part: Size, attribute: Attribute) -> Refusal {

@@ -72,3 +72,24 @@ test "a part's lists have to fit together" {
   expect refusal_of(Part { ..wall(1.0, 2.0), triangles: [[0, 1, 2], [0, 1, 3], [0, 4, 1]] })
     == "part 1, triangle 2: there's no vertex 4"
 }
+
+test "damaged triangles are listed, and keep their places" {
+  // On a grid of 1, vertex 2 crosses the line from 0 to 1, and vertex 3 lands on vertex 0.
+  slivers = Part {
+    positions: [
+      [0.0, 0.0, 0.0],
+      [10.0, 1.0, 0.0],
+      [3.0, 0.4, 0.0],
+      [0.1, 0.3, 0.0],
+      [0.0, 5.0, 0.0],
+    ],
+    triangles: [[0, 1, 4], [0, 1, 2], [0, 0, 1], [0, 1, 3]],
+  }
+
+  mesh = pack([wall(0.0, 1.0), slivers], Tolerances { position: 1.0 })
+  expect mesh.damaged == [
+    DamagedTriangle { part: 1, triangle: 1, damage: :flipped },
+    DamagedTriangle { part: 1, triangle: 3, damage: :collapsed },
+  ]
+  expect mesh.parts[1].triangles == slivers.triangles
+}

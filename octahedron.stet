@@ -7,6 +7,7 @@
 import vectors { Vec3, vec3 }
 import ./buffers { Buffer, max_vertices, max_width }
 import ./faults { BadValue }
+import ./geometry { taxicab, widen }
 
 // Two bits hold -1, 0 and 1, which is enough for the six axes.
 const min_width = 2
@@ -24,7 +25,7 @@ pub fn pack(directions: [[F32; 3]], tolerance_degrees: F64) -> Directions {
   require tolerance_degrees > 0.0, directions.size <= max_vertices
 
   for vertex, direction in directions {
-    length = taxicab_length(direction)
+    length = taxicab(widen(direction))
     if not length.is_finite() { fail BadValue { vertex, fault: :not_finite } }
     if length == 0.0 { fail BadValue { vertex, fault: :zero_length } }
   }
@@ -74,7 +75,7 @@ fn worst_angle(width: Width) -> F64 { F64(2).sqrt() / F64(radius_for(width)) + r
 
 inline fn fold(direction: [F32; 3], radius: F64) -> [i32; 2] {
   signed = widen(direction)
-  point = nearest_whole_point(signed.abs() * (radius / taxicab_length(direction)), radius)
+  point = nearest_whole_point(signed.abs() * (radius / taxicab(signed)), radius)
   u = if signed.z < 0.0 { radius - point.y } else { point.x }
   v = if signed.z < 0.0 { radius - point.x } else { point.y }
   [
@@ -107,13 +108,6 @@ inline fn unfold(codes: [i32; 2], radius: F32) -> [F32; 3] {
   [x / length, y / length, z / length]
 }
 
-inline fn taxicab_length(direction: [F32; 3]) -> F64 {
-  size = widen(direction).abs()
-  size.x + size.y + size.z
-}
-
 fn angle_between(a: [F32; 3], b: [F32; 3]) -> F64 {
   widen(a).cross(widen(b)).length().atan2(widen(a).dot(widen(b)))
 }
-
-inline fn widen(v: [F32; 3]) -> Vec3<F64> { vec3(F64(v[0]), F64(v[1]), F64(v[2])) }
