@@ -1,0 +1,162 @@
+// Tries the rules in NOTES.md on generated meshes, through what a user can call.
+
+import arrays
+import meshquant { DamagedTriangle, PackedMesh, PackedPart, Part, Points, Tolerances }
+import random { Rng }
+import ./plain
+
+fn expect_rules(parts: [Part], tolerances: Tolerances, mesh: PackedMesh) {
+  expect mesh.parts.size == parts.size
+
+  var moved_to = Map<[u32; 3], [u32; 3]>(), damaged = List<DamagedTriangle>()
+  for number, before in parts {
+    packed = mesh.parts[number]
+    after = packed.unpack()
+    expect after.triangles == before.triangles
+    expect_within_tolerances(before, packed, tolerances)
+
+    for vertex, position in before.positions {
+      // Adding zero turns -0.0 into 0.0, which is the same position.
+      from = arrays.map(position, x => (x + 0.0).bits())
+      to = arrays.map(after.positions[vertex], x => x.bits())
+      expect moved_to.get_or_insert(from, to) == to
+    }
+
+    for triangle, corners in before.triangles {
+      was = arrays.map(corners, vertex => before.positions[vertex])
+      now = arrays.map(corners, vertex => after.positions[vertex])
+      if plain.damage(was, now) is some(damage) {
+        damaged.push(DamagedTriangle { part: number, triangle, damage })
+      }
+    }
+  }
+
+  expect mesh.damaged == damaged
+}
+
+fn expect_within_tolerances(before: Part, packed: PackedPart, tolerances: Tolerances) {
+  after = packed.unpack()
+  expect after.positions.size == before.positions.size
+  expect after.normals.size == before.normals.size and after.uvs.size == before.uvs.size
+
+  expect_near(before.positions, after.positions, packed.positions, tolerances.position)
+  if packed.uvs is some(uvs) { expect_near(before.uvs, after.uvs, uvs, tolerances.uv) }
+
+  normals = packed.normals else return
+  for vertex, normal in before.normals {
+    unpacked = plain.wide(after.normals[vertex])
+    expect plain.degrees_between(plain.wide(normal), unpacked) <= tolerances.normal_degrees
+    expect plain.degrees_between(plain.direction(normals, vertex), unpacked) < 4e-6
+    expect plain.distance(unpacked, [0.0; 3]).is_near(1.0, 3e-7)
+  }
+}
+
+fn expect_near<n>(before: [[F32; n]], after: [[F32; n]], packed: Points<n>, tolerance: F64) {
+  for vertex, point in before {
+    expect plain.distance(plain.wide(point), plain.wide(after[vertex])) <= tolerance
+    expect plain.wide(after[vertex]) == plain.point(packed, vertex)
+  }
+}
+
+// Returns a number from -1 to 1. Many are eighths, to make ties and straight lines, and some are
+// tiny, to make slivers.
+fn awkward_number(edit rng: Rng) -> F64 {
+  match rng.below(5) {
+    0 | 1 => F64(rng.below(17) - 8) / 8.0
+    2 => (rng.float() - 0.5).ldexp(-rng.below(90))
+    else => 2.0 * rng.float() - 1.0
+  }
+}
+
+fn any_normal(edit rng: Rng) -> [F32; 3] {
+  loop {
+    normal: [F32; 3] = arrays.filled_by(_ => F32(awkward_number(edit rng)))
+    if normal != [0.0; 3] { return normal }
+  }
+}
+
+// Draws the positions from a pool, so that parts share some and yet have different origins.
+fn any_part(edit rng: Rng, pool: [[F32; 3]]) -> Part {
+  count = if rng.chance(0.03) { 250 + rng.below(20) } else { 1 + rng.below(20) }
+  Part {
+    positions: List.filled_by(count, _ => pool[rng.below(pool.size)]),
+    normals: List.filled_by(count * rng.below(2), _ => any_normal(edit rng)),
+    uvs: List.filled_by(count * rng.below(2), _ => [
+      F32(rng.float()),
+      F32(4.0 * awkward_number(edit rng)),
+    ]),
+    triangles: List.filled_by(
+      rng.below(16),
+      _ => arrays.map([count; 3], limit => u32(rng.below(limit))),
+    ),
+  }
+}
+
+test "a mesh that fits is accepted and keeps the rules, at any scale and place" (seed: u32) {
+  var rng = random.new(seed)
+  radius = F64(1).ldexp(rng.below(240) - 140)
+  center: [F64; 3] =
+    arrays.filled_by(_ => awkward_number(edit rng).ldexp(rng.below(26)) * F64(rng.below(2)))
+  pool =
+    List.filled_by(24, _ => arrays.map(center, x => F32(radius * (x + awkward_number(edit rng)))))
+  parts = List.filled_by(3, _ => any_part(edit rng, pool))
+
+  // Half of the grids are coarse enough to damage many triangles.
+  fineness = rng.below(if rng.chance(0.5) { 4 } else { 23 })
+  tolerances = Tolerances {
+    position: radius * (1.0 + rng.float()).ldexp(-fineness),
+    normal_degrees: (1.0 + rng.float()).ldexp(7 - rng.below(23)),
+    uv: (1.0 + rng.float()).ldexp(-rng.below(21)),
+  }
+
+  mesh = meshquant.pack(parts, tolerances)
+  expect_rules(parts, tolerances, mesh)
+
+  // A part comes out the same if it's packed alone.
+  expect meshquant.pack(parts[1..2], tolerances).parts == mesh.parts[1..2]
+}
+
+data Vertex { position: [F32; 3], normal: [F32; 3], uv: [F32; 2] }
+
+// A step is never less than 0.57 of the tolerance, so 24 bits span at least 9.6 million tolerances.
+fn is_far_out<n>(points: [[F32; n]], vertex: Int, tolerance: F64) -> Bool {
+  points.any(
+    other => plain.distance(plain.wide(other), plain.wide(points[vertex])) > 9.6e6 * tolerance
+  )
+}
+
+fn has_fault(part: Part, tolerances: Tolerances, bad: meshquant.BadVertex) -> Bool {
+  match (bad.attribute, bad.fault) {
+    (:position, :not_finite) => part.positions[bad.vertex].any(x => not x.is_finite())
+    (:normal, :not_finite) => part.normals[bad.vertex].any(x => not x.is_finite())
+    (:uv, :not_finite) => part.uvs[bad.vertex].any(x => not x.is_finite())
+    (:position, :too_far) => is_far_out(part.positions, bad.vertex, tolerances.position)
+    (:uv, :too_far) => is_far_out(part.uvs, bad.vertex, tolerances.uv)
+    (:normal, :zero_length) => part.normals[bad.vertex] == [0.0; 3]
+    (:normal, :too_precise) => tolerances.normal_degrees < 0.000016
+    else => false
+  }
+}
+
+test "any floats keep the rules, or are refused for a real fault" (
+  vertices: [Vertex; 3],
+  exponent: i8,
+  has_normals: Bool,
+  has_uvs: Bool,
+) {
+  part = Part {
+    positions: vertices.map(vertex => vertex.position),
+    normals: if has_normals { vertices.map(vertex => vertex.normal) } else { [] },
+    uvs: if has_uvs { vertices.map(vertex => vertex.uv) } else { [] },
+    triangles: [[0, 1, 2]],
+  }
+
+  limit = F64(1).ldexp(exponent)
+  tolerances = Tolerances { position: limit, normal_degrees: limit, uv: limit }
+  mesh = meshquant.pack([part], tolerances) catch refusal {
+    expect refusal is :bad_vertex(bad) and has_fault(part, tolerances, bad)
+    return
+  }
+
+  expect_rules([part], tolerances, mesh)
+}
