@@ -9,6 +9,7 @@
 pub module
 
 import arrays
+import bytes { Bytes }
 import ./buffers { max_vertices }
 import ./damage
 import ./faults { BadValue }
@@ -55,6 +56,13 @@ pub data PackedPart {
   uvs: Points<2>?,
   triangles: List<Triangle>,
 }
+  where normals is not some(stored) or stored.buffer.count == positions.buffer.count,
+    uvs is not some(stored) or stored.buffer.count == positions.buffer.count,
+    triangles.all(corners => corners.all(vertex => vertex < positions.buffer.count))
+
+// Each part can be saved and loaded by itself. The reader rejects one that breaks a `where`, so a
+// renderer is never given a short buffer or an index past its end.
+pub PackedPart is Bytes
 
 pub table Attribute | noun: Str {
   position          | "position"

@@ -93,3 +93,22 @@ test "damaged triangles are listed, and keep their places" {
   ]
   expect mesh.parts[1].triangles == slivers.triangles
 }
+
+test "a saved part loads as it was, and not if it's cut short" {
+  packed = pack([wall(0.7, 0.9)], millimeter).parts[0]
+  saved = bytes.encode(packed)
+  expect bytes.try_decode<PackedPart>(saved) == packed
+  for size in 0..saved.size { expect bytes.try_decode<PackedPart>(saved[..size]) is none }
+}
+
+test "a damaged file is rejected, or unpacks to lists that fit together" {
+  saved = bytes.encode(pack([wall(0.7, 0.9)], millimeter).parts[0])
+  for bit in 0..saved.size * 8 {
+    var damaged = copy saved
+    damaged[bit / 8] ^= u8(1) << (bit % 8)
+    packed = bytes.try_decode<PackedPart>(damaged) else continue
+    part = packed.unpack()
+    expect [part.normals.size, part.uvs.size].all(size => size == 0 or size == part.positions.size)
+    expect part.triangles.all(corners => corners.all(vertex => vertex < part.positions.size))
+  }
+}
