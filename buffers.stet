@@ -19,8 +19,8 @@ pub type VertexCount = Int where 0 <= it <= max_vertices
 // moving their bits isn't.
 const block_size = 256
 
-// A 64-bit load has at least this many bits left after a shift of up to 7.
-const max_bits_per_load = 57
+// This many bits fit one 64-bit word, wherever in a byte they start.
+const max_bits_per_word = 56
 
 pub data Buffer<n> { count: VertexCount, widths: [Width; n], bytes: List<u8> }
   where bytes.size == size_for(count, stride_of(widths))
@@ -31,25 +31,36 @@ pub inline fn write<n>(
   widths: [Width; n],
   codes_of: fn(Int) -> [i32; n],
 ) -> Buffer<n> {
-  var bytes = List.filled(size_for(count, stride_of(widths)), u8(0))
-  var block = [[i32(0); block_size]; n]
-  var pending = u64(0), pending_bits = 0, offset = 0
+  stride = stride_of(widths)
+  var bytes = List.filled(size_for(count, stride), u8(0)), last_byte = u64(0)
+  if stride > max_bits_per_word {
+    for vertex in 0..count {
+      for k, value in codes_of(vertex) {
+        append_bits(
+          edit bytes,
+          edit last_byte,
+          vertex * stride + start_of(widths, k),
+          u64(value),
+          widths[k],
+        )
+      }
+    }
+
+    return Buffer { count, widths, bytes }
+  }
+
+  var words = [u64(0); block_size]
   for first in 0..count by block_size {
     size = min(block_size, count - first)
     for i in 0..size {
       codes = codes_of(first + i)
-      for k in 0..n { block[k][i] = codes[k] }
+      var word = u64(0)
+      for k in 0..n { word |= u64(codes[k]) << start_of(widths, k) }
+      words[i] = word
     }
 
     for i in 0..size {
-      for k in 0..n {
-        pending |= u64(block[k][i]) << pending_bits
-        pending_bits += widths[k]
-        bytes.store_le64(offset, pending)
-        offset += pending_bits / 8
-        pending >>= pending_bits & ~7
-        pending_bits &= 7
-      }
+      append_bits(edit bytes, edit last_byte, (first + i) * stride, words[i], stride)
     }
   }
 
@@ -64,7 +75,7 @@ pub inline fn code(whole: F64) -> i32 { i32(whole.to_int_clamped(0, max_code)) }
 pub inline fn read<n>(buffer: Buffer<n>, visit: fn(Int, [i32; n])) {
   widths = buffer.widths
   stride = buffer.stride()
-  if stride > max_bits_per_load {
+  if stride > max_bits_per_word {
     for vertex in 0..buffer.count { visit(vertex, buffer.codes(vertex)) }
     return
   }
@@ -106,6 +117,23 @@ pub fn Buffer.stride<n>(self) -> Int { stride_of(@widths) }
 fn stride_of<n>(widths: [Width; n]) -> Int { max(1, widths.sum()) }
 
 fn size_for(count: VertexCount, stride: Int) -> Int { (count * stride + 31) / 32 * 4 + 8 }
+
+// Returns where code k starts among its vertex's bits.
+inline fn start_of<n>(widths: [Width; n], k: Int) -> Int {
+  var start = 0
+  for j in 0..n {
+    start += if j < k { widths[j] } else { 0 }
+  }
+
+  start
+}
+
+// `last_byte` carries the unfinished byte to the next call, since loading it back would stall.
+inline fn append_bits(edit bytes: [u8], edit last_byte: u64, bit: Int, value: u64, width: Int) {
+  word = last_byte | (value << (bit & 7))
+  bytes.store_le64(bit >> 3, word)
+  last_byte = word >> (((bit & 7) + width) & ~7)
+}
 
 inline fn load_bits(bytes: [u8], bit: Int) -> u64 { bytes.load_le64(bit >> 3) >> (bit & 7) }
 

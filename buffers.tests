@@ -44,8 +44,15 @@ test "codes of any widths read back" (widths: [Width; 3], count: u8, seed: u8) {
 }
 
 test "large codes read back at the edges of a block, and of a 64-bit load" {
-  layouts: [[Width; 3]; 5] = [[0, 0, 0], [19, 19, 19], [19, 19, 20], [19, 20, 20], [24, 24, 24]]
-  widths = layouts[each(0..5)]
+  layouts: [[Width; 3]; 6] = [
+    [0, 0, 0],
+    [18, 19, 19],
+    [19, 19, 19],
+    [19, 19, 20],
+    [19, 20, 20],
+    [24, 24, 24],
+  ]
+  widths = layouts[each(0..6)]
   vertices = List.filled_by(each(0, 255, 256, 257, 513), i => {
     arrays.map(widths, width => i32((-1 - i).floor_mod(1 << width)))
   })
