@@ -22,43 +22,56 @@ const block_size = 256
 // This many bits fit one 64-bit word, wherever in a byte they start.
 const max_bits_per_word = 56
 
-pub data Buffer<n> { count: VertexCount, widths: [Width; n], bytes: List<u8> }
-  where bytes.size == size_for(count, stride_of(widths))
+type Word = u64 where it < 1 << max_bits_per_word
 
-// Stores codes_of(i) for each vertex i. Each code has to fit its width.
+pub data Buffer<n> { count: VertexCount, widths: [Width; n], bytes: List<u8> }
+  where bytes.size == size_for(count, widths)
+
+// Stores codes_of(i) for each vertex i. Each has to be a whole number that fits its width.
 pub inline fn write<n>(
   count: VertexCount,
   widths: [Width; n],
-  codes_of: fn(Int) -> [i32; n],
+  codes_of: fn(Int) -> [F64; n],
 ) -> Buffer<n> {
+  claim result.count == count and result.widths == widths
+
   stride = stride_of(widths)
-  var bytes = List.filled(size_for(count, stride), u8(0)), last_byte = u64(0)
+  var bytes = List.filled(size_for(count, widths), u8(0)), last_byte = u64(0)
   if stride > max_bits_per_word {
     for vertex in 0..count {
-      for k, value in codes_of(vertex) {
-        append_bits(
-          edit bytes,
-          edit last_byte,
-          vertex * stride + start_of(widths, k),
-          u64(value),
-          widths[k],
-        )
+      for k, whole in codes_of(vertex) {
+        code = whole.to_int(0, (1 << widths[k]) - 1) else panic("each code fits its width")
+        bit = vertex * stride + widths[..k].sum()
+        append_bits(edit bytes, edit last_byte, bit, u64(code), widths[k])
       }
     }
 
     return Buffer { count, widths, bytes }
   }
 
-  var words = [u64(0); block_size]
+  var words: [Word; block_size] = [0; block_size]
   for first in 0..count by block_size {
     size = min(block_size, count - first)
+
+    // A panic inside this loop would keep it from being vectorized. So it forces each code to fit,
+    // and panics afterward if that changed any.
+    var misfits = 0
     for i in 0..size {
-      codes = codes_of(first + i)
-      var word = u64(0)
-      for k in 0..n { word |= u64(codes[k]) << start_of(widths, k) }
+      wholes = codes_of(first + i)
+      var word: Word = 0, start = 0
+      for k in 0..n {
+        invariant start == widths[..k].sum()
+
+        code = i32(wholes[k].to_int_clamped(0, max_code)) & mask(widths[k])
+        misfits |= Int(F64(code) != wholes[k])
+        word |= u64(code) << start
+        start += widths[k]
+      }
+
       words[i] = word
     }
 
+    if misfits != 0 { panic("each code fits its width") }
     for i in 0..size {
       append_bits(edit bytes, edit last_byte, (first + i) * stride, words[i], stride)
     }
@@ -66,10 +79,6 @@ pub inline fn write<n>(
 
   Buffer { count, widths, bytes }
 }
-
-// Converts a whole number that's known to fit a code. Nothing is clamped, but unlike `to_int`, this
-// conversion has no branch to keep a loop from being vectorized.
-pub inline fn code(whole: F64) -> i32 { i32(whole.to_int_clamped(0, max_code)) }
 
 // Calls visit with the index and the codes of each vertex, in order.
 pub inline fn read<n>(buffer: Buffer<n>, visit: fn(Int, [i32; n])) {
@@ -102,6 +111,8 @@ pub inline fn Buffer.codes<n>(self, vertex: Size) -> [i32; n] {
 
   var codes = [i32(0); n], bit = vertex * @stride()
   for k in 0..n {
+    invariant bit == vertex * @stride() + @widths[..k].sum()
+
     codes[k] = low_bits(load_bits(@bytes, bit), @widths[k])
     bit += @widths[k]
   }
@@ -114,18 +125,14 @@ pub fn Buffer.stride<n>(self) -> Int { stride_of(@widths) }
 
 // A vertex takes a bit even if it needs none. Otherwise a few bytes of a damaged file could claim
 // billions of vertices, and unpacking them would fill the memory.
-fn stride_of<n>(widths: [Width; n]) -> Int { max(1, widths.sum()) }
+fn stride_of<n>(widths: [Width; n]) -> Int {
+  claim 1 <= result <= max(1, n * max_width)
 
-fn size_for(count: VertexCount, stride: Int) -> Int { (count * stride + 31) / 32 * 4 + 8 }
+  max(1, widths.sum())
+}
 
-// Returns where code k starts among its vertex's bits.
-inline fn start_of<n>(widths: [Width; n], k: Int) -> Int {
-  var start = 0
-  for j in 0..n {
-    start += if j < k { widths[j] } else { 0 }
-  }
-
-  start
+fn size_for<n>(count: VertexCount, widths: [Width; n]) -> Int {
+  (count * stride_of(widths) + 31) / 32 * 4 + 8
 }
 
 // `last_byte` carries the unfinished byte to the next call, since loading it back would stall.
@@ -135,6 +142,12 @@ inline fn append_bits(edit bytes: [u8], edit last_byte: u64, bit: Int, value: u6
   last_byte = word >> (((bit & 7) + width) & ~7)
 }
 
-inline fn load_bits(bytes: [u8], bit: Int) -> u64 { bytes.load_le64(bit >> 3) >> (bit & 7) }
+inline fn load_bits(bytes: [u8], bit: Int) -> u64 {
+  proved require 0 <= bit and bit / 8 + 8 <= bytes.size
 
-inline fn low_bits(word: u64, width: Width) -> i32 { i32.wrap(word) & i32((1 << width) - 1) }
+  bytes.load_le64(bit >> 3) >> (bit & 7)
+}
+
+inline fn low_bits(word: u64, width: Width) -> i32 { i32.wrap(word) & mask(width) }
+
+inline fn mask(width: Width) -> i32 { i32((1 << width) - 1) }

@@ -18,7 +18,7 @@ fn plain_bytes(vertices: [[i32; 3]], widths: [Width; 3]) -> List<u8> {
 }
 
 fn expect_round_trip(vertices: [[i32; 3]], widths: [Width; 3]) {
-  buffer = write(vertices.size, widths, i => vertices[i])
+  buffer = write(vertices.size, widths, i => arrays.map(vertices[i], code => F64(code)))
   expect buffer.bytes == plain_bytes(vertices, widths)
 
   var seen = List<[i32; 3]>()
@@ -31,7 +31,7 @@ fn expect_round_trip(vertices: [[i32; 3]], widths: [Width; 3]) {
 }
 
 test "the format, worked by hand" {
-  vertices: [[i32; 2]; 2] = [[0b101, 0b10], [0b011, 0b11]]
+  vertices: [[F64; 2]; 2] = [[5.0, 2.0], [3.0, 3.0]]
   buffer = write<2>(2, [3, 2], i => vertices[i])
   expect buffer.stride() == 5
   expect buffer.bytes == [0b011_10_101, 0b11, 0, 0, 0, 0, 0, 0, 0, 0, 0, 0]

@@ -21,6 +21,8 @@ pub data Points<n> { origin: [F32; n], step: F32, buffer: Buffer<n> }
 pub fn pack<n>(points: [[F32; n]], tolerance: F64) -> Points<n> {
   require tolerance > 0.0, points.size <= max_vertices
 
+  claim if succeeds { result.buffer.count == points.size }
+
   step = step_for(tolerance, n)
   (low, high) = bounds(points)
   var widths: [Width; n] = [0; n]
@@ -41,6 +43,8 @@ pub fn pack<n>(points: [[F32; n]], tolerance: F64) -> Points<n> {
 }
 
 pub fn Points.unpack<n>(self) -> List<[F32; n]> {
+  claim result.size == @buffer.count
+
   var points = List.filled(@buffer.count, [F32(0); n])
   @unpack_into(edit points)
   points
@@ -97,6 +101,8 @@ fn is_finite<n>(point: [F32; n]) -> Bool { point.all(x => x.is_finite()) }
 // Returns the point that's farthest from the median along an axis. The first one that doesn't fit
 // would often be innocent, since a stray point on the low side drags the origin with it.
 fn outlier<n>(points: [[F32; n]], axis: Size) -> Size {
+  require axis < n
+
   coordinates = points.map(point => F64(point[axis]))
   median = coordinates.sorted().get(points.size / 2) else panic("a span takes two points")
   coordinates.find_max_by(x => (x - median).abs()) else panic("a span takes two points")
@@ -108,11 +114,14 @@ simd fn write_offsets<n>(
   lines_per_unit: F64,
   widths: [Width; n],
 ) -> Buffer<n> {
+  require points.size <= max_vertices
+
+  claim result.count == points.size
+
   buffers.write(points.size, widths, vertex => {
-    var offsets = [i32(0); n]
+    var offsets = [0.0; n]
     for axis in 0..n {
-      line = nearest_line(points[vertex][axis], lines_per_unit)
-      offsets[axis] = buffers.code(line - origin_lines[axis])
+      offsets[axis] = nearest_line(points[vertex][axis], lines_per_unit) - origin_lines[axis]
     }
 
     offsets

@@ -8,6 +8,9 @@
 
 pub module
 
+// Every index, shift and sum in the package has to be proved safe.
+must only panic explicitly
+
 import arrays
 import bytes { Bytes }
 import ./buffers { max_vertices }
@@ -98,6 +101,11 @@ Refusal is Shown {
 
 // Packs every part within the tolerances, or refuses the whole mesh.
 pub fn pack(parts: [Part], tolerances: Tolerances) -> PackedMesh fails Refusal {
+  claim if succeeds {
+    result.parts.size == parts.size
+      and every i, part in parts { has_same_shape(part, result.parts[i]) }
+  }
+
   // These are written with `not` so that they refuse a NaN too.
   if not tolerances.position > 0.0 { fail :bad_tolerance(:position) }
   if not tolerances.normal_degrees > 0.0 { fail :bad_tolerance(:normal) }
@@ -105,6 +113,9 @@ pub fn pack(parts: [Part], tolerances: Tolerances) -> PackedMesh fails Refusal {
 
   var mesh = PackedMesh { parts: [], damaged: [] }
   for number, part in parts {
+    invariant mesh.parts.size == number
+    invariant every i in 0..number { has_same_shape(parts[i], mesh.parts[i]) }
+
     check_shape(part, number)
     packed = pack_part(part, number, tolerances)
     mesh.damaged.append(damaged_triangles(part, number, packed.positions.unpack()))
@@ -115,6 +126,9 @@ pub fn pack(parts: [Part], tolerances: Tolerances) -> PackedMesh fails Refusal {
 }
 
 pub fn PackedPart.unpack(self) -> Part {
+  claim never panics
+  claim has_same_shape(result, self) and fits_together(result)
+
   Part {
     positions: @positions.unpack(),
     normals: @normals?.unpack() else [],
@@ -125,6 +139,8 @@ pub fn PackedPart.unpack(self) -> Part {
 
 // Refuses a part whose lists don't fit together.
 fn check_shape(part: Part, number: Size) fails Refusal {
+  claim succeeds == fits_together(part)
+
   vertex_count = part.positions.size
   if vertex_count > max_vertices { fail :too_many_vertices(number) }
 
@@ -144,10 +160,15 @@ fn check_shape(part: Part, number: Size) fails Refusal {
 }
 
 fn pack_part(part: Part, number: Size, tolerances: Tolerances) -> PackedPart {
+  proved require fits_together(part) and are_positive(tolerances)
+
+  claim if succeeds { has_same_shape(part, result) }
+
   positions = grid.pack(part.positions, tolerances.position) catch bad {
     fail refusal_for(bad, number, :position)
   }
 
+  // allow(slow-guard): it's one pass over the indices, and users need the fields to be public.
   var packed = PackedPart { positions, normals: none, uvs: none, triangles: part.triangles }
   if not part.normals.is_empty() {
     packed.normals = octahedron.pack(part.normals, tolerances.normal_degrees) catch bad {
@@ -163,6 +184,8 @@ fn pack_part(part: Part, number: Size, tolerances: Tolerances) -> PackedPart {
 }
 
 fn damaged_triangles(part: Part, number: Size, snapped: [[F32; 3]]) -> List<DamagedTriangle> {
+  proved require fits_together(part) and snapped.size == part.positions.size
+
   var damaged = List<DamagedTriangle>()
   for triangle, corners in part.triangles {
     before = arrays.map(corners, vertex => part.positions[vertex])
@@ -177,4 +200,27 @@ fn damaged_triangles(part: Part, number: Size, snapped: [[F32; 3]]) -> List<Dama
 
 fn refusal_for(bad: BadValue, part: Size, attribute: Attribute) -> Refusal {
   :bad_vertex(BadVertex { part, vertex: bad.vertex, attribute, fault: bad.fault })
+}
+
+spec fn are_positive(tolerances: Tolerances) -> Bool {
+  tolerances.position > 0.0 and tolerances.normal_degrees > 0.0 and tolerances.uv > 0.0
+}
+
+// Whether a renderer could draw the part without reading past the end of a list.
+pub spec fn fits_together(part: Part) -> Bool {
+  count = part.positions.size
+  count <= max_vertices
+    and (part.normals.size == 0 or part.normals.size == count)
+    and (part.uvs.size == 0 or part.uvs.size == count)
+    and every corners in part.triangles {
+      every vertex in corners { vertex < count }
+    }
+}
+
+// Whether the two have the same triangles in the same order, and as many values of each kind.
+pub spec fn has_same_shape(part: Part, packed: PackedPart) -> Bool {
+  packed.triangles == part.triangles
+    and packed.positions.buffer.count == part.positions.size
+    and (packed.normals?.buffer.count else 0) == part.normals.size
+    and (packed.uvs?.buffer.count else 0) == part.uvs.size
 }

@@ -24,6 +24,8 @@ pub data Directions { buffer: Buffer<2> }
 pub fn pack(directions: [[F32; 3]], tolerance_degrees: F64) -> Directions {
   require tolerance_degrees > 0.0, directions.size <= max_vertices
 
+  claim if succeeds { result.buffer.count == directions.size }
+
   for vertex, direction in directions {
     length = taxicab(widen(direction))
     if not length.is_finite() { fail BadValue { vertex, fault: :not_finite } }
@@ -48,6 +50,8 @@ pub fn pack(directions: [[F32; 3]], tolerance_degrees: F64) -> Directions {
 
 // Returns unit vectors.
 pub fn Directions.unpack(self) -> List<[F32; 3]> {
+  claim result.size == @buffer.count
+
   var directions = List.filled(@buffer.count, [F32(0); 3])
   @unpack_into(edit directions)
   directions
@@ -62,6 +66,10 @@ pub simd fn Directions.unpack_into(self, edit directions: [[F32; 3]]) {
 }
 
 simd fn write_codes(directions: [[F32; 3]], width: Width) -> Directions {
+  require directions.size <= max_vertices
+
+  claim result.buffer.count == directions.size
+
   radius = F64(radius_for(width))
   buffer = buffers.write<2>(directions.size, [width, width], i => fold(directions[i], radius))
   Directions { buffer }
@@ -73,14 +81,14 @@ fn radius_for(width: Width) -> Int { (1 << (width - 1)) - 1 }
 // is at least radius / sqrt(3) from the center, and the angle is at most the ratio of the two.
 fn worst_angle(width: Width) -> F64 { F64(2).sqrt() / F64(radius_for(width)) + rounding_angle }
 
-inline fn fold(direction: [F32; 3], radius: F64) -> [i32; 2] {
+inline fn fold(direction: [F32; 3], radius: F64) -> [F64; 2] {
   signed = widen(direction)
   point = nearest_whole_point(signed.abs() * (radius / taxicab(signed)), radius)
   u = if signed.z < 0.0 { radius - point.y } else { point.x }
   v = if signed.z < 0.0 { radius - point.x } else { point.y }
   [
-    buffers.code(if signed.x < 0.0 { radius - u } else { radius + u }),
-    buffers.code(if signed.y < 0.0 { radius - v } else { radius + v }),
+    if signed.x < 0.0 { radius - u } else { radius + u },
+    if signed.y < 0.0 { radius - v } else { radius + v },
   ]
 }
 
