@@ -23,6 +23,12 @@ pub fn pack<n>(points: [[F32; n]], tolerance: F64) -> Points<n> {
 
   claim if succeeds { result.buffer.count == points.size }
 
+  // A point lands on its nearest grid point, whatever else is packed with it.
+  tested claim if succeeds {
+    result.unpack()
+      == points.map(point => arrays.map(point, x => snapped(x, step_for(tolerance, n))))
+  }
+
   step = step_for(tolerance, n)
   (low, high) = bounds(points)
   var widths: [Width; n] = [0; n]
@@ -61,6 +67,8 @@ pub simd fn Points.unpack_into<n>(self, edit points: [[F32; n]]) {
     }
   })
 }
+
+spec fn snapped(x: F32, step: F64) -> F32 { F32((F64(x) / step).round_half_even() * step) }
 
 // Returns the largest power of two for which half a cell's diagonal is within the tolerance.
 fn step_for(tolerance: F64, dimensions: Int) -> F64 {

@@ -106,6 +106,15 @@ pub fn pack(parts: [Part], tolerances: Tolerances) -> PackedMesh fails Refusal {
       and every i, part in parts { has_same_shape(part, result.parts[i]) }
   }
 
+  claim if succeeds {
+    are_positive(tolerances) and every part in parts { fits_together(part) }
+  }
+
+  // Only a vertex's value can get a well-formed mesh refused.
+  claim if are_positive(tolerances) and every part in parts { fits_together(part) } {
+    succeeds or fails :bad_vertex(_)
+  }
+
   // These are written with `not` so that they refuse a NaN too.
   if not tolerances.position > 0.0 { fail :bad_tolerance(:position) }
   if not tolerances.normal_degrees > 0.0 { fail :bad_tolerance(:normal) }
@@ -115,6 +124,7 @@ pub fn pack(parts: [Part], tolerances: Tolerances) -> PackedMesh fails Refusal {
   for number, part in parts {
     invariant mesh.parts.size == number
     invariant every i in 0..number { has_same_shape(parts[i], mesh.parts[i]) }
+    invariant every i in 0..number { fits_together(parts[i]) }
 
     check_shape(part, number)
     packed = pack_part(part, number, tolerances)
@@ -162,7 +172,7 @@ fn check_shape(part: Part, number: Size) fails Refusal {
 fn pack_part(part: Part, number: Size, tolerances: Tolerances) -> PackedPart {
   proved require fits_together(part) and are_positive(tolerances)
 
-  claim if succeeds { has_same_shape(part, result) }
+  claim if succeeds { has_same_shape(part, result) } else { fails :bad_vertex(_) }
 
   positions = grid.pack(part.positions, tolerances.position) catch bad {
     fail refusal_for(bad, number, :position)

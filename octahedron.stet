@@ -25,6 +25,11 @@ pub fn pack(directions: [[F32; 3]], tolerance_degrees: F64) -> Directions {
   require tolerance_degrees > 0.0, directions.size <= max_vertices
 
   claim if succeeds { result.buffer.count == directions.size }
+  tested claim if succeeds {
+    every i, unpacked in result.unpack() {
+      angle_between(directions[i], unpacked) <= tolerance_degrees.to_radians()
+    }
+  }
 
   for vertex, direction in directions {
     length = taxicab(widen(direction))
