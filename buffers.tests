@@ -1,5 +1,5 @@
-import arrays
 import random
+import ./tests/helpers { map_array }
 
 // Follows the format one bit at a time. A round trip would miss a mistake that both ends share.
 fn plain_bytes(vertices: [[i32; 3]], widths: [Width; 3]) -> List<u8> {
@@ -18,7 +18,7 @@ fn plain_bytes(vertices: [[i32; 3]], widths: [Width; 3]) -> List<u8> {
 }
 
 fn expect_round_trip(vertices: [[i32; 3]], widths: [Width; 3]) {
-  buffer = write(vertices.size, widths, i => arrays.map(vertices[i], code => F64(code)))
+  buffer = write(vertices.size, widths, i => map_array(vertices[i], code => F64(code)))
   expect buffer.bytes == plain_bytes(vertices, widths)
 
   var seen = List<[i32; 3]>()
@@ -39,7 +39,7 @@ test "the format, worked by hand" {
 
 test "codes of any widths read back" (widths: [Width; 3], count: u8, seed: u8) {
   var rng = random.new(seed)
-  vertices = List.filled_by(count, _ => arrays.map(widths, width => i32(rng.below(1 << width))))
+  vertices = List.filled_by(count, _ => map_array(widths, width => i32(rng.below(1 << width))))
   expect_round_trip(vertices, widths)
 }
 
@@ -54,7 +54,7 @@ test "large codes read back at the edges of a block, and of a 64-bit load" {
   ]
   widths = layouts[each(0..6)]
   vertices = List.filled_by(each(0, 255, 256, 257, 513), i => {
-    arrays.map(widths, width => i32((-1 - i).floor_mod(1 << width)))
+    map_array(widths, width => i32((-1 - i).floor_mod(1 << width)))
   })
 
   expect_round_trip(vertices, widths)

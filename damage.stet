@@ -1,6 +1,5 @@
 // Decides whether snapping collapsed or flipped a triangle. The answer is exact, even for a sliver.
 
-import arrays
 import math { ExactSum }
 import vectors { Vec3, vec3 }
 import ./geometry { taxicab, widen }
@@ -57,6 +56,6 @@ fn exact_facing(corners: Corners, direction: Vec3<F64>) -> F64 {
 }
 
 inline fn edges(corners: Corners) -> (Vec3<F64>, Vec3<F64>) {
-  [a, b, c] = arrays.map(corners, widen)
-  (b - a, c - a)
+  [a, b, c] = corners
+  (widen(b) - widen(a), widen(c) - widen(a))
 }

@@ -5,7 +5,6 @@
 // are all exact F32s. Unpacking never rounds, and so can't depend on which origin was used. Any
 // other step would save up to a bit on each axis, and lose that.
 
-import arrays
 import ./buffers { Buffer, Width, max_code, max_vertices }
 import ./faults { BadValue }
 
@@ -25,27 +24,29 @@ pub fn pack<n>(points: [[F32; n]], tolerance: F64) -> Points<n> {
 
   // A point lands on its nearest grid point, whatever else is packed with it.
   tested claim if succeeds {
-    result.unpack()
-      == points.map(point => arrays.map(point, x => snapped(x, step_for(tolerance, n))))
+    every i, unpacked in result.unpack() {
+      every axis in 0..n {
+        unpacked[axis] == snapped(points[i][axis], step_for(tolerance, n))
+      }
+    }
   }
 
   step = step_for(tolerance, n)
   (low, high) = bounds(points)
+  var origin = [F32(0); n], origin_lines = [0.0; n]
   var widths: [Width; n] = [0; n]
   for axis in 0..n {
-    span = nearest_line(high[axis], 1.0 / step) - nearest_line(low[axis], 1.0 / step)
+    origin_lines[axis] = nearest_line(low[axis], 1.0 / step)
+    origin[axis] = F32(origin_lines[axis] * step)
+    span = nearest_line(high[axis], 1.0 / step) - origin_lines[axis]
     largest_offset = span.to_int(0, max_code)
       else fail BadValue { vertex: outlier(points, axis), fault: :too_far }
 
     widths[axis] = u32(largest_offset).bit_width()
   }
 
-  origin_lines = arrays.map(low, x => nearest_line(x, 1.0 / step))
-  Points {
-    origin: arrays.map(origin_lines, line => F32(line * step)),
-    step: F32(step),
-    buffer: write_offsets(points, origin_lines, 1.0 / step, widths),
-  }
+  buffer = write_offsets(points, origin_lines, 1.0 / step, widths)
+  Points { origin, step: F32(step), buffer }
 }
 
 pub fn Points.unpack<n>(self) -> List<[F32; n]> {

@@ -11,7 +11,6 @@ pub module
 // Every index, shift and sum in the package has to be proved safe.
 must only panic explicitly
 
-import arrays
 import bytes { Bytes }
 import ./buffers { max_vertices }
 import ./damage
@@ -198,8 +197,9 @@ fn damaged_triangles(part: Part, number: Size, snapped: [[F32; 3]]) -> List<Dama
 
   var damaged = List<DamagedTriangle>()
   for triangle, corners in part.triangles {
-    before = arrays.map(corners, vertex => part.positions[vertex])
-    after = arrays.map(corners, vertex => snapped[vertex])
+    [a, b, c] = corners
+    before = [part.positions[a], part.positions[b], part.positions[c]]
+    after = [snapped[a], snapped[b], snapped[c]]
     if damage.assess(before, after) is some(kind) {
       damaged.push(DamagedTriangle { part: number, triangle, damage: kind })
     }

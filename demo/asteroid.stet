@@ -1,7 +1,6 @@
 // A sample model: a lumpy asteroid about 20 meters across. Each of its six parts is one face of a
 // cube that has been pushed out onto the surface.
 
-import arrays
 import meshquant { Part }
 import vectors { Vec3, vec3 }
 
@@ -44,4 +43,4 @@ fn surface(ray: Vec3<F64>) -> (Vec3<F64>, Vec3<F64>) {
   (up * radius, normal / normal.length())
 }
 
-fn narrow(v: Vec3<F64>) -> [F32; 3] { arrays.map([v.x, v.y, v.z], x => F32(x)) }
+fn narrow(v: Vec3<F64>) -> [F32; 3] { [F32(v.x), F32(v.y), F32(v.z)] }

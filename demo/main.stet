@@ -1,6 +1,5 @@
 // Packs an asteroid at three tolerances, and then shows a refusal.
 
-import arrays
 import meshquant { Part, Tolerances }
 import ./asteroid
 
@@ -35,11 +34,11 @@ fn report(parts: [Part], tolerance: F64) -> Text {
 
 // Counts the vertices that had an earlier one's position, and those of them that no longer do.
 fn count_seams(before: [Part], after: [Part]) -> (Int, Int) {
-  var moved_to = Map<[u32; 3], [F32; 3]>(), joins = 0, cracks = 0
+  var moved_to = Map<List<u32>, [F32; 3]>(), joins = 0, cracks = 0
   for number, part in before {
     for vertex, position in part.positions {
       // Adding zero turns -0.0 into 0.0, which is the same position.
-      from = arrays.map(position, x => (x + 0.0).bits())
+      from = position.map(x => (x + 0.0).bits())
       to = after[number].positions[vertex]
       if moved_to.has(from) { joins += 1 }
       if moved_to.get_or_insert(from, to) != to { cracks += 1 }

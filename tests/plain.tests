@@ -1,8 +1,8 @@
 // Slow and obvious versions of what the package promises. They call none of its functions.
 
-import arrays
 import big { Integer }
 import meshquant { Buffer, Damage, Directions, Points }
+import ./helpers { map_array }
 
 // Reads a vertex's codes one bit at a time, as README.md describes them.
 fn codes<n>(buffer: Buffer<n>, vertex: Int) -> [Int; n] {
@@ -19,14 +19,15 @@ fn codes<n>(buffer: Buffer<n>, vertex: Int) -> [Int; n] {
 
 // Works in F64, so it only agrees with F32 code if that code never rounds.
 pub fn point<n>(points: Points<n>, vertex: Int) -> [F64; n] {
-  offsets = codes(points.buffer, vertex)
-  arrays.filled_by(k => F64(points.origin[k]) + F64(offsets[k]) * F64(points.step))
+  var found = wide(points.origin)
+  for k, offset in codes(points.buffer, vertex) { found[k] += F64(offset) * F64(points.step) }
+  found
 }
 
 // The textbook unfolding of an octahedron.
 pub fn direction(directions: Directions, vertex: Int) -> [F64; 3] {
   radius = F64((1 << (directions.buffer.widths[0] - 1)) - 1)
-  [u, v] = arrays.map(codes(directions.buffer, vertex), code => F64(code) / radius - 1.0)
+  [u, v] = map_array(codes(directions.buffer, vertex), code => F64(code) / radius - 1.0)
   z = 1.0 - u.abs() - v.abs()
   if z >= 0.0 {
     [u, v, z]
@@ -35,7 +36,7 @@ pub fn direction(directions: Directions, vertex: Int) -> [F64; 3] {
   }
 }
 
-pub fn wide<n>(v: [F32; n]) -> [F64; n] { arrays.map(v, x => F64(x)) }
+pub fn wide<n>(v: [F32; n]) -> [F64; n] { map_array(v, x => F64(x)) }
 
 pub fn distance<n>(a: [F64; n], b: [F64; n]) -> F64 {
   var total = 0.0
@@ -47,7 +48,7 @@ pub fn degrees_between(a: [F64; 3], b: [F64; 3]) -> F64 {
   (2.0 * (distance(unit(a), unit(b)) / 2.0).asin()).to_degrees()
 }
 
-fn unit(v: [F64; 3]) -> [F64; 3] { arrays.map(v, x => x / distance(v, [0.0; 3])) }
+fn unit(v: [F64; 3]) -> [F64; 3] { map_array(v, x => x / distance(v, [0.0; 3])) }
 
 pub fn damage(before: [[F32; 3]; 3], after: [[F32; 3]; 3]) -> Damage? {
   (was, now) = (exact_normal(before), exact_normal(after))

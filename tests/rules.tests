@@ -1,8 +1,8 @@
 // Tries the rules in NOTES.md on generated meshes, through what a user can call.
 
-import arrays
 import meshquant { DamagedTriangle, PackedMesh, PackedPart, Part, Points, Tolerances }
 import random { Rng }
+import ./helpers { map_array }
 import ./plain
 
 fn expect_rules(parts: [Part], tolerances: Tolerances, mesh: PackedMesh) {
@@ -17,14 +17,14 @@ fn expect_rules(parts: [Part], tolerances: Tolerances, mesh: PackedMesh) {
 
     for vertex, position in before.positions {
       // Adding zero turns -0.0 into 0.0, which is the same position.
-      from = arrays.map(position, x => (x + 0.0).bits())
-      to = arrays.map(after.positions[vertex], x => x.bits())
+      from = map_array(position, x => (x + 0.0).bits())
+      to = map_array(after.positions[vertex], x => x.bits())
       expect moved_to.get_or_insert(from, to) == to
     }
 
     for triangle, corners in before.triangles {
-      was = arrays.map(corners, vertex => before.positions[vertex])
-      now = arrays.map(corners, vertex => after.positions[vertex])
+      was = map_array(corners, vertex => before.positions[vertex])
+      now = map_array(corners, vertex => after.positions[vertex])
       if plain.damage(was, now) is some(damage) {
         damaged.push(DamagedTriangle { part: number, triangle, damage })
       }
@@ -70,7 +70,7 @@ fn awkward_number(edit rng: Rng) -> F64 {
 
 fn any_normal(edit rng: Rng) -> [F32; 3] {
   loop {
-    normal: [F32; 3] = arrays.filled_by(_ => F32(awkward_number(edit rng)))
+    normal: [F32; 3] = map_array([0; 3], _ => F32(awkward_number(edit rng)))
     if normal != [0.0; 3] { return normal }
   }
 }
@@ -87,7 +87,7 @@ fn any_part(edit rng: Rng, pool: [[F32; 3]]) -> Part {
     ]),
     triangles: List.filled_by(
       rng.below(16),
-      _ => arrays.map([count; 3], limit => u32(rng.below(limit))),
+      _ => map_array([count; 3], limit => u32(rng.below(limit))),
     ),
   }
 }
@@ -96,9 +96,9 @@ test "a mesh that fits is accepted and keeps the rules, at any scale and place" 
   var rng = random.new(seed)
   radius = F64(1).ldexp(rng.below(240) - 140)
   center: [F64; 3] =
-    arrays.filled_by(_ => awkward_number(edit rng).ldexp(rng.below(26)) * F64(rng.below(2)))
+    map_array([0; 3], _ => awkward_number(edit rng).ldexp(rng.below(26)) * F64(rng.below(2)))
   pool =
-    List.filled_by(24, _ => arrays.map(center, x => F32(radius * (x + awkward_number(edit rng)))))
+    List.filled_by(24, _ => map_array(center, x => F32(radius * (x + awkward_number(edit rng)))))
   parts = List.filled_by(3, _ => any_part(edit rng, pool))
 
   // Half of the grids are coarse enough to damage many triangles.

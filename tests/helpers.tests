@@ -1,0 +1,8 @@
+// Like a slice's `map`, but returns an array.
+pub fn map_array<n, T: Plain, R: Plain>(items: [T; n], f: fn(T) -> R) -> [R; n] {
+  require n > 0
+
+  var mapped = [f(items[0]); n]
+  for k in 1..n { mapped[k] = f(items[k]) }
+  mapped
+}
