@@ -1,0 +1,49 @@
+// Takes a model of a million triangles through packing, saving, loading and unpacking.
+
+import bytes
+import meshquant { PackedPart, Tolerances }
+import /demo/asteroid
+
+const side = 300
+
+fn main() {
+  parts = asteroid.parts(side)
+  tolerances = Tolerances { position: 0.0005, normal_degrees: 0.25, uv: 0.0001 }
+  mesh = meshquant.pack(parts, tolerances)
+  check(mesh.damaged.is_empty(), "a triangle was listed as damaged")
+
+  // Unit vectors at the largest angle allowed are this far apart.
+  chord = 2.0 * (tolerances.normal_degrees.to_radians() / 2.0).sin()
+  var moved_to = Map<List<u32>, [F32; 3]>(), joins = 0
+  for number, before in parts {
+    saved = bytes.encode(mesh.parts[number])
+    loaded = bytes.try_decode<PackedPart>(saved) else panic("a part didn't load")
+    after = loaded.unpack()
+    check(after.triangles == before.triangles, "the triangles changed")
+
+    for i, position in before.positions {
+      check(distance(position, after.positions[i]) <= tolerances.position, "a position is off")
+      check(distance(before.normals[i], after.normals[i]) <= chord, "a normal is off")
+      check(distance(before.uvs[i], after.uvs[i]) <= tolerances.uv, "a uv is off")
+
+      // Adding zero turns -0.0 into 0.0, which is the same position.
+      from = position.map(x => (x + 0.0).bits())
+      if moved_to.has(from) { joins += 1 }
+      check(moved_to.get_or_insert(from, after.positions[i]) == after.positions[i], "a seam opened")
+    }
+  }
+
+  check(joins == 12 * (side - 1) + 8 * 2, "the parts didn't meet along every edge")
+}
+
+fn distance<n>(a: [F32; n], b: [F32; n]) -> F64 {
+  var total = 0.0
+  for k in 0..n { total += (F64(a[k]) - F64(b[k])).powi(2) }
+  total.sqrt()
+}
+
+type Broken { problem: Text }
+
+fn check(holds: Bool, problem: Str) {
+  if not holds { fail Broken { problem } }
+}
