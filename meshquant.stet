@@ -18,10 +18,9 @@ import ./faults { BadValue }
 import ./grid
 import ./octahedron
 
+// Callers need these types from the private modules.
 pub type Width = buffers.Width
-
 pub type VertexCount = buffers.VertexCount
-
 pub type Buffer<n> = buffers.Buffer<n>
 pub type Points<n> = grid.Points<n>
 pub type Directions = octahedron.Directions
@@ -89,7 +88,10 @@ Refusal is Shown {
     match self {
       :bad_tolerance(attribute) => "the {attribute.noun} tolerance isn't above zero"
       :too_many_vertices(part) => "part {part} has more vertices than 32-bit indices can reach"
-      :wrong_count(WrongCount { part, attribute, count, vertex_count }) => "part {part} has {count.with_noun(attribute.noun, "{attribute.noun}s")} for {vertex_count.with_noun("vertex", "vertices")}"
+      :wrong_count(WrongCount { part, attribute, count, vertex_count }) => {
+        values = count.with_noun(attribute.noun, "{attribute.noun}s")
+        "part {part} has {values} for {vertex_count.with_noun("vertex", "vertices")}"
+      }
       :missing_vertex(MissingVertex { part, triangle, vertex }) =>
         "part {part}, triangle {triangle}: there's no vertex {vertex}"
       :bad_vertex(BadVertex { part, vertex, attribute, fault }) =>
