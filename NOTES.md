@@ -14,3 +14,13 @@ SPEC.md is silent on these. Each says what the package does until the owner deci
 4. A mesh is refused only for a real fault, and the refusal names the vertex, triangle or tolerance that has it.
 5. Every triangle that collapsed or flipped is listed, and no other is.
 6. No mesh crashes the packer, and no saved data crashes the unpacker.
+
+## Other rules
+- A triangle has collapsed only if its area is now exactly zero.
+- A normal of any length but zero is accepted, and comes back with length 1.
+- A vertex that no triangle uses is packed, and can be refused, like any other.
+- A coordinate halfway between two grid lines goes to the even one, so mirrored positions stay mirrored. -0 comes back as 0.
+- The step and the normals' width come from the tolerances alone. A part that happens to lie on a coarser grid takes no fewer bits, and is still refused if it spans 2^24 steps.
+- If a part is too wide, the vertex that's named is the one farthest from the median on the first axis that doesn't fit.
+- A refusal reports one fault: a bad tolerance if there is one, and otherwise one in the first part that has any.
+- Only shared vertices are sealed. A vertex in the middle of another triangle's edge (a T-junction) can move off that edge.
