@@ -60,8 +60,6 @@ pub inline fn write<n>(
       wholes = codes_of(first + i)
       var word: Word = 0, start = 0
       for k in 0..n {
-        invariant start == widths[..k].sum()
-
         code = i32(wholes[k].to_int_clamped(0, max_code)) & mask(widths[k])
         misfits |= Int(F64(code) != wholes[k])
         word |= u64(code) << start

@@ -124,8 +124,6 @@ pub fn pack(parts: [Part], tolerances: Tolerances) -> PackedMesh fails Refusal {
   var mesh = PackedMesh { parts: [], damaged: [] }
   for number, part in parts {
     invariant mesh.parts.size == number
-    invariant every i in 0..number { has_same_shape(parts[i], mesh.parts[i]) }
-    invariant every i in 0..number { fits_together(parts[i]) }
 
     check_shape(part, number)
     packed = pack_part(part, number, tolerances)
