@@ -26,3 +26,13 @@ test "the thinnest sliver still has an area and a side" {
   expect assess(sliver, [[1.0, 0.0, 0.0], sliver[1], sliver[2]]) is none
   expect assess(sliver, [[-1.0, 0.0, 0.0], sliver[1], sliver[2]]) == :flipped
 }
+
+// In F64, the first of these seems to face up, and the second seems to have an area.
+test "rounding doesn't decide the answer" {
+  tiny = F32(1).ldexp(-56)
+  facing_down: Corners = [[9.0 * tiny, 17.0 * tiny, 0.0], [1.0, 3.0, 0.0], [2.0, 6.0, 0.0]]
+  expect assess(facing_down, upright) == :flipped
+
+  line: Corners = [[5.0 * tiny, 15.0 * tiny, 0.0], [1.0, 3.0, 0.0], [2.0, 6.0, 0.0]]
+  expect assess(line, [[0.0, 0.0, 0.0], line[1], line[2]]) is none
+}
