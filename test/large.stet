@@ -42,7 +42,7 @@ fn distance<n>(a: [F32; n], b: [F32; n]) -> F64 {
   total.sqrt()
 }
 
-type Broken { problem: Text }
+data Broken { problem: Text }
 
 fn check(holds: Bool, problem: Str) {
   if not holds { fail Broken { problem } }
