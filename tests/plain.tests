@@ -1,7 +1,7 @@
 // Slow and obvious versions of what the package promises. They call none of its functions.
 
 import big { Integer }
-import meshquant { Buffer, Damage, Directions, Points }
+import meshquant { Buffer, Damage, Directions, Points, Width }
 import ./helpers { map_array }
 
 // Reads a vertex's codes one bit at a time, as README.md describes them.
@@ -34,6 +34,75 @@ pub fn direction(directions: Directions, vertex: Int) -> [F64; 3] {
   } else {
     [(1.0 - v.abs()).copysign(u), (1.0 - u.abs()).copysign(v), z]
   }
+}
+
+// Lays codes out one bit at a time, each with the widths that are given.
+fn buffer_of<n>(vertices: [[Int; n]], widths: [Width; n]) -> Buffer<n> {
+  stride = max(1, widths.sum())
+  var bytes = List.filled((vertices.size * stride).round_up(32) / 8 + 8, u8(0))
+  for vertex, its_codes in vertices {
+    var bit = vertex * stride
+    for k, code in its_codes {
+      for place in 0..widths[k] {
+        bytes[bit / 8] |= u8(((code >> place) & 1) << (bit % 8))
+        bit += 1
+      }
+    }
+  }
+
+  Buffer { count: vertices.size, widths, bytes }
+}
+
+// What points that fit are packed as, on a grid of the given step.
+pub fn packed_points<n>(points: [[F32; n]], step: F32) -> Points<n> {
+  lines = points.map(point => map_array(point, x => (F64(x) / F64(step)).round_half_even()))
+  var lowest = [if lines.is_empty() { 0.0 } else { F64.infinity() }; n]
+  for line in lines {
+    for k in 0..n { lowest[k] = min(lowest[k], line[k]) }
+  }
+
+  var offsets = List.filled(points.size, [0; n]), widths: [Width; n] = [0; n]
+  for vertex, line in lines {
+    for k in 0..n {
+      offsets[vertex][k] = (line[k] - lowest[k]).to_int() else panic("the points fit")
+      while offsets[vertex][k] >= 1 << widths[k] { widths[k] += 1 }
+    }
+  }
+
+  origin = map_array(lowest, line => F32(line * F64(step)))
+  Points { origin, step, buffer: buffer_of(offsets, widths) }
+}
+
+// What directions are packed as, at the given width.
+pub fn packed_directions(directions: [[F32; 3]], width: Width) -> Directions {
+  radius = F64((1 << (width - 1)) - 1)
+  Directions { buffer: buffer_of(directions.map(v => folded(wide(v), radius)), [width, width]) }
+}
+
+fn folded(v: [F64; 3], radius: F64) -> [Int; 2] {
+  exact = map_array(v, x => x.abs() * (radius / (v[0].abs() + v[1].abs() + v[2].abs())))
+  var near = map_array(exact, x => x.round_half_even()), worst = 0
+  excess = near[0] + near[1] + near[2] - radius
+  for k in 1..3 {
+    if (near[k] - exact[k]) * excess > (near[worst] - exact[worst]) * excess { worst = k }
+  }
+
+  near[worst] -= excess
+  place = if v[2] < 0.0 { [radius - near[1], radius - near[0]] } else { [near[0], near[1]] }
+  map_array([0, 1], k => {
+    (if v[k] < 0.0 { radius - place[k] } else { radius + place[k] }).to_int() else panic("it fits")
+  })
+}
+
+// README.md's formula for a normal, with each step rounded to an F32.
+pub fn normal(directions: Directions, vertex: Int) -> [F32; 3] {
+  radius = (1 << (directions.buffer.widths[0] - 1)) - 1
+  [u, v] = map_array(codes(directions.buffer, vertex), code => code - radius)
+  z = radius - u.abs() - v.abs()
+  moved = map_array([u, v], x => if x < 0 { x + max(0, -z) } else { x - max(0, -z) })
+  [x, y, height] = map_array([moved[0], moved[1], z], whole => F32(whole))
+  length = (x * x + y * y + height * height).sqrt()
+  [x / length, y / length, height / length]
 }
 
 pub fn wide<n>(v: [F32; n]) -> [F64; n] { map_array(v, x => F64(x)) }

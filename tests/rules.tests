@@ -1,7 +1,9 @@
 // Tries the rules in NOTES.md on generated meshes, through what a user can call.
 
-import meshquant { DamagedTriangle, PackedMesh, PackedPart, Part, Points, Tolerances }
+import bytes
+import meshquant { Damage, DamagedTriangle, PackedMesh, PackedPart, Part, Points, Tolerances }
 import random { Rng }
+import /bench/level
 import ./helpers { map_array }
 import ./plain
 
@@ -14,11 +16,12 @@ fn expect_rules(parts: [Part], tolerances: Tolerances, mesh: PackedMesh) {
     after = packed.unpack()
     expect after.triangles == before.triangles
     expect_within_tolerances(before, packed, tolerances)
+    expect_plain_answers(before, packed)
 
     for vertex, position in before.positions {
       // Adding zero turns -0.0 into 0.0, which is the same position.
       from = map_array(position, x => (x + 0.0).bits())
-      to = map_array(after.positions[vertex], x => x.bits())
+      to = bits(after.positions[vertex])
       expect moved_to.get_or_insert(from, to) == to
     }
 
@@ -50,6 +53,35 @@ fn expect_within_tolerances(before: Part, packed: PackedPart, tolerances: Tolera
     expect plain.distance(unpacked, [0.0; 3]).is_near(1.0, 3e-7)
   }
 }
+
+// Tuning mustn't change a bit of what's packed or unpacked.
+fn expect_plain_answers(before: Part, packed: PackedPart) {
+  expect packed.positions == plain.packed_points(before.positions, packed.positions.step)
+  if packed.uvs is some(uvs) { expect uvs == plain.packed_points(before.uvs, uvs.step) }
+  expect bytes.try_decode<PackedPart>(bytes.encode(packed)) == packed
+
+  after = packed.unpack()
+  var room = Part {
+    positions: List.filled(before.positions.size, [F32.nan(); 3]),
+    normals: List.filled(before.normals.size, [F32.nan(); 3]),
+    uvs: List.filled(before.uvs.size, [F32.nan(); 2]),
+    triangles: before.triangles,
+  }
+
+  packed.positions.unpack_into(edit room.positions)
+  if packed.uvs is some(uvs) { uvs.unpack_into(edit room.uvs) }
+  if packed.normals is some(normals) {
+    normals.unpack_into(edit room.normals)
+    expect normals == plain.packed_directions(before.normals, normals.buffer.widths[0])
+    for vertex, normal in after.normals {
+      expect bits(normal) == bits(plain.normal(normals, vertex))
+    }
+  }
+
+  expect room == after
+}
+
+fn bits(v: [F32; 3]) -> [u32; 3] { map_array(v, x => x.bits()) }
 
 fn expect_near<n>(before: [[F32; n]], after: [[F32; n]], packed: Points<n>, tolerance: F64) {
   for vertex, point in before {
@@ -114,6 +146,15 @@ test "a mesh that fits is accepted and keeps the rules, at any scale and place" 
 
   // A part comes out the same if it's packed alone.
   expect meshquant.pack(parts[1..2], tolerances).parts == mesh.parts[1..2]
+}
+
+test "a small copy of the benchmark's level keeps the rules" {
+  set_time_limit(120s)
+  parts = level.parts(shrink: 100)
+  tolerances = Tolerances { position: 0.001 }
+  mesh = meshquant.pack(parts, tolerances)
+  expect_rules(parts, tolerances, mesh)
+  expect Damage.all.all(kind => mesh.damaged.any(found => found.damage == kind))
 }
 
 data Vertex { position: [F32; 3], normal: [F32; 3], uv: [F32; 2] }
