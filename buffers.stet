@@ -4,6 +4,8 @@
 // i * stride. Zeros pad them to a whole 32-bit word, and then fill two spare words, so that a
 // reader can load 64 bits wherever a code starts.
 
+import ./rows { Plan, row_size, window_size }
+
 // An F32 holds every integer of up to 24 bits, so a shader can convert any code without rounding.
 pub const max_width = 24
 pub const max_code = (1 << max_width) - 1
@@ -15,9 +17,13 @@ pub const max_vertices = 1 << 32
 
 pub type VertexCount = Int where 0 <= it <= max_vertices
 
-// Vertices are handled a block at a time, so that the arithmetic on them is vectorized even though
-// moving their bits isn't.
-const block_size = 256
+// Vertices are handled a block at a time, so that moving their bits and doing arithmetic on them
+// are separate loops. The compiler unrolls a loop of 64 or fewer, and then doesn't vectorize it.
+const block_size = 128
+const max_block_bytes = block_size / 8 * max_width
+
+// With more codes in a vertex than the package itself uses, a row might not fit its window.
+const max_codes_in_rows = 3
 
 // This many bits fit one 64-bit word, wherever in a byte they start.
 const max_bits_per_word = 56
@@ -80,27 +86,55 @@ pub inline fn write<n>(
 
 // Calls visit with the index and the codes of each vertex, in order.
 pub inline fn read<n>(buffer: Buffer<n>, visit: fn(Int, [i32; n])) {
-  widths = buffer.widths
-  stride = buffer.stride()
-  if stride > max_bits_per_word {
+  if n > max_codes_in_rows {
     for vertex in 0..buffer.count { visit(vertex, buffer.codes(vertex)) }
     return
   }
 
-  var words = [u64(0); block_size]
+  stride = buffer.stride()
+  plans = plans_for(buffer.widths)
+  var spare = [u8(0); n * max_block_bytes + window_size], codes = [u32(0); n * block_size]
   for first in 0..buffer.count by block_size {
-    size = min(block_size, buffer.count - first)
-    for i in 0..size { words[i] = load_bits(buffer.bytes, (first + i) * stride) }
-    for i in 0..size {
-      var codes = [i32(0); n], word = words[i]
-      for k in 0..n {
-        codes[k] = low_bits(word, widths[k])
-        word >>= widths[k]
-      }
+    // A window can reach past the buffer's end, so the last blocks are read from a copy.
+    rest = buffer.bytes[first / 8 * stride..]
+    reach = block_size / 8 * stride + window_size
+    if rest.size < reach { spare[..rest.size].copy_from(rest) }
+    bytes = if rest.size < reach { spare[..reach] } else { rest[..reach] }
 
-      visit(first + i, codes)
+    for group in 0..block_size / row_size {
+      for r in 0..n {
+        row = plans[r].read(bytes, 2 * group * stride + r * row_size / n * stride / 8)
+        for k in 0..row_size { codes[(group * n + r) * row_size + k] = row[k] }
+      }
+    }
+
+    for i in 0..min(block_size, buffer.count - first) {
+      var found = [i32(0); n]
+      for k in 0..n { found[k] = i32.wrap(codes[n * i + k]) }
+      visit(first + i, found)
     }
   }
+}
+
+// A group of 16 vertices has n rows of codes, and ends on a byte, so every group has the same
+// plans. A row's window starts at the byte where its first vertex does.
+inline fn plans_for<n>(widths: [Width; n]) -> [Plan; n] {
+  var plans = [Plan.new([0; row_size], [0; row_size]); n]
+  for r in 0..n {
+    skipped = r * row_size / n
+    var starts = [u32(skipped * stride_of(widths) % 8); row_size], masks = [u32(0); row_size]
+    for axis in 0..n {
+      for k in 0..row_size {
+        code = u32(r * row_size % n + k)
+        starts[k] += (code + u32(n - 1 - axis)) / u32(n) * u32(widths[axis])
+        masks[k] = if code % u32(n) == u32(axis) { u32(mask(widths[axis])) } else { masks[k] }
+      }
+    }
+
+    plans[r] = Plan.new(starts, masks)
+  }
+
+  plans
 }
 
 // Returns the codes of one vertex.

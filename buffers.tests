@@ -2,10 +2,10 @@ import random
 import ./tests/helpers { map_array }
 
 // Follows the format one bit at a time. A round trip would miss a mistake that both ends share.
-fn plain_bytes(vertices: [[i32; 3]], widths: [Width; 3]) -> List<u8> {
+fn plain_bytes<n>(vertices: [[i32; n]], widths: [Width; n]) -> List<u8> {
   var bits = List<Int>()
   for codes in vertices {
-    if widths == [0, 0, 0] { bits.push(0) }
+    if widths == [0; n] { bits.push(0) }
     for k, code in codes {
       for place in 0..widths[k] { bits.push((code >> place) & 1) }
     }
@@ -17,11 +17,11 @@ fn plain_bytes(vertices: [[i32; 3]], widths: [Width; 3]) -> List<u8> {
   bytes
 }
 
-fn expect_round_trip(vertices: [[i32; 3]], widths: [Width; 3]) {
+fn expect_round_trip<n>(vertices: [[i32; n]], widths: [Width; n]) {
   buffer = write(vertices.size, widths, i => map_array(vertices[i], code => F64(code)))
   expect buffer.bytes == plain_bytes(vertices, widths)
 
-  var seen = List<[i32; 3]>()
+  var seen = List<[i32; n]>()
   read(buffer, (i, codes) => {
     expect i == seen.size and codes == buffer.codes(i)
     seen.push(codes)
@@ -37,10 +37,19 @@ test "the format, worked by hand" {
   expect buffer.bytes == [0b011_10_101, 0b11, 0, 0, 0, 0, 0, 0, 0, 0, 0, 0]
 }
 
-test "codes of any widths read back" (widths: [Width; 3], count: u8, seed: u8) {
+fn any_codes<n>(widths: [Width; n], count: Size, seed: u8) -> List<[i32; n]> {
   var rng = random.new(seed)
-  vertices = List.filled_by(count, _ => map_array(widths, width => i32(rng.below(1 << width))))
-  expect_round_trip(vertices, widths)
+  List.filled_by(count, _ => map_array(widths, width => i32(rng.below(1 << width))))
+}
+
+test "codes of any widths read back" (widths: [Width; 3], count: u8, seed: u8) {
+  expect_round_trip(any_codes(widths, count, seed), widths)
+}
+
+test "a vertex may have any number of codes" (one: [Width; 1], two: [Width; 2], seed: u8) {
+  expect_round_trip(any_codes(one, 300, seed), one)
+  expect_round_trip(any_codes(two, 300, seed), two)
+  expect_round_trip(any_codes<7>([24; 7], 20, seed), [24; 7])
 }
 
 test "large codes read back at the edges of a block, and of a 64-bit load" {
@@ -53,7 +62,7 @@ test "large codes read back at the edges of a block, and of a 64-bit load" {
     [24, 24, 24],
   ]
   widths = layouts[each(0..6)]
-  vertices = List.filled_by(each(0, 255, 256, 257, 513), i => {
+  vertices = List.filled_by(each(0, 127, 128, 129, 255, 256, 257, 513), i => {
     map_array(widths, width => i32((-1 - i).floor_mod(1 << width)))
   })
 

@@ -49,11 +49,13 @@ pub fn pack<n>(points: [[F32; n]], tolerance: F64) -> Points<n> {
   Points { origin, step: F32(step), buffer }
 }
 
-pub fn Points.unpack<n>(self) -> List<[F32; n]> {
+pub simd fn Points.unpack<n>(self) -> List<[F32; n]> {
   claim result.size == @buffer.count
 
-  var points = List.filled(@buffer.count, [F32(0); n])
-  @unpack_into(edit points)
+  (origin, step) = (@origin, @step)
+  var points = List<[F32; n]>()
+  points.reserve_exact(@buffer.count)
+  buffers.read(@buffer, (_, offsets) => points.push(point_at(offsets, origin, step)))
   points
 }
 
@@ -62,11 +64,13 @@ pub simd fn Points.unpack_into<n>(self, edit points: [[F32; n]]) {
   require points.size == @buffer.count
 
   (origin, step) = (@origin, @step)
-  buffers.read(@buffer, (vertex, offsets) => {
-    for axis in 0..n {
-      points[vertex][axis] = origin[axis] + F32(offsets[axis]) * step
-    }
-  })
+  buffers.read(@buffer, (vertex, offsets) => { points[vertex] = point_at(offsets, origin, step) })
+}
+
+inline fn point_at<n>(offsets: [i32; n], origin: [F32; n], step: F32) -> [F32; n] {
+  var point = [F32(0); n]
+  for axis in 0..n { point[axis] = origin[axis] + F32(offsets[axis]) * step }
+  point
 }
 
 spec fn snapped(x: F32, step: F64) -> F32 { F32((F64(x) / step).round_half_even() * step) }

@@ -54,11 +54,13 @@ pub fn pack(directions: [[F32; 3]], tolerance_degrees: F64) -> Directions {
 }
 
 // Returns unit vectors.
-pub fn Directions.unpack(self) -> List<[F32; 3]> {
+pub simd fn Directions.unpack(self) -> List<[F32; 3]> {
   claim result.size == @buffer.count
 
-  var directions = List.filled(@buffer.count, [F32(0); 3])
-  @unpack_into(edit directions)
+  radius = F32(radius_for(@buffer.widths[0]))
+  var directions = List<[F32; 3]>()
+  directions.reserve_exact(@buffer.count)
+  buffers.read(@buffer, (_, codes) => directions.push(unfold(codes, radius)))
   directions
 }
 

@@ -1,0 +1,37 @@
+// Reads codes out of a stream of bits, a row of 16 at a time. With AVX-512 a row takes a load, a
+// shuffle of bytes, a shift and a mask.
+
+pub const row_size = 16
+
+// A row is read from this many bytes, whatever its codes take.
+pub const window_size = 64
+
+pub type Row = [u32; row_size]
+
+// Says where each code of a row is in its window.
+pub data Plan { sources: [u8; window_size], shifts: Row, masks: Row }
+
+// `starts` are in bits. Each code has to lie within the four bytes from the one where it starts, as
+// any of up to 25 bits does.
+pub inline fn Plan.new(starts: Row, masks: Row) -> Plan {
+  var sources = [u8(0); window_size], shifts = [u32(0); row_size]
+  for k in 0..row_size {
+    sources.store_le32(4 * k, (starts[k] >> 3) *% 0x0101_0101 +% 0x0302_0100)
+  }
+
+  for k in 0..row_size { shifts[k] = starts[k] & 7 }
+  Plan { sources, shifts, masks }
+}
+
+pub inline fn Plan.read(self, bytes: [u8], at: Size) -> Row {
+  proved require at + window_size <= bytes.size
+
+  var window = [u8(0); window_size], words = [u8(0); window_size], codes = [u32(0); row_size]
+  for k in 0..window_size { window[k] = bytes[at + k] }
+  for k in 0..window_size { words[k] = window[Int(@sources[k] & 63)] }
+  for k in 0..row_size {
+    codes[k] = (words.load_le32(4 * k) >> Int(@shifts[k] & 31)) & @masks[k]
+  }
+
+  codes
+}
