@@ -5,7 +5,6 @@ A Stet package that packs a model's positions, normals and texture coordinates i
 Add it with `stet add PATH/TO/THIS/FOLDER game/meshquant`.
 
 ```stet
-import bytes
 import game/meshquant { PackedPart, Part, Tolerances }
 
 fn main() {
@@ -27,8 +26,8 @@ fn main() {
   }
 
   for part in mesh.parts {
-    saved = bytes.encode(part)
-    loaded = bytes.try_decode<PackedPart>(saved) else panic("it was just saved")
+    saved = part.save()
+    loaded = PackedPart.load(saved) else panic("it was just saved")
     Console.print("{loaded.positions.buffer.widths} bits: {loaded.unpack().positions}")
   }
 }
@@ -45,6 +44,7 @@ fn main() {
 - **`pack`** returns the packed parts, and lists the triangles that collapsed or flipped. Those stay where they were in their parts. A part may leave out its normals or texture coordinates.
 - **A refusal** says where the fault is, as in `part 1, vertex 3: its normal has no length`. A vertex is refused if a value isn't finite, a normal is zero, or a tolerance would take more than 24 bits. A part can span at least 9.6 million tolerances, so split a larger one or loosen the tolerance. A tolerance that isn't above zero, a list of the wrong length and an index with no vertex are refused too.
 - **`part.unpack()`** returns new lists. To fill memory that you already have, call `unpack_into(edit out)` on a packed part's `positions`, `normals` or `uvs`, where `out` has an item for each vertex.
+- **`part.save()`** returns bytes, and `PackedPart.load(saved)` reads them, or returns none if it can tell that they're damaged. `bytes.encode` and `bytes.try_decode` work too, as in a saved type of your own, but they're several times slower and take more room. `load` also opens what `bytes.encode` wrote for one part, at that slower speed.
 - **Parts can be packed by separate calls,** on other cores or in a later patch. They stay sealed as long as the position tolerance is the same.
 
 ## The buffers

@@ -4,7 +4,7 @@
 // i * stride. Zeros pad them to a whole 32-bit word, and then fill two spare words, so that a
 // reader can load 64 bits wherever a code starts.
 
-import ./rows { Plan, row_size, window_size }
+import ./rows { Plan, append_bits, max_bits_per_word, row_size, window_size }
 
 // An F32 holds every integer of up to 24 bits, so a shader can convert any code without rounding.
 pub const max_width = 24
@@ -24,9 +24,6 @@ const max_block_bytes = block_size / 8 * max_width
 
 // With more codes in a vertex than the package itself uses, a row might not fit its window.
 const max_codes_in_rows = 3
-
-// This many bits fit one 64-bit word, wherever in a byte they start.
-const max_bits_per_word = 56
 
 type Word = u64 where it < 1 << max_bits_per_word
 
@@ -163,15 +160,8 @@ fn stride_of<n>(widths: [Width; n]) -> Int {
   max(1, widths.sum())
 }
 
-fn size_for<n>(count: VertexCount, widths: [Width; n]) -> Int {
+pub fn size_for<n>(count: VertexCount, widths: [Width; n]) -> Int {
   (count * stride_of(widths) + 31) / 32 * 4 + 8
-}
-
-// `last_byte` carries the unfinished byte to the next call, since loading it back would stall.
-inline fn append_bits(edit bytes: [u8], edit last_byte: u64, bit: Int, value: u64, width: Int) {
-  word = last_byte | (value << (bit & 7))
-  bytes.store_le64(bit >> 3, word)
-  last_byte = word >> (((bit & 7) + width) & ~7)
 }
 
 inline fn load_bits(bytes: [u8], bit: Int) -> u64 {

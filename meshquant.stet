@@ -17,6 +17,7 @@ import ./damage
 import ./faults { BadValue }
 import ./grid
 import ./octahedron
+import ./saving
 
 // Callers need these types from the private modules.
 pub type Width = buffers.Width
@@ -144,6 +145,16 @@ pub fn PackedPart.unpack(self) -> Part {
     uvs: @uvs?.unpack() else [],
     triangles: @triangles,
   }
+}
+
+// Returns bytes for `PackedPart.load`. They're fewer than `bytes.encode` gives, and load faster.
+pub fn PackedPart.save(self) -> List<u8> { saving.save(self) }
+
+// Loads what `save` or `bytes.encode` returned, or returns none if it's damaged in a way that
+// shows.
+pub fn PackedPart.load(saved: [u8]) -> PackedPart? {
+  rest = saved.strip_prefix(saving.magic) else return bytes.try_decode<PackedPart>(saved)
+  saving.load(rest)
 }
 
 // Refuses a part whose lists don't fit together.

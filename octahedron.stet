@@ -10,7 +10,7 @@ import ./faults { BadValue }
 import ./geometry { taxicab, widen }
 
 // Two bits hold -1, 0 and 1, which is enough for the six axes.
-const min_width = 2
+pub const min_width = 2
 
 type Width = Int where min_width <= it <= max_width
 

@@ -1,10 +1,13 @@
-// Reads codes out of a stream of bits, a row of 16 at a time. With AVX-512 a row takes a load, a
-// shuffle of bytes, a shift and a mask.
+// Writes codes to a stream of bits, and reads them back a row of 16 at a time. With AVX-512 a row
+// takes a load, a shuffle of bytes, a shift and a mask.
 
 pub const row_size = 16
 
 // A row is read from this many bytes, whatever its codes take.
 pub const window_size = 64
+
+// This many bits fit one 64-bit word, wherever in a byte they start.
+pub const max_bits_per_word = 56
 
 pub type Row = [u32; row_size]
 
@@ -34,4 +37,11 @@ pub inline fn Plan.read(self, bytes: [u8], at: Size) -> Row {
   }
 
   codes
+}
+
+// `last_byte` carries the unfinished byte to the next call, since loading it back would stall.
+pub inline fn append_bits(edit bytes: [u8], edit last_byte: u64, bit: Int, value: u64, width: Int) {
+  word = last_byte | (value << (bit & 7))
+  bytes.store_le64(bit >> 3, word)
+  last_byte = word >> (((bit & 7) + width) & ~7)
 }

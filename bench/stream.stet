@@ -2,7 +2,6 @@
 // how many rounds of all that to run. The times go to standard error, and a digest of the answers
 // to standard output, so that two builds can be compared.
 
-import bytes
 import io
 import meshquant { PackedPart, Part, Tolerances }
 import ./level
@@ -57,13 +56,12 @@ fn round(parts: [Part], edit room: Part) -> Times {
       mix(edit digest, u32(2 * found.triangle + Int(found.damage)))
     }
 
-    timed(edit times, :save, () => mesh.parts.map(part => bytes.encode(part)))
+    timed(edit times, :save, () => mesh.parts.map(part => part.save()))
   }
 
   for pass in 0..passes {
     for file in saved {
-      packed = timed(edit times, :load, () => bytes.try_decode<PackedPart>(file))
-        else panic("it was just saved")
+      packed = timed(edit times, :load, () => PackedPart.load(file)) else panic("it was just saved")
       part = timed(edit times, :unpack, () => packed.unpack())
       timed(edit times, :unpack_into, () => unpack_into(packed, edit room))
 

@@ -16,8 +16,9 @@ fn main() {
   chord = 2.0 * (tolerances.normal_degrees.to_radians() / 2.0).sin()
   var moved_to = Map<List<u32>, [F32; 3]>(), joins = 0
   for number, before in parts {
-    saved = bytes.encode(mesh.parts[number])
-    loaded = bytes.try_decode<PackedPart>(saved) else panic("a part didn't load")
+    loaded = PackedPart.load(mesh.parts[number].save()) else panic("a part didn't load")
+    check(loaded == mesh.parts[number], "a part changed as it was saved")
+    check(bytes.try_decode<PackedPart>(bytes.encode(loaded)) == loaded, "`bytes` changed a part")
     after = loaded.unpack()
     check(after.triangles == before.triangles, "the triangles changed")
 

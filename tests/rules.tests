@@ -58,7 +58,8 @@ fn expect_within_tolerances(before: Part, packed: PackedPart, tolerances: Tolera
 fn expect_plain_answers(before: Part, packed: PackedPart) {
   expect packed.positions == plain.packed_points(before.positions, packed.positions.step)
   if packed.uvs is some(uvs) { expect uvs == plain.packed_points(before.uvs, uvs.step) }
-  expect bytes.try_decode<PackedPart>(bytes.encode(packed)) == packed
+  expect PackedPart.load(packed.save()) == packed
+    and PackedPart.load(bytes.encode(packed)) == packed
 
   after = packed.unpack()
   var room = Part {

@@ -1,4 +1,5 @@
-// Parts that the first release saved still load, by themselves and inside a caller's types.
+// Parts load as they were saved. That includes those from the first release, which only had
+// `bytes.encode`, by themselves and inside a caller's types.
 
 import bytes { Bytes }
 import codec
@@ -43,6 +44,7 @@ const saved_porch = [
 test "a file from the first release loads" {
   saved = codec.from_hex(saved_porch.join("")) else panic("it's hex")
   expect bytes.try_decode<PackedPart>(saved)?.unpack() == porch
+  expect PackedPart.load(saved)?.unpack() == porch
   expect bytes.encode(as_first(packed(porch))) == saved
 }
 
@@ -61,4 +63,49 @@ test "a list of parts from the first release loads, with indices of any size" {
 test "an index with no vertex is rejected in a file from the first release" {
   broken = FirstPart { ..as_first(packed(porch)), triangles: [[0, 1, 2], [0, 3, 1]] }
   expect bytes.try_decode<PackedPart>(bytes.encode(broken)) is none
+  expect PackedPart.load(bytes.encode(broken)) is none
+}
+
+test "the format, worked by hand" {
+  hex = [
+    "4d515031 0300000000000000 0200000000000000 0700000000000000",
+    "00000000 02 a401",
+    "0000003f 00000000 00000000 0000803a 0b000c 0000000000200001000000000000000000000000",
+    "01 0808 7ffefefefe7f00000000000000000000",
+    "01 00000000 00000000 00000039 0e0e 0000000000008000200000000000000000000000",
+  ]
+
+  saved = codec.from_hex(hex.join("").replace(" ", "")) else panic("it's hex")
+  expect packed(porch).save() == saved
+  expect PackedPart.load(saved)?.unpack() == porch
+}
+
+test "a part loads whatever it leaves out, and not if it's cut short or runs on" {
+  part = packed(
+    each(
+      porch,
+      Part { ..porch, normals: [] },
+      Part { ..porch, uvs: [], triangles: [] },
+      Part { positions: [], triangles: [] },
+    )
+  )
+
+  saved = part.save()
+  expect PackedPart.load(saved) == part
+  expect PackedPart.load(concat([saved, [0]])) is none
+  for size in 0..saved.size { expect PackedPart.load(saved[..size]) is none }
+}
+
+test "a damaged file is rejected, or unpacks to lists that fit together" {
+  saved = packed(porch).save()
+  for at in 0..saved.size {
+    for change in [1, 2, 4, 8, 16, 32, 64, 128, 255] {
+      var damaged = copy saved
+      damaged[at] ^= u8(change)
+      part = PackedPart.load(damaged)?.unpack() else continue
+      count = part.positions.size
+      expect [part.normals.size, part.uvs.size].all(size => size == 0 or size == count)
+      expect part.triangles.all(corners => corners.all(vertex => vertex < count))
+    }
+  }
 }

@@ -1,0 +1,117 @@
+// Saves a part's triangles in few bytes that load quickly.
+//
+// They come in blocks of 128, apart from a shorter last one. A block has a base (a u32), a width (a
+// byte), and each index less the base in that many bits, padded to a whole byte. Triangles that are
+// near each other in a list mostly use vertices that are too, so the widths are small.
+
+import ./rows { Plan, append_bits, max_bits_per_word, row_size, window_size }
+
+const block_size = 128
+const header_bytes = 5
+const max_block_bytes = block_size * 12
+
+// An index takes a bit even if it needs none, so that a few bytes of a damaged file can't claim
+// billions of triangles. One that needs more than a row can shift takes a whole u32.
+type Width = Int where 1 <= it <= 24 or it == 32
+
+// These are indexed by the width. A row of any width ends on a byte, so one plan serves them all.
+const plans: List<Plan> = List.filled_by(33, width => {
+  var starts = [u32(0); row_size]
+  for k in 0..row_size { starts[k] = u32(k * width) }
+  Plan.new(starts, [largest_code(width); row_size])
+})
+
+pub simd fn encode(triangles: [[u32; 3]]) -> List<u8> {
+  var out = List<u8>(), codes = [u8(0); max_block_bytes + 8]
+  for first in 0..triangles.size by block_size {
+    block = triangles[first..min(first + block_size, triangles.size)]
+    (base, width) = frame_for(block)
+    var last_byte = u64(0)
+    if 3 * width <= max_bits_per_word {
+      for i, corners in block {
+        [a, b, c] = corners
+        word = u64(a - base) | (u64(b - base) << width) | (u64(c - base) << (2 * width))
+        append_bits(edit codes, edit last_byte, 3 * i * width, word, 3 * width)
+      }
+    } else {
+      for i, corners in block {
+        for k, vertex in corners {
+          append_bits(edit codes, edit last_byte, (3 * i + k) * width, u64(vertex - base), width)
+        }
+      }
+    }
+
+    out.put_le32(base)
+    out.push(u8(width))
+    out.extend(codes[..code_bytes(block.size, width)])
+  }
+
+  out
+}
+
+// Returns a block's base and width. No code of that width can take the base past the largest u32.
+inline fn frame_for(block: [[u32; 3]]) -> (u32, Width) {
+  var lowest = u32.max_value(), highest = u32(0)
+  for corners in block {
+    for vertex in corners {
+      (lowest, highest) = (min(lowest, vertex), max(highest, vertex))
+    }
+  }
+
+  width = Width.of(max(1, (highest - lowest).bit_width())) else 32
+  (min(lowest, u32.max_value() - largest_code(width)), width)
+}
+
+// Returns none unless the bytes hold exactly `count` triangles, whose vertices all exist.
+pub simd fn decode(saved: [u8], count: Size, vertex_count: Size) -> List<[u32; 3]>? {
+  claim if result is some(triangles) {
+    triangles.all(corners => corners.all(vertex => vertex < vertex_count))
+  }
+
+  if 3 * count > 8 * saved.size { return none }
+
+  var triangles = List<[u32; 3]>(), at: Size = 0, highest = u32(0)
+  var spare = [u8(0); max_block_bytes + window_size], indices = [u32(0); 3 * block_size]
+  triangles.reserve_exact(count)
+  for first in 0..count by block_size {
+    invariant triangles.all(corners => corners.all(vertex => vertex <= highest))
+
+    size = min(block_size, count - first)
+    base = try saved.le32(at)
+    width = try Width.of(try saved.get(at + 4))
+    rest = saved[at + header_bytes..]
+    if rest.size < code_bytes(size, width) { return none }
+    if base > u32.max_value() - largest_code(width) { return none }
+
+    // A window can reach past the end, so the last blocks are read from a copy.
+    reach = code_bytes(block_size, width) + window_size
+    if rest.size < reach { spare[..rest.size].copy_from(rest) }
+    codes = if rest.size < reach { spare[..reach] } else { rest[..reach] }
+
+    plan = plans[width]
+    for r in 0..3 * block_size / row_size {
+      row = plan.read(codes, 2 * r * width)
+      for k in 0..row_size { indices[r * row_size + k] = base + row[k] }
+    }
+
+    for i in 0..size {
+      invariant triangles.all(corners => corners.all(vertex => vertex <= highest))
+
+      found = [indices[3 * i], indices[3 * i + 1], indices[3 * i + 2]]
+      highest = max(highest, max(found[0], max(found[1], found[2])))
+      triangles.push(found)
+    }
+
+    at += header_bytes + code_bytes(size, width)
+  }
+
+  if at == saved.size and (triangles.is_empty() or highest < vertex_count) {
+    triangles
+  } else {
+    none
+  }
+}
+
+inline fn code_bytes(triangles: Int, width: Width) -> Int { (3 * triangles * width + 7) / 8 }
+
+inline fn largest_code(width: Int) -> u32 { u32((1 << width) - 1) }
