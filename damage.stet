@@ -1,25 +1,98 @@
 // Decides whether snapping collapsed or flipped a triangle. The answer is exact, even for a sliver.
 
+import masks
 import math { ExactSum }
 import vectors { Vec3, vec3 }
 import ./geometry { taxicab, widen }
+import ./grid
 
 // A flipped triangle's facing turned by a right angle or more.
 pub type Damage = collapsed | flipped
 
 type Corners = [[F32; 3]; 3]
 
-// Each term of the estimate below goes through seven roundings of at most 1.2e-16.
+pub data Damaged { triangle: Size, damage: Damage }
+
+// Each term of the estimate in `assess` goes through seven roundings of at most 1.2e-16.
 const relative_error = 2e-15
+
+// Each term of the one in `is_plainly_sound` goes through nine of at most 6e-8.
+const rough_relative_error: F32 = 1e-6
+
+const block_size = 128
+
+// Lists the triangles that are damaged when the points snap to a grid, which they have to fit.
+pub simd fn find(points: [[F32; 3]], triangles: [[u32; 3]], step: F32) -> List<Damaged> {
+  proved require triangles.all(corners => corners.all(vertex => vertex < points.size))
+
+  // Corners are fetched in a loop of their own, so that the loop that judges them is vectorized.
+  var found = List<Damaged>(), doubts = [u8(0); block_size]
+  var firsts = [[F32(0); 3]; block_size], seconds = [[F32(0); 3]; block_size]
+  var thirds = [[F32(0); 3]; block_size]
+  lines_per_unit = 1.0 / step
+  for first in 0..triangles.size by block_size {
+    size = min(block_size, triangles.size - first)
+    for i in 0..size {
+      [a, b, c] = triangles[first + i]
+      (firsts[i], seconds[i], thirds[i]) = (points[a], points[b], points[c])
+    }
+
+    for i in 0..size {
+      doubts[i] = u8(not is_plainly_sound([firsts[i], seconds[i], thirds[i]], lines_per_unit))
+    }
+
+    for start in 0..size by 64 {
+      var left = masks.bitmask_x64(k => doubts[start + k] != 0)
+      while left != 0 {
+        i = start + masks.first_set_bit(left)
+        left = masks.clear_first_set_bit(left)
+        if i >= size { break }
+        before = [firsts[i], seconds[i], thirds[i]]
+        if assess(before, snap(before, step)) is some(damage) {
+          found.push(Damaged { triangle: first + i, damage })
+        }
+      }
+    }
+  }
+
+  found
+}
+
+// Clears nearly every triangle but a sliver, in F32 and with no branch. It measures in steps, so an
+// edge's taxicab length is under 2^26, and snapping adds at most 3 to it. That 3 also outweighs any
+// underflow, and an overflow leaves a NaN, which clears nothing.
+inline fn is_plainly_sound(corners: Corners, lines_per_unit: F32) -> Bool {
+  p = vec3(corners[0][0], corners[0][1], corners[0][2]) * lines_per_unit
+  q = vec3(corners[1][0], corners[1][1], corners[1][2]) * lines_per_unit
+  r = vec3(corners[2][0], corners[2][1], corners[2][2]) * lines_per_unit
+  (a, b) = (q - p, r - p)
+  c = q.map(F32.round_half_even) - p.map(F32.round_half_even)
+  d = r.map(F32.round_half_even) - p.map(F32.round_half_even)
+  size = (a.x.abs() + a.y.abs() + a.z.abs() + 3.0) * (b.x.abs() + b.y.abs() + b.z.abs() + 3.0)
+  a.cross(b).dot(c.cross(d)) > rough_relative_error * size * size
+}
+
+inline fn snap(corners: Corners, step: F32) -> Corners {
+  var snapped = [[F32(0); 3]; 3]
+  for i in 0..3 {
+    for axis in 0..3 {
+      snapped[i][axis] = F32(grid.nearest_line(corners[i][axis], 1.0 / F64(step)) * F64(step))
+    }
+  }
+
+  snapped
+}
 
 // `after` has to lie within 2^24 steps on one grid, which makes its normal exact in F64. A triangle
 // that had no area before has none to lose and no side to face, so it's never damaged.
-pub inline fn assess(before: Corners, after: Corners) -> Damage? {
+inline fn assess(before: Corners, after: Corners) -> Damage? {
   (a, b) = edges(before)
   (c, d) = edges(after)
   normal = c.cross(d)
   estimate = a.cross(b).dot(normal)
-  if estimate > relative_error * taxicab(a) * taxicab(b) * taxicab(normal) { return none }
+  error = relative_error * taxicab(a) * taxicab(b) * taxicab(normal)
+  if estimate > error { return none }
+  if estimate < -error { return :flipped }
 
   assess_exactly(before, normal)
 }
@@ -33,6 +106,9 @@ fn assess_exactly(before: Corners, new_normal: Vec3<F64>) -> Damage? {
 fn has_area(corners: Corners) -> Bool {
   (a, b) = edges(corners)
   if taxicab(a.cross(b)) > relative_error * taxicab(a) * taxicab(b) { return true }
+
+  [p, q, r] = corners
+  if p == q or q == r or r == p { return false }
 
   axes = [vec3(1.0, 0.0, 0.0), vec3(0.0, 1.0, 0.0), vec3(0.0, 0.0, 1.0)]
   axes.any(axis => exact_facing(corners, axis) != 0.0)

@@ -1,3 +1,7 @@
+import random
+import ./tests/helpers { map_array }
+import ./tests/plain
+
 const upright: Corners = [[0.0, 0.0, 0.0], [4.0, 0.0, 0.0], [2.0, 1.0, 0.0]]
 
 fn with_tip(tip: [F32; 3]) -> Corners { [upright[0], upright[1], tip] }
@@ -35,4 +39,40 @@ test "rounding doesn't decide the answer" {
 
   line: Corners = [[5.0 * tiny, 15.0 * tiny, 0.0], [1.0, 3.0, 0.0], [2.0, 6.0, 0.0]]
   expect assess(line, [[0.0, 0.0, 0.0], line[1], line[2]]) is none
+}
+
+fn found_in(corners: Corners, step: F32) -> Damage? {
+  find(corners, [[0, 1, 2]], step).first()?.damage
+}
+
+// Each triangle is nearly a line, so its facing in F32 is mostly rounding.
+test "the first look never clears a damaged sliver" (seed: u32) {
+  var rng = random.new(seed)
+  for _ in 0..50 {
+    step = F32(1).ldexp(rng.below(240) - 149)
+    length = F64(step).ldexp(rng.below(23))
+    along = map_array([0; 3], _ => length * (rng.float() - 0.5))
+    blur = F64(step).ldexp(3 - rng.below(12))
+    corners: Corners = map_array([0; 3], _ => {
+      share = rng.float()
+      map_array(along, x => F32(share * x + blur * rng.float()))
+    })
+
+    expect found_in(corners, step) == plain.damage(corners, snap(corners, step))
+  }
+}
+
+test "a triangle is judged where its coordinates in steps would overflow an F32" {
+  far = F32.max_value()
+  step = F32(1).ldexp(-10)
+  expect found_in([[far, 0.0, 0.0], [far, 1.0, 0.0], [far, 0.0, 1.0]], step) is none
+  expect found_in([[far, 0.0, 0.0], [far, 1.0, 0.0], [far, 0.0, 1e-5]], step) == :collapsed
+}
+
+test "damage is found at any place in a block, and isn't carried into the next" {
+  points: List<[F32; 3]> = [upright[0], upright[1], upright[2], [2.0, 0.1, 0.0]]
+  var triangles: List<[u32; 3]> = List.filled(260, [0, 1, 2])
+  triangle = each(0, 63, 64, 127, 128, 140, 259)
+  triangles[triangle] = [0, 1, 3]
+  expect find(points, triangles, 1.0) == [Damaged { triangle, damage: :collapsed }]
 }

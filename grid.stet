@@ -85,7 +85,7 @@ fn step_for(tolerance: F64, dimensions: Int) -> F64 {
 
 // Returns the number of the nearest grid line, which can be too large for an Int. A tie goes to the
 // even line, so that a model's mirrored halves snap alike.
-inline fn nearest_line(x: F32, lines_per_unit: F64) -> F64 {
+pub inline fn nearest_line(x: F32, lines_per_unit: F64) -> F64 {
   (F64(x) * lines_per_unit).round_half_even()
 }
 

@@ -128,7 +128,14 @@ pub fn pack(parts: [Part], tolerances: Tolerances) -> PackedMesh fails Refusal {
 
     check_shape(part, number)
     packed = pack_part(part, number, tolerances)
-    mesh.damaged.append(damaged_triangles(part, number, packed.positions.unpack()))
+    for found in damage.find(part.positions, part.triangles, packed.positions.step) {
+      mesh.damaged.push(DamagedTriangle {
+        part: number,
+        triangle: found.triangle,
+        damage: found.damage,
+      })
+    }
+
     mesh.parts.push(packed)
   }
 
@@ -201,22 +208,6 @@ fn pack_part(part: Part, number: Size, tolerances: Tolerances) -> PackedPart {
   }
 
   packed
-}
-
-fn damaged_triangles(part: Part, number: Size, snapped: [[F32; 3]]) -> List<DamagedTriangle> {
-  proved require fits_together(part) and snapped.size == part.positions.size
-
-  var damaged = List<DamagedTriangle>()
-  for triangle, corners in part.triangles {
-    [a, b, c] = corners
-    before = [part.positions[a], part.positions[b], part.positions[c]]
-    after = [snapped[a], snapped[b], snapped[c]]
-    if damage.assess(before, after) is some(kind) {
-      damaged.push(DamagedTriangle { part: number, triangle, damage: kind })
-    }
-  }
-
-  damaged
 }
 
 fn refusal_for(bad: BadValue, part: Size, attribute: Attribute) -> Refusal {
