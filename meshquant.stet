@@ -18,6 +18,8 @@ import ./faults { BadValue }
 import ./grid
 import ./octahedron
 import ./saving
+import ./sharing
+import ./triangles
 
 // Callers need these types from the private modules.
 pub type Width = buffers.Width
@@ -122,13 +124,14 @@ pub fn pack(parts: [Part], tolerances: Tolerances) -> PackedMesh fails Refusal {
   if not tolerances.normal_degrees > 0.0 { fail :bad_tolerance(:normal) }
   if not tolerances.uv > 0.0 { fail :bad_tolerance(:uv) }
 
+  var size = 0
+  for part in parts { size = size.saturating_add(part.positions.size) }
+  outcomes =
+    sharing.filled_by(size, parts.size, number => pack_part(parts[number], number, tolerances))
   var mesh = PackedMesh { parts: [], damaged: [] }
-  for number, part in parts {
-    invariant mesh.parts.size == number
-
-    check_shape(part, number)
-    packed = pack_part(part, number, tolerances)
-    for found in damage.find(part.positions, part.triangles, packed.positions.step) {
+  mesh.parts.reserve_exact(parts.size)
+  for number, outcome in take outcomes {
+    for found in outcome.damaged {
       mesh.damaged.push(DamagedTriangle {
         part: number,
         triangle: found.triangle,
@@ -136,7 +139,7 @@ pub fn pack(parts: [Part], tolerances: Tolerances) -> PackedMesh fails Refusal {
       })
     }
 
-    mesh.parts.push(packed)
+    mesh.parts.push(outcome.part)
   }
 
   mesh
@@ -164,9 +167,41 @@ pub fn PackedPart.load(saved: [u8]) -> PackedPart? {
   saving.load(rest)
 }
 
-// Refuses a part whose lists don't fit together.
-fn check_shape(part: Part, number: Size) fails Refusal {
-  claim succeeds == fits_together(part)
+data Outcome { part: PackedPart, damaged: List<damage.Damaged> }
+
+// The steps are in an order that uses each list while it's still in the cache.
+fn pack_part(part: Part, number: Size, tolerances: Tolerances) -> Outcome fails Refusal {
+  proved require are_positive(tolerances)
+
+  claim if succeeds { fits_together(part) and has_same_shape(part, result.part) }
+  claim if fits_together(part) { succeeds or fails :bad_vertex(_) }
+
+  check_counts(part, number)
+  corners = triangles.checked_copy(part.triangles, part.positions.size)
+    else fail :missing_vertex(first_missing_vertex(part, number))
+
+  positions = grid.pack(part.positions, tolerances.position) catch bad {
+    fail refusal_for(bad, number, :position)
+  }
+
+  damaged = damage.find(part.positions, corners, positions.step)
+  var normals: Directions? = none, uvs: Points<2>? = none
+  if not part.normals.is_empty() {
+    normals = octahedron.pack(part.normals, tolerances.normal_degrees) catch bad {
+      fail refusal_for(bad, number, :normal)
+    }
+  }
+
+  if not part.uvs.is_empty() {
+    uvs = grid.pack(part.uvs, tolerances.uv) catch bad { fail refusal_for(bad, number, :uv) }
+  }
+
+  Outcome { part: PackedPart { positions, normals, uvs, triangles: corners }, damaged }
+}
+
+// Refuses a part whose lists of vertex data don't fit together.
+fn check_counts(part: Part, number: Size) fails Refusal {
+  claim succeeds == has_matching_counts(part)
 
   vertex_count = part.positions.size
   if vertex_count > max_vertices { fail :too_many_vertices(number) }
@@ -176,38 +211,16 @@ fn check_shape(part: Part, number: Size) fails Refusal {
       fail :wrong_count(WrongCount { part: number, attribute, count, vertex_count })
     }
   }
-
-  for triangle, corners in part.triangles {
-    for vertex in corners {
-      if vertex >= vertex_count {
-        fail :missing_vertex(MissingVertex { part: number, triangle, vertex })
-      }
-    }
-  }
 }
 
-fn pack_part(part: Part, number: Size, tolerances: Tolerances) -> PackedPart {
-  proved require fits_together(part) and are_positive(tolerances)
-
-  claim if succeeds { has_same_shape(part, result) } else { fails :bad_vertex(_) }
-
-  positions = grid.pack(part.positions, tolerances.position) catch bad {
-    fail refusal_for(bad, number, :position)
-  }
-
-  // allow(slow-guard): it's one pass over the indices, and users need the fields to be public.
-  var packed = PackedPart { positions, normals: none, uvs: none, triangles: part.triangles }
-  if not part.normals.is_empty() {
-    packed.normals = octahedron.pack(part.normals, tolerances.normal_degrees) catch bad {
-      fail refusal_for(bad, number, :normal)
+fn first_missing_vertex(part: Part, number: Size) -> MissingVertex {
+  for triangle, corners in part.triangles {
+    for vertex in corners {
+      if vertex >= part.positions.size { return MissingVertex { part: number, triangle, vertex } }
     }
   }
 
-  if not part.uvs.is_empty() {
-    packed.uvs = grid.pack(part.uvs, tolerances.uv) catch bad { fail refusal_for(bad, number, :uv) }
-  }
-
-  packed
+  panic("an index was too high")
 }
 
 fn refusal_for(bad: BadValue, part: Size, attribute: Attribute) -> Refusal {
@@ -220,13 +233,16 @@ spec fn are_positive(tolerances: Tolerances) -> Bool {
 
 // Whether a renderer could draw the part without reading past the end of a list.
 pub spec fn fits_together(part: Part) -> Bool {
+  has_matching_counts(part) and every corners in part.triangles {
+    every vertex in corners { vertex < part.positions.size }
+  }
+}
+
+spec fn has_matching_counts(part: Part) -> Bool {
   count = part.positions.size
   count <= max_vertices
     and (part.normals.size == 0 or part.normals.size == count)
     and (part.uvs.size == 0 or part.uvs.size == count)
-    and every corners in part.triangles {
-      every vertex in corners { vertex < count }
-    }
 }
 
 // Whether the two have the same triangles in the same order, and as many values of each kind.

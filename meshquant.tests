@@ -112,3 +112,13 @@ test "a damaged file is rejected, or unpacks to lists that fit together" {
     expect part.triangles.all(corners => corners.all(vertex => vertex < part.positions.size))
   }
 }
+
+// The parts are large enough to be shared among the cores.
+test "of several faults, the one in the first part is refused" {
+  var parts = List.filled(4, Part { positions: List.filled(5000, [0.0; 3]), triangles: [] })
+  parts[1].positions[4999][2] = F32.nan()
+  parts[2].triangles.push([0, 1, 5000])
+  parts[3].uvs.push([0.0, 0.0])
+  expect pack(parts, millimeter) fails :bad_vertex(BadVertex { part: 1, vertex: 4999, .. })
+  expect pack(parts[2..], millimeter) fails :missing_vertex(MissingVertex { part: 0, .. })
+}

@@ -1,8 +1,8 @@
-// Saves a part's triangles in few bytes that load quickly.
+// Checks a part's triangles, and saves them in few bytes that load quickly.
 //
-// They come in blocks of 128, apart from a shorter last one. A block has a base (a u32), a width (a
-// byte), and each index less the base in that many bits, padded to a whole byte. Triangles that are
-// near each other in a list mostly use vertices that are too, so the widths are small.
+// They're saved in blocks of 128, apart from a shorter last one. A block has a base (a u32), a
+// width (a byte), and each index less the base in that many bits, padded to a whole byte. Triangles
+// that are near each other in a list mostly use vertices that are too, so the widths are small.
 
 import ./rows { Plan, append_bits, max_bits_per_word, row_size, window_size }
 
@@ -20,6 +20,29 @@ const plans: List<Plan> = List.filled_by(33, width => {
   for k in 0..row_size { starts[k] = u32(k * width) }
   Plan.new(starts, [largest_code(width); row_size])
 })
+
+// Returns a copy of the triangles, unless they name a vertex that doesn't exist.
+pub simd fn checked_copy(triangles: [[u32; 3]], vertex_count: Size) -> List<[u32; 3]>? {
+  claim if result is some(copied) {
+    copied.all(corners => corners.all(vertex => vertex < vertex_count))
+  }
+
+  claim if result is some(copied) { copied == triangles }
+  claim if triangles.all(corners => corners.all(vertex => vertex < vertex_count)) {
+    result is not none
+  }
+
+  var copied = List<[u32; 3]>(), highest = u32(0)
+  copied.reserve_exact(triangles.size)
+  for found in triangles {
+    invariant copied.all(corners => corners.all(vertex => vertex <= highest))
+
+    highest = max(highest, max(found[0], max(found[1], found[2])))
+    copied.push(found)
+  }
+
+  if copied.is_empty() or highest < vertex_count { copied } else { none }
+}
 
 pub simd fn encode(triangles: [[u32; 3]]) -> List<u8> {
   var out = List<u8>(), codes = [u8(0); max_block_bytes + 8]
