@@ -81,19 +81,21 @@ pub inline fn write<n>(
   Buffer { count, widths, bytes }
 }
 
-// Calls visit with the index and the codes of each vertex, in order.
-pub inline fn read<n>(buffer: Buffer<n>, visit: fn(Int, [i32; n])) {
+// Calls visit with the codes of `count` vertices from `start` on, which it numbers from 0.
+pub inline fn read<n>(buffer: Buffer<n>, start: Size, count: Size, visit: fn(Int, [i32; n])) {
+  require start % 8 == 0, start + count <= buffer.count
+
   if n > max_codes_in_rows {
-    for vertex in 0..buffer.count { visit(vertex, buffer.codes(vertex)) }
+    for i in 0..count { visit(i, buffer.codes(start + i)) }
     return
   }
 
   stride = buffer.stride()
   plans = plans_for(buffer.widths)
   var spare = [u8(0); n * max_block_bytes + window_size], codes = [u32(0); n * block_size]
-  for first in 0..buffer.count by block_size {
+  for first in 0..count by block_size {
     // A window can reach past the buffer's end, so the last blocks are read from a copy.
-    rest = buffer.bytes[first / 8 * stride..]
+    rest = buffer.bytes[(start + first) / 8 * stride..]
     reach = block_size / 8 * stride + window_size
     if rest.size < reach { spare[..rest.size].copy_from(rest) }
     bytes = if rest.size < reach { spare[..reach] } else { rest[..reach] }
@@ -105,7 +107,7 @@ pub inline fn read<n>(buffer: Buffer<n>, visit: fn(Int, [i32; n])) {
       }
     }
 
-    for i in 0..min(block_size, buffer.count - first) {
+    for i in 0..min(block_size, count - first) {
       var found = [i32(0); n]
       for k in 0..n { found[k] = i32.wrap(codes[n * i + k]) }
       visit(first + i, found)

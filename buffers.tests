@@ -22,7 +22,7 @@ fn expect_round_trip<n>(vertices: [[i32; n]], widths: [Width; n]) {
   expect buffer.bytes == plain_bytes(vertices, widths)
 
   var seen = List<[i32; n]>()
-  read(buffer, (i, codes) => {
+  read(buffer, 0, buffer.count, (i, codes) => {
     expect i == seen.size and codes == buffer.codes(i)
     seen.push(codes)
   })

@@ -7,6 +7,7 @@
 
 import ./buffers { Buffer, Width, max_code, max_vertices }
 import ./faults { BadValue }
+import ./sharing
 
 // Every F32 is a multiple of the finest step. The largest F32 is a multiple of the coarsest, so
 // nothing snaps to infinity.
@@ -55,16 +56,29 @@ pub simd fn Points.unpack<n>(self) -> List<[F32; n]> {
   (origin, step) = (@origin, @step)
   var points = List<[F32; n]>()
   points.reserve_exact(@buffer.count)
-  buffers.read(@buffer, (_, offsets) => points.push(point_at(offsets, origin, step)))
+  buffers.read(
+    @buffer,
+    0,
+    @buffer.count,
+    (_, offsets) => points.push(point_at(offsets, origin, step)),
+  )
   points
 }
 
 // Unpacks into memory that the caller already has.
-pub simd fn Points.unpack_into<n>(self, edit points: [[F32; n]]) {
+pub fn Points.unpack_into<n>(self, edit points: [[F32; n]]) {
   require points.size == @buffer.count
 
+  sharing.chunks(edit points, (start, edit chunk) => @unpack_from(start, edit chunk))
+}
+
+simd fn Points.unpack_from<n>(self, start: Size, edit points: [[F32; n]]) {
+  require start % 8 == 0, start + points.size <= @buffer.count
+
   (origin, step) = (@origin, @step)
-  buffers.read(@buffer, (vertex, offsets) => { points[vertex] = point_at(offsets, origin, step) })
+  buffers.read(@buffer, start, points.size, (vertex, offsets) => {
+    points[vertex] = point_at(offsets, origin, step)
+  })
 }
 
 inline fn point_at<n>(offsets: [i32; n], origin: [F32; n], step: F32) -> [F32; n] {

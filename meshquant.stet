@@ -149,12 +149,17 @@ pub fn PackedPart.unpack(self) -> Part {
   claim never panics
   claim has_same_shape(result, self) and fits_together(result)
 
-  Part {
-    positions: @positions.unpack(),
-    normals: @normals?.unpack() else [],
-    uvs: @uvs?.unpack() else [],
-    triangles: @triangles,
-  }
+  (positions, (normals, uvs)) = @unpack_vertices()
+  Part { positions, normals, uvs, triangles: @triangles }
+}
+
+fn PackedPart.unpack_vertices(self) -> (List<[F32; 3]>, (List<[F32; 3]>, List<[F32; 2]>)) {
+  size = @positions.buffer.count
+  sharing.both(
+    size,
+    () => @positions.unpack(),
+    () => sharing.both(size, () => @normals?.unpack() else [], () => @uvs?.unpack() else []),
+  )
 }
 
 // Returns bytes for `PackedPart.load`. They're fewer than `bytes.encode` gives, and load faster.

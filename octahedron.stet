@@ -8,6 +8,7 @@ import vectors { Vec3, vec3 }
 import ./buffers { Buffer, max_vertices, max_width }
 import ./faults { BadValue }
 import ./geometry { taxicab, widen }
+import ./sharing
 
 // Two bits hold -1, 0 and 1, which is enough for the six axes.
 pub const min_width = 2
@@ -60,16 +61,24 @@ pub simd fn Directions.unpack(self) -> List<[F32; 3]> {
   radius = F32(radius_for(@buffer.widths[0]))
   var directions = List<[F32; 3]>()
   directions.reserve_exact(@buffer.count)
-  buffers.read(@buffer, (_, codes) => directions.push(unfold(codes, radius)))
+  buffers.read(@buffer, 0, @buffer.count, (_, codes) => directions.push(unfold(codes, radius)))
   directions
 }
 
 // Unpacks into memory that the caller already has.
-pub simd fn Directions.unpack_into(self, edit directions: [[F32; 3]]) {
+pub fn Directions.unpack_into(self, edit directions: [[F32; 3]]) {
   require directions.size == @buffer.count
 
+  sharing.chunks(edit directions, (start, edit chunk) => @unpack_from(start, edit chunk))
+}
+
+simd fn Directions.unpack_from(self, start: Size, edit directions: [[F32; 3]]) {
+  require start % 8 == 0, start + directions.size <= @buffer.count
+
   radius = F32(radius_for(@buffer.widths[0]))
-  buffers.read(@buffer, (vertex, codes) => { directions[vertex] = unfold(codes, radius) })
+  buffers.read(@buffer, start, directions.size, (vertex, codes) => {
+    directions[vertex] = unfold(codes, radius)
+  })
 }
 
 simd fn write_codes(directions: [[F32; 3]], width: Width) -> Directions {

@@ -15,6 +15,7 @@ import ./buffers { Buffer, VertexCount, Width }
 import ./grid { Points }
 import ./meshquant { PackedPart }
 import ./octahedron { Directions }
+import ./sharing
 import ./triangles
 
 // What `bytes.encode` returns for a record never starts with an ASCII letter.
@@ -26,19 +27,20 @@ const max_header_bytes = 66
 data Damaged {}
 
 pub fn save(part: PackedPart) -> List<u8> {
-  indices = triangles.encode(part.triangles)
+  pieces = triangles.encode_in_pieces(part.triangles)
+  index_bytes = pieces.sum(piece => piece.size)
   vertex_bytes = part.positions.buffer.bytes.size
     + (part.normals?.buffer.bytes.size else 0)
     + (part.uvs?.buffer.bytes.size else 0)
 
   var out = List<u8>()
-  out.reserve_exact(max_header_bytes + indices.size + vertex_bytes)
+  out.reserve_exact(max_header_bytes + index_bytes + vertex_bytes)
   out.extend(magic)
-  for count in [part.positions.buffer.count, part.triangles.size, indices.size] {
+  for count in [part.positions.buffer.count, part.triangles.size, index_bytes] {
     out.put_le_i64(count)
   }
 
-  out.extend(indices)
+  for piece in pieces { out.extend(piece) }
   put_points(edit out, part.positions)
   out.push(u8(part.normals is not none))
   if part.normals is some(normals) { put_buffer(edit out, normals.buffer) }
@@ -71,13 +73,29 @@ fn get_part(edit input: Cursor) -> PackedPart {
   index_bytes = get_size(edit input)
   indices = input.bytes(index_bytes)
 
+  rest = input.rest
+  (decoded, vertices) = sharing.both(
+    count,
+    () => triangles.decode(indices, triangle_count, count),
+    () => get_vertices(rest, count),
+  )
+  checked = take decoded else fail Damaged {}
+  Vertices { positions, normals, uvs } = take vertices
+  if checked.vertex_count != positions.buffer.count { panic("both have the header's count") }
+  PackedPart { positions, normals, uvs, triangles: take checked.triangles }
+}
+
+data Vertices { positions: Points<3>, normals: Directions?, uvs: Points<2>? }
+  where normals is not some(stored) or stored.buffer.count == positions.buffer.count,
+    uvs is not some(stored) or stored.buffer.count == positions.buffer.count
+
+fn get_vertices(saved: [u8], count: VertexCount) -> Vertices {
+  var input = cursor.new(saved)
   positions = get_points<3>(edit input, count)
   normals: Directions? = if get_flag(edit input) { get_directions(edit input, count) } else { none }
   uvs: Points<2>? = if get_flag(edit input) { get_points<2>(edit input, count) } else { none }
   if not input.is_at_end() { fail Damaged {} }
-
-  corners = triangles.decode(indices, triangle_count, count) else fail Damaged {}
-  PackedPart { positions, normals, uvs, triangles: corners }
+  Vertices { positions, normals, uvs }
 }
 
 fn get_points<n>(edit input: Cursor, count: VertexCount) -> Points<n> {

@@ -5,8 +5,10 @@
 // that are near each other in a list mostly use vertices that are too, so the widths are small.
 
 import ./rows { Plan, append_bits, max_bits_per_word, row_size, window_size }
+import ./sharing
 
 const block_size = 128
+const piece_size = 32 * block_size
 const header_bytes = 5
 const max_block_bytes = block_size * 12
 
@@ -20,6 +22,10 @@ const plans: List<Plan> = List.filled_by(33, width => {
   for k in 0..row_size { starts[k] = u32(k * width) }
   Plan.new(starts, [largest_code(width); row_size])
 })
+
+// With this rule in a type, PackedPart's own needs no second pass over the indices.
+pub data Checked { triangles: List<[u32; 3]>, vertex_count: Size }
+  where triangles.all(corners => corners.all(vertex => vertex < vertex_count))
 
 // Returns a copy of the triangles, unless they name a vertex that doesn't exist.
 pub simd fn checked_copy(triangles: [[u32; 3]], vertex_count: Size) -> List<[u32; 3]>? {
@@ -44,7 +50,14 @@ pub simd fn checked_copy(triangles: [[u32; 3]], vertex_count: Size) -> List<[u32
   if copied.is_empty() or highest < vertex_count { copied } else { none }
 }
 
-pub simd fn encode(triangles: [[u32; 3]]) -> List<u8> {
+// Returns the saved bytes in pieces, which can be made on different cores.
+pub fn encode_in_pieces(triangles: [[u32; 3]]) -> List<List<u8>> {
+  sharing.filled_by(triangles.size, triangles.size.ceil_div(piece_size), k => {
+    encode(triangles.chunk_up_to(k, piece_size))
+  })
+}
+
+simd fn encode(triangles: [[u32; 3]]) -> List<u8> {
   var out = List<u8>(), codes = [u8(0); max_block_bytes + 8]
   for first in 0..triangles.size by block_size {
     block = triangles[first..min(first + block_size, triangles.size)]
@@ -86,11 +99,7 @@ inline fn frame_for(block: [[u32; 3]]) -> (u32, Width) {
 }
 
 // Returns none unless the bytes hold exactly `count` triangles, whose vertices all exist.
-pub simd fn decode(saved: [u8], count: Size, vertex_count: Size) -> List<[u32; 3]>? {
-  claim if result is some(triangles) {
-    triangles.all(corners => corners.all(vertex => vertex < vertex_count))
-  }
-
+pub simd fn decode(saved: [u8], count: Size, vertex_count: Size) -> Checked? {
   if 3 * count > 8 * saved.size { return none }
 
   var triangles = List<[u32; 3]>(), at: Size = 0, highest = u32(0)
@@ -128,11 +137,8 @@ pub simd fn decode(saved: [u8], count: Size, vertex_count: Size) -> List<[u32; 3
     at += header_bytes + code_bytes(size, width)
   }
 
-  if at == saved.size and (triangles.is_empty() or highest < vertex_count) {
-    triangles
-  } else {
-    none
-  }
+  if at != saved.size or (highest >= vertex_count and not triangles.is_empty()) { return none }
+  Checked { triangles, vertex_count }
 }
 
 inline fn code_bytes(triangles: Int, width: Width) -> Int { (3 * triangles * width + 7) / 8 }

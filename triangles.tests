@@ -43,26 +43,26 @@ test "indices of any size and spread read back" (seed: u32) {
 
   saved = encode(triangles)
   expect saved == plain_bytes(triangles)
-  expect decode(saved, triangles.size, any_vertex) == triangles
+  expect decode(saved, triangles.size, any_vertex)?.triangles == triangles
 }
 
 test "every width reads back, in a whole block and in a short one" {
   top = u32((1 << each(0..=32)) - 1)
   triangles = List.filled_by(each(1, 128, 131), i => [top, u32(i) & top, top / u32(i + 1)])
   expect encode(triangles) == plain_bytes(triangles)
-  expect decode(encode(triangles), triangles.size, any_vertex) == triangles
+  expect decode(encode(triangles), triangles.size, any_vertex)?.triangles == triangles
 }
 
 test "an index with no vertex is rejected wherever it is" {
   var triangles: List<[u32; 3]> = List.filled(150, [0, 1, 2])
   triangles[each(0, 17, 127, 128, 149)][each(0..3)] = 3
-  expect decode(encode(triangles), 150, 4) == triangles
+  expect decode(encode(triangles), 150, 4)?.triangles == triangles
   expect decode(encode(triangles), 150, 3) is none
 }
 
 test "a block or a count that makes no sense is rejected" {
-  expect decode([], 0, 0) == []
-  expect decode([0, 0, 0, 0, 1, 0b010], 1, 2) == [[0, 1, 0]]
+  expect decode([], 0, 0)?.triangles == []
+  expect decode([0, 0, 0, 0, 1, 0b010], 1, 2)?.triangles == [[0, 1, 0]]
   expect decode([0, 0, 0, 0, 1, 0b010], each(0, 3, 1 << 50), 2) is none
   expect decode([0, 0, 0, 0, 1, 0b010, 0], 1, 2) is none
   expect decode([0, 0, 0, 0, 0], 1, 2) is none

@@ -158,6 +158,22 @@ test "a small copy of the benchmark's level keeps the rules" {
   expect Damage.all.all(kind => mesh.damaged.any(found => found.damage == kind))
 }
 
+// A test runs on one core, but still cuts the work into the same pieces. test/large.stet has
+// threads.
+test "a part that's large enough to be shared among cores gives the plain answers" {
+  set_time_limit(120s)
+  var rng = random.new(1)
+  count = 21_003
+  part = Part {
+    positions: List.filled_by(count, _ => map_array([0; 3], _ => F32(awkward_number(edit rng)))),
+    normals: List.filled_by(count, _ => any_normal(edit rng)),
+    uvs: List.filled_by(count, _ => [F32(rng.float()), F32(rng.float())]),
+    triangles: List.filled_by(count, i => map_array([0; 3], _ => u32(rng.below(i + 1)))),
+  }
+
+  expect_plain_answers(part, meshquant.pack([part], Tolerances { position: 0.001 }).parts[0])
+}
+
 data Vertex { position: [F32; 3], normal: [F32; 3], uv: [F32; 2] }
 
 // A step is never less than 0.57 of the tolerance, so 24 bits span at least 9.6 million tolerances.
