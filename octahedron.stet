@@ -129,7 +129,15 @@ inline fn unfold(codes: [i32; 2], radius: F32) -> [F32; 3] {
   x = if u < 0.0 { u + depth } else { u - depth }
   y = if v < 0.0 { v + depth } else { v - depth }
   length = (x * x + y * y + z * z).sqrt()
-  [x / length, y / length, z / length]
+  inverse = 1.0 / length
+  [divide(x, length, inverse), divide(y, length, inverse), divide(z, length, inverse)]
+}
+
+// Returns exactly a / b, by correcting a product with its remainder (Markstein's method). The
+// divider is what limits unpacking, and this way three quotients use it once.
+inline fn divide(a: F32, b: F32, inverse: F32) -> F32 {
+  guess = a * inverse
+  (-guess).mul_add(b, a).mul_add(inverse, guess)
 }
 
 fn angle_between(a: [F32; 3], b: [F32; 3]) -> F64 {

@@ -1,3 +1,7 @@
+import random
+import ./tests/helpers { map_array }
+import ./tests/plain
+
 test "codes, worked by hand" {
   expect fold([0.0, 0.0, 1.0], 7.0) == [7, 7]
   expect fold([1.0, -2.0, 4.0], 7.0) == [8, 5]
@@ -67,4 +71,29 @@ test "a tolerance too fine for 24 bits refuses only a vector that misses it" {
   }
 
   expect pack([[0.0, 1.0, 0.0]], 1e-7).unpack() == [[0.0, 1.0, 0.0]]
+}
+
+// These include the codes that only a damaged file has.
+test "every pair of narrow codes unpacks to the plain version's bits" {
+  width: Width = each(min_width..=8)
+  buffer = buffers.write<2>(1 << (2 * width), [width, width], i => {
+    [F64(i >> width), F64(i % (1 << width))]
+  })
+
+  directions = Directions { buffer }
+  for vertex, normal in directions.unpack() {
+    expected = plain.normal(directions, vertex)
+    expect map_array(normal, x => x.bits()) == map_array(expected, x => x.bits())
+  }
+}
+
+test "dividing by way of the inverse rounds as division does" (seed: u32) {
+  var rng = random.new(seed)
+  for _ in 0..500 {
+    a = F32(rng.below(1 << 24) - (1 << 23))
+
+    // A divisor whose bits are nearly all ones has the least exact inverse.
+    b = F32((1 << 24) - 1 - rng.below(1 << rng.below(24))).ldexp(-rng.below(24))
+    expect divide(a, b, 1.0 / b).bits() == (a / b).bits()
+  }
 }
