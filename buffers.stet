@@ -22,6 +22,9 @@ pub type VertexCount = Int where 0 <= it <= max_vertices
 const block_size = 128
 const max_block_bytes = block_size / 8 * max_width
 
+// A store to memory that isn't in the cache waits for it, so it's fetched this many items early.
+const lookahead = block_size
+
 // With more codes in a vertex than the package itself uses, a row might not fit its window.
 const max_codes_in_rows = 3
 
@@ -81,38 +84,86 @@ pub inline fn write<n>(
   Buffer { count, widths, bytes }
 }
 
-// Calls visit with the codes of `count` vertices from `start` on, which it numbers from 0.
-pub inline fn read<n>(buffer: Buffer<n>, start: Size, count: Size, visit: fn(Int, [i32; n])) {
-  require start % 8 == 0, start + count <= buffer.count
+// Returns a new list of convert(codes) for each vertex. It's never filled with zeros first.
+pub inline fn read<n, T: Plain>(buffer: Buffer<n>, convert: fn([i32; n]) -> T) -> List<T> {
+  claim result.size == buffer.count
 
-  if n > max_codes_in_rows {
-    for i in 0..count { visit(i, buffer.codes(start + i)) }
-    return
-  }
-
-  stride = buffer.stride()
   plans = plans_for(buffer.widths)
-  var spare = [u8(0); n * max_block_bytes + window_size], codes = [u32(0); n * block_size]
-  for first in 0..count by block_size {
-    // A window can reach past the buffer's end, so the last blocks are read from a copy.
-    rest = buffer.bytes[(start + first) / 8 * stride..]
-    reach = block_size / 8 * stride + window_size
-    if rest.size < reach { spare[..rest.size].copy_from(rest) }
-    bytes = if rest.size < reach { spare[..reach] } else { rest[..reach] }
+  var items = List<T>(), codes = [u32(0); n * block_size]
+  items.reserve_exact(buffer.count)
+  for first in 0..buffer.count by block_size {
+    read_block(buffer, plans, first, edit codes, i => items.prefetch(first + i + lookahead))
+    for i in 0..min(block_size, buffer.count - first) { items.push(convert(codes_at<n>(codes, i))) }
+  }
 
-    for group in 0..block_size / row_size {
-      for r in 0..n {
-        row = plans[r].read(bytes, 2 * group * stride + r * row_size / n * stride / 8)
-        for k in 0..row_size { codes[(group * n + r) * row_size + k] = row[k] }
-      }
-    }
+  items
+}
 
-    for i in 0..min(block_size, count - first) {
-      var found = [i32(0); n]
-      for k in 0..n { found[k] = i32.wrap(codes[n * i + k]) }
-      visit(first + i, found)
+// Sets the items to convert(codes) for the vertices from `start` on.
+pub inline fn read_into<n, T: Plain>(
+  buffer: Buffer<n>,
+  start: Size,
+  edit items: [T],
+  convert: fn([i32; n]) -> T,
+) {
+  require start % 8 == 0, start + items.size <= buffer.count
+
+  plans = plans_for(buffer.widths)
+  var codes = [u32(0); n * block_size]
+  for first in 0..items.size by block_size {
+    read_block(buffer, plans, start + first, edit codes, i => items.prefetch(first + i + lookahead))
+    for i in 0..min(block_size, items.size - first) {
+      items[first + i] = convert(codes_at<n>(codes, i))
     }
   }
+}
+
+// Reads the codes of a block of vertices. Along the way it calls `prefetch` with a vertex's place
+// in the block, often enough to cover each cache line of what the block will unpack to.
+inline fn read_block<n>(
+  buffer: Buffer<n>,
+  plans: [Plan; n],
+  first: Size,
+  edit codes: [u32; n * block_size],
+  prefetch: fn(Int),
+) {
+  stride = buffer.stride()
+  rest = buffer.bytes[first / 8 * stride..]
+  reach = block_size / 8 * stride + window_size
+  if n > max_codes_in_rows {
+    for i in 0..min(block_size, buffer.count - first) {
+      for k, code in buffer.codes(first + i) { codes[n * i + k] = u32(code) }
+    }
+  } else if rest.size >= reach {
+    read_rows(rest, plans, stride, edit codes, i => prefetch(i))
+  } else {
+    // A window can reach past the buffer's end, so the last blocks are read from a copy.
+    var padded = [u8(0); n * max_block_bytes + window_size]
+    padded[..rest.size].copy_from(rest)
+    read_rows(padded, plans, stride, edit codes, _ => {})
+  }
+}
+
+inline fn read_rows<n>(
+  bytes: [u8],
+  plans: [Plan; n],
+  stride: Int,
+  edit codes: [u32; n * block_size],
+  prefetch: fn(Int),
+) {
+  for group in 0..block_size / row_size {
+    for line in 0..3 { prefetch(group * row_size + line * row_size / 3) }
+    for r in 0..n {
+      row = plans[r].read(bytes, 2 * group * stride + r * row_size / n * stride / 8)
+      for k in 0..row_size { codes[(group * n + r) * row_size + k] = row[k] }
+    }
+  }
+}
+
+inline fn codes_at<n>(codes: [u32; n * block_size], i: Int) -> [i32; n] {
+  var found = [i32(0); n]
+  for k in 0..n { found[k] = i32.wrap(codes[n * i + k]) }
+  found
 }
 
 // A group of 16 vertices has n rows of codes, and ends on a byte, so every group has the same

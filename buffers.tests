@@ -21,13 +21,13 @@ fn expect_round_trip<n>(vertices: [[i32; n]], widths: [Width; n]) {
   buffer = write(vertices.size, widths, i => map_array(vertices[i], code => F64(code)))
   expect buffer.bytes == plain_bytes(vertices, widths)
 
-  var seen = List<[i32; n]>()
-  read(buffer, 0, buffer.count, (i, codes) => {
-    expect i == seen.size and codes == buffer.codes(i)
-    seen.push(codes)
-  })
+  expect read(buffer, codes => codes) == vertices
+  for i, codes in vertices { expect buffer.codes(i) == codes }
 
-  expect seen == vertices
+  start = vertices.size / 16 * 8
+  var later = List.filled(vertices.size - start, [i32(-1); n])
+  read_into(buffer, start, edit later, codes => codes)
+  expect later == vertices[start..]
 }
 
 test "the format, worked by hand" {

@@ -54,15 +54,7 @@ pub simd fn Points.unpack<n>(self) -> List<[F32; n]> {
   claim result.size == @buffer.count
 
   (origin, step) = (@origin, @step)
-  var points = List<[F32; n]>()
-  points.reserve_exact(@buffer.count)
-  buffers.read(
-    @buffer,
-    0,
-    @buffer.count,
-    (_, offsets) => points.push(point_at(offsets, origin, step)),
-  )
-  points
+  buffers.read(@buffer, offsets => point_at(offsets, origin, step))
 }
 
 // Unpacks into memory that the caller already has.
@@ -76,9 +68,7 @@ simd fn Points.unpack_from<n>(self, start: Size, edit points: [[F32; n]]) {
   require start % 8 == 0, start + points.size <= @buffer.count
 
   (origin, step) = (@origin, @step)
-  buffers.read(@buffer, start, points.size, (vertex, offsets) => {
-    points[vertex] = point_at(offsets, origin, step)
-  })
+  buffers.read_into(@buffer, start, edit points, offsets => point_at(offsets, origin, step))
 }
 
 inline fn point_at<n>(offsets: [i32; n], origin: [F32; n], step: F32) -> [F32; n] {

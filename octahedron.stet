@@ -59,10 +59,7 @@ pub simd fn Directions.unpack(self) -> List<[F32; 3]> {
   claim result.size == @buffer.count
 
   radius = F32(radius_for(@buffer.widths[0]))
-  var directions = List<[F32; 3]>()
-  directions.reserve_exact(@buffer.count)
-  buffers.read(@buffer, 0, @buffer.count, (_, codes) => directions.push(unfold(codes, radius)))
-  directions
+  buffers.read(@buffer, codes => unfold(codes, radius))
 }
 
 // Unpacks into memory that the caller already has.
@@ -76,9 +73,7 @@ simd fn Directions.unpack_from(self, start: Size, edit directions: [[F32; 3]]) {
   require start % 8 == 0, start + directions.size <= @buffer.count
 
   radius = F32(radius_for(@buffer.widths[0]))
-  buffers.read(@buffer, start, directions.size, (vertex, codes) => {
-    directions[vertex] = unfold(codes, radius)
-  })
+  buffers.read_into(@buffer, start, edit directions, codes => unfold(codes, radius))
 }
 
 simd fn write_codes(directions: [[F32; 3]], width: Width) -> Directions {

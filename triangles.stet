@@ -9,6 +9,7 @@ import ./sharing
 
 const block_size = 128
 const piece_size = 32 * block_size
+const lookahead = block_size
 const header_bytes = 5
 const max_block_bytes = block_size * 12
 
@@ -122,6 +123,7 @@ pub simd fn decode(saved: [u8], count: Size, vertex_count: Size) -> Checked? {
 
     plan = plans[width]
     for r in 0..3 * block_size / row_size {
+      triangles.prefetch(first + lookahead + r * row_size / 3)
       row = plan.read(codes, 2 * r * width)
       for k in 0..row_size { indices[r * row_size + k] = base + row[k] }
     }
