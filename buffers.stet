@@ -4,7 +4,7 @@
 // i * stride. Zeros pad them to a whole 32-bit word, and then fill two spare words, so that a
 // reader can load 64 bits wherever a code starts.
 
-import ./rows { Plan, append_bits, max_bits_per_word, row_size, window_size }
+import ./rows { Plan, Word, append_bits, max_bits_per_word, row_size, window_size }
 
 // An F32 holds every integer of up to 24 bits, so a shader can convert any code without rounding.
 pub const max_width = 24
@@ -28,8 +28,6 @@ const lookahead = block_size
 // With more codes in a vertex than the package itself uses, a row might not fit its window.
 const max_codes_in_rows = 3
 
-type Word = u64 where it < 1 << max_bits_per_word
-
 pub data Buffer<n> { count: VertexCount, widths: [Width; n], bytes: List<u8> }
   where bytes.size == size_for(count, widths)
 
@@ -37,7 +35,7 @@ pub data Buffer<n> { count: VertexCount, widths: [Width; n], bytes: List<u8> }
 pub inline fn write<n>(
   count: VertexCount,
   widths: [Width; n],
-  codes_of: fn(Int) -> [F64; n],
+  codes_of: fn(Int) -> [F32; n],
 ) -> Buffer<n> {
   claim result.count == count and result.widths == widths
 
@@ -61,24 +59,21 @@ pub inline fn write<n>(
 
     // A panic inside this loop would keep it from being vectorized. So it forces each code to fit,
     // and panics afterward if that changed any.
-    var misfits = 0
+    var misfits = u32(0)
     for i in 0..size {
       wholes = codes_of(first + i)
-      var word: Word = 0, start = 0
+      var codes = [u32(0); n]
       for k in 0..n {
-        code = i32(wholes[k].to_int_clamped(0, max_code)) & mask(widths[k])
-        misfits |= Int(F64(code) != wholes[k])
-        word |= u64(code) << start
-        start += widths[k]
+        code = i32(wholes[k].to_int_clamped(0, 1 << max_width)) & mask(widths[k])
+        misfits |= u32(F32(code) != wholes[k])
+        codes[k] = u32(code)
       }
 
-      words[i] = word
+      words[i] = rows.join(codes, k => widths[k])
     }
 
     if misfits != 0 { panic("each code fits its width") }
-    for i in 0..size {
-      append_bits(edit bytes, edit last_byte, (first + i) * stride, words[i], stride)
-    }
+    rows.write(edit bytes[first / 8 * stride..], words[..size], stride)
   }
 
   Buffer { count, widths, bytes }

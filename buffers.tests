@@ -18,7 +18,7 @@ fn plain_bytes<n>(vertices: [[i32; n]], widths: [Width; n]) -> List<u8> {
 }
 
 fn expect_round_trip<n>(vertices: [[i32; n]], widths: [Width; n]) {
-  buffer = write(vertices.size, widths, i => map_array(vertices[i], code => F64(code)))
+  buffer = write(vertices.size, widths, i => map_array(vertices[i], code => F32(code)))
   expect buffer.bytes == plain_bytes(vertices, widths)
 
   expect read(buffer, codes => codes) == vertices
@@ -31,7 +31,7 @@ fn expect_round_trip<n>(vertices: [[i32; n]], widths: [Width; n]) {
 }
 
 test "the format, worked by hand" {
-  vertices: [[F64; 2]; 2] = [[5.0, 2.0], [3.0, 3.0]]
+  vertices: [[F32; 2]; 2] = [[5.0, 2.0], [3.0, 3.0]]
   buffer = write<2>(2, [3, 2], i => vertices[i])
   expect buffer.stride() == 5
   expect buffer.bytes == [0b011_10_101, 0b11, 0, 0, 0, 0, 0, 0, 0, 0, 0, 0]

@@ -136,9 +136,9 @@ simd fn write_offsets<n>(
   claim result.count == points.size
 
   buffers.write(points.size, widths, vertex => {
-    var offsets = [0.0; n]
+    var offsets = [F32(0); n]
     for axis in 0..n {
-      offsets[axis] = nearest_line(points[vertex][axis], lines_per_unit) - origin_lines[axis]
+      offsets[axis] = F32(nearest_line(points[vertex][axis], lines_per_unit) - origin_lines[axis])
     }
 
     offsets

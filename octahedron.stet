@@ -92,14 +92,14 @@ fn radius_for(width: Width) -> Int { (1 << (width - 1)) - 1 }
 // is at least radius / sqrt(3) from the center, and the angle is at most the ratio of the two.
 fn worst_angle(width: Width) -> F64 { F64(2).sqrt() / F64(radius_for(width)) + rounding_angle }
 
-inline fn fold(direction: [F32; 3], radius: F64) -> [F64; 2] {
+inline fn fold(direction: [F32; 3], radius: F64) -> [F32; 2] {
   signed = widen(direction)
   point = nearest_whole_point(signed.abs() * (radius / taxicab(signed)), radius)
   u = if signed.z < 0.0 { radius - point.y } else { point.x }
   v = if signed.z < 0.0 { radius - point.x } else { point.y }
   [
-    if signed.x < 0.0 { radius - u } else { radius + u },
-    if signed.y < 0.0 { radius - v } else { radius + v },
+    F32(if signed.x < 0.0 { radius - u } else { radius + u }),
+    F32(if signed.y < 0.0 { radius - v } else { radius + v }),
   ]
 }
 

@@ -77,7 +77,7 @@ test "a tolerance too fine for 24 bits refuses only a vector that misses it" {
 test "every pair of narrow codes unpacks to the plain version's bits" {
   width: Width = each(min_width..=8)
   buffer = buffers.write<2>(1 << (2 * width), [width, width], i => {
-    [F64(i >> width), F64(i % (1 << width))]
+    [F32(i >> width), F32(i % (1 << width))]
   })
 
   directions = Directions { buffer }

@@ -9,6 +9,8 @@ pub const window_size = 64
 // This many bits fit one 64-bit word, wherever in a byte they start.
 pub const max_bits_per_word = 56
 
+pub type Word = u64 where it < 1 << max_bits_per_word
+
 pub type Row = [u32; row_size]
 
 // Says where each code of a row is in its window.
@@ -39,8 +41,33 @@ pub inline fn Plan.read(self, bytes: [u8], at: Size) -> Row {
   codes
 }
 
+// Joins codes that fit their widths, which have to add up to a word or less.
+pub inline fn join<n>(codes: [u32; n], width_of: fn(Int) -> Int) -> Word {
+  var word = u64(0), start = 0
+  for k in 0..n {
+    word |= u64(codes[k]) <<% start
+    start += width_of(k)
+  }
+
+  word & ((1 << max_bits_per_word) - 1)
+}
+
+// Writes `stride` bits of each word, and may write zeros to the 8 bytes that follow.
+pub inline fn write(edit bytes: [u8], words: [Word], stride: Int) {
+  var last_byte = u64(0)
+  for i, word in words {
+    append_bits(edit bytes, edit last_byte, i * stride, word, stride)
+  }
+}
+
 // `last_byte` carries the unfinished byte to the next call, since loading it back would stall.
-pub inline fn append_bits(edit bytes: [u8], edit last_byte: u64, bit: Int, value: u64, width: Int) {
+pub inline fn append_bits(
+  edit bytes: [u8],
+  edit last_byte: u64,
+  bit: Int,
+  value: Word,
+  width: Int,
+) {
   word = last_byte | (value << (bit & 7))
   bytes.store_le64(bit >> 3, word)
   last_byte = word >> (((bit & 7) + width) & ~7)

@@ -4,7 +4,7 @@
 // width (a byte), and each index less the base in that many bits, padded to a whole byte. Triangles
 // that are near each other in a list mostly use vertices that are too, so the widths are small.
 
-import ./rows { Plan, append_bits, max_bits_per_word, row_size, window_size }
+import ./rows { Plan, Word, append_bits, max_bits_per_word, row_size, window_size }
 import ./sharing
 
 const block_size = 128
@@ -60,17 +60,20 @@ pub fn encode_in_pieces(triangles: [[u32; 3]]) -> List<List<u8>> {
 
 simd fn encode(triangles: [[u32; 3]]) -> List<u8> {
   var out = List<u8>(), codes = [u8(0); max_block_bytes + 8]
+  var words: [Word; block_size] = [0; block_size]
   for first in 0..triangles.size by block_size {
     block = triangles[first..min(first + block_size, triangles.size)]
     (base, width) = frame_for(block)
-    var last_byte = u64(0)
+    for ahead in 0..block_size by 4 { triangles.prefetch(first + lookahead + ahead) }
     if 3 * width <= max_bits_per_word {
       for i, corners in block {
-        [a, b, c] = corners
-        word = u64(a - base) | (u64(b - base) << width) | (u64(c - base) << (2 * width))
-        append_bits(edit codes, edit last_byte, 3 * i * width, word, 3 * width)
+        words[i] =
+          rows.join([corners[0] -% base, corners[1] -% base, corners[2] -% base], _ => width)
       }
+
+      rows.write(edit codes, words[..block.size], 3 * width)
     } else {
+      var last_byte = u64(0)
       for i, corners in block {
         for k, vertex in corners {
           append_bits(edit codes, edit last_byte, (3 * i + k) * width, u64(vertex - base), width)
