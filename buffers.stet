@@ -20,13 +20,13 @@ pub type VertexCount = Int where 0 <= it <= max_vertices
 // Vertices are handled a block at a time, so that moving their bits and doing arithmetic on them
 // are separate loops. The compiler unrolls a loop of 64 or fewer, and then doesn't vectorize it.
 const block_size = 128
-const max_block_bytes = block_size / 8 * max_width
 
 // A store to memory that isn't in the cache waits for it, so it's fetched this many items early.
 const lookahead = block_size
 
 // With more codes in a vertex than the package itself uses, a row might not fit its window.
 const max_codes_in_rows = 3
+const max_block_bytes = block_size / 8 * max_codes_in_rows * max_width
 
 pub data Buffer<n> { count: VertexCount, widths: [Width; n], bytes: List<u8> }
   where bytes.size == size_for(count, widths)
@@ -69,7 +69,7 @@ pub inline fn write<n>(
         codes[k] = u32(code)
       }
 
-      words[i] = rows.join(codes, k => widths[k])
+      words[i] = rows.join(codes, widths)
     }
 
     if misfits != 0 { panic("each code fits its width") }
@@ -133,7 +133,7 @@ inline fn read_block<n>(
     read_rows(rest, plans, stride, edit codes, i => prefetch(i))
   } else {
     // A window can reach past the buffer's end, so the last blocks are read from a copy.
-    var padded = [u8(0); n * max_block_bytes + window_size]
+    var padded = [u8(0); max_block_bytes + window_size]
     padded[..rest.size].copy_from(rest)
     read_rows(padded, plans, stride, edit codes, _ => {})
   }

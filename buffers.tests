@@ -50,6 +50,7 @@ test "a vertex may have any number of codes" (one: [Width; 1], two: [Width; 2], 
   expect_round_trip(any_codes(one, 300, seed), one)
   expect_round_trip(any_codes(two, 300, seed), two)
   expect_round_trip(any_codes<7>([24; 7], 20, seed), [24; 7])
+  expect read(write<0>(600, [], _ => []), _ => true) == List.filled(600, true)
 }
 
 test "large codes read back at the edges of a block, and of a 64-bit load" {

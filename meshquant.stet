@@ -12,6 +12,7 @@ pub module
 must only panic explicitly
 
 import bytes { Bytes }
+import parallel
 import ./buffers { max_vertices }
 import ./damage
 import ./faults { BadValue }
@@ -124,25 +125,7 @@ pub fn pack(parts: [Part], tolerances: Tolerances) -> PackedMesh fails Refusal {
   if not tolerances.normal_degrees > 0.0 { fail :bad_tolerance(:normal) }
   if not tolerances.uv > 0.0 { fail :bad_tolerance(:uv) }
 
-  var size = 0
-  for part in parts { size = size.saturating_add(part.positions.size) }
-  outcomes =
-    sharing.filled_by(size, parts.size, number => pack_part(parts[number], number, tolerances))
-  var mesh = PackedMesh { parts: [], damaged: [] }
-  mesh.parts.reserve_exact(parts.size)
-  for number, outcome in take outcomes {
-    for found in outcome.damaged {
-      mesh.damaged.push(DamagedTriangle {
-        part: number,
-        triangle: found.triangle,
-        damage: found.damage,
-      })
-    }
-
-    mesh.parts.push(outcome.part)
-  }
-
-  mesh
+  gather(pack_parts(parts, tolerances))
 }
 
 pub fn PackedPart.unpack(self) -> Part {
@@ -174,6 +157,29 @@ pub fn PackedPart.load(saved: [u8]) -> PackedPart? {
 
 data Outcome { part: PackedPart, damaged: List<damage.Damaged> }
 
+fn pack_parts(parts: [Part], tolerances: Tolerances) -> List<Outcome> fails Refusal {
+  proved require are_positive(tolerances)
+
+  claim if succeeds {
+    result.size == parts.size
+      and every i, part in parts { fits_together(part) and has_same_shape(part, result[i].part) }
+  }
+
+  claim if every part in parts { fits_together(part) } { succeeds or fails :bad_vertex(_) }
+
+  if parts.size > 1 and sharing.is_worthwhile(rough_size(parts)) {
+    parallel.filled_by(parts.size, number => pack_part(parts[number], number, tolerances))
+  } else {
+    List.filled_by(parts.size, number => pack_part(parts[number], number, tolerances))
+  }
+}
+
+fn rough_size(parts: [Part]) -> Int {
+  var size = 0
+  for part in parts { size = size.saturating_add(part.positions.size) }
+  size
+}
+
 // The steps are in an order that uses each list while it's still in the cache.
 fn pack_part(part: Part, number: Size, tolerances: Tolerances) -> Outcome fails Refusal {
   proved require are_positive(tolerances)
@@ -202,6 +208,23 @@ fn pack_part(part: Part, number: Size, tolerances: Tolerances) -> Outcome fails 
   }
 
   Outcome { part: PackedPart { positions, normals, uvs, triangles: corners }, damaged }
+}
+
+fn gather(take outcomes: List<Outcome>) -> PackedMesh {
+  claim result.parts.size == (old outcomes).size
+    and every i, outcome in old outcomes { identical(result.parts[i], outcome.part) }
+
+  var parts = List<PackedPart>(), damaged = List<DamagedTriangle>()
+  parts.reserve_exact(outcomes.size)
+  for number, outcome in take outcomes {
+    for found in outcome.damaged {
+      damaged.push(DamagedTriangle { part: number, triangle: found.triangle, damage: found.damage })
+    }
+
+    parts.push(outcome.part)
+  }
+
+  PackedMesh { parts, damaged }
 }
 
 // Refuses a part whose lists of vertex data don't fit together.

@@ -41,19 +41,30 @@ pub inline fn Plan.read(self, bytes: [u8], at: Size) -> Row {
   codes
 }
 
-// Joins codes that fit their widths, which have to add up to a word or less.
-pub inline fn join<n>(codes: [u32; n], width_of: fn(Int) -> Int) -> Word {
+// Joins codes into one word, with the first lowest. A guard would keep the caller's loop from being
+// vectorized, so it's proved that the shift and the mask lose no bits.
+pub inline fn join<n>(codes: [u32; n], widths: [Int]) -> Word {
+  proved require widths.size == n and widths.sum() <= max_bits_per_word
+  proved require every k in 0..n { 0 <= widths[k] <= 32 and codes[k] < 1 << widths[k] }
+
   var word = u64(0), start = 0
   for k in 0..n {
+    invariant start == widths[..k].sum() and word < 1 << start
+
+    prove Int(codes[k]) << start < 1 << max_bits_per_word
     word |= u64(codes[k]) <<% start
-    start += width_of(k)
+    start += widths[k]
   }
 
+  prove word < 1 << max_bits_per_word
   word & ((1 << max_bits_per_word) - 1)
 }
 
 // Writes `stride` bits of each word, and may write zeros to the 8 bytes that follow.
 pub inline fn write(edit bytes: [u8], words: [Word], stride: Int) {
+  proved require 1 <= stride <= max_bits_per_word
+  proved require words.is_empty() or (words.size - 1) * stride / 8 + 8 <= bytes.size
+
   var last_byte = u64(0)
   for i, word in words {
     append_bits(edit bytes, edit last_byte, i * stride, word, stride)
@@ -68,6 +79,8 @@ pub inline fn append_bits(
   value: Word,
   width: Int,
 ) {
+  proved require 0 <= bit and bit / 8 + 8 <= bytes.size and 0 <= width <= max_bits_per_word
+
   word = last_byte | (value << (bit & 7))
   bytes.store_le64(bit >> 3, word)
   last_byte = word >> (((bit & 7) + width) & ~7)

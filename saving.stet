@@ -28,7 +28,11 @@ data Damaged {}
 
 pub fn save(part: PackedPart) -> List<u8> {
   pieces = triangles.encode_in_pieces(part.triangles)
-  index_bytes = pieces.sum(piece => piece.size)
+  var index_bytes: Size = 0
+  for piece in pieces {
+    index_bytes = Size.of(index_bytes + piece.size) else panic("the pieces fit in memory")
+  }
+
   vertex_bytes = part.positions.buffer.bytes.size
     + (part.normals?.buffer.bytes.size else 0)
     + (part.uvs?.buffer.bytes.size else 0)

@@ -6,34 +6,28 @@ import parallel
 // Waking the cores takes tens of microseconds, and so does unpacking this many vertices.
 const min_size = 16_384
 
+// This is a multiple of 8, so that each chunk's vertices start on a byte of their buffer.
 const chunk_size = 4096
 
-pub inline fn filled_by<U, E>(size: Int, count: Size, item: pure fn(Int) -> U fails E) -> List<U>
-    fails E {
-  if size < min_size or count < 2 {
-    List.filled_by(count, i => item(i))
-  } else {
-    parallel.filled_by(count, i => item(i))
-  }
-}
+pub fn is_worthwhile(size: Int) -> Bool { size >= min_size }
 
 pub inline fn both<A: Owned, B: Owned, E>(
   size: Int,
   first: pure fn() -> A fails E,
   second: pure fn() -> B fails E,
 ) -> (A, B) fails E {
-  if size < min_size {
-    (first(), second())
-  } else {
+  if is_worthwhile(size) {
     parallel.both_complete(() => first(), () => second())
+  } else {
+    (first(), second())
   }
 }
 
 // Calls `fill` on each chunk of the items, with the index where it starts.
 pub inline fn chunks<T: Plain>(edit items: [T], fill: pure fn(Int, edit [T])) {
-  if items.size < min_size {
-    fill(0, edit items)
-  } else {
+  if is_worthwhile(items.size) {
     items.parallel_chunks(chunk_size, (start, edit chunk) => fill(start, edit chunk))
+  } else {
+    fill(0, edit items)
   }
 }

@@ -4,6 +4,7 @@
 // width (a byte), and each index less the base in that many bits, padded to a whole byte. Triangles
 // that are near each other in a list mostly use vertices that are too, so the widths are small.
 
+import parallel
 import ./rows { Plan, Word, append_bits, max_bits_per_word, row_size, window_size }
 import ./sharing
 
@@ -43,6 +44,7 @@ pub simd fn checked_copy(triangles: [[u32; 3]], vertex_count: Size) -> List<[u32
   copied.reserve_exact(triangles.size)
   for found in triangles {
     invariant copied.all(corners => corners.all(vertex => vertex <= highest))
+    invariant (copied.is_empty() and highest == 0) or triangles.any(corners => corners.has(highest))
 
     highest = max(highest, max(found[0], max(found[1], found[2])))
     copied.push(found)
@@ -53,7 +55,9 @@ pub simd fn checked_copy(triangles: [[u32; 3]], vertex_count: Size) -> List<[u32
 
 // Returns the saved bytes in pieces, which can be made on different cores.
 pub fn encode_in_pieces(triangles: [[u32; 3]]) -> List<List<u8>> {
-  sharing.filled_by(triangles.size, triangles.size.ceil_div(piece_size), k => {
+  if not sharing.is_worthwhile(triangles.size) { return [encode(triangles)] }
+
+  parallel.filled_by(triangles.size.ceil_div(piece_size), k => {
     encode(triangles.chunk_up_to(k, piece_size))
   })
 }
@@ -67,8 +71,10 @@ simd fn encode(triangles: [[u32; 3]]) -> List<u8> {
     for ahead in 0..block_size by 4 { triangles.prefetch(first + lookahead + ahead) }
     if 3 * width <= max_bits_per_word {
       for i, corners in block {
-        words[i] =
-          rows.join([corners[0] -% base, corners[1] -% base, corners[2] -% base], _ => width)
+        // A guard would keep this loop from being vectorized, so it's proved that nothing wraps.
+        prove corners.all(vertex => vertex >= base)
+        offsets = [corners[0] -% base, corners[1] -% base, corners[2] -% base]
+        words[i] = rows.join(offsets, [width, width, width])
       }
 
       rows.write(edit codes, words[..block.size], 3 * width)
@@ -91,11 +97,16 @@ simd fn encode(triangles: [[u32; 3]]) -> List<u8> {
 
 // Returns a block's base and width. No code of that width can take the base past the largest u32.
 inline fn frame_for(block: [[u32; 3]]) -> (u32, Width) {
+  proved require not block.is_empty()
+
+  claim block.all(corners => corners.all(vertex => 0 <= vertex - result.0 < 1 << result.1))
+
   var lowest = u32.max_value(), highest = u32(0)
-  for corners in block {
-    for vertex in corners {
-      (lowest, highest) = (min(lowest, vertex), max(highest, vertex))
-    }
+  for i, found in block {
+    invariant block[..i].all(corners => corners.all(vertex => lowest <= vertex <= highest))
+
+    lowest = min(lowest, min(found[0], min(found[1], found[2])))
+    highest = max(highest, max(found[0], max(found[1], found[2])))
   }
 
   width = Width.of(max(1, (highest - lowest).bit_width())) else 32
