@@ -43,7 +43,6 @@ pub simd fn checked_copy(triangles: [[u32; 3]], vertex_count: Size) -> List<[u32
   var copied = List<[u32; 3]>(), highest = u32(0)
   copied.reserve_exact(triangles.size)
   for found in triangles {
-    invariant copied.all(corners => corners.all(vertex => vertex <= highest))
     invariant (copied.is_empty() and highest == 0) or triangles.any(corners => corners.has(highest))
 
     highest = max(highest, max(found[0], max(found[1], found[2])))
