@@ -182,6 +182,14 @@ inline fn plans_for<n>(widths: [Width; n]) -> [Plan; n] {
   plans
 }
 
+// Returns the buffer whose bytes come first in `saved`, or none if there are too few.
+pub fn from_front<n>(saved: [u8], count: VertexCount, widths: [Width; n]) -> Buffer<n>? {
+  claim if result is some(buffer) { buffer.count == count }
+
+  size = size_for(count, widths)
+  if size > saved.size { none } else { Buffer { count, widths, bytes: saved[..size] } }
+}
+
 // Returns the codes of one vertex.
 pub inline fn Buffer.codes<n>(self, vertex: Size) -> [i32; n] {
   require vertex < @count
@@ -208,7 +216,7 @@ fn stride_of<n>(widths: [Width; n]) -> Int {
   max(1, widths.sum())
 }
 
-pub fn size_for<n>(count: VertexCount, widths: [Width; n]) -> Int {
+fn size_for<n>(count: VertexCount, widths: [Width; n]) -> Int {
   (count * stride_of(widths) + 31) / 32 * 4 + 8
 }
 

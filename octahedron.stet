@@ -11,7 +11,7 @@ import ./geometry { taxicab, widen }
 import ./sharing
 
 // Two bits hold -1, 0 and 1, which is enough for the six axes.
-pub const min_width = 2
+const min_width = 2
 
 type Width = Int where min_width <= it <= max_width
 
@@ -52,6 +52,14 @@ pub fn pack(directions: [[F32; 3]], tolerance_degrees: F64) -> Directions {
   }
 
   packed
+}
+
+// Returns none if no directions could have the buffer's widths.
+pub fn from_buffer(take buffer: Buffer<2>) -> Directions? {
+  claim if result is some(directions) { directions.buffer.count == old buffer.count }
+
+  [width, other] = buffer.widths
+  if width < min_width or other != width { none } else { Directions { buffer } }
 }
 
 // Returns unit vectors.

@@ -114,10 +114,7 @@ fn get_points<n>(edit input: Cursor, count: VertexCount) -> Points<n> {
 fn get_directions(edit input: Cursor, count: VertexCount) -> Directions {
   claim if succeeds { result.buffer.count == count }
 
-  buffer = get_buffer<2>(edit input, count)
-  [width, other] = buffer.widths
-  if width < octahedron.min_width or other != width { fail Damaged {} }
-  Directions { buffer }
+  octahedron.from_buffer(get_buffer<2>(edit input, count)) else fail Damaged {}
 }
 
 fn get_buffer<n>(edit input: Cursor, count: VertexCount) -> Buffer<n> {
@@ -125,7 +122,9 @@ fn get_buffer<n>(edit input: Cursor, count: VertexCount) -> Buffer<n> {
 
   var widths: [Width; n] = [0; n]
   for k in 0..n { widths[k] = Width.of(input.u8()) else fail Damaged {} }
-  Buffer { count, widths, bytes: input.bytes(buffers.size_for(count, widths)) }
+  buffer = buffers.from_front(input.rest, count, widths) else fail Damaged {}
+  _ = input.bytes(buffer.bytes.size)
+  buffer
 }
 
 fn get_size(edit input: Cursor) -> Size { Size.of(input.le64()) else fail Damaged {} }
