@@ -83,6 +83,10 @@ pub inline fn write<n>(
 pub inline fn read<n, T: Plain>(buffer: Buffer<n>, convert: fn([i32; n]) -> T) -> List<T> {
   claim result.size == buffer.count
 
+  if not suits_rows(buffer) {
+    return List.filled_by(buffer.count, i => convert(buffer.codes(i)))
+  }
+
   plans = plans_for(buffer.widths)
   var items = List<T>(), codes = [u32(0); n * block_size]
   items.reserve_exact(buffer.count)
@@ -103,6 +107,11 @@ pub inline fn read_into<n, T: Plain>(
 ) {
   require start % 8 == 0, start + items.size <= buffer.count
 
+  if not suits_rows(buffer) {
+    for i in 0..items.size { items[i] = convert(buffer.codes(start + i)) }
+    return
+  }
+
   plans = plans_for(buffer.widths)
   var codes = [u32(0); n * block_size]
   for first in 0..items.size by block_size {
@@ -111,6 +120,11 @@ pub inline fn read_into<n, T: Plain>(
       items[first + i] = convert(codes_at<n>(codes, i))
     }
   }
+}
+
+// Making the plans takes about as long as reading a row's worth of vertices one by one.
+inline fn suits_rows<n>(buffer: Buffer<n>) -> Bool {
+  n <= max_codes_in_rows and buffer.count > row_size
 }
 
 // Reads the codes of a block of vertices. Along the way it calls `prefetch` with a vertex's place
@@ -125,11 +139,7 @@ inline fn read_block<n>(
   stride = buffer.stride()
   rest = buffer.bytes[first / 8 * stride..]
   reach = block_size / 8 * stride + window_size
-  if n > max_codes_in_rows {
-    for i in 0..min(block_size, buffer.count - first) {
-      for k, code in buffer.codes(first + i) { codes[n * i + k] = u32(code) }
-    }
-  } else if rest.size >= reach {
+  if rest.size >= reach {
     read_rows(rest, plans, stride, edit codes, i => prefetch(i))
   } else {
     // A window can reach past the buffer's end, so the last blocks are read from a copy.

@@ -63,7 +63,7 @@ test "large codes read back at the edges of a block, and of a 64-bit load" {
     [24, 24, 24],
   ]
   widths = layouts[each(0..6)]
-  vertices = List.filled_by(each(0, 127, 128, 129, 255, 256, 257, 513), i => {
+  vertices = List.filled_by(each(0, 16, 17, 127, 128, 129, 255, 256, 257, 513), i => {
     map_array(widths, width => i32((-1 - i).floor_mod(1 << width)))
   })
 
