@@ -6,6 +6,7 @@ SPEC.md is silent on these. Each says what the package does until the owner deci
 - **How wide may a "narrow integer" be?** 24 bits, which is the most that a 32-bit float holds exactly. With more, a shader would round, and could open a seam. A mesh that needs more is refused.
 - **Has a triangle flipped if it turns by exactly a right angle?** Yes, since it no longer faces the side that it did.
 - **Is a triangle listed if it had no area to begin with?** No, since it had no area to lose and no side to face.
+- **May `bytes.encode` of a part change to the fast format?** Not for now. Callers that have recorded their saved types would stop compiling until they ran `stet accept` with `PackedPart:same`. So it writes what it always has, and a caller gets the faster loading by changing to `save` and `load`.
 
 ## Rules that must always hold
 1. Vertices that shared a position before packing share exactly the same position afterward, even across parts.
@@ -24,3 +25,4 @@ SPEC.md is silent on these. Each says what the package does until the owner deci
 - If a part is too wide, the vertex that's named is the one farthest from the median on the first axis that doesn't fit.
 - A refusal reports one fault: a bad tolerance if there is one, and otherwise one in the first part that has any.
 - Only shared vertices are sealed. A vertex in the middle of another triangle's edge (a T-junction) can move off that edge.
+- Only `PackedPart.load` opens what `save` wrote. `bytes.try_decode` rejects it, so the first release can't read it.

@@ -64,13 +64,28 @@ Every part has the same step, which is a power of two, and each origin lies on t
     normal = normalize(x, y, z)
 
 ## Speed
-On one core of a Xeon server, packing takes about 60 ns a vertex, including its two triangles. `unpack_into` takes about 2 ns a vertex for each kind of data. To time your machine, run `stet build bench/main.stet -o tmp/bench && tmp/bench`.
+These times are for a level of 2,000 parts, with 5 million vertices and 9 million triangles, on a Xeon server with AVX-512. With only AVX2, unpacking takes up to twice as long.
+
+| For the whole level | Four cores | One core |
+|-|-|-|
+| `pack` | 42 ms | 128 ms |
+| `save`, to 83 MB | 29 ms | 34 ms |
+| `load` | 11 ms | 14 ms |
+| `unpack` | 10 ms | 12 ms |
+| `unpack_into` | 7 ms | 12 ms |
+
+`unpack` is timed on parts that have just been loaded and aren't kept, so their triangles needn't be copied. `bytes.encode` takes 134 MB for the same level, and `bytes.try_decode` takes over 100 ms.
+
+A large mesh or part is shared among idle cores, with the same answers. `STET_CORES` limits how many are used.
+
+To time your machine, run `stet build bench/stream.stet -o tmp/stream && tmp/stream`. bench/main.stet times one large model.
 
 ## What's proved, and what isn't
 **Proved**
 - Packing and unpacking keep each part's place, its triangles, their order and their indices, and its number of values of each kind.
 - A mesh with a bad tolerance, list length, vertex count or index is always refused. Any other mesh is accepted, or refused with a vertex named.
 - No index, shift or sum in the package goes out of range.
+- `PackedPart.load` never panics on any bytes, short of running out of memory.
 - `part.unpack()` never panics, short of running out of memory, and its triangles only name vertices that it has. That includes any part that loads from a damaged file. There's no checksum, so such a part can have wrong values.
 
 **Checked on every call**
@@ -81,5 +96,7 @@ On one core of a Xeon server, packing takes about 60 ns a vertex, including its 
 **Only tested,** by hand and on generated meshes, against plain versions in tests/
 - Vertices that shared a position still share one, bit for bit.
 - Each vertex's values come back at its index, within their tolerances, and the buffers are laid out as above.
+- The vector code packs and unpacks to the same bits as the plain versions.
+- A saved part loads as it was, including one from the first release.
 - The list of collapsed and flipped triangles is exact.
 - What a refusal names really has the fault, and a mesh that fits is accepted.

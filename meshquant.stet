@@ -132,6 +132,8 @@ pub fn PackedPart.unpack(self) -> Part {
   claim never panics
   claim has_same_shape(result, self) and fits_together(result)
 
+  // The triangles are stored here, and not on another core, so that the compiler can leave out
+  // their copy for a caller that's finished with the packed part.
   (positions, (normals, uvs)) = @unpack_vertices()
   Part { positions, normals, uvs, triangles: @triangles }
 }
@@ -151,6 +153,8 @@ pub fn PackedPart.save(self) -> List<u8> { saving.save(self) }
 // Loads what `save` or `bytes.encode` returned, or returns none if it's damaged in a way that
 // shows.
 pub fn PackedPart.load(saved: [u8]) -> PackedPart? {
+  claim never panics
+
   rest = saved.strip_prefix(saving.magic) else return bytes.try_decode<PackedPart>(saved)
   saving.load(rest)
 }

@@ -67,8 +67,6 @@ fn put_buffer<n>(edit out: List<u8>, buffer: Buffer<n>) {
 // Takes the bytes that follow the magic. No memory is set aside for a count that they couldn't
 // hold.
 pub fn load(saved: [u8]) -> PackedPart? {
-  claim never panics
-
   var input = cursor.new(saved)
   get_part(edit input) catch _ { none }
 }
