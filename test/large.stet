@@ -1,7 +1,7 @@
 // Takes a model of a million triangles through packing, saving, loading and unpacking.
 
 import bytes
-import meshquant { PackedPart, Tolerances }
+import meshquant { PackedPart, Part, Tolerances }
 import /demo/asteroid
 
 const side = 300
@@ -21,6 +21,7 @@ fn main() {
     check(bytes.try_decode<PackedPart>(bytes.encode(loaded)) == loaded, "`bytes` changed a part")
     after = loaded.unpack()
     check(after.triangles == before.triangles, "the triangles changed")
+    check(unpacked_in_place(loaded) == after, "unpacking in place gave other values")
 
     for i, position in before.positions {
       check(distance(position, after.positions[i]) <= tolerances.position, "a position is off")
@@ -35,6 +36,22 @@ fn main() {
   }
 
   check(joins == 12 * (side - 1) + 8 * 2, "the parts didn't meet along every edge")
+}
+
+// These parts are large enough for each list to be filled by several cores at once.
+fn unpacked_in_place(packed: PackedPart) -> Part {
+  count = packed.positions.buffer.count
+  var part = Part {
+    positions: List.filled(count, [F32.nan(); 3]),
+    normals: List.filled(count, [F32.nan(); 3]),
+    uvs: List.filled(count, [F32.nan(); 2]),
+    triangles: packed.triangles,
+  }
+
+  packed.positions.unpack_into(edit part.positions)
+  if packed.normals is some(normals) { normals.unpack_into(edit part.normals) }
+  if packed.uvs is some(uvs) { uvs.unpack_into(edit part.uvs) }
+  part
 }
 
 fn distance<n>(a: [F32; n], b: [F32; n]) -> F64 {

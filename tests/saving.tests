@@ -77,6 +77,7 @@ test "the format, worked by hand" {
 
   saved = codec.from_hex(hex.join("").replace(" ", "")) else panic("it's hex")
   expect packed(porch).save() == saved
+  expect bytes.try_decode<PackedPart>(saved) is none
   expect PackedPart.load(saved)?.unpack() == porch
 }
 
