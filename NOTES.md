@@ -22,6 +22,7 @@ SPEC.md is silent on these. Each says what the package does until the owner deci
 - A vertex that no triangle uses is packed, and can be refused, like any other.
 - A coordinate halfway between two grid lines goes to the even one, so mirrored positions stay mirrored. -0 comes back as 0.
 - The step and the normals' width come from the tolerances alone. A part that happens to lie on a coarser grid takes no fewer bits, and is still refused if it spans 2^24 steps.
+- A part that's wider than the largest 32-bit float (3.4e38) is refused at any tolerance, since its offsets would unpack to infinity.
 - If a part is too wide, the vertex that's named is the one farthest from the median on the first axis that doesn't fit.
 - A refusal reports one fault: a bad tolerance if there is one, and otherwise one in the first part that has any.
 - Only shared vertices are sealed. A vertex in the middle of another triangle's edge (a T-junction) can move off that edge.

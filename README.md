@@ -42,7 +42,7 @@ fn main() {
 | `uv` | A straight-line distance, where a texture is 1 wide | 1/8192 |
 
 - **`pack`** returns the packed parts, and lists the triangles that collapsed or flipped. Those stay where they were in their parts. A part may leave out its normals or texture coordinates.
-- **A refusal** says where the fault is, as in `part 1, vertex 3: its normal has no length`. A vertex is refused if a value isn't finite, a normal is zero, or a tolerance would take more than 24 bits. A part can span at least 9.6 million tolerances, so split a larger one or loosen the tolerance. A tolerance that isn't above zero, a list of the wrong length and an index with no vertex are refused too.
+- **A refusal** says where the fault is, as in `part 1, vertex 3: its normal has no length`. A vertex is refused if a value isn't finite, a normal is zero, or a tolerance would take more than 24 bits. A part can span at least 9.6 million tolerances (up to the largest 32-bit float), so split a larger one or loosen the tolerance. A tolerance that isn't above zero, a list of the wrong length and an index with no vertex are refused too.
 - **`part.unpack()`** returns new lists. To fill memory that you already have, call `unpack_into(edit out)` on a packed part's `positions`, `normals` or `uvs`, where `out` has an item for each vertex.
 - **`part.save()`** returns bytes, and `PackedPart.load(saved)` reads them, or returns none if it can tell that they're damaged. `bytes.encode` and `bytes.try_decode` work too, as in a saved type of your own, but they're several times slower and take more room. `load` also opens what `bytes.encode` wrote for one part, at that slower speed.
 - **Parts can be packed by separate calls,** on other cores or in a later patch. They stay sealed as long as the position tolerance is the same.

@@ -122,7 +122,12 @@ fn outlier<n>(points: [[F32; n]], axis: Size) -> Size {
 
   coordinates = points.map(point => F64(point[axis]))
   median = coordinates.sorted().get(points.size / 2) else panic("a span takes two points")
-  coordinates.find_max_by(x => (x - median).abs()) else panic("a span takes two points")
+
+  // Only the ends are compared, since the distances of points near one could round to a tie.
+  lowest = coordinates.find_min_by(x => x) else panic("a span takes two points")
+  highest = coordinates.find_max_by(x => x) else panic("a span takes two points")
+  (below, above) = (median - coordinates[lowest], coordinates[highest] - median)
+  if below == above { min(lowest, highest) } else if below > above { lowest } else { highest }
 }
 
 simd fn write_offsets<n>(

@@ -40,6 +40,25 @@ test "the stray point is named, on either side" {
   }
 }
 
+// In F64, 0 and -1 are the same distance from 1e30.
+test "the farthest point is named, even if another is nearly as far" {
+  points: List<[F32; 2]> = [[1e30, 0.0], [1e30, 0.0], [0.0, 0.0], [1e30, 0.0], [-1.0, 0.0]]
+  expect pack(points, 1.0) fails BadValue { vertex: 4, fault: :too_far }
+}
+
+test "of points that are equally far from the median, the first is named" {
+  stray: F32 = each(-1e9, 1e9)
+  points: List<[F32; 2]> = [[0.0, 0.0], [stray, 0.0], [-stray, 0.0], [stray, 0.0], [-stray, 0.0]]
+  expect pack(points, 1.0) fails BadValue { vertex: 1, fault: :too_far }
+}
+
+// The offset times the step would be infinite.
+test "a span past the largest F32 doesn't fit at any tolerance" {
+  widest: List<[F32; 2]> = [[0.0, 0.0], [F32.max_value(), 0.0]]
+  expect pack(widest, 1e300).unpack() == widest
+  expect pack<2>([[-3e38, 0.0], [3e38, 0.0]], 1e300) fails BadValue { fault: :too_far, .. }
+}
+
 test "the first point that isn't finite is named" {
   var points = List.filled(70, [F32(1); 3])
   vertex = each(0, 1, 33, 68)

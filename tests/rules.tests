@@ -177,10 +177,10 @@ test "a part that's large enough to be shared among cores gives the plain answer
 data Vertex { position: [F32; 3], normal: [F32; 3], uv: [F32; 2] }
 
 // A step is never less than 0.57 of the tolerance, so 24 bits span at least 9.6 million tolerances.
+// But no span can pass the largest F32.
 fn is_far_out<n>(points: [[F32; n]], vertex: Int, tolerance: F64) -> Bool {
-  points.any(
-    other => plain.distance(plain.wide(other), plain.wide(points[vertex])) > 9.6e6 * tolerance
-  )
+  span = min(9.6e6 * tolerance, 3.4e38)
+  points.any(other => plain.distance(plain.wide(other), plain.wide(points[vertex])) > span)
 }
 
 fn has_fault(part: Part, tolerances: Tolerances, bad: meshquant.BadVertex) -> Bool {
