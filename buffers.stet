@@ -4,6 +4,9 @@
 // i * stride. Zeros pad them to a whole 32-bit word, and then fill two spare words, so that a
 // reader can load 64 bits wherever a code starts.
 
+part proofs/buffers
+
+import cursor/low_bits { number_at }
 import ./rows { Plan, Word, append_bits, max_bits_per_word, row_size, window_size }
 
 // An F32 holds every integer of up to 24 bits, so a shader can convert any code without rounding.
@@ -31,22 +34,37 @@ const max_block_bytes = block_size / 8 * max_codes_in_rows * max_width
 pub data Buffer<n> { count: VertexCount, widths: [Width; n], bytes: List<u8> }
   where bytes.size == size_for(count, widths)
 
-// Stores codes_of(i) for each vertex i. Each has to be a whole number that fits its width.
+// Stores wholes_of(i) for each vertex i. Each has to be a whole number that fits its width.
 pub inline fn write<n>(
   count: VertexCount,
   widths: [Width; n],
-  codes_of: fn(Int) -> [F32; n],
+  wholes_of: fn(Int) -> [F32; n],
 ) -> Buffer<n> {
   claim result.count == count and result.widths == widths
+  claim every vertex in 0..count {
+    has_codes(result.bytes, widths, vertex, to_codes(wholes_of(vertex), widths))
+  }
 
   stride = stride_of(widths)
-  var bytes = List.filled(size_for(count, widths), u8(0)), last_byte = u64(0)
+  var bytes = List.filled(size_for(count, widths), u8(0))
   if stride > max_bits_per_word {
+    var last_byte = u64(0)
     for vertex in 0..count {
-      for k, whole in codes_of(vertex) {
-        code = whole.to_int(0, (1 << widths[k]) - 1) else panic("each code fits its width")
-        bit = vertex * stride + widths[..k].sum()
-        append_bits(edit bytes, edit last_byte, bit, u64(code), widths[k])
+      invariant rows.is_unfinished_byte(last_byte, bytes, vertex * stride)
+      invariant every done in 0..vertex {
+        has_codes(bytes, widths, done, to_codes(wholes_of(done), widths))
+      }
+
+      wholes = wholes_of(vertex)
+      codes = to_codes(wholes, widths)
+      if not are_equal(codes, wholes) { panic("each code fits its width") }
+
+      spec before = bytes
+      append_vertex(edit bytes, edit last_byte, widths, vertex, codes)
+      prove every done in 0..vertex {
+        has_codes(bytes, widths, done, to_codes(wholes_of(done), widths))
+      } by {
+        earlier_codes_stay(before, bytes, widths, vertex, done, to_codes(wholes_of(done), widths))
       }
     }
 
@@ -55,28 +73,119 @@ pub inline fn write<n>(
 
   var words: [Word; block_size] = [0; block_size]
   for first in 0..count by block_size {
+    invariant every done in 0..min(first, count) {
+      has_codes(bytes, widths, done, to_codes(wholes_of(done), widths))
+    }
+
     size = min(block_size, count - first)
 
     // A panic inside this loop would keep it from being vectorized. So it forces each code to fit,
     // and panics afterward if that changed any.
     var misfits = u32(0)
     for i in 0..size {
-      wholes = codes_of(first + i)
-      var codes = [u32(0); n]
-      for k in 0..n {
-        code = i32(wholes[k].to_int_clamped(0, 1 << max_width)) & mask(widths[k])
-        misfits |= u32(F32(code) != wholes[k])
-        codes[k] = u32(code)
+      invariant every j in 0..i {
+        is_joined(words[j], widths, to_codes(wholes_of(first + j), widths))
+          and words[j] < 1 << stride
       }
 
-      words[i] = rows.join(codes, widths)
+      wholes = wholes_of(first + i)
+      codes = to_codes(wholes, widths)
+      misfits |= u32(not are_equal(codes, wholes))
+      words[i] = join(codes, widths)
     }
 
     if misfits != 0 { panic("each code fits its width") }
-    rows.write(edit bytes[first / 8 * stride..], words[..size], stride)
+
+    spec before = bytes
+    write_block(edit bytes, widths, first, words[..size])
+    prove every done in 0..first + size {
+      has_codes(bytes, widths, done, to_codes(wholes_of(done), widths))
+    } by {
+      codes = to_codes(wholes_of(done), widths)
+      if done < first {
+        earlier_codes_stay(before, bytes, widths, first, done, codes)
+      } else {
+        word_has_codes(bytes, widths, done, words[done - first], codes)
+      }
+    }
   }
 
   Buffer { count, widths, bytes }
+}
+
+// Converts whole numbers to codes. One that doesn't fit its width is forced to.
+pub inline fn to_codes<n>(wholes: [F32; n], widths: [Width; n]) -> [i32; n] {
+  claim fit(result, widths)
+
+  var codes = [i32(0); n]
+  for k in 0..n {
+    codes[k] = i32(wholes[k].to_int_clamped(0, 1 << max_width)) & mask(widths[k])
+  }
+
+  codes
+}
+
+inline fn are_equal<n>(codes: [i32; n], wholes: [F32; n]) -> Bool {
+  var equal = true
+  for k in 0..n { equal &= F32(codes[k]) == wholes[k] }
+  equal
+}
+
+inline fn join<n>(codes: [i32; n], widths: [Width; n]) -> Word {
+  proved require fit(codes, widths) and stride_of(widths) <= max_bits_per_word
+
+  claim is_joined(result, widths, codes) and result < 1 << stride_of(widths)
+
+  var unsigned = [u32(0); n]
+  for k in 0..n { unsigned[k] = u32.wrap(codes[k]) }
+  rows.join(unsigned, widths)
+}
+
+// Writes a word for each of the vertices from `first` on.
+inline fn write_block<n>(edit bytes: [u8], widths: [Width; n], first: Size, words: [Word]) {
+  spec stride = stride_of(widths)
+  proved require first % 8 == 0 and stride <= max_bits_per_word
+  proved require (first + words.size) * stride / 8 + 8 <= bytes.size
+  proved require every word in words { word < 1 << stride }
+
+  claim rows.start_alike(old bytes, bytes, first * stride)
+  claim every i, word in words { number_at(bytes, (first + i) * stride, stride) == word }
+
+  spec before = bytes
+  start = first / 8 * stride_of(widths)
+  rows.write(edit bytes[start..], words, stride_of(widths))
+  proof rows.same_bytes_start_alike(before, bytes, start)
+  prove every i, word in words { number_at(bytes, (first + i) * stride, stride) == word } by {
+    low_bits.slice_has_same_number(bytes, start, bytes.size, i * stride, stride)
+  }
+}
+
+// Writes the codes one by one, for a vertex that's too wide for a word.
+inline fn append_vertex<n>(
+  edit bytes: [u8],
+  edit last_byte: u64,
+  widths: [Width; n],
+  vertex: Size,
+  codes: [i32; n],
+) {
+  spec stride = stride_of(widths)
+  proved require fit(codes, widths) and stride > 1 and (vertex + 1) * stride / 8 + 8 <= bytes.size
+  proved require rows.is_unfinished_byte(last_byte, bytes, vertex * stride)
+
+  claim has_codes(bytes, widths, vertex, codes)
+    and rows.start_alike(old bytes, bytes, vertex * stride)
+  claim rows.is_unfinished_byte(last_byte, bytes, (vertex + 1) * stride)
+
+  for k, code in codes {
+    invariant rows.is_unfinished_byte(last_byte, bytes, first_bit(widths, vertex, k))
+    invariant rows.start_alike(old bytes, bytes, vertex * stride)
+    invariant every j in 0..k {
+      codes[j] == number_at(bytes, first_bit(widths, vertex, j), widths[j])
+    }
+
+    bit = vertex * stride_of(widths) + widths[..k].sum()
+    append_bits(edit bytes, edit last_byte, bit, u64(code), widths[k])
+  }
 }
 
 // Returns a new list of convert(codes) for each vertex. It's never filled with zeros first.
@@ -208,7 +317,7 @@ pub inline fn Buffer.codes<n>(self, vertex: Size) -> [i32; n] {
   for k in 0..n {
     invariant bit == vertex * @stride() + @widths[..k].sum()
 
-    codes[k] = low_bits(load_bits(@bytes, bit), @widths[k])
+    codes[k] = lowest_bits(load_bits(@bytes, bit), @widths[k])
     bit += @widths[k]
   }
 
@@ -236,6 +345,20 @@ inline fn load_bits(bytes: [u8], bit: Int) -> u64 {
   bytes.load_le64(bit >> 3) >> (bit & 7)
 }
 
-inline fn low_bits(word: u64, width: Width) -> i32 { i32.wrap(word) & mask(width) }
+inline fn lowest_bits(word: u64, width: Width) -> i32 { i32.wrap(word) & mask(width) }
 
 inline fn mask(width: Width) -> i32 { i32((1 << width) - 1) }
+
+// Whether the bytes have these codes for a vertex, in the layout that the top of this file gives.
+pub spec fn has_codes<n>(bytes: [u8], widths: [Width; n], vertex: Int, codes: [i32; n]) -> Bool {
+  opaque
+  every k in 0..n {
+    codes[k] == number_at(bytes, first_bit(widths, vertex, k), widths[k])
+  }
+}
+
+spec fn first_bit<n>(widths: [Width; n], vertex: Int, k: Int) -> Int {
+  require 0 <= k <= n
+
+  vertex * max(1, widths.sum()) + widths[..k].sum()
+}

@@ -1,6 +1,10 @@
 // Writes codes to a stream of bits, and reads them back a row of 16 at a time. With AVX-512 a row
 // takes a load, a shuffle of bytes, a shift and a mask.
 
+part proofs/rows
+
+import cursor/low_bits { bit_at, number_at }
+
 pub const row_size = 16
 
 // A row is read from this many bytes, whatever its codes take.
@@ -47,11 +51,21 @@ pub inline fn join<n>(codes: [u32; n], widths: [Int]) -> Word {
   proved require widths.size == n and widths.sum() <= max_bits_per_word
   proved require every k in 0..n { 0 <= widths[k] <= 32 and codes[k] < 1 << widths[k] }
 
+  claim result < 1 << widths.sum()
+  claim every k in 0..n { field(result, widths[..k].sum(), widths[k]) == codes[k] }
+
   var word = u64(0), start = 0
   for k in 0..n {
     invariant start == widths[..k].sum() and word < 1 << start
+    invariant every j in 0..k { field(word, widths[..j].sum(), widths[j]) == codes[j] }
 
-    prove Int(codes[k]) << start < 1 << max_bits_per_word
+    proof adds_field(word, start, u64(codes[k]), widths[k])
+    prove every j in 0..k {
+      field(word | u64(codes[k]) <<% start, widths[..j].sum(), widths[j]) == codes[j]
+    } by {
+      keeps_field(word, u64(codes[k]), start, widths[..j].sum(), widths[j])
+    }
+
     word |= u64(codes[k]) <<% start
     start += widths[k]
   }
@@ -64,9 +78,15 @@ pub inline fn join<n>(codes: [u32; n], widths: [Int]) -> Word {
 pub inline fn write(edit bytes: [u8], words: [Word], stride: Int) {
   proved require 1 <= stride <= max_bits_per_word
   proved require words.is_empty() or (words.size - 1) * stride / 8 + 8 <= bytes.size
+  proved require every word in words { word < 1 << stride }
+
+  claim every i, word in words { number_at(bytes, i * stride, stride) == word }
 
   var last_byte = u64(0)
   for i, word in words {
+    invariant is_unfinished_byte(last_byte, bytes, i * stride)
+    invariant every j in 0..i { number_at(bytes, j * stride, stride) == words[j] }
+
     append_bits(edit bytes, edit last_byte, i * stride, word, stride)
   }
 }
@@ -80,8 +100,31 @@ pub inline fn append_bits(
   width: Int,
 ) {
   proved require 0 <= bit and bit / 8 + 8 <= bytes.size and 0 <= width <= max_bits_per_word
+  proved require value < 1 << width and is_unfinished_byte(last_byte, bytes, bit)
 
+  claim number_at(bytes, bit, width) == value and start_alike(old bytes, bytes, bit)
+  claim is_unfinished_byte(last_byte, bytes, bit + width)
+
+  spec before = bytes
   word = last_byte | (value << (bit & 7))
   bytes.store_le64(bit >> 3, word)
+  proof store_appends(before, bytes, last_byte, bit, value, width, word)
   last_byte = word >> (((bit & 7) + width) & ~7)
+}
+
+// The number in `width` bits of a word, from `start` on.
+pub spec fn field(word: u64, start: Int, width: Int) -> Int {
+  opaque
+  if 0 <= start < 64 { (word >> start) & low_bits.low_mask(width) } else { 0 }
+}
+
+// Whether `last_byte` has just the bits that come before `bit` in its byte.
+pub spec fn is_unfinished_byte(last_byte: u64, bytes: [u8], bit: Int) -> Bool {
+  last_byte == number_at(bytes, bit / 8 * 8, bit % 8)
+}
+
+// Whether two streams have the same bits before `end`.
+pub spec fn start_alike(a: [u8], b: [u8], end: Int) -> Bool {
+  opaque
+  every i in 0..end { bit_at(a, i) == bit_at(b, i) }
 }

@@ -1,0 +1,106 @@
+// Lemmas about streams of bits.
+
+part of rows
+
+pub proof fn alike_starts_have_same_numbers(a: [u8], b: [u8], end: Int, bit: Int, width: Int) {
+  about start_alike(a, b, end), number_at(b, bit, width)
+
+  require start_alike(a, b, end), 0 <= bit, bit + width <= end
+
+  claim number_at(b, bit, width) == number_at(a, bit, width)
+
+  low_bits.same_bits_give_same_number(a, bit, b, bit, width)
+}
+
+// A word that's read from a stream has the stream's numbers in its fields.
+pub proof fn number_has_field(bytes: [u8], bit: Int, size: Int, word: u64, start: Int, width: Int) {
+  require number_at(bytes, bit, size) == word, 0 <= start, 0 <= width, start + width <= size < 64
+
+  claim number_at(bytes, bit + start, width) == field(word, start, width)
+
+  low_bits.number_is_in_word(bytes, bit, 0, size)
+  low_bits.number_is_in_word(bytes, bit, start, width)
+  spec whole = low_bits.word_at(bytes, bit)
+  prove ((whole & low_bits.low_mask(size)) >> start) & low_bits.low_mask(width)
+    == (whole >> start) & low_bits.low_mask(width) by bits
+}
+
+proof fn store_appends(
+  before: [u8],
+  after: [u8],
+  last_byte: u64,
+  bit: Int,
+  value: u64,
+  width: Int,
+  word: u64,
+) {
+  require 0 <= bit, 0 <= width <= max_bits_per_word, value < 1 << width
+  require is_unfinished_byte(last_byte, before, bit), word == last_byte | (value <<% (bit % 8))
+  require after.size == before.size, has_le64(after, bit / 8, word)
+  require every i in 0..bit / 8 { after[i] == before[i] }
+
+  claim number_at(after, bit, width) == value and start_alike(before, after, bit)
+  claim is_unfinished_byte(word >> ((bit % 8 + width) / 8 * 8), after, bit + width)
+
+  (first, used) = (bit / 8 * 8, bit % 8)
+  low_bits.stored_word_matches(word, after, bit / 8)
+  low_bits.number_is_in_word(before, first, 0, used)
+  low_bits.word_at_matches(before, first)
+  was = low_bits.word_at(before, first)
+  prove last_byte == was & low_bits.low_mask(used)
+  low_bits.field_is_number(word, after, first, used, width)
+  adds_field(last_byte, used, value, width)
+  (whole, left) = ((used + width) / 8 * 8, (used + width) % 8)
+  low_bits.field_is_number(word, after, first, whole, left)
+  last_field_is_rest(word, whole, left)
+  prove every i in 0..8 {
+    if i < used { has_bit(word, i) == has_bit(was, i) }
+  } by bits
+
+  prove every i in 0..bit { bit_at(before, i) == bit_at(after, i) } by {
+    if i >= first { prove has_bit(word, i - first) == has_bit(was, i - first) }
+  }
+}
+
+// A value that's put above a word's bits becomes its last field.
+proof fn adds_field(word: u64, start: Int, value: u64, width: Int) {
+  require 0 <= start <= 56, 0 <= width <= 56, start + width < 64
+  require word < 1 << start, value < 1 << width
+
+  spec joined = word | value <<% start
+  claim joined < 1 << (start + width) by { cases start }
+  claim field(joined, start, width) == value by {
+    prove joined >> start == value by bits
+    prove value & low_bits.low_mask(width) == value by bits
+  }
+}
+
+proof fn keeps_field(word: u64, value: u64, end: Int, start: Int, width: Int) {
+  require 0 <= start, 0 <= width, start + width <= end < 64
+
+  claim field(word | value <<% end, start, width) == field(word, start, width)
+
+  (mask, added) = (low_bits.low_mask(width), value <<% end)
+  prove (added >> start) & mask == 0 by bits
+  prove (word | added) >> start == word >> start | added >> start by bits
+  mask_hides(word >> start, added >> start, mask)
+}
+
+proof fn mask_hides(word: u64, hidden: u64, mask: u64) {
+  require hidden & mask == 0
+
+  claim (word | hidden) & mask == word & mask by bits
+}
+
+proof fn last_field_is_rest(word: u64, start: Int, width: Int) {
+  require 0 <= start, 0 <= width, start + width < 64, word < 1 << (start + width)
+
+  claim (word >> start) & low_bits.low_mask(width) == word >> start by bits
+}
+
+// Editing only the bytes from `at` on leaves the earlier bits alone.
+pub proof fn same_bytes_start_alike(a: [u8], b: [u8], at: Int) {
+  require 0 <= at <= a.size, a.size == b.size, every i in 0..at { a[i] == b[i] }
+
+  claim start_alike(a, b, 8 * at)
+}
