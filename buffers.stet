@@ -191,6 +191,7 @@ inline fn append_vertex<n>(
 // Returns a new list of convert(codes) for each vertex. It's never filled with zeros first.
 pub inline fn read<n, T: Plain>(buffer: Buffer<n>, convert: fn([i32; n]) -> T) -> List<T> {
   claim result.size == buffer.count
+  claim every vertex, item in result { identical(item, convert(buffer.codes(vertex))) }
 
   if not suits_rows(buffer) {
     return List.filled_by(buffer.count, i => convert(buffer.codes(i)))
@@ -200,8 +201,16 @@ pub inline fn read<n, T: Plain>(buffer: Buffer<n>, convert: fn([i32; n]) -> T) -
   var items = List<T>(), codes = [u32(0); n * block_size]
   items.reserve_exact(buffer.count)
   for first in 0..buffer.count by block_size {
+    invariant every vertex, item in items { identical(item, convert(buffer.codes(vertex))) }
+
     read_block(buffer, plans, first, edit codes, i => items.prefetch(first + i + lookahead))
-    for i in 0..min(block_size, buffer.count - first) { items.push(convert(codes_at<n>(codes, i))) }
+    for i in 0..min(block_size, buffer.count - first) {
+      invariant items.size == first + i
+      invariant every vertex, item in items { identical(item, convert(buffer.codes(vertex))) }
+
+      proof block_has_codes(buffer, first, codes, i)
+      items.push(convert(codes_at<n>(codes, i)))
+    }
   }
 
   items
@@ -216,6 +225,8 @@ pub inline fn read_into<n, T: Plain>(
 ) {
   require start % 8 == 0, start + items.size <= buffer.count
 
+  claim every i, item in items { identical(item, convert(buffer.codes(start + i))) }
+
   if not suits_rows(buffer) {
     for i in 0..items.size { items[i] = convert(buffer.codes(start + i)) }
     return
@@ -224,8 +235,15 @@ pub inline fn read_into<n, T: Plain>(
   plans = plans_for(buffer.widths)
   var codes = [u32(0); n * block_size]
   for first in 0..items.size by block_size {
+    invariant every j in 0..min(first, items.size) {
+      identical(items[j], convert(buffer.codes(start + j)))
+    }
+
     read_block(buffer, plans, start + first, edit codes, i => items.prefetch(first + i + lookahead))
     for i in 0..min(block_size, items.size - first) {
+      invariant every j in 0..first + i { identical(items[j], convert(buffer.codes(start + j))) }
+
+      proof block_has_codes(buffer, start + first, codes, i)
       items[first + i] = convert(codes_at<n>(codes, i))
     }
   }
@@ -245,31 +263,60 @@ inline fn read_block<n>(
   edit codes: [u32; n * block_size],
   prefetch: fn(Int),
 ) {
+  proved require n <= max_codes_in_rows and first % 8 == 0 and first < buffer.count
+  proved require are_plans_for(plans, buffer.widths)
+
+  claim is_block(codes, buffer, first)
+
   stride = buffer.stride()
   rest = buffer.bytes[first / 8 * stride..]
   reach = block_size / 8 * stride + window_size
   if rest.size >= reach {
-    read_rows(rest, plans, stride, edit codes, i => prefetch(i))
+    read_rows(rest, plans, buffer.widths, edit codes, i => prefetch(i))
+    proof rows_make_block(buffer, first, rest, codes)
   } else {
     // A window can reach past the buffer's end, so the last blocks are read from a copy.
     var padded = [u8(0); max_block_bytes + window_size]
     padded[..rest.size].copy_from(rest)
-    read_rows(padded, plans, stride, edit codes, _ => {})
+    read_rows(padded, plans, buffer.widths, edit codes, _ => {})
+    proof rows_make_block(buffer, first, padded, codes)
   }
 }
 
 inline fn read_rows<n>(
   bytes: [u8],
   plans: [Plan; n],
-  stride: Int,
+  widths: [Width; n],
   edit codes: [u32; n * block_size],
   prefetch: fn(Int),
 ) {
+  proved require bytes.size >= block_size / 8 * stride_of(widths) + window_size
+  proved require are_plans_for(plans, widths)
+
+  claim every i, code in codes { code == nth_code(bytes, widths, i) }
+
+  stride = stride_of(widths)
   for group in 0..block_size / row_size {
+    invariant every i in 0..group * n * row_size { codes[i] == nth_code(bytes, widths, i) }
+
     for line in 0..3 { prefetch(group * row_size + line * row_size / 3) }
     for r in 0..n {
+      invariant every i in 0..(group * n + r) * row_size { codes[i] == nth_code(bytes, widths, i) }
+
       row = plans[r].read(bytes, 2 * group * stride + r * row_size / n * stride / 8)
-      for k in 0..row_size { codes[(group * n + r) * row_size + k] = row[k] }
+      prove every k in 0..row_size {
+        row[k] == nth_code(bytes, widths, (group * n + r) * row_size + k)
+      } by {
+        row_has_code(plans, widths, bytes, group, r, k)
+      }
+
+      for k in 0..row_size {
+        invariant every i in 0..(group * n + r) * row_size + k {
+          codes[i] == nth_code(bytes, widths, i)
+        }
+
+        codes[(group * n + r) * row_size + k] = row[k]
+      }
     }
   }
 }
@@ -283,22 +330,47 @@ inline fn codes_at<n>(codes: [u32; n * block_size], i: Int) -> [i32; n] {
 // A group of 16 vertices has n rows of codes, and ends on a byte, so every group has the same
 // plans. A row's window starts at the byte where its first vertex does.
 inline fn plans_for<n>(widths: [Width; n]) -> [Plan; n] {
+  proved require n <= max_codes_in_rows
+
+  claim are_plans_for(result, widths)
+
   var plans = [Plan.new([0; row_size], [0; row_size]); n]
   for r in 0..n {
-    skipped = r * row_size / n
-    var starts = [u32(skipped * stride_of(widths) % 8); row_size], masks = [u32(0); row_size]
-    for axis in 0..n {
-      for k in 0..row_size {
-        code = u32(r * row_size % n + k)
-        starts[k] += (code + u32(n - 1 - axis)) / u32(n) * u32(widths[axis])
-        masks[k] = if code % u32(n) == u32(axis) { u32(mask(widths[axis])) } else { masks[k] }
-      }
-    }
+    invariant every done in 0..r { is_plan_for(plans[done], widths, done) }
 
-    plans[r] = Plan.new(starts, masks)
+    plans[r] = plan_for(widths, r)
   }
 
   plans
+}
+
+inline fn plan_for<n>(widths: [Width; n], r: Size) -> Plan {
+  proved require r < n <= max_codes_in_rows
+
+  claim is_plan_for(result, widths, r)
+
+  skipped = r * row_size / n
+  var starts = [u32(skipped * stride_of(widths) % 8); row_size], masks = [u32(0); row_size]
+  for axis in 0..n {
+    invariant every k in 0..row_size { is_lane(starts[k], masks[k], widths, r, k, axis) }
+
+    for k in 0..row_size {
+      invariant every j in 0..row_size {
+        is_lane(starts[j], masks[j], widths, r, j, if j < k { axis + 1 } else { axis })
+      }
+
+      code = u32(r * row_size % n + k)
+      starts[k] += (code + u32(n - 1 - axis)) / u32(n) * u32(widths[axis])
+      masks[k] = if code % u32(n) == u32(axis) { u32(mask(widths[axis])) } else { masks[k] }
+    }
+  }
+
+  plan = Plan.new(starts, masks)
+  prove every k in 0..row_size { is_lane_of(plan, widths, r, k) } by {
+    lane_is_done(plan, starts[k], widths, r, k)
+  }
+
+  plan
 }
 
 // Returns the buffer whose bytes come first in `saved`, or none if there are too few.
@@ -313,11 +385,16 @@ pub fn from_front<n>(saved: [u8], count: VertexCount, widths: [Width; n]) -> Buf
 pub inline fn Buffer.codes<n>(self, vertex: Size) -> [i32; n] {
   require vertex < @count
 
+  claim has_codes(@bytes, @widths, vertex, result)
+
   var codes = [i32(0); n], bit = vertex * @stride()
   for k in 0..n {
     invariant bit == vertex * @stride() + @widths[..k].sum()
+    invariant every j in 0..k {
+      codes[j] == number_at(@bytes, first_bit(@widths, vertex, j), @widths[j])
+    }
 
-    codes[k] = lowest_bits(load_bits(@bytes, bit), @widths[k])
+    codes[k] = load_code(@bytes, bit, @widths[k])
     bit += @widths[k]
   }
 
@@ -339,13 +416,17 @@ fn size_for<n>(count: VertexCount, widths: [Width; n]) -> Int {
   (count * stride_of(widths) + 31) / 32 * 4 + 8
 }
 
-inline fn load_bits(bytes: [u8], bit: Int) -> u64 {
+inline fn load_code(bytes: [u8], bit: Int, width: Width) -> i32 {
   proved require 0 <= bit and bit / 8 + 8 <= bytes.size
 
-  bytes.load_le64(bit >> 3) >> (bit & 7)
-}
+  claim result == number_at(bytes, bit, width)
 
-inline fn lowest_bits(word: u64, width: Width) -> i32 { i32.wrap(word) & mask(width) }
+  word = bytes.load_le64(bit >> 3) >> (bit & 7)
+  proof low_bits.shifted_load_matches(bytes, bit)
+  proof low_bits.field_is_number(word, bytes, bit, 0, width)
+  prove i32.wrap(word) & mask(width) == word & low_bits.low_mask(width) by bits
+  i32.wrap(word) & mask(width)
+}
 
 inline fn mask(width: Width) -> i32 { i32((1 << width) - 1) }
 

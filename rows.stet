@@ -23,8 +23,18 @@ pub data Plan { sources: [u8; window_size], shifts: Row, masks: Row }
 // `starts` are in bits. Each code has to lie within the four bytes from the one where it starts, as
 // any of up to 25 bits does.
 pub inline fn Plan.new(starts: Row, masks: Row) -> Plan {
+  claim result.masks == masks
+  claim every k in 0..row_size {
+    if starts[k] / 8 + 4 <= window_size { result.starts_at(k, starts[k]) }
+  }
+
   var sources = [u8(0); window_size], shifts = [u32(0); row_size]
   for k in 0..row_size {
+    invariant every j in 0..4 * k {
+      if starts[j / 4] / 8 + 4 <= window_size { sources[j] == starts[j / 4] / 8 + j % 4 }
+    }
+
+    proof counts_up(starts[k] >> 3)
     sources.store_le32(4 * k, (starts[k] >> 3) *% 0x0101_0101 +% 0x0302_0100)
   }
 
@@ -35,11 +45,33 @@ pub inline fn Plan.new(starts: Row, masks: Row) -> Plan {
 pub inline fn Plan.read(self, bytes: [u8], at: Size) -> Row {
   proved require at + window_size <= bytes.size
 
+  claim every k in 0..row_size {
+    every start: Int {
+      every width: Int {
+        if @picks(k, start, width) { result[k] == number_at(bytes, 8 * at + start, width) }
+      }
+    }
+  }
+
   var window = [u8(0); window_size], words = [u8(0); window_size], codes = [u32(0); row_size]
   for k in 0..window_size { window[k] = bytes[at + k] }
   for k in 0..window_size { words[k] = window[Int(@sources[k] & 63)] }
   for k in 0..row_size {
+    invariant every j in 0..k {
+      codes[j] == (words.load_le32(4 * j) >> Int(@shifts[j] & 31)) & @masks[j]
+    }
+
     codes[k] = (words.load_le32(4 * k) >> Int(@shifts[k] & 31)) & @masks[k]
+  }
+
+  prove every k in 0..row_size {
+    every start: Int {
+      every width: Int {
+        if @picks(k, start, width) { codes[k] == number_at(bytes, 8 * at + start, width) }
+      }
+    }
+  } by {
+    shuffle_picks(self, bytes, at, words, k, start, width)
   }
 
   codes
@@ -110,6 +142,22 @@ pub inline fn append_bits(
   bytes.store_le64(bit >> 3, word)
   proof store_appends(before, bytes, last_byte, bit, value, width, word)
   last_byte = word >> (((bit & 7) + width) & ~7)
+}
+
+// Whether code k of a row is the `width` bits of its window from `start` on.
+pub spec fn Plan.picks(self, k: Int, start: Int, width: Int) -> Bool {
+  opaque
+  0 <= k < row_size
+    and 0 <= width <= 32
+    and @masks[k] == (1 << width) - 1
+    and (width == 0 or (start % 8 + width <= 32 and @starts_at(k, start)))
+}
+
+pub spec fn Plan.starts_at(self, k: Int, start: Int) -> Bool {
+  0 <= k < row_size
+    and 0 <= start / 8 <= window_size - 4
+    and @shifts[k] == start % 8
+    and every j in 0..4 { @sources[4 * k + j] == start / 8 + j }
 }
 
 // The number in `width` bits of a word, from `start` on.

@@ -104,3 +104,74 @@ pub proof fn same_bytes_start_alike(a: [u8], b: [u8], at: Int) {
 
   claim start_alike(a, b, 8 * at)
 }
+
+proof fn counts_up(first: u32) {
+  spec word = first *% 0x0101_0101 +% 0x0302_0100
+  claim if first <= 60 {
+    u8.wrap(word) == first
+      and u8.wrap(word >> 8) == first + 1
+      and u8.wrap(word >> 16) == first + 2
+      and u8.wrap(word >> 24) == first + 3
+  } by bits
+}
+
+proof fn shuffle_picks(
+  plan: Plan,
+  bytes: [u8],
+  at: Int,
+  words: [u8],
+  k: Int,
+  start: Int,
+  width: Int,
+) {
+  require 0 <= at, at + window_size <= bytes.size, words.size == window_size
+  require every j in 0..window_size { words[j] == bytes[at + Int(plan.sources[j] & 63)] }
+  require plan.picks(k, start, width)
+
+  claim (words.load_le32(4 * k) >> Int(plan.shifts[k] & 31)) & plan.masks[k]
+    == number_at(bytes, 8 * at + start, width)
+
+  if width > 0 {
+    first = at + start / 8
+    prove every j in 0..4 { words[4 * k + j] == bytes[first + j] } by {
+      prove plan.sources[4 * k + j] == start / 8 + j
+    }
+
+    prove words.load_le32(4 * k) == bytes.load_le32(first)
+    load_has_number(bytes, first, start % 8, width, plan.masks[k])
+  }
+}
+
+proof fn load_has_number(bytes: [u8], at: Int, shift: Int, width: Int, mask: u32) {
+  require 0 <= at, at + 4 <= bytes.size, 0 <= shift < 8, 0 <= width, shift + width <= 32
+  require mask == (1 << width) - 1
+
+  claim (bytes.load_le32(at) >> shift) & mask == number_at(bytes, 8 * at + shift, width)
+
+  word = u64(bytes.load_le32(at))
+  prove every i in 0..32 { Int(has_bit(word, i)) == bit_at(bytes, 8 * at + i) } by { cases i }
+  low_bits.field_is_number(word, bytes, 8 * at, shift, width)
+  prove low_bits.low_mask(width) == mask
+}
+
+// Two streams that share `size` bytes have the same numbers in them.
+pub proof fn copy_has_same_number(
+  a: [u8],
+  a_at: Int,
+  b: [u8],
+  b_at: Int,
+  size: Int,
+  bit: Int,
+  width: Int,
+) {
+  require 0 <= a_at, a_at + size <= a.size, 0 <= b_at, b_at + size <= b.size
+  require 0 <= bit,
+    0 <= width,
+    bit + width <= 8 * size,
+    a[a_at..a_at + size] == b[b_at..b_at + size]
+
+  claim number_at(a, 8 * a_at + bit, width) == number_at(b, 8 * b_at + bit, width)
+
+  low_bits.slice_has_same_number(a, a_at, a_at + size, bit, width)
+  low_bits.slice_has_same_number(b, b_at, b_at + size, bit, width)
+}
