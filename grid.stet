@@ -52,6 +52,7 @@ pub fn pack<n>(points: [[F32; n]], tolerance: F64) -> Points<n> {
 
 pub simd fn Points.unpack<n>(self) -> List<[F32; n]> {
   claim result.size == @buffer.count
+  claim every vertex, point in result { identical(point, @at(vertex)) }
 
   (origin, step) = (@origin, @step)
   buffers.read(@buffer, offsets => point_at(offsets, origin, step))
@@ -61,14 +62,25 @@ pub simd fn Points.unpack<n>(self) -> List<[F32; n]> {
 pub fn Points.unpack_into<n>(self, edit points: [[F32; n]]) {
   require points.size == @buffer.count
 
+  claim every vertex, point in points { identical(point, @at(vertex)) }
+
   sharing.chunks(edit points, (start, edit chunk) => @unpack_from(start, edit chunk))
 }
 
 simd fn Points.unpack_from<n>(self, start: Size, edit points: [[F32; n]]) {
   require start % 8 == 0, start + points.size <= @buffer.count
 
+  claim every i, point in points { identical(point, @at(start + i)) }
+
   (origin, step) = (@origin, @step)
   buffers.read_into(@buffer, start, edit points, offsets => point_at(offsets, origin, step))
+}
+
+// The point that a vertex's codes stand for.
+pub spec fn Points.at<n>(self, vertex: Int) -> [F32; n] {
+  require 0 <= vertex < @buffer.count
+
+  point_at(@buffer.codes(vertex), @origin, @step)
 }
 
 inline fn point_at<n>(offsets: [i32; n], origin: [F32; n], step: F32) -> [F32; n] {

@@ -131,6 +131,14 @@ pub fn pack(parts: [Part], tolerances: Tolerances) -> PackedMesh fails Refusal {
 pub fn PackedPart.unpack(self) -> Part {
   claim never panics
   claim has_same_shape(result, self) and fits_together(result)
+  claim every vertex, position in result.positions { identical(position, @positions.at(vertex)) }
+  claim if @normals is some(stored) {
+    every vertex, normal in result.normals { identical(normal, stored.at(vertex)) }
+  }
+
+  claim if @uvs is some(stored) {
+    every vertex, uv in result.uvs { identical(uv, stored.at(vertex)) }
+  }
 
   // The triangles are stored here, and not on another core, so that the compiler can leave out
   // their copy for a caller that's finished with the packed part.

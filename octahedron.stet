@@ -65,6 +65,7 @@ pub fn from_buffer(take buffer: Buffer<2>) -> Directions? {
 // Returns unit vectors.
 pub simd fn Directions.unpack(self) -> List<[F32; 3]> {
   claim result.size == @buffer.count
+  claim every vertex, direction in result { identical(direction, @at(vertex)) }
 
   radius = F32(radius_for(@buffer.widths[0]))
   buffers.read(@buffer, codes => unfold(codes, radius))
@@ -74,14 +75,25 @@ pub simd fn Directions.unpack(self) -> List<[F32; 3]> {
 pub fn Directions.unpack_into(self, edit directions: [[F32; 3]]) {
   require directions.size == @buffer.count
 
+  claim every vertex, direction in directions { identical(direction, @at(vertex)) }
+
   sharing.chunks(edit directions, (start, edit chunk) => @unpack_from(start, edit chunk))
 }
 
 simd fn Directions.unpack_from(self, start: Size, edit directions: [[F32; 3]]) {
   require start % 8 == 0, start + directions.size <= @buffer.count
 
+  claim every i, direction in directions { identical(direction, @at(start + i)) }
+
   radius = F32(radius_for(@buffer.widths[0]))
   buffers.read_into(@buffer, start, edit directions, codes => unfold(codes, radius))
+}
+
+// The direction that a vertex's codes stand for.
+pub spec fn Directions.at(self, vertex: Int) -> [F32; 3] {
+  require 0 <= vertex < @buffer.count
+
+  unfold(@buffer.codes(vertex), F32(radius_for(@buffer.widths[0])))
 }
 
 simd fn write_codes(directions: [[F32; 3]], width: Width) -> Directions {
