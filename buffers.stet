@@ -34,16 +34,20 @@ const max_block_bytes = block_size / 8 * max_codes_in_rows * max_width
 pub data Buffer<n> { count: VertexCount, widths: [Width; n], bytes: List<u8> }
   where bytes.size == size_for(count, widths)
 
-// Stores wholes_of(i) for each vertex i. Each has to be a whole number that fits its width.
+// Stores wholes_of(i) for each vertex i. Each has to be a whole number that fits its width, and
+// is_right(i, codes) has to accept the codes that are stored.
 pub inline fn write<n>(
   count: VertexCount,
   widths: [Width; n],
   wholes_of: fn(Int) -> [F32; n],
+  is_right: fn(Int, [i32; n]) -> Bool = accepts_any,
 ) -> Buffer<n> {
   claim result.count == count and result.widths == widths
   claim every vertex in 0..count {
     has_codes(result.bytes, widths, vertex, to_codes(wholes_of(vertex), widths))
   }
+
+  claim every vertex in 0..count { is_right(vertex, to_codes(wholes_of(vertex), widths)) }
 
   stride = stride_of(widths)
   var bytes = List.filled(size_for(count, widths), u8(0))
@@ -55,9 +59,11 @@ pub inline fn write<n>(
         has_codes(bytes, widths, done, to_codes(wholes_of(done), widths))
       }
 
+      invariant every done in 0..vertex { is_right(done, to_codes(wholes_of(done), widths)) }
+
       wholes = wholes_of(vertex)
       codes = to_codes(wholes, widths)
-      if not are_equal(codes, wholes) { panic("each code fits its width") }
+      if not (are_equal(codes, wholes) and is_right(vertex, codes)) { rounding_went_wrong() }
 
       spec before = bytes
       append_vertex(edit bytes, edit last_byte, widths, vertex, codes)
@@ -77,10 +83,14 @@ pub inline fn write<n>(
       has_codes(bytes, widths, done, to_codes(wholes_of(done), widths))
     }
 
+    invariant every done in 0..min(first, count) {
+      is_right(done, to_codes(wholes_of(done), widths))
+    }
+
     size = min(block_size, count - first)
 
     // A panic inside this loop would keep it from being vectorized. So it forces each code to fit,
-    // and panics afterward if that changed any.
+    // and panics afterward if any was wrong.
     var misfits = u32(0)
     for i in 0..size {
       invariant every j in 0..i {
@@ -88,13 +98,16 @@ pub inline fn write<n>(
           and words[j] < 1 << stride
       }
 
+      invariant misfits != 0
+        or every done in first..first + i { is_right(done, to_codes(wholes_of(done), widths)) }
+
       wholes = wholes_of(first + i)
       codes = to_codes(wholes, widths)
-      misfits |= u32(not are_equal(codes, wholes))
+      misfits |= u32(not (are_equal(codes, wholes) & is_right(first + i, codes)))
       words[i] = join(codes, widths)
     }
 
-    if misfits != 0 { panic("each code fits its width") }
+    if misfits != 0 { rounding_went_wrong() }
 
     spec before = bytes
     write_block(edit bytes, widths, first, words[..size])
@@ -111,6 +124,14 @@ pub inline fn write<n>(
   }
 
   Buffer { count, widths, bytes }
+}
+
+pub inline fn accepts_any<n>(_vertex: Int, _codes: [i32; n]) -> Bool { true }
+
+// The prover can bound a float's rounding, but can't show that there's none. So what rests on that
+// is checked as each vertex is packed, and only a bug can get here.
+pub fn rounding_went_wrong() -> never {
+  panic("each code fits its width, and unpacks as it should")
 }
 
 // Converts whole numbers to codes. One that doesn't fit its width is forced to.

@@ -21,7 +21,9 @@ pub data Points<n> { origin: [F32; n], step: F32, buffer: Buffer<n> }
 pub fn pack<n>(points: [[F32; n]], tolerance: F64) -> Points<n> {
   require tolerance > 0.0, points.size <= max_vertices
 
-  claim if succeeds { result.buffer.count == points.size }
+  claim if succeeds {
+    result.buffer.count == points.size and result.holds(points, tolerance)
+  }
 
   // A point lands on its nearest grid point, whatever else is packed with it.
   tested claim if succeeds {
@@ -34,11 +36,9 @@ pub fn pack<n>(points: [[F32; n]], tolerance: F64) -> Points<n> {
 
   step = step_for(tolerance, n)
   (low, high) = bounds(points)
-  var origin = [F32(0); n], origin_lines = [0.0; n]
-  var widths: [Width; n] = [0; n]
+  var origin_lines = [0.0; n], widths: [Width; n] = [0; n]
   for axis in 0..n {
     origin_lines[axis] = nearest_line(low[axis], 1.0 / step)
-    origin[axis] = F32(origin_lines[axis] * step)
     span = nearest_line(high[axis], 1.0 / step) - origin_lines[axis]
     largest_offset = span.to_int(0, max_code)
       else fail BadValue { vertex: outlier(points, axis), fault: :too_far }
@@ -46,8 +46,7 @@ pub fn pack<n>(points: [[F32; n]], tolerance: F64) -> Points<n> {
     widths[axis] = u32(largest_offset).bit_width()
   }
 
-  buffer = write_offsets(points, origin_lines, 1.0 / step, widths)
-  Points { origin, step: F32(step), buffer }
+  write_offsets(points, origin_lines, widths, step, tolerance)
 }
 
 pub simd fn Points.unpack<n>(self) -> List<[F32; n]> {
@@ -92,7 +91,7 @@ inline fn point_at<n>(offsets: [i32; n], origin: [F32; n], step: F32) -> [F32; n
 spec fn snapped(x: F32, step: F64) -> F32 { F32((F64(x) / step).round_half_even() * step) }
 
 // Returns the largest power of two for which half a cell's diagonal is within the tolerance.
-fn step_for(tolerance: F64, dimensions: Int) -> F64 {
+pub fn step_for(tolerance: F64, dimensions: Int) -> F64 {
   // The factor is just under 2, so that rounding here can't allow a step that's too large.
   limit = tolerance * (2.0 - 1e-15) / F64(dimensions).sqrt()
   (_, exponent) = limit.clamp(finest_step, coarsest_step).frexp()
@@ -145,19 +144,72 @@ fn outlier<n>(points: [[F32; n]], axis: Size) -> Size {
 simd fn write_offsets<n>(
   points: [[F32; n]],
   origin_lines: [F64; n],
-  lines_per_unit: F64,
   widths: [Width; n],
-) -> Buffer<n> {
+  step: F64,
+  tolerance: F64,
+) -> Points<n> {
   require points.size <= max_vertices
 
-  claim result.count == points.size
+  claim result.buffer.count == points.size and identical(result.step, F32(step))
+  claim every vertex, point in points { is_snapped(point, result.at(vertex), step, tolerance) }
 
-  buffers.write(points.size, widths, vertex => {
-    var offsets = [F32(0); n]
-    for axis in 0..n {
-      offsets[axis] = F32(nearest_line(points[vertex][axis], lines_per_unit) - origin_lines[axis])
+  lines_per_unit = 1.0 / step
+  var origin = [F32(0); n]
+  for axis in 0..n { origin[axis] = F32(origin_lines[axis] * step) }
+  buffer = buffers.write(
+    points.size,
+    widths,
+    vertex => offsets_of(points[vertex], origin_lines, lines_per_unit),
+    (vertex, offsets) => is_snapped(
+      points[vertex],
+      point_at(offsets, origin, F32(step)),
+      step,
+      tolerance,
+    ),
+  )
+
+  prove every vertex, point in points {
+    is_snapped(point, point_at(buffer.codes(vertex), origin, F32(step)), step, tolerance)
+  } by {
+    buffers.codes_read_back(
+      buffer,
+      vertex,
+      buffers.to_codes(offsets_of(point, origin_lines, lines_per_unit), widths),
+    )
+  }
+
+  Points { origin, step: F32(step), buffer }
+}
+
+inline fn offsets_of<n>(point: [F32; n], origin_lines: [F64; n], lines_per_unit: F64) -> [F32; n] {
+  var offsets = [F32(0); n]
+  for axis in 0..n {
+    offsets[axis] = F32(nearest_line(point[axis], lines_per_unit) - origin_lines[axis])
+  }
+
+  offsets
+}
+
+// Whether `after` is the grid point that's nearest to `before`, and is within the tolerance.
+pub inline fn is_snapped<n>(before: [F32; n], after: [F32; n], step: F64, tolerance: F64) -> Bool {
+  var is_nearest = true, squared_distance = 0.0
+  for axis in 0..n {
+    is_nearest &= after[axis] == snap(before[axis], step)
+    gap = F64(after[axis]) - F64(before[axis])
+    squared_distance += gap * gap
+  }
+
+  is_nearest & (squared_distance <= tolerance * tolerance)
+}
+
+pub inline fn snap(x: F32, step: F64) -> F32 { F32(nearest_line(x, 1.0 / step) * step) }
+
+// Whether each of the points unpacks at its own index, to its place on the tolerance's grid.
+pub spec fn Points.holds<n>(self, points: [[F32; n]], tolerance: F64) -> Bool {
+  opaque
+  @buffer.count == points.size
+    and identical(@step, F32(step_for(tolerance, n)))
+    and every vertex, point in points {
+      is_snapped(point, @at(vertex), step_for(tolerance, n), tolerance)
     }
-
-    offsets
-  })
 }

@@ -15,6 +15,38 @@ test "the step is the coarsest that keeps a cell's center within the tolerance" 
   expect step_for(F64(3).sqrt() / 2.0, 3) == 0.5
 }
 
+// A cell's center moves the farthest. Packing would panic if it passed the tolerance.
+fn expect_center_packs<n>(step: F64) {
+  center = [F32(step / 2.0); n]
+  var tolerance = step * F64(n).sqrt() / 2.0 * (1.0 - 1e-15), steps = Set<u32>()
+  for _ in 0..20 {
+    steps.add(pack([center], tolerance).step.bits())
+    tolerance = tolerance.nextafter(F64.infinity())
+  }
+
+  expect steps == Set.of([F32(step / 2.0).bits(), F32(step).bits()])
+}
+
+test "a cell's center packs at the tolerances on both sides of every change of step" {
+  for exponent in -148..=104 {
+    expect_center_packs<2>(F64(1).ldexp(exponent))
+    expect_center_packs<3>(F64(1).ldexp(exponent))
+  }
+}
+
+// Offsets this large need all of an F32's bits, so any rounding in the unpacker would show.
+test "the widest part unpacks exactly at every step, wherever its origin is" {
+  lowest = each(-16_777_215.0, -8_388_609.0, -1.0, 0.0)
+  for exponent in -149..=104 {
+    step = F64(1).ldexp(exponent)
+    points: List<[F32; 1]> = [0.0, 1.0, 8_388_609.0, 16_777_214.0, 16_777_215.0].map(offset => [
+      F32((lowest + offset) * step),
+    ])
+
+    expect pack(points, 0.6 * step).unpack() == points
+  }
+}
+
 test "ties snap alike on both sides of a mirror, and zero has one sign" {
   unpacked = pack<2>([[0.5, 1.5], [-0.5, -1.5], [-0.0, 2.5]], 1.0).unpack()
   expect unpacked == [[0.0, 2.0], [0.0, -2.0], [0.0, 2.0]]

@@ -112,6 +112,10 @@ pub fn pack(parts: [Part], tolerances: Tolerances) -> PackedMesh fails Refusal {
   }
 
   claim if succeeds {
+    every i, part in parts { keeps_values(part, result.parts[i], tolerances) }
+  }
+
+  claim if succeeds {
     are_positive(tolerances) and every part in parts { fits_together(part) }
   }
 
@@ -177,6 +181,10 @@ fn pack_parts(parts: [Part], tolerances: Tolerances) -> List<Outcome> fails Refu
       and every i, part in parts { fits_together(part) and has_same_shape(part, result[i].part) }
   }
 
+  claim if succeeds {
+    every i, part in parts { keeps_values(part, result[i].part, tolerances) }
+  }
+
   claim if every part in parts { fits_together(part) } { succeeds or fails :bad_vertex(_) }
 
   if parts.size > 1 and sharing.is_worthwhile(rough_size(parts)) {
@@ -197,6 +205,7 @@ fn pack_part(part: Part, number: Size, tolerances: Tolerances) -> Outcome fails 
   proved require are_positive(tolerances)
 
   claim if succeeds { fits_together(part) and has_same_shape(part, result.part) }
+  claim if succeeds { keeps_values(part, result.part, tolerances) }
   claim if fits_together(part) { succeeds or fails :bad_vertex(_) }
 
   check_counts(part, number)
@@ -291,4 +300,13 @@ pub spec fn has_same_shape(part: Part, packed: PackedPart) -> Bool {
     and packed.positions.buffer.count == part.positions.size
     and (packed.normals?.buffer.count else 0) == part.normals.size
     and (packed.uvs?.buffer.count else 0) == part.uvs.size
+}
+
+// Whether each vertex's values unpack at its index, to what they and the tolerances alone decide.
+// proved.stet has what follows from that: the seal, and the tolerances.
+pub spec fn keeps_values(part: Part, packed: PackedPart, tolerances: Tolerances) -> Bool {
+  packed.positions.holds(part.positions, tolerances.position)
+    and (packed.normals is not some(normals)
+      or normals.holds(part.normals, tolerances.normal_degrees))
+    and (packed.uvs is not some(uvs) or uvs.holds(part.uvs, tolerances.uv))
 }

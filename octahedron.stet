@@ -25,7 +25,10 @@ pub data Directions { buffer: Buffer<2> }
 pub fn pack(directions: [[F32; 3]], tolerance_degrees: F64) -> Directions {
   require tolerance_degrees > 0.0, directions.size <= max_vertices
 
-  claim if succeeds { result.buffer.count == directions.size }
+  claim if succeeds {
+    result.buffer.count == directions.size and result.holds(directions, tolerance_degrees)
+  }
+
   tested claim if succeeds {
     every i, unpacked in result.unpack() {
       angle_between(directions[i], unpacked) <= tolerance_degrees.to_radians()
@@ -39,14 +42,16 @@ pub fn pack(directions: [[F32; 3]], tolerance_degrees: F64) -> Directions {
   }
 
   tolerance = tolerance_degrees.to_radians()
-  for width in min_width..=max_width {
-    if worst_angle(width) <= tolerance { return write_codes(directions, width) }
-  }
+  if width_for(tolerance) is some(width) { return write_codes(directions, width) }
 
   // No width is enough for every direction, but the widest may be enough for these.
   packed = write_codes(directions, max_width)
   for vertex, unpacked in packed.unpack() {
-    if angle_between(directions[vertex], unpacked) > tolerance {
+    invariant every done in 0..vertex {
+      angle_between(directions[done], packed.at(done)) <= tolerance
+    }
+
+    if not angle_between(directions[vertex], unpacked) <= tolerance {
       fail BadValue { vertex, fault: :too_precise }
     }
   }
@@ -99,11 +104,34 @@ pub spec fn Directions.at(self, vertex: Int) -> [F32; 3] {
 simd fn write_codes(directions: [[F32; 3]], width: Width) -> Directions {
   require directions.size <= max_vertices
 
-  claim result.buffer.count == directions.size
+  claim result.buffer.count == directions.size and result.buffer.widths[0] == width
+  claim every vertex, direction in directions {
+    identical(result.at(vertex), as_unpacked(direction, width))
+  }
 
   radius = F64(radius_for(width))
   buffer = buffers.write<2>(directions.size, [width, width], i => fold(directions[i], radius))
+  prove every vertex, direction in directions {
+    buffer.codes(vertex) == buffers.to_codes<2>(fold(direction, radius), [width, width])
+  } by {
+    buffers.codes_read_back(buffer, vertex, buffers.to_codes<2>(fold(direction, radius), [
+      width,
+      width,
+    ]))
+  }
+
   Directions { buffer }
+}
+
+// Returns the fewest bits that keep every direction within the tolerance, if there are enough.
+fn width_for(tolerance: F64) -> Width? {
+  claim if result is some(width) { worst_angle(width) <= tolerance }
+
+  for width in min_width..=max_width {
+    if worst_angle(width) <= tolerance { return width }
+  }
+
+  none
 }
 
 fn radius_for(width: Width) -> Int { (1 << (width - 1)) - 1 }
@@ -157,4 +185,25 @@ inline fn divide(a: F32, b: F32, inverse: F32) -> F32 {
 
 fn angle_between(a: [F32; 3], b: [F32; 3]) -> F64 {
   widen(a).cross(widen(b)).length().atan2(widen(a).dot(widen(b)))
+}
+
+// Whether each of the directions unpacks at its own index, at a width whose worst angle is within
+// the tolerance. If there's no such width, each direction's own angle has to be.
+pub spec fn Directions.holds(self, directions: [[F32; 3]], tolerance_degrees: F64) -> Bool {
+  opaque
+  width = Width.of(@buffer.widths[0]) else return false
+  tolerance = tolerance_degrees.to_radians()
+  @buffer.count == directions.size
+    and width == (width_for(tolerance) else max_width)
+    and every vertex, direction in directions {
+      identical(@at(vertex), as_unpacked(direction, width))
+        and (worst_angle(width) <= tolerance or angle_between(direction, @at(vertex)) <= tolerance)
+    }
+}
+
+// What a direction comes back as, whatever else is packed with it.
+pub spec fn as_unpacked(direction: [F32; 3], width: Width) -> [F32; 3] {
+  opaque
+  radius = radius_for(width)
+  unfold(buffers.to_codes<2>(fold(direction, F64(radius)), [width, width]), F32(radius))
 }

@@ -1,6 +1,98 @@
 // Rules about several calls. Each is stated on the calls that a user makes.
 
-import ./meshquant { PackedPart }
+part proofs/proved
+
+import ./grid
+import ./meshquant { PackedMesh, PackedPart, Part, Tolerances, pack }
+
+// Vertices that shared a position still share one: in one part, in two, or in two calls of `pack`
+// with the same position tolerance.
+pub proof fn seams_stay_shut(
+  parts: [Part],
+  tolerances: Tolerances,
+  part: Size,
+  vertex: Size,
+  others: [Part],
+  other_tolerances: Tolerances,
+  other_part: Size,
+  other_vertex: Size,
+) {
+  require part < parts.size, vertex < parts[part].positions.size
+  require other_part < others.size, other_vertex < others[other_part].positions.size
+  require parts[part].positions[vertex] == others[other_part].positions[other_vertex]
+  require tolerances.position == other_tolerances.position
+
+  claim if pack(parts, tolerances) returns mesh and pack(others, other_tolerances) returns other {
+    mesh.parts[part].unpack().positions[vertex]
+      == other.parts[other_part].unpack().positions[other_vertex]
+  }
+
+  if pack(parts, tolerances) returns mesh and pack(others, other_tolerances) returns other {
+    position_is_snapped(parts, tolerances, part, vertex, mesh)
+    position_is_snapped(others, other_tolerances, other_part, other_vertex, other)
+    prove identical(tolerances.position, other_tolerances.position)
+    equal_points_snap_alike(
+      parts[part].positions[vertex],
+      mesh.parts[part].unpack().positions[vertex],
+      others[other_part].positions[other_vertex],
+      other.parts[other_part].unpack().positions[other_vertex],
+      grid.step_for(tolerances.position, 3),
+      tolerances.position,
+    )
+  }
+}
+
+pub proof fn positions_stay_near(parts: [Part], tolerances: Tolerances, part: Size, vertex: Size) {
+  require part < parts.size, vertex < parts[part].positions.size
+
+  claim if pack(parts, tolerances) returns mesh {
+    (before, after) = (parts[part].positions[vertex], mesh.parts[part].unpack().positions[vertex])
+    squared_gap(before[0], after[0])
+        + squared_gap(before[1], after[1])
+        + squared_gap(before[2], after[2])
+      <= tolerances.position * tolerances.position
+  }
+
+  if pack(parts, tolerances) returns mesh {
+    position_is_snapped(parts, tolerances, part, vertex, mesh)
+    snapped_point_is_near(
+      parts[part].positions[vertex],
+      mesh.parts[part].unpack().positions[vertex],
+      grid.step_for(tolerances.position, 3),
+      tolerances.position,
+    )
+  }
+}
+
+pub proof fn uvs_stay_near(parts: [Part], tolerances: Tolerances, part: Size, vertex: Size) {
+  require part < parts.size, vertex < parts[part].uvs.size
+
+  claim if pack(parts, tolerances) returns mesh {
+    (before, after) = (parts[part].uvs[vertex], mesh.parts[part].unpack().uvs[vertex])
+    squared_gap(before[0], after[0]) + squared_gap(before[1], after[1])
+      <= tolerances.uv * tolerances.uv
+  }
+}
+
+// A normal comes back as it would if it were packed alone, so it's never another vertex's.
+pub proof fn normals_stay_in_place(
+  parts: [Part],
+  tolerances: Tolerances,
+  part: Size,
+  vertex: Size,
+  alone: Part,
+) {
+  require part < parts.size, vertex < parts[part].normals.size
+  require alone.normals.size == 1, identical(alone.normals[0], parts[part].normals[vertex])
+
+  claim if pack(parts, tolerances) returns mesh and pack([alone], tolerances) returns single {
+    identical(mesh.parts[part].unpack().normals[vertex], single.parts[0].unpack().normals[0])
+  }
+}
+
+spec fn squared_gap(before: F32, after: F32) -> F64 {
+  (F64(after) - F64(before)) * (F64(after) - F64(before))
+}
 
 // `unpack_into` gives what `unpack` does, whatever was in the room before.
 pub fn fills_positions(part: PackedPart, edit room: [[F32; 3]]) {
