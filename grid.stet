@@ -5,6 +5,8 @@
 // are all exact F32s. Unpacking never rounds, and so can't depend on which origin was used. Any
 // other step would save up to a bit on each axis, and lose that.
 
+part proofs/grid
+
 import ./buffers { Buffer, Width, max_code, max_vertices }
 import ./faults { BadValue }
 import ./sharing
@@ -25,6 +27,8 @@ pub fn pack<n>(points: [[F32; n]], tolerance: F64) -> Points<n> {
     result.buffer.count == points.size and result.holds(points, tolerance)
   }
 
+  claim if fails bad { has_fault(points, tolerance, bad) }
+
   // A point lands on its nearest grid point, whatever else is packed with it.
   tested claim if succeeds {
     every i, unpacked in result.unpack() {
@@ -40,8 +44,12 @@ pub fn pack<n>(points: [[F32; n]], tolerance: F64) -> Points<n> {
   for axis in 0..n {
     origin_lines[axis] = nearest_line(low[axis], 1.0 / step)
     span = nearest_line(high[axis], 1.0 / step) - origin_lines[axis]
-    largest_offset = span.to_int(0, max_code)
-      else fail BadValue { vertex: outlier(points, axis), fault: :too_far }
+    largest_offset = span.to_int(0, max_code) else {
+      proof span_is_too_wide(low[axis], high[axis], step)
+      vertex = outlier(points, axis, low[axis], high[axis])
+      proof end_is_too_far(points, axis, low[axis], high[axis], step, vertex)
+      fail BadValue { vertex, fault: :too_far }
+    }
 
     widths[axis] = u32(largest_offset).bit_width()
   }
@@ -92,9 +100,15 @@ spec fn snapped(x: F32, step: F64) -> F32 { F32((F64(x) / step).round_half_even(
 
 // Returns the largest power of two for which half a cell's diagonal is within the tolerance.
 pub fn step_for(tolerance: F64, dimensions: Int) -> F64 {
+  claim if tolerance > 0.0 and 1 <= dimensions <= 3 { 1e-46 < result < 1e32 }
+
+  // So 24 bits span 9.6 million tolerances.
+  claim if 0.0 < tolerance < 1e31 and 1 <= dimensions <= 3 { result >= 0.577 * tolerance }
+
   // The factor is just under 2, so that rounding here can't allow a step that's too large.
   limit = tolerance * (2.0 - 1e-15) / F64(dimensions).sqrt()
   (_, exponent) = limit.clamp(finest_step, coarsest_step).frexp()
+  proof if limit == limit { power_is_over_half(limit.clamp(finest_step, coarsest_step)) }
   F64(1).ldexp(exponent - 1)
 }
 
@@ -106,9 +120,21 @@ pub inline fn nearest_line(x: F32, lines_per_unit: F64) -> F64 {
 
 // Returns the lowest and highest corners of the box around the points, which have to be finite.
 simd fn bounds<n>(points: [[F32; n]]) -> ([F32; n], [F32; n]) {
+  claim if fails bad {
+    bad.fault == :not_finite and bad.vertex < points.size and not is_finite(points[bad.vertex])
+  }
+
+  claim if succeeds {
+    every axis in 0..n { are_ends(points, axis, result.0[axis], result.1[axis]) }
+  }
+
+  claim if succeeds { is_finite(result.0) and is_finite(result.1) }
+
   var low = points.first() else { [F32(0); n] }
   var high = low
   for point in points {
+    invariant every axis in 0..n { are_ends(points, axis, low[axis], high[axis]) }
+
     for axis in 0..n {
       low[axis] = min(low[axis], point[axis])
       high[axis] = max(high[axis], point[axis])
@@ -128,16 +154,18 @@ fn is_finite<n>(point: [F32; n]) -> Bool { point.all(x => x.is_finite()) }
 
 // Returns the point that's farthest from the median along an axis. The first one that doesn't fit
 // would often be innocent, since a stray point on the low side drags the origin with it.
-fn outlier<n>(points: [[F32; n]], axis: Size) -> Size {
-  require axis < n
+fn outlier<n>(points: [[F32; n]], axis: Size, low: F32, high: F32) -> Size {
+  proved require axis < n and not points.is_empty() and low.is_finite() and high.is_finite()
+  proved require are_ends(points, axis, low, high)
 
-  coordinates = points.map(point => F64(point[axis]))
-  median = coordinates.sorted().get(points.size / 2) else panic("a span takes two points")
+  claim result < points.size and (points[result][axis] == low or points[result][axis] == high)
+
+  median = points.map(point => F64(point[axis])).sorted()[points.size / 2]
 
   // Only the ends are compared, since the distances of points near one could round to a tie.
-  lowest = coordinates.find_min_by(x => x) else panic("a span takes two points")
-  highest = coordinates.find_max_by(x => x) else panic("a span takes two points")
-  (below, above) = (median - coordinates[lowest], coordinates[highest] - median)
+  lowest = points.find_where(point => point[axis] == low) else panic("a point gave that end")
+  highest = points.find_where(point => point[axis] == high) else panic("a point gave that end")
+  (below, above) = (median - F64(low), F64(high) - median)
   if below == above { min(lowest, highest) } else if below > above { lowest } else { highest }
 }
 
@@ -212,4 +240,25 @@ pub spec fn Points.holds<n>(self, points: [[F32; n]], tolerance: F64) -> Bool {
     and every vertex, point in points {
       is_snapped(point, @at(vertex), step_for(tolerance, n), tolerance)
     }
+}
+
+// Whether the point that's named really has the fault.
+pub spec fn has_fault<n>(points: [[F32; n]], tolerance: F64, bad: BadValue) -> Bool {
+  opaque
+  point = points.get(bad.vertex) else return false
+  match bad.fault {
+    :not_finite => any x in point { not x.is_finite() }
+    :too_far => any other in points {
+      any axis in 0..n {
+        are_far_apart(point[axis], other[axis], step_for(tolerance, n))
+      }
+    }
+    :zero_length | :too_precise => false
+  }
+}
+
+// Whether no code is large enough to reach from one coordinate's grid line to the other's.
+spec fn are_far_apart(a: F32, b: F32, step: F64) -> Bool {
+  (line_a, line_b) = (nearest_line(a, 1.0 / step), nearest_line(b, 1.0 / step))
+  line_a - line_b >= 16_777_216.0 or line_b - line_a >= 16_777_216.0
 }

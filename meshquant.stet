@@ -119,6 +119,15 @@ pub fn pack(parts: [Part], tolerances: Tolerances) -> PackedMesh fails Refusal {
     are_positive(tolerances) and every part in parts { fits_together(part) }
   }
 
+  claim if fails refusal { is_justified(refusal, parts, tolerances) }
+
+  // A bad tolerance is refused before any part, and a part before any later one.
+  claim if fails refusal and part_named(refusal) is some(number) {
+    are_positive(tolerances) and every earlier in 0..min(number, parts.size) {
+      pack_part(parts[earlier], earlier, tolerances) returns _
+    }
+  }
+
   // Only a vertex's value can get a well-formed mesh refused.
   claim if are_positive(tolerances) and every part in parts { fits_together(part) } {
     succeeds or fails :bad_vertex(_)
@@ -186,6 +195,12 @@ fn pack_parts(parts: [Part], tolerances: Tolerances) -> List<Outcome> fails Refu
   }
 
   claim if every part in parts { fits_together(part) } { succeeds or fails :bad_vertex(_) }
+  claim if fails refusal { is_justified(refusal, parts, tolerances) }
+  claim if fails refusal and part_named(refusal) is some(number) {
+    every earlier in 0..min(number, parts.size) {
+      pack_part(parts[earlier], earlier, tolerances) returns _
+    }
+  }
 
   if parts.size > 1 and sharing.is_worthwhile(rough_size(parts)) {
     parallel.filled_by(parts.size, number => pack_part(parts[number], number, tolerances))
@@ -207,6 +222,9 @@ fn pack_part(part: Part, number: Size, tolerances: Tolerances) -> Outcome fails 
   claim if succeeds { fits_together(part) and has_same_shape(part, result.part) }
   claim if succeeds { keeps_values(part, result.part, tolerances) }
   claim if fits_together(part) { succeeds or fails :bad_vertex(_) }
+  claim if fails refusal {
+    part_named(refusal) == number and has_fault(part, tolerances, refusal)
+  }
 
   check_counts(part, number)
   corners = triangles.checked_copy(part.triangles, part.positions.size)
@@ -251,6 +269,10 @@ fn gather(take outcomes: List<Outcome>) -> PackedMesh {
 // Refuses a part whose lists of vertex data don't fit together.
 fn check_counts(part: Part, number: Size) fails Refusal {
   claim succeeds == has_matching_counts(part)
+  claim if fails refusal {
+    part_named(refusal) == number
+      and every tolerances: Tolerances { has_fault(part, tolerances, refusal) }
+  }
 
   vertex_count = part.positions.size
   if vertex_count > max_vertices { fail :too_many_vertices(number) }
@@ -263,6 +285,8 @@ fn check_counts(part: Part, number: Size) fails Refusal {
 }
 
 fn first_missing_vertex(part: Part, number: Size) -> MissingVertex {
+  claim result.part == number and is_missing(part, result)
+
   for triangle, corners in part.triangles {
     for vertex in corners {
       if vertex >= part.positions.size { return MissingVertex { part: number, triangle, vertex } }
@@ -309,4 +333,58 @@ pub spec fn keeps_values(part: Part, packed: PackedPart, tolerances: Tolerances)
     and (packed.normals is not some(normals)
       or normals.holds(part.normals, tolerances.normal_degrees))
     and (packed.uvs is not some(uvs) or uvs.holds(part.uvs, tolerances.uv))
+}
+
+// Whether the tolerance, part, triangle or vertex that a refusal names really has the fault.
+pub spec fn is_justified(refusal: Refusal, parts: [Part], tolerances: Tolerances) -> Bool {
+  match refusal {
+    :bad_tolerance(:position) => not tolerances.position > 0.0
+    :bad_tolerance(:normal) => not tolerances.normal_degrees > 0.0
+    :bad_tolerance(:uv) => not tolerances.uv > 0.0
+    else => part_named(refusal) is some(number)
+      and number < parts.size
+      and has_fault(parts[number], tolerances, refusal)
+  }
+}
+
+pub spec fn part_named(refusal: Refusal) -> Size? {
+  match refusal {
+    :bad_tolerance(_) => none
+    :too_many_vertices(part) => part
+    :wrong_count(wrong) => wrong.part
+    :missing_vertex(missing) => missing.part
+    :bad_vertex(bad) => bad.part
+  }
+}
+
+spec fn has_fault(part: Part, tolerances: Tolerances, refusal: Refusal) -> Bool {
+  opaque
+  match refusal {
+    :bad_tolerance(_) => false
+    :too_many_vertices(_) => part.positions.size > 1 << 32
+    :wrong_count(WrongCount { attribute, count, vertex_count, .. }) => {
+      is_count = match attribute {
+        :position => false
+        :normal => count == part.normals.size
+        :uv => count == part.uvs.size
+      }
+
+      is_count and vertex_count == part.positions.size and count != 0 and count != vertex_count
+    }
+    :missing_vertex(missing) => is_missing(part, missing)
+    :bad_vertex(BadVertex { vertex, attribute, fault, .. }) => {
+      bad = BadValue { vertex, fault }
+      match attribute {
+        :position => grid.has_fault(part.positions, tolerances.position, bad)
+        :normal => octahedron.has_fault(part.normals, tolerances.normal_degrees, bad)
+        :uv => grid.has_fault(part.uvs, tolerances.uv, bad)
+      }
+    }
+  }
+}
+
+spec fn is_missing(part: Part, missing: MissingVertex) -> Bool {
+  part.triangles.get(missing.triangle) is some(corners)
+    and corners.has(missing.vertex)
+    and missing.vertex >= part.positions.size
 }

@@ -29,6 +29,7 @@ pub fn pack(directions: [[F32; 3]], tolerance_degrees: F64) -> Directions {
     result.buffer.count == directions.size and result.holds(directions, tolerance_degrees)
   }
 
+  claim if fails bad { has_fault(directions, tolerance_degrees, bad) }
   tested claim if succeeds {
     every i, unpacked in result.unpack() {
       angle_between(directions[i], unpacked) <= tolerance_degrees.to_radians()
@@ -206,4 +207,17 @@ pub spec fn as_unpacked(direction: [F32; 3], width: Width) -> [F32; 3] {
   opaque
   radius = radius_for(width)
   unfold(buffers.to_codes<2>(fold(direction, F64(radius)), [width, width]), F32(radius))
+}
+
+// Whether the direction that's named really has the fault.
+pub spec fn has_fault(directions: [[F32; 3]], tolerance_degrees: F64, bad: BadValue) -> Bool {
+  opaque
+  direction = directions.get(bad.vertex) else return false
+  match bad.fault {
+    :not_finite => any x in direction { not x.is_finite() }
+    :zero_length => every x in direction { x == 0.0 }
+    :too_precise => not angle_between(direction, as_unpacked(direction, max_width))
+      <= tolerance_degrees.to_radians()
+    :too_far => false
+  }
 }

@@ -1,0 +1,118 @@
+// Lemmas about a part that's too wide.
+
+part of grid
+
+// Whether points have these two coordinates, and they're in order. With no points, they're zero.
+spec fn are_ends<n>(points: [[F32; n]], axis: Int, low: F32, high: F32) -> Bool {
+  require 0 <= axis < n
+
+  not low > high
+    and if points.is_empty() {
+      low == 0.0 and high == 0.0
+    } else {
+      (any point in points { identical(point[axis], low) })
+        and (any point in points { identical(point[axis], high) })
+    }
+}
+
+proof fn end_is_too_far<n>(
+  points: [[F32; n]],
+  axis: Int,
+  low: F32,
+  high: F32,
+  step: F64,
+  vertex: Int,
+) {
+  require 0 <= axis < n, 0 <= vertex < points.size, 1e-46 < step < 1e32
+  require low.is_finite(), high.is_finite(), are_ends(points, axis, low, high)
+  require points[vertex][axis] == low or points[vertex][axis] == high
+  require (nearest_line(high, 1.0 / step) - nearest_line(low, 1.0 / step)).to_int(0, max_code)
+    is none
+
+  claim any other in points { are_far_apart(points[vertex][axis], other[axis], step) }
+
+  span_is_too_wide(low, high, step)
+  equal_numbers_are_as_far(points[vertex][axis], low, high, step)
+  equal_numbers_are_as_far(points[vertex][axis], high, low, step)
+}
+
+proof fn span_is_too_wide(low: F32, high: F32, step: F64) {
+  spec (bottom, top) = (nearest_line(low, 1.0 / step), nearest_line(high, 1.0 / step))
+
+  require low.is_finite(), high.is_finite(), low <= high, 1e-46 < step < 1e32
+  require (top - bottom).to_int(0, max_code) is none
+
+  claim top - bottom >= 16_777_216.0 and (low != 0.0 or high != 0.0)
+
+  prove 1e-50 < 1.0 / step < 1e50
+  scale_keeps_order(low, high, 1.0 / step)
+  (a, b) = (F64(low) * (1.0 / step), F64(high) * (1.0 / step))
+  scale_stays_finite(low, 1.0 / step)
+  scale_stays_finite(high, 1.0 / step)
+  zero_is_on_line_zero(low, 1.0 / step)
+  zero_is_on_line_zero(high, 1.0 / step)
+  rounding_keeps_order(a, b)
+  rounding_stays_finite(a)
+  rounding_stays_finite(b)
+  difference_is_too_wide(bottom, top)
+}
+
+proof fn difference_is_too_wide(bottom: F64, top: F64) {
+  require bottom.is_finite(),
+    top.is_finite(),
+    bottom <= top,
+    (top - bottom).to_int(0, max_code) is none
+
+  claim top - bottom >= 16_777_216.0
+
+  prove top - bottom >= 0.0
+}
+
+proof fn scale_keeps_order(low: F32, high: F32, scale: F64) {
+  require low.is_finite(), high.is_finite(), low <= high, 1e-50 < scale < 1e50
+
+  claim F64(low) * scale <= F64(high) * scale
+}
+
+proof fn scale_stays_finite(x: F32, scale: F64) {
+  require x.is_finite(), 1e-50 < scale < 1e50
+
+  claim (F64(x) * scale).is_finite()
+
+  prove -1e39 * scale <= F64(x) * scale <= 1e39 * scale
+  prove 1e39 * scale <= 1e39 * 1e50
+  prove -1e39 * 1e50 <= -1e39 * scale
+}
+
+proof fn zero_is_on_line_zero(x: F32, scale: F64) {
+  claim if x == 0.0 and 1e-50 < scale < 1e50 { nearest_line(x, scale) == 0.0 }
+}
+
+proof fn rounding_keeps_order(a: F64, b: F64) {
+  claim if a <= b { a.round_half_even() <= b.round_half_even() } by bits
+}
+
+proof fn rounding_stays_finite(a: F64) {
+  claim if a.is_finite() { a.round_half_even().is_finite() } by bits
+}
+
+// They may be 0 and -0.
+proof fn equal_numbers_are_as_far(a: F32, b: F32, other: F32, step: F64) {
+  claim if a == b and are_far_apart(b, other, step) { are_far_apart(a, other, step) }
+}
+
+proof fn power_is_over_half(x: F64) {
+  require 1e-46 < x < 1e32
+
+  claim x <= F64(1).ldexp(x.frexp().1 - 1) * 2.0
+
+  exponent = x.frexp().1
+  prove -160 <= exponent <= 110 and x < F64(1).ldexp(exponent) by bits
+  powers_double(exponent)
+}
+
+proof fn powers_double(exponent: Int) {
+  require -160 <= exponent <= 110
+
+  claim F64(1).ldexp(exponent) <= F64(1).ldexp(exponent - 1) * 2.0 by { cases exponent }
+}
