@@ -210,6 +210,8 @@ fn pack_parts(parts: [Part], tolerances: Tolerances) -> List<Outcome> fails Refu
 }
 
 fn rough_size(parts: [Part]) -> Int {
+  claim never panics
+
   var size = 0
   for part in parts { size = size.saturating_add(part.positions.size) }
   size
@@ -218,6 +220,10 @@ fn rough_size(parts: [Part]) -> Int {
 // The steps are in an order that uses each list while it's still in the cache.
 fn pack_part(part: Part, number: Size, tolerances: Tolerances) -> Outcome fails Refusal {
   proved require are_positive(tolerances)
+
+  // `pack` can't make this claim itself, since one with an exception can't cover a parallel loop.
+  claim never panics except [buffers.rounding_went_wrong]
+  claim terminates
 
   claim if succeeds { fits_together(part) and has_same_shape(part, result.part) }
   claim if succeeds { keeps_values(part, result.part, tolerances) }
@@ -250,6 +256,7 @@ fn pack_part(part: Part, number: Size, tolerances: Tolerances) -> Outcome fails 
 }
 
 fn gather(take outcomes: List<Outcome>) -> PackedMesh {
+  claim never panics
   claim result.parts.size == (old outcomes).size
     and every i, outcome in old outcomes { identical(result.parts[i], outcome.part) }
 
@@ -285,6 +292,10 @@ fn check_counts(part: Part, number: Size) fails Refusal {
 }
 
 fn first_missing_vertex(part: Part, number: Size) -> MissingVertex {
+  proved require any corners in part.triangles {
+    any vertex in corners { vertex >= part.positions.size }
+  }
+
   claim result.part == number and is_missing(part, result)
 
   for triangle, corners in part.triangles {
