@@ -1,5 +1,7 @@
 // Decides whether snapping collapsed or flipped a triangle. The answer is exact, even for a sliver.
 
+part proofs/damage
+
 import masks
 import math { ExactSum }
 import vectors { Vec3, vec3 }
@@ -9,7 +11,7 @@ import ./grid
 // A flipped triangle's facing turned by a right angle or more.
 pub type Damage = collapsed | flipped
 
-type Corners = [[F32; 3]; 3]
+pub type Corners = [[F32; 3]; 3]
 
 pub data Damaged { triangle: Size, damage: Damage }
 
@@ -25,33 +27,71 @@ const block_size = 128
 pub simd fn find(points: [[F32; 3]], triangles: [[u32; 3]], step: F32) -> List<Damaged> {
   proved require triangles.all(corners => corners.all(vertex => vertex < points.size))
 
+  claim lists_damage(result, points, triangles, step, triangles.size)
+
   // Corners are fetched in a loop of their own, so that the loop that judges them is vectorized.
   var found = List<Damaged>(), doubts = [u8(0); block_size]
   var firsts = [[F32(0); 3]; block_size], seconds = [[F32(0); 3]; block_size]
   var thirds = [[F32(0); 3]; block_size]
   lines_per_unit = 1.0 / step
   for first in 0..triangles.size by block_size {
+    invariant lists_damage(found, points, triangles, step, min(first, triangles.size))
+
     size = min(block_size, triangles.size - first)
     for i in 0..size {
+      invariant every j in 0..i {
+        identical([firsts[j], seconds[j], thirds[j]], corners_of(points, triangles[first + j]))
+      }
+
       [a, b, c] = triangles[first + i]
       (firsts[i], seconds[i], thirds[i]) = (points[a], points[b], points[c])
     }
 
     for i in 0..size {
+      invariant every j in 0..i {
+        (doubts[j] == 0)
+          == is_plainly_sound(corners_of(points, triangles[first + j]), lines_per_unit)
+      }
+
       doubts[i] = u8(not is_plainly_sound([firsts[i], seconds[i], thirds[i]], lines_per_unit))
     }
 
     for start in 0..size by 64 {
+      invariant lists_damage(found, points, triangles, step, first + min(start, size))
+
       var left = masks.bitmask_x64(k => doubts[start + k] != 0)
+      spec var next = start
       while left != 0 {
+        invariant start <= next <= min(start + 64, size)
+        invariant lists_damage(found, points, triangles, step, first + next)
+        invariant every k in 0..64 {
+          has_bit(left, k) == (start + k >= next and doubts[start + k] != 0)
+        }
+
         i = start + masks.first_set_bit(left)
         left = masks.clear_first_set_bit(left)
+        prove every t in first + next..first + min(i, size) {
+          doubts[start + (t - first - start)] == 0
+        }
+
         if i >= size { break }
+
+        spec earlier = found
+        proof skips_sound(found, points, triangles, step, first + next, first + i)
         before = [firsts[i], seconds[i], thirds[i]]
         if assess(before, snap(before, step)) is some(damage) {
           found.push(Damaged { triangle: first + i, damage })
         }
+
+        proof judges_one(earlier, found, points, triangles, step, first + i)
+        spec next = i + 1
       }
+
+      prove every t in first + next..first + min(start + 64, size) {
+        doubts[start + (t - first - start)] == 0
+      }
+
+      proof skips_sound(found, points, triangles, step, first + next, first + min(start + 64, size))
     }
   }
 
@@ -134,4 +174,47 @@ fn exact_facing(corners: Corners, direction: Vec3<F64>) -> F64 {
 inline fn edges(corners: Corners) -> (Vec3<F64>, Vec3<F64>) {
   [a, b, c] = corners
   (widen(b) - widen(a), widen(c) - widen(a))
+}
+
+// Whether `found` has each damaged triangle before `end` once, in order, and no other.
+pub spec fn lists_damage(
+  found: [Damaged],
+  points: [[F32; 3]],
+  triangles: [[u32; 3]],
+  step: F32,
+  end: Int,
+) -> Bool {
+  opaque
+  end <= triangles.size
+    and is_in_order(found)
+    and (every listed in found {
+      listed.triangle < end and verdict(points, triangles[listed.triangle], step) == listed.damage
+    })
+    and (every triangle in 0..end {
+      verdict(points, triangles[triangle], step) is none
+        or any listed in found { listed.triangle == triangle }
+    })
+}
+
+pub spec fn is_in_order(found: [Damaged]) -> Bool {
+  every j in 0..found.size {
+    every i in 0..j { found[i].triangle < found[j].triangle }
+  }
+}
+
+// What the two looks make of one triangle. It's none if the triangle names a missing point.
+pub spec fn verdict(points: [[F32; 3]], triangle: [u32; 3], step: F32) -> Damage? {
+  opaque
+  if triangle[0] >= points.size or triangle[1] >= points.size or triangle[2] >= points.size {
+    return none
+  }
+
+  before = corners_of(points, triangle)
+  if is_plainly_sound(before, 1.0 / step) { none } else { assess(before, snap(before, step)) }
+}
+
+pub spec fn corners_of(points: [[F32; 3]], triangle: [u32; 3]) -> Corners {
+  require triangle[0] < points.size, triangle[1] < points.size, triangle[2] < points.size
+
+  [points[triangle[0]], points[triangle[1]], points[triangle[2]]]
 }

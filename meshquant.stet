@@ -11,6 +11,8 @@ pub module
 // Every index, shift and sum in the package has to be proved safe.
 must only panic explicitly
 
+part proofs/meshquant
+
 import bytes { Bytes }
 import parallel
 import ./buffers { max_vertices }
@@ -128,6 +130,10 @@ pub fn pack(parts: [Part], tolerances: Tolerances) -> PackedMesh fails Refusal {
     }
   }
 
+  claim if succeeds {
+    is_in_order(result.damaged) and lists_all_damage(result, parts)
+  }
+
   // Only a vertex's value can get a well-formed mesh refused.
   claim if are_positive(tolerances) and every part in parts { fits_together(part) } {
     succeeds or fails :bad_vertex(_)
@@ -138,7 +144,11 @@ pub fn pack(parts: [Part], tolerances: Tolerances) -> PackedMesh fails Refusal {
   if not tolerances.normal_degrees > 0.0 { fail :bad_tolerance(:normal) }
   if not tolerances.uv > 0.0 { fail :bad_tolerance(:uv) }
 
-  gather(pack_parts(parts, tolerances))
+  outcomes = pack_parts(parts, tolerances)
+  spec packed = outcomes
+  mesh = gather(outcomes)
+  proof gathering_keeps_damage(parts, packed, mesh)
+  mesh
 }
 
 pub fn PackedPart.unpack(self) -> Part {
@@ -194,6 +204,14 @@ fn pack_parts(parts: [Part], tolerances: Tolerances) -> List<Outcome> fails Refu
     every i, part in parts { keeps_values(part, result[i].part, tolerances) }
   }
 
+  claim if succeeds {
+    every i, part in parts { result[i].lists_damage_in(part) }
+  }
+
+  claim if succeeds {
+    every outcome in result { damage.is_in_order(outcome.damaged) }
+  }
+
   claim if every part in parts { fits_together(part) } { succeeds or fails :bad_vertex(_) }
   claim if fails refusal { is_justified(refusal, parts, tolerances) }
   claim if fails refusal and part_named(refusal) is some(number) {
@@ -226,7 +244,11 @@ fn pack_part(part: Part, number: Size, tolerances: Tolerances) -> Outcome fails 
   claim terminates
 
   claim if succeeds { fits_together(part) and has_same_shape(part, result.part) }
-  claim if succeeds { keeps_values(part, result.part, tolerances) }
+  claim if succeeds {
+    keeps_values(part, result.part, tolerances) and result.lists_damage_in(part)
+  }
+
+  claim if succeeds { damage.is_in_order(result.damaged) }
   claim if fits_together(part) { succeeds or fails :bad_vertex(_) }
   claim if fails refusal {
     part_named(refusal) == number and has_fault(part, tolerances, refusal)
@@ -256,17 +278,30 @@ fn pack_part(part: Part, number: Size, tolerances: Tolerances) -> Outcome fails 
 }
 
 fn gather(take outcomes: List<Outcome>) -> PackedMesh {
+  proved require every outcome in outcomes { damage.is_in_order(outcome.damaged) }
+
   claim never panics
   claim result.parts.size == (old outcomes).size
     and every i, outcome in old outcomes { identical(result.parts[i], outcome.part) }
 
+  claim is_in_order(result.damaged)
+    and has_damage_of(result.damaged, old outcomes, (old outcomes).size, 0)
+
+  spec all = outcomes
   var parts = List<PackedPart>(), damaged = List<DamagedTriangle>()
   parts.reserve_exact(outcomes.size)
   for number, outcome in take outcomes {
-    for found in outcome.damaged {
+    invariant is_in_order(damaged) and has_damage_of(damaged, all, number, 0)
+
+    for i, found in outcome.damaged {
+      invariant is_in_order(damaged) and has_damage_of(damaged, all, number, i)
+
+      spec before = damaged
       damaged.push(DamagedTriangle { part: number, triangle: found.triangle, damage: found.damage })
+      proof adds_damage(before, damaged, all, number, i)
     }
 
+    proof finishes_part(damaged, all, number)
     parts.push(outcome.part)
   }
 
@@ -398,4 +433,40 @@ spec fn is_missing(part: Part, missing: MissingVertex) -> Bool {
   part.triangles.get(missing.triangle) is some(corners)
     and corners.has(missing.vertex)
     and missing.vertex >= part.positions.size
+}
+
+// Whether the list goes by part and then by triangle, with no triangle twice.
+pub spec fn is_in_order(damaged: [DamagedTriangle]) -> Bool {
+  opaque
+  every j in 0..damaged.size {
+    every i in 0..j {
+      damaged[i].part < damaged[j].part
+        or (damaged[i].part == damaged[j].part and damaged[i].triangle < damaged[j].triangle)
+    }
+  }
+}
+
+// Whether each triangle that's listed exists and has that damage, and none with damage is left out.
+pub spec fn lists_all_damage(mesh: PackedMesh, parts: [Part]) -> Bool {
+  opaque
+  mesh.parts.size == parts.size
+    and (every listed in mesh.damaged {
+      listed.part < parts.size
+        and listed.triangle < parts[listed.part].triangles.size
+        and damage_to(parts[listed.part], mesh.parts[listed.part], listed.triangle) == listed.damage
+    })
+    and (every number, part in parts {
+      every triangle in 0..part.triangles.size {
+        damage_to(part, mesh.parts[number], triangle) is none
+          or is_listed(mesh.damaged, number, triangle)
+      }
+    })
+}
+
+spec fn damage_to(part: Part, packed: PackedPart, triangle: Int) -> Damage? {
+  damage.verdict(part.positions, try part.triangles.get(triangle), packed.positions.step)
+}
+
+spec fn is_listed(damaged: [DamagedTriangle], part: Int, triangle: Int) -> Bool {
+  any listed in damaged { listed.part == part and listed.triangle == triangle }
 }

@@ -1,0 +1,83 @@
+// Lemmas about gathering the parts' lists of damage into one.
+
+part of meshquant
+
+spec fn Outcome.lists_damage_in(self, part: Part) -> Bool {
+  damage.lists_damage(
+    @damaged, part.positions, part.triangles, @part.positions.step, part.triangles.size,
+  )
+}
+
+// Whether the list has just what's in the outcomes before `number`, and the first `count` of that
+// one's.
+spec fn has_damage_of(
+  damaged: [DamagedTriangle],
+  outcomes: [Outcome],
+  number: Int,
+  count: Int,
+) -> Bool {
+  opaque
+  (every listed in damaged { comes_from(listed, outcomes, number, count) })
+    and every part, outcome in outcomes {
+      every i, found in outcome.damaged {
+        if part < number or (part == number and i < count) {
+          is_listed(damaged, part, found.triangle)
+        }
+      }
+    }
+}
+
+spec fn comes_from(listed: DamagedTriangle, outcomes: [Outcome], number: Int, count: Int) -> Bool {
+  listed.part <= number
+    and listed.part < outcomes.size
+    and any i, found in outcomes[listed.part].damaged {
+      (listed.part < number or i < count)
+        and found.triangle == listed.triangle
+        and found.damage == listed.damage
+    }
+}
+
+proof fn adds_damage(
+  before: [DamagedTriangle],
+  after: [DamagedTriangle],
+  outcomes: [Outcome],
+  number: Size,
+  i: Size,
+) {
+  require number < outcomes.size,
+    i < outcomes[number].damaged.size,
+    damage.is_in_order(outcomes[number].damaged)
+  require is_in_order(before), has_damage_of(before, outcomes, number, i)
+
+  spec found = outcomes[number].damaged[i]
+
+  require after
+    == before + [DamagedTriangle { part: number, triangle: found.triangle, damage: found.damage }]
+
+  claim is_in_order(after) and has_damage_of(after, outcomes, number, i + 1)
+
+  prove every listed in before {
+    listed.part < number or (listed.part == number and listed.triangle < found.triangle)
+  }
+
+  prove comes_from(after[before.size], outcomes, number, i + 1)
+  prove is_listed(after, number, found.triangle)
+}
+
+proof fn finishes_part(damaged: [DamagedTriangle], outcomes: [Outcome], number: Size) {
+  require number < outcomes.size,
+    has_damage_of(damaged, outcomes, number, outcomes[number].damaged.size)
+
+  claim has_damage_of(damaged, outcomes, number + 1, 0)
+}
+
+proof fn gathering_keeps_damage(parts: [Part], outcomes: [Outcome], mesh: PackedMesh) {
+  require outcomes.size == parts.size, mesh.parts.size == parts.size
+  require every i, outcome in outcomes {
+    identical(mesh.parts[i], outcome.part) and outcome.lists_damage_in(parts[i])
+  }
+
+  require has_damage_of(mesh.damaged, outcomes, outcomes.size, 0)
+
+  claim lists_all_damage(mesh, parts)
+}
