@@ -112,12 +112,10 @@ inline fn is_plainly_sound(corners: Corners, lines_per_unit: F32) -> Bool {
   a.cross(b).dot(c.cross(d)) > rough_relative_error * size * size
 }
 
-inline fn snap(corners: Corners, step: F32) -> Corners {
+pub inline fn snap(corners: Corners, step: F32) -> Corners {
   var snapped = [[F32(0); 3]; 3]
   for i in 0..3 {
-    for axis in 0..3 {
-      snapped[i][axis] = F32(grid.nearest_line(corners[i][axis], 1.0 / F64(step)) * F64(step))
-    }
+    for axis in 0..3 { snapped[i][axis] = grid.snap(corners[i][axis], F64(step)) }
   }
 
   snapped

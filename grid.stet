@@ -100,7 +100,9 @@ spec fn snapped(x: F32, step: F64) -> F32 { F32((F64(x) / step).round_half_even(
 
 // Returns the largest power of two for which half a cell's diagonal is within the tolerance.
 pub fn step_for(tolerance: F64, dimensions: Int) -> F64 {
-  claim if tolerance > 0.0 and 1 <= dimensions <= 3 { 1e-46 < result < 1e32 }
+  claim if tolerance > 0.0 and 1 <= dimensions <= 3 {
+    1e-46 < result < 1e32 and identical(F64(F32(result)), result)
+  }
 
   // So 24 bits span 9.6 million tolerances.
   claim if 0.0 < tolerance < 1e31 and 1 <= dimensions <= 3 { result >= 0.577 * tolerance }
@@ -108,7 +110,11 @@ pub fn step_for(tolerance: F64, dimensions: Int) -> F64 {
   // The factor is just under 2, so that rounding here can't allow a step that's too large.
   limit = tolerance * (2.0 - 1e-15) / F64(dimensions).sqrt()
   (_, exponent) = limit.clamp(finest_step, coarsest_step).frexp()
-  proof if limit == limit { power_is_over_half(limit.clamp(finest_step, coarsest_step)) }
+  proof if limit == limit {
+    power_is_over_half(limit.clamp(finest_step, coarsest_step))
+    power_is_an_f32(limit.clamp(finest_step, coarsest_step))
+  }
+
   F64(1).ldexp(exponent - 1)
 }
 

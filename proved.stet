@@ -2,6 +2,7 @@
 
 part proofs/proved
 
+import ./damage
 import ./grid
 import ./meshquant { PackedMesh, PackedPart, Part, Tolerances, pack }
 
@@ -87,6 +88,38 @@ pub proof fn normals_stay_in_place(
 
   claim if pack(parts, tolerances) returns mesh and pack([alone], tolerances) returns single {
     identical(mesh.parts[part].unpack().normals[vertex], single.parts[0].unpack().normals[0])
+  }
+}
+
+// The packer judges a triangle without unpacking it, but by the very corners that it unpacks to.
+pub proof fn damage_is_to_what_unpacks(
+  parts: [Part],
+  tolerances: Tolerances,
+  part: Size,
+  triangle: Size,
+) {
+  require part < parts.size, triangle < parts[part].triangles.size
+
+  claim if pack(parts, tolerances) returns mesh {
+    (packed, corners) = (mesh.parts[part], parts[part].triangles[triangle])
+    judged = damage.snap(damage.corners_of(parts[part].positions, corners), packed.positions.step)
+    every k in 0..3 { judged[k] == packed.unpack().positions[corners[k]] }
+  }
+
+  if pack(parts, tolerances) returns mesh {
+    corners = parts[part].triangles[triangle]
+    position_is_snapped(parts, tolerances, part, corners[0], mesh)
+    position_is_snapped(parts, tolerances, part, corners[1], mesh)
+    position_is_snapped(parts, tolerances, part, corners[2], mesh)
+    step = grid.step_for(tolerances.position, 3)
+    prove identical(F64(mesh.parts[part].positions.step), step)
+    after = mesh.parts[part].unpack().positions
+    corners_snap(
+      damage.corners_of(parts[part].positions, corners),
+      damage.corners_of(after, corners),
+      mesh.parts[part].positions.step,
+      tolerances.position,
+    )
   }
 }
 

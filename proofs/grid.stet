@@ -116,3 +116,19 @@ proof fn powers_double(exponent: Int) {
 
   claim F64(1).ldexp(exponent) <= F64(1).ldexp(exponent - 1) * 2.0 by { cases exponent }
 }
+
+proof fn power_is_an_f32(x: F64) {
+  require finest_step <= x <= coarsest_step
+
+  spec exponent = x.frexp().1 - 1
+  claim identical(F64(F32(F64(1).ldexp(exponent))), F64(1).ldexp(exponent)) by {
+    prove -149 <= exponent <= 104 by bits
+    powers_are_f32s(exponent)
+  }
+}
+
+proof fn powers_are_f32s(exponent: Int) {
+  require -149 <= exponent <= 104
+
+  claim identical(F64(F32(F64(1).ldexp(exponent))), F64(1).ldexp(exponent)) by bits
+}

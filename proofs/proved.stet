@@ -54,3 +54,9 @@ proof fn snapped_point_is_near(before: [F32; 3], after: [F32; 3], step: F64, tol
       + squared_gap(before[2], after[2])
     <= tolerance * tolerance
 }
+
+proof fn corners_snap(before: damage.Corners, after: damage.Corners, step: F32, tolerance: F64) {
+  require every k in 0..3 { grid.is_snapped(before[k], after[k], F64(step), tolerance) }
+
+  claim every k in 0..3 { damage.snap(before, step)[k] == after[k] } by { cases k }
+}
