@@ -1,6 +1,6 @@
 // Decides whether snapping collapsed or flipped a triangle. The answer is exact, even for a sliver.
 
-part proofs/damage
+part proofs/damage, proofs/first_look
 
 import masks
 import math { ExactSum }
@@ -18,8 +18,8 @@ pub data Damaged { triangle: Size, damage: Damage }
 // Each term of the estimate in `assess` goes through seven roundings of at most 1.2e-16.
 const relative_error = 2e-15
 
-// Each term of the one in `is_plainly_sound` goes through nine of at most 6e-8.
-const rough_relative_error: F32 = 1e-6
+// The one in `faces_same_way` is proved to be off by less than three quarters of this.
+const rough_relative_error: F32 = 2e-6
 
 const block_size = 128
 
@@ -108,7 +108,20 @@ inline fn is_plainly_sound(corners: Corners, lines_per_unit: F32) -> Bool {
   (a, b) = (q - p, r - p)
   c = q.map(F32.round_half_even) - p.map(F32.round_half_even)
   d = r.map(F32.round_half_even) - p.map(F32.round_half_even)
+  faces_same_way(a, b, c, d)
+}
+
+// Compares a triangle's edges a and b with what they snap to, c and d.
+inline fn faces_same_way(a: Vec3<F32>, b: Vec3<F32>, c: Vec3<F32>, d: Vec3<F32>) -> Bool {
+  // What it clears faces the same way in F64. The margin is four times what rounding a and b to
+  // F32s can take away.
+  claim if result and is_edge(a, c) and is_edge(b, d) {
+    size = reach(a) * reach(b)
+    wide(a).cross(wide(b)).dot(wide(c).cross(wide(d))) > 5e-7 * (size * size)
+  }
+
   size = (a.x.abs() + a.y.abs() + a.z.abs() + 3.0) * (b.x.abs() + b.y.abs() + b.z.abs() + 3.0)
+  proof if is_edge(a, c) and is_edge(b, d) { threshold_is_enough(a, b, c, d) }
   a.cross(b).dot(c.cross(d)) > rough_relative_error * size * size
 }
 
@@ -216,3 +229,13 @@ pub spec fn corners_of(points: [[F32; 3]], triangle: [u32; 3]) -> Corners {
 
   [points[triangle[0]], points[triangle[1]], points[triangle[2]]]
 }
+
+// Whether an edge, measured in steps, is of a part that fits its grid, and snapping hardly grew it.
+spec fn is_edge(before: Vec3<F32>, after: Vec3<F32>) -> Bool {
+  reach(before) <= 1e8 and taxicab(wide(after)) <= reach(before)
+}
+
+// The longest that an edge can be once it has snapped, with room to spare.
+spec fn reach(edge: Vec3<F32>) -> F64 { 1.001 * (taxicab(wide(edge)) + 3.0) }
+
+spec fn wide(v: Vec3<F32>) -> Vec3<F64> { vec3(F64(v.x), F64(v.y), F64(v.z)) }
