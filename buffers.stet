@@ -397,6 +397,11 @@ inline fn plan_for<n>(widths: [Width; n], r: Size) -> Plan {
 // Returns the buffer whose bytes come first in `saved`, or none if there are too few.
 pub fn from_front<n>(saved: [u8], count: VertexCount, widths: [Width; n]) -> Buffer<n>? {
   claim if result is some(buffer) { buffer.count == count }
+  claim every buffer: Buffer<n> {
+    if buffer.count == count and buffer.widths == widths and saved.starts_with(buffer.bytes) {
+      result == buffer
+    }
+  }
 
   size = size_for(count, widths)
   if size > saved.size { none } else { Buffer { count, widths, bytes: saved[..size] } }

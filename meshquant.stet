@@ -179,7 +179,11 @@ fn PackedPart.unpack_vertices(self) -> (List<[F32; 3]>, (List<[F32; 3]>, List<[F
 }
 
 // Returns bytes for `PackedPart.load`. They're fewer than `bytes.encode` gives, and load faster.
-pub fn PackedPart.save(self) -> List<u8> { saving.save(self) }
+pub fn PackedPart.save(self) -> List<u8> {
+  claim never panics
+
+  saving.save(self)
+}
 
 // Loads what `save` or `bytes.encode` returned, or returns none if it's damaged in a way that
 // shows.

@@ -123,6 +123,12 @@ pub proof fn damage_is_to_what_unpacks(
   }
 }
 
+// Any part loads just as it was saved, so the rules above also hold of parts that were stored
+// apart.
+pub proof fn saved_parts_load(part: PackedPart) {
+  claim identical(PackedPart.load(part.save()), some(part))
+}
+
 spec fn squared_gap(before: F32, after: F32) -> F64 {
   (F64(after) - F64(before)) * (F64(after) - F64(before))
 }

@@ -10,6 +10,8 @@
 // `bytes.encode` is slow on a list of arrays. It can't be given this format, since every caller
 // that has recorded its saved types would then stop compiling until it vouched for the change.
 
+part proofs/saving
+
 import cursor { Cursor }
 import ./buffers { Buffer, VertexCount, Width }
 import ./grid { Points }
@@ -27,9 +29,15 @@ const max_header_bytes = 66
 data Damaged {}
 
 pub fn save(part: PackedPart) -> List<u8> {
+  claim result.starts_with(magic) and spells(result[magic.size..], part)
+
   pieces = triangles.encode_in_pieces(part.triangles)
   var index_bytes: Size = 0
-  for piece in pieces {
+  for k, piece in pieces {
+    invariant index_bytes == pieces[..k].flat_map(bytes => bytes).size
+
+    prove pieces == pieces[..k] + [piece] + pieces[k + 1..]
+    prove index_bytes + piece.size <= pieces.flat_map(bytes => bytes).size
     index_bytes = Size.of(index_bytes + piece.size) else panic("the pieces fit in memory")
   }
 
@@ -40,38 +48,85 @@ pub fn save(part: PackedPart) -> List<u8> {
   var out = List<u8>()
   out.reserve_exact(max_header_bytes + index_bytes + vertex_bytes)
   out.extend(magic)
-  for count in [part.positions.buffer.count, part.triangles.size, index_bytes] {
-    out.put_le_i64(count)
+  put_size(edit out, part.positions.buffer.count)
+  put_size(edit out, part.triangles.size)
+  put_size(edit out, index_bytes)
+
+  spec header = out
+  for k, piece in pieces {
+    invariant out == header + pieces[..k].flat_map(bytes => bytes)
+
+    out.extend(piece)
   }
 
-  for piece in pieces { out.extend(piece) }
+  put_vertices(edit out, part)
+  proof file_spells(out, part, pieces.flat_map(bytes => bytes))
+  out
+}
+
+fn put_vertices(edit out: List<u8>, part: PackedPart) {
+  claim out == old out + vertices_bytes(part.positions, part.normals, part.uvs)
+
   put_points(edit out, part.positions)
   out.push(u8(part.normals is not none))
   if part.normals is some(normals) { put_buffer(edit out, normals.buffer) }
   out.push(u8(part.uvs is not none))
   if part.uvs is some(uvs) { put_points(edit out, uvs) }
-  out
 }
 
 fn put_points<n>(edit out: List<u8>, points: Points<n>) {
-  for x in points.origin { out.put_le32(x.bits()) }
-  out.put_le32(points.step.bits())
+  claim out == old out + points_bytes(points)
+
+  for axis, x in points.origin {
+    invariant out == old out + points.origin[..axis].flat_map(float_bytes)
+
+    put_float(edit out, x)
+  }
+
+  put_float(edit out, points.step)
   put_buffer(edit out, points.buffer)
 }
 
 fn put_buffer<n>(edit out: List<u8>, buffer: Buffer<n>) {
-  for width in buffer.widths { out.push(u8(width)) }
+  claim out == old out + buffer_bytes(buffer)
+
+  for k, width in buffer.widths {
+    invariant out == old out + buffer.widths[..k].map(bits => u8(bits))
+
+    out.push(u8(width))
+  }
+
   out.extend(buffer.bytes)
+}
+
+fn put_float(edit out: List<u8>, x: F32) {
+  claim out == old out + float_bytes(x)
+
+  out.put_le32(x.bits())
+}
+
+fn put_size(edit out: List<u8>, size: Size) {
+  claim out == old out + size_bytes(size)
+
+  out.put_le64(u64(size))
 }
 
 // Takes the bytes that follow the magic. No memory is set aside for a count that they couldn't
 // hold.
 pub fn load(saved: [u8]) -> PackedPart? {
+  claim every part: PackedPart {
+    if spells(saved, part) { identical(result, some(part)) }
+  }
+
   var input = cursor.new(saved)
   get_part(edit input) catch _ { none }
 }
 
 fn get_part(edit input: Cursor) -> PackedPart {
+  claim every part: PackedPart {
+    if spells(old input.rest, part) { succeeds and identical(result, part) }
+  }
+
   count = VertexCount.of(get_size(edit input)) else fail Damaged {}
   triangle_count = get_size(edit input)
   index_bytes = get_size(edit input)
@@ -94,6 +149,17 @@ data Vertices { positions: Points<3>, normals: Directions?, uvs: Points<2>? }
     uvs is not some(stored) or stored.buffer.count == positions.buffer.count
 
 fn get_vertices(saved: [u8], count: VertexCount) -> Vertices {
+  claim if succeeds { result.positions.buffer.count == count }
+  claim every part: PackedPart {
+    if part.positions.buffer.count == count
+        and saved == vertices_bytes(part.positions, part.normals, part.uvs) {
+      succeeds
+        and identical(result.positions, part.positions)
+        and identical(result.normals, part.normals)
+        and identical(result.uvs, part.uvs)
+    }
+  }
+
   var input = cursor.new(saved)
   positions = get_points<3>(edit input, count)
   normals: Directions? = if get_flag(edit input) { get_directions(edit input, count) } else { none }
@@ -104,30 +170,80 @@ fn get_vertices(saved: [u8], count: VertexCount) -> Vertices {
 
 fn get_points<n>(edit input: Cursor, count: VertexCount) -> Points<n> {
   claim if succeeds { result.buffer.count == count }
+  claim every points: Points<n> {
+    if points.buffer.count == count and (old input.rest).starts_with(points_bytes(points)) {
+      succeeds and identical(result, points) and old input.rest == points_bytes(points) + input.rest
+    }
+  }
 
   var origin = [F32(0); n]
-  for axis in 0..n { origin[axis] = F32.from_bits(input.le32()) }
-  step = F32.from_bits(input.le32())
+  for axis in 0..n {
+    invariant every points: Points<n> {
+      if (old input.rest).starts_with(points_bytes(points)) {
+        identical(origin[..axis], points.origin[..axis])
+          and old input.rest == points.origin[..axis].flat_map(float_bytes) + input.rest
+      }
+    }
+
+    origin[axis] = get_float(edit input)
+  }
+
+  step = get_float(edit input)
   Points { origin, step, buffer: get_buffer<n>(edit input, count) }
 }
 
 fn get_directions(edit input: Cursor, count: VertexCount) -> Directions {
   claim if succeeds { result.buffer.count == count }
+  claim every normals: Directions {
+    if normals.buffer.count == count
+        and (old input.rest).starts_with(buffer_bytes(normals.buffer)) {
+      succeeds and result == normals and old input.rest == buffer_bytes(normals.buffer) + input.rest
+    }
+  }
 
   octahedron.from_buffer(get_buffer<2>(edit input, count)) else fail Damaged {}
 }
 
 fn get_buffer<n>(edit input: Cursor, count: VertexCount) -> Buffer<n> {
   claim if succeeds { result.count == count }
+  claim every buffer: Buffer<n> {
+    if buffer.count == count and (old input.rest).starts_with(buffer_bytes(buffer)) {
+      succeeds and result == buffer and old input.rest == buffer_bytes(buffer) + input.rest
+    }
+  }
 
   var widths: [Width; n] = [0; n]
-  for k in 0..n { widths[k] = Width.of(input.u8()) else fail Damaged {} }
+  for k in 0..n {
+    invariant k <= (old input.rest).size and input.rest == (old input.rest)[k..]
+    invariant every j in 0..k { widths[j] == (old input.rest)[j] }
+
+    widths[k] = Width.of(input.u8()) else fail Damaged {}
+  }
+
   buffer = buffers.from_front(input.rest, count, widths) else fail Damaged {}
   _ = input.bytes(buffer.bytes.size)
   buffer
 }
 
-fn get_size(edit input: Cursor) -> Size { Size.of(input.le64()) else fail Damaged {} }
+fn get_float(edit input: Cursor) -> F32 {
+  claim every x: F32 {
+    if (old input.rest).starts_with(float_bytes(x)) {
+      succeeds and identical(result, x) and old input.rest == float_bytes(x) + input.rest
+    }
+  }
+
+  F32.from_bits(input.le32())
+}
+
+fn get_size(edit input: Cursor) -> Size {
+  claim every size: Size {
+    if (old input.rest).starts_with(size_bytes(size)) {
+      succeeds and result == size and old input.rest == size_bytes(size) + input.rest
+    }
+  }
+
+  Size.of(input.le64()) else fail Damaged {}
+}
 
 fn get_flag(edit input: Cursor) -> Bool {
   match input.u8() {
@@ -135,4 +251,46 @@ fn get_flag(edit input: Cursor) -> Bool {
     1 => true
     else => fail Damaged {}
   }
+}
+
+// Whether the bytes after the magic are exactly this part, in the format at the top of this file.
+pub spec fn spells(saved: [u8], part: PackedPart) -> Bool {
+  opaque
+  vertices = vertices_bytes(part.positions, part.normals, part.uvs)
+  index_bytes = Size.of(saved.size - 24 - vertices.size) else return false
+  indices = saved[24..24 + index_bytes]
+  triangles.spells(indices, part.triangles)
+    and saved == counts_bytes(part, index_bytes) + indices + vertices
+}
+
+spec fn counts_bytes(part: PackedPart, index_bytes: Size) -> [u8] {
+  size_bytes(part.positions.buffer.count)
+    + size_bytes(part.triangles.size)
+    + size_bytes(index_bytes)
+}
+
+spec fn vertices_bytes(positions: Points<3>, normals: Directions?, uvs: Points<2>?) -> [u8] {
+  points_bytes(positions)
+    + (if normals is some(stored) { [u8(1)] + buffer_bytes(stored.buffer) } else { [u8(0)] })
+    + (if uvs is some(stored) { [u8(1)] + points_bytes(stored) } else { [u8(0)] })
+}
+
+spec fn points_bytes<n>(points: Points<n>) -> [u8] {
+  points.origin.flat_map(float_bytes) + float_bytes(points.step) + buffer_bytes(points.buffer)
+}
+
+spec fn buffer_bytes<n>(buffer: Buffer<n>) -> [u8] {
+  buffer.widths.map(bits => u8(bits)) + buffer.bytes
+}
+
+spec fn float_bytes(x: F32) -> List<u8> {
+  claim result.size == 4
+
+  x.bits().le_bytes()
+}
+
+spec fn size_bytes(size: Size) -> List<u8> {
+  claim result.size == 8
+
+  u64(size).le_bytes()
 }

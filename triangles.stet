@@ -317,6 +317,8 @@ pub spec fn spells(saved: [u8], triangles: [[u32; 3]]) -> Bool {
     3 * triangles.size <= 8 * saved.size and saved.is_empty() == triangles.is_empty()
   }
 
+  claim if result { saved.size <= (header_bytes + 12) * triangles.size }
+
   if triangles.is_empty() { return saved.is_empty() }
 
   size = min(block_size, triangles.size)
