@@ -46,6 +46,29 @@ test "the worst angle is never passed, and is nearly reached" {
   expect 0.5 * worst_angle(width) < largest <= worst_angle(width)
 }
 
+// No proof or check covers the angle, so this tries the directions that are farthest from any whole
+// point: the centers of the small triangles between them, all over each face.
+test "the worst angle holds anywhere on the octahedron" (seed: u32) {
+  var rng = random.new(seed)
+  for width in min_width..=max_width {
+    radius = radius_for(width)
+
+    // Half of these are by an edge, where the lower half folds.
+    x = if rng.chance(0.5) { rng.below(radius) } else { rng.below(min(2, radius)) }
+    y = rng.below(radius - x)
+    third = if x + y < radius - 1 and rng.chance(0.5) { 2.0 / 3.0 } else { 1.0 / 3.0 }
+    center = [F64(x) + third, F64(y) + third, F64(radius - x - y) - 2.0 * third]
+    (turn, length) = (rng.below(3), (1.0 + rng.float()).ldexp(rng.below(200) - 110))
+    direction = map_array([0, 1, 2], k => {
+      F32(center[(k + turn) % 3] * if rng.chance(0.5) { length } else { -length })
+    })
+
+    unpacked = write_codes([direction], width).unpack()[0]
+    degrees = plain.degrees_between(plain.wide(direction), plain.wide(unpacked))
+    expect degrees.to_radians() <= worst_angle(width)
+  }
+}
+
 test "a vector's length doesn't matter" {
   size = each(F32.from_bits(1), 3.0, F32.max_value())
   expect pack([[size, 0.0, -size]], 1.0).unpack() == pack([[1.0, 0.0, -1.0]], 1.0).unpack()
