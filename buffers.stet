@@ -54,12 +54,12 @@ pub inline fn write<n>(
   if stride > max_bits_per_word {
     var last_byte = u64(0)
     for vertex in 0..count {
+      // The prover can find these three, but only by a long search.
       invariant rows.is_unfinished_byte(last_byte, bytes, vertex * stride)
+      invariant every done in 0..vertex { is_right(done, to_codes(wholes_of(done), widths)) }
       invariant every done in 0..vertex {
         has_codes(bytes, widths, done, to_codes(wholes_of(done), widths))
       }
-
-      invariant every done in 0..vertex { is_right(done, to_codes(wholes_of(done), widths)) }
 
       wholes = wholes_of(vertex)
       codes = to_codes(wholes, widths)
@@ -172,10 +172,8 @@ inline fn write_block<n>(edit bytes: [u8], widths: [Width; n], first: Size, word
   claim rows.start_alike(old bytes, bytes, first * stride)
   claim every i, word in words { number_at(bytes, (first + i) * stride, stride) == word }
 
-  spec before = bytes
   start = first / 8 * stride_of(widths)
   rows.write(edit bytes[start..], words, stride_of(widths))
-  proof rows.same_bytes_start_alike(before, bytes, start)
   prove every i, word in words { number_at(bytes, (first + i) * stride, stride) == word } by {
     low_bits.slice_has_same_number(bytes, start, bytes.size, i * stride, stride)
   }
@@ -262,8 +260,6 @@ pub inline fn read_into<n, T: Plain>(
 
     read_block(buffer, plans, start + first, edit codes, i => items.prefetch(first + i + lookahead))
     for i in 0..min(block_size, items.size - first) {
-      invariant every j in 0..first + i { identical(items[j], convert(buffer.codes(start + j))) }
-
       proof block_has_codes(buffer, start + first, codes, i)
       items[first + i] = convert(codes_at<n>(codes, i))
     }
@@ -356,12 +352,7 @@ inline fn plans_for<n>(widths: [Width; n]) -> [Plan; n] {
   claim are_plans_for(result, widths)
 
   var plans = [Plan.new([0; row_size], [0; row_size]); n]
-  for r in 0..n {
-    invariant every done in 0..r { is_plan_for(plans[done], widths, done) }
-
-    plans[r] = plan_for(widths, r)
-  }
-
+  for r in 0..n { plans[r] = plan_for(widths, r) }
   plans
 }
 
@@ -450,7 +441,6 @@ inline fn load_code(bytes: [u8], bit: Int, width: Width) -> i32 {
   word = bytes.load_le64(bit >> 3) >> (bit & 7)
   proof low_bits.shifted_load_matches(bytes, bit)
   proof low_bits.field_is_number(word, bytes, bit, 0, width)
-  prove i32.wrap(word) & mask(width) == word & low_bits.low_mask(width) by bits
   i32.wrap(word) & mask(width)
 }
 

@@ -295,17 +295,12 @@ fn gather(take outcomes: List<Outcome>) -> PackedMesh {
   var parts = List<PackedPart>(), damaged = List<DamagedTriangle>()
   parts.reserve_exact(outcomes.size)
   for number, outcome in take outcomes {
-    invariant is_in_order(damaged) and has_damage_of(damaged, all, number, 0)
-
     for i, found in outcome.damaged {
       invariant is_in_order(damaged) and has_damage_of(damaged, all, number, i)
 
-      spec before = damaged
       damaged.push(DamagedTriangle { part: number, triangle: found.triangle, damage: found.damage })
-      proof adds_damage(before, damaged, all, number, i)
     }
 
-    proof finishes_part(damaged, all, number)
     parts.push(outcome.part)
   }
 

@@ -48,10 +48,6 @@ pub fn pack(directions: [[F32; 3]], tolerance_degrees: F64) -> Directions {
   // No width is enough for every direction, but the widest may be enough for these.
   packed = write_codes(directions, max_width)
   for vertex, unpacked in packed.unpack() {
-    invariant every done in 0..vertex {
-      angle_between(directions[done], packed.at(done)) <= tolerance
-    }
-
     if not angle_between(directions[vertex], unpacked) <= tolerance {
       fail BadValue { vertex, fault: :too_precise }
     }
@@ -112,15 +108,6 @@ simd fn write_codes(directions: [[F32; 3]], width: Width) -> Directions {
 
   radius = F64(radius_for(width))
   buffer = buffers.write<2>(directions.size, [width, width], i => fold(directions[i], radius))
-  prove every vertex, direction in directions {
-    buffer.codes(vertex) == buffers.to_codes<2>(fold(direction, radius), [width, width])
-  } by {
-    buffers.codes_read_back(buffer, vertex, buffers.to_codes<2>(fold(direction, radius), [
-      width,
-      width,
-    ]))
-  }
-
   Directions { buffer }
 }
 

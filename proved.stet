@@ -1,4 +1,6 @@
-// Rules about several calls. Each is stated on the calls that a user makes.
+// Rules about several calls. Each is stated on the calls that a user makes, and covers those that
+// return. The seal and the tolerances rest on the check in `grid.is_snapped`, which `pack` runs on
+// every vertex. It's only tested that the check never fails.
 
 part proofs/proved
 
@@ -29,9 +31,6 @@ pub proof fn seams_stay_shut(
   }
 
   if pack(parts, tolerances) returns mesh and pack(others, other_tolerances) returns other {
-    position_is_snapped(parts, tolerances, part, vertex, mesh)
-    position_is_snapped(others, other_tolerances, other_part, other_vertex, other)
-    prove identical(tolerances.position, other_tolerances.position)
     equal_points_snap_alike(
       parts[part].positions[vertex],
       mesh.parts[part].unpack().positions[vertex],
@@ -43,6 +42,7 @@ pub proof fn seams_stay_shut(
   }
 }
 
+// No position moves by more than its tolerance, in a straight line.
 pub proof fn positions_stay_near(parts: [Part], tolerances: Tolerances, part: Size, vertex: Size) {
   require part < parts.size, vertex < parts[part].positions.size
 
@@ -55,7 +55,6 @@ pub proof fn positions_stay_near(parts: [Part], tolerances: Tolerances, part: Si
   }
 
   if pack(parts, tolerances) returns mesh {
-    position_is_snapped(parts, tolerances, part, vertex, mesh)
     snapped_point_is_near(
       parts[part].positions[vertex],
       mesh.parts[part].unpack().positions[vertex],
@@ -65,6 +64,7 @@ pub proof fn positions_stay_near(parts: [Part], tolerances: Tolerances, part: Si
   }
 }
 
+// Nor does a texture coordinate.
 pub proof fn uvs_stay_near(parts: [Part], tolerances: Tolerances, part: Size, vertex: Size) {
   require part < parts.size, vertex < parts[part].uvs.size
 
@@ -72,6 +72,15 @@ pub proof fn uvs_stay_near(parts: [Part], tolerances: Tolerances, part: Size, ve
     (before, after) = (parts[part].uvs[vertex], mesh.parts[part].unpack().uvs[vertex])
     squared_gap(before[0], after[0]) + squared_gap(before[1], after[1])
       <= tolerances.uv * tolerances.uv
+  }
+
+  if pack(parts, tolerances) returns mesh {
+    snapped_uv_is_near(
+      parts[part].uvs[vertex],
+      mesh.parts[part].unpack().uvs[vertex],
+      grid.step_for(tolerances.uv, 2),
+      tolerances.uv,
+    )
   }
 }
 
@@ -108,11 +117,6 @@ pub proof fn damage_is_to_what_unpacks(
 
   if pack(parts, tolerances) returns mesh {
     corners = parts[part].triangles[triangle]
-    position_is_snapped(parts, tolerances, part, corners[0], mesh)
-    position_is_snapped(parts, tolerances, part, corners[1], mesh)
-    position_is_snapped(parts, tolerances, part, corners[2], mesh)
-    step = grid.step_for(tolerances.position, 3)
-    prove identical(F64(mesh.parts[part].positions.step), step)
     after = mesh.parts[part].unpack().positions
     corners_snap(
       damage.corners_of(parts[part].positions, corners),

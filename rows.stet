@@ -30,10 +30,6 @@ pub inline fn Plan.new(starts: Row, masks: Row) -> Plan {
 
   var sources = [u8(0); window_size], shifts = [u32(0); row_size]
   for k in 0..row_size {
-    invariant every j in 0..4 * k {
-      if starts[j / 4] / 8 + 4 <= window_size { sources[j] == starts[j / 4] / 8 + j % 4 }
-    }
-
     proof counts_up(starts[k] >> 3)
     sources.store_le32(4 * k, (starts[k] >> 3) *% 0x0101_0101 +% 0x0302_0100)
   }
@@ -57,10 +53,6 @@ pub inline fn Plan.read(self, bytes: [u8], at: Size) -> Row {
   for k in 0..window_size { window[k] = bytes[at + k] }
   for k in 0..window_size { words[k] = window[Int(@sources[k] & 63)] }
   for k in 0..row_size {
-    invariant every j in 0..k {
-      codes[j] == (words.load_le32(4 * j) >> Int(@shifts[j] & 31)) & @masks[j]
-    }
-
     codes[k] = (words.load_le32(4 * k) >> Int(@shifts[k] & 31)) & @masks[k]
   }
 
@@ -89,7 +81,6 @@ pub inline fn join<n>(codes: [u32; n], widths: [Int]) -> Word {
   var word = u64(0), start = 0
   for k in 0..n {
     invariant start == widths[..k].sum() and word < 1 << start
-    invariant every j in 0..k { field(word, widths[..j].sum(), widths[j]) == codes[j] }
 
     proof adds_field(word, start, u64(codes[k]), widths[k])
     prove every j in 0..k {
@@ -102,7 +93,6 @@ pub inline fn join<n>(codes: [u32; n], widths: [Int]) -> Word {
     start += widths[k]
   }
 
-  prove word < 1 << max_bits_per_word
   word & ((1 << max_bits_per_word) - 1)
 }
 
@@ -116,8 +106,9 @@ pub inline fn write(edit bytes: [u8], words: [Word], stride: Int) {
 
   var last_byte = u64(0)
   for i, word in words {
+    // Each store rewrites the byte that the last word ended in, so `last_byte` has to have its
+    // bits.
     invariant is_unfinished_byte(last_byte, bytes, i * stride)
-    invariant every j in 0..i { number_at(bytes, j * stride, stride) == words[j] }
 
     append_bits(edit bytes, edit last_byte, i * stride, word, stride)
   }

@@ -36,8 +36,6 @@ pub fn save(part: PackedPart) -> List<u8> {
   for k, piece in pieces {
     invariant index_bytes == pieces[..k].flat_map(bytes => bytes).size
 
-    prove pieces == pieces[..k] + [piece] + pieces[k + 1..]
-    prove index_bytes + piece.size <= pieces.flat_map(bytes => bytes).size
     index_bytes = Size.of(index_bytes + piece.size) else panic("the pieces fit in memory")
   }
 
@@ -90,12 +88,7 @@ fn put_points<n>(edit out: List<u8>, points: Points<n>) {
 fn put_buffer<n>(edit out: List<u8>, buffer: Buffer<n>) {
   claim out == old out + buffer_bytes(buffer)
 
-  for k, width in buffer.widths {
-    invariant out == old out + buffer.widths[..k].map(bits => u8(bits))
-
-    out.push(u8(width))
-  }
-
+  for width in buffer.widths { out.push(u8(width)) }
   out.extend(buffer.bytes)
 }
 
@@ -214,7 +207,6 @@ fn get_buffer<n>(edit input: Cursor, count: VertexCount) -> Buffer<n> {
 
   var widths: [Width; n] = [0; n]
   for k in 0..n {
-    invariant k <= (old input.rest).size and input.rest == (old input.rest)[k..]
     invariant every j in 0..k { widths[j] == (old input.rest)[j] }
 
     widths[k] = Width.of(input.u8()) else fail Damaged {}

@@ -75,6 +75,7 @@ simd fn encode(triangles: [[u32; 3]]) -> List<u8> {
   var out = List<u8>(), codes = [u8(0); max_block_bytes + 8]
   var words: [Word; block_size] = [0; block_size]
   for first in 0..triangles.size by block_size {
+    // What's been written is a whole file of the triangles so far.
     invariant spells(out, triangles[..min(first, triangles.size)])
 
     block = triangles[first..min(first + block_size, triangles.size)]
@@ -91,7 +92,6 @@ simd fn encode(triangles: [[u32; 3]]) -> List<u8> {
     out.push(u8(width))
     out.extend(codes[..code_bytes(block.size, width)])
     proof block_joins(before, out, triangles[..first], block, codes, base, width)
-    prove triangles[..first] + block == triangles[..min(first + block_size, triangles.size)]
   }
 
   out
@@ -112,10 +112,6 @@ inline fn write_narrow(
   claim has_indices(codes, block, base, width)
 
   for i, corners in block {
-    invariant every j in 0..i {
-      is_joined(words[j], block[j], base, width) and words[j] < 1 << (3 * width)
-    }
-
     // A guard would keep this loop from being vectorized, so it's proved that nothing wraps.
     prove corners.all(vertex => vertex >= base)
     offsets = [corners[0] -% base, corners[1] -% base, corners[2] -% base]
@@ -140,24 +136,12 @@ inline fn write_wide(
 
   var last_byte = u64(0)
   for i, corners in block {
-    invariant rows.is_unfinished_byte(last_byte, codes, 3 * i * width)
-    invariant every j in 0..3 * i {
-      block[j / 3][j % 3] == base + number_at(codes, j * width, width)
-    }
-
     for k, vertex in corners {
-      invariant rows.is_unfinished_byte(last_byte, codes, (3 * i + k) * width)
       invariant every j in 0..3 * i + k {
         block[j / 3][j % 3] == base + number_at(codes, j * width, width)
       }
 
       append_bits(edit codes, edit last_byte, (3 * i + k) * width, u64(vertex - base), width)
-    }
-  }
-
-  prove every i, corners in block { has_triangle(codes, i, corners, base, width) } by {
-    prove every k in 0..3 {
-      block[(3 * i + k) / 3][(3 * i + k) % 3] == base + number_at(codes, (3 * i + k) * width, width)
     }
   }
 }
@@ -287,18 +271,9 @@ inline fn read_block(
     row = plan.read(codes, 2 * r * width)
     prove every k in 0..row_size {
       row[k] == number_at(codes, (r * row_size + k) * width, width)
-    } by {
-      prove plan.picks(k, k * width, width)
-      prove (r * row_size + k) * width == 8 * (2 * r * width) + k * width
     }
 
-    for k in 0..row_size {
-      invariant every j in 0..r * row_size + k {
-        indices[j] == base + number_at(codes, j * width, width)
-      }
-
-      indices[r * row_size + k] = base + row[k]
-    }
+    for k in 0..row_size { indices[r * row_size + k] = base + row[k] }
   }
 
   proof copy_has_indices(indices, codes, rest, base, width)

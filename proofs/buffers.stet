@@ -134,12 +134,7 @@ proof fn lane_is_done<n>(plan: Plan, start: u32, widths: [Width; n], r: Int, k: 
   claim is_lane_of(plan, widths, r, k)
 
   (code, i) = (r * row_size % n + k, r * row_size + k)
-  prove bits_before(widths, code, n) == code / n * widths.sum() + widths[..code % n].sum() by {
-    unfold bits_before(widths, code, n) 4
-    cases code % n
-  }
 
-  prove i / n == r * row_size / n + code / n and i % n == code % n
   prove start / 8 + 4 <= window_size
   prove if widths[i % n] > 0 { stride_of(widths) == widths.sum() }
 }
@@ -161,7 +156,6 @@ proof fn row_has_code<n>(
   claim nth_code(bytes, widths, (group * n + r) * row_size + k)
     == number_at(bytes, 8 * (2 * group * stride + window) + start, widths[i % n])
 
-  prove ((group * n + r) * row_size + k) / n == group * row_size + i / n
   prove ((group * n + r) * row_size + k) % n == i % n
 }
 
@@ -198,14 +192,4 @@ proof fn block_has_codes<n>(buffer: Buffer<n>, first: Int, codes: [u32; n * bloc
   require is_block(codes, buffer, first), 0 <= first, 0 <= i < block_size, first + i < buffer.count
 
   claim codes_at<n>(codes, i) == buffer.codes(first + i)
-
-  prove every k in 0..n {
-    codes[n * i + k]
-      == number_at(buffer.bytes, first_bit(buffer.widths, first + i, k), buffer.widths[k])
-  } by {
-    prove codes[n * i + k] == nth_code(buffer.bytes, buffer.widths, n * first + n * i + k)
-    prove (n * first + n * i + k) / n == first + i and (n * first + n * i + k) % n == k
-  }
-
-  codes_read_back(buffer, first + i, codes_at<n>(codes, i))
 }

@@ -20,7 +20,6 @@ proof fn threshold_is_enough(a: Vec3<F32>, b: Vec3<F32>, c: Vec3<F32>, d: Vec3<F
 
   facing_is_close(a, b, c, d)
   threshold_is_close(a, b)
-  prove 80.0 <= size * size <= 5e32
   threshold_outweighs_error(rough, fine, threshold, size * size)
 }
 
@@ -30,8 +29,6 @@ proof fn threshold_outweighs_error(rough: F32, fine: F64, threshold: F32, size: 
     F64(threshold) >= 1.95e-6 * size
 
   claim if rough > threshold { fine > 5e-7 * size }
-
-  prove rough.abs() <= 3e33 and fine.abs() <= 3e33
 }
 
 // ## The threshold is hardly smaller for being rounded
@@ -87,7 +84,6 @@ proof fn facing_is_close(a: Vec3<F32>, b: Vec3<F32>, c: Vec3<F32>, d: Vec3<F32>)
 
   length_is_close(a)
   length_is_close(b)
-  threshold_is_close(a, b)
   cross_is_close(a, b, reach(a), reach(b))
   cross_is_close(c, d, reach(a), reach(b))
   dot_is_close(a.cross(b), c.cross(d), wide(a).cross(wide(b)), wide(c).cross(wide(d)), size)
@@ -105,7 +101,6 @@ proof fn cross_is_close(a: Vec3<F32>, b: Vec3<F32>, s: F64, t: F64) {
   claim is_close_normal(a.cross(b), wide(a).cross(wide(b)), s * t)
 
   pairs_are_short(a, s)
-  pairs_are_short(b, t)
   minor_is_close(a.y, b.z, a.z, b.y, s, t)
   minor_is_close(a.z, b.x, a.x, b.z, s, t)
   minor_is_close(a.x, b.y, a.y, b.x, s, t)
@@ -181,7 +176,6 @@ proof fn dot_is_close(n: Vec3<F32>, m: Vec3<F32>, fine_n: Vec3<F64>, fine_m: Vec
   term_is_close(n.x, m.x, fine_n.x, fine_m.x, size)
   term_is_close(n.y, m.y, fine_n.y, fine_m.y, size)
   term_is_close(n.z, m.z, fine_n.z, fine_m.z, size)
-  prove 80.0 <= size * size <= 5e32
   sum_is_close(
     vec3(n.x * m.x, n.y * m.y, n.z * m.z),
     vec3(fine_n.x * fine_m.x, fine_n.y * fine_m.y, fine_n.z * fine_m.z),
@@ -195,9 +189,6 @@ proof fn term_is_close(n: F32, m: F32, fine_n: F64, fine_m: F64, size: F64) {
     is_close(m, fine_m, 1.25e-7 * size, 1.001 * size)
 
   claim is_close(n * m, fine_n * fine_m, 3.3e-7 * (size * size), 1.01 * (size * size))
-
-  prove 80.0 <= size * size <= 5e32
-  prove n.abs() <= 3e16 and m.abs() <= 3e16 and fine_n.abs() <= 3e16 and fine_m.abs() <= 3e16
 
   error_scales(F64(n), fine_n, F64(m), size)
   error_scales(F64(m), fine_m, fine_n, size)

@@ -33,7 +33,6 @@ proof fn end_is_too_far<n>(
 
   span_is_too_wide(low, high, step)
   equal_numbers_are_as_far(points[vertex][axis], low, high, step)
-  equal_numbers_are_as_far(points[vertex][axis], high, low, step)
 }
 
 proof fn span_is_too_wide(low: F32, high: F32, step: F64) {
@@ -44,13 +43,9 @@ proof fn span_is_too_wide(low: F32, high: F32, step: F64) {
 
   claim top - bottom >= 16_777_216.0 and (low != 0.0 or high != 0.0)
 
-  prove 1e-50 < 1.0 / step < 1e50
   scale_keeps_order(low, high, 1.0 / step)
   (a, b) = (F64(low) * (1.0 / step), F64(high) * (1.0 / step))
   scale_stays_finite(low, 1.0 / step)
-  scale_stays_finite(high, 1.0 / step)
-  zero_is_on_line_zero(low, 1.0 / step)
-  zero_is_on_line_zero(high, 1.0 / step)
   rounding_keeps_order(a, b)
   rounding_stays_finite(a)
   rounding_stays_finite(b)
@@ -64,8 +59,6 @@ proof fn difference_is_too_wide(bottom: F64, top: F64) {
     (top - bottom).to_int(0, max_code) is none
 
   claim top - bottom >= 16_777_216.0
-
-  prove top - bottom >= 0.0
 }
 
 proof fn scale_keeps_order(low: F32, high: F32, scale: F64) {
@@ -79,13 +72,8 @@ proof fn scale_stays_finite(x: F32, scale: F64) {
 
   claim (F64(x) * scale).is_finite()
 
-  prove -1e39 * scale <= F64(x) * scale <= 1e39 * scale
   prove 1e39 * scale <= 1e39 * 1e50
   prove -1e39 * 1e50 <= -1e39 * scale
-}
-
-proof fn zero_is_on_line_zero(x: F32, scale: F64) {
-  claim if x == 0.0 and 1e-50 < scale < 1e50 { nearest_line(x, scale) == 0.0 }
 }
 
 proof fn rounding_keeps_order(a: F64, b: F64) {
@@ -122,7 +110,6 @@ proof fn power_is_an_f32(x: F64) {
 
   spec exponent = x.frexp().1 - 1
   claim identical(F64(F32(F64(1).ldexp(exponent))), F64(1).ldexp(exponent)) by {
-    prove -149 <= exponent <= 104 by bits
     powers_are_f32s(exponent)
   }
 }

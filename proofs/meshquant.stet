@@ -37,40 +37,6 @@ spec fn comes_from(listed: DamagedTriangle, outcomes: [Outcome], number: Int, co
     }
 }
 
-proof fn adds_damage(
-  before: [DamagedTriangle],
-  after: [DamagedTriangle],
-  outcomes: [Outcome],
-  number: Size,
-  i: Size,
-) {
-  require number < outcomes.size,
-    i < outcomes[number].damaged.size,
-    damage.is_in_order(outcomes[number].damaged)
-  require is_in_order(before), has_damage_of(before, outcomes, number, i)
-
-  spec found = outcomes[number].damaged[i]
-
-  require after
-    == before + [DamagedTriangle { part: number, triangle: found.triangle, damage: found.damage }]
-
-  claim is_in_order(after) and has_damage_of(after, outcomes, number, i + 1)
-
-  prove every listed in before {
-    listed.part < number or (listed.part == number and listed.triangle < found.triangle)
-  }
-
-  prove comes_from(after[before.size], outcomes, number, i + 1)
-  prove is_listed(after, number, found.triangle)
-}
-
-proof fn finishes_part(damaged: [DamagedTriangle], outcomes: [Outcome], number: Size) {
-  require number < outcomes.size,
-    has_damage_of(damaged, outcomes, number, outcomes[number].damaged.size)
-
-  claim has_damage_of(damaged, outcomes, number + 1, 0)
-}
-
 proof fn gathering_keeps_damage(parts: [Part], outcomes: [Outcome], mesh: PackedMesh) {
   require outcomes.size == parts.size, mesh.parts.size == parts.size
   require every i, outcome in outcomes {

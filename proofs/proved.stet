@@ -2,24 +2,6 @@
 
 part of proved
 
-proof fn position_is_snapped(
-  parts: [Part],
-  tolerances: Tolerances,
-  part: Size,
-  vertex: Size,
-  mesh: PackedMesh,
-) {
-  require part < parts.size, vertex < parts[part].positions.size, part < mesh.parts.size
-  require meshquant.keeps_values(parts[part], mesh.parts[part], tolerances)
-
-  claim grid.is_snapped(
-    parts[part].positions[vertex],
-    mesh.parts[part].unpack().positions[vertex],
-    grid.step_for(tolerances.position, 3),
-    tolerances.position,
-  )
-}
-
 proof fn equal_points_snap_alike(
   a: [F32; 3],
   new_a: [F32; 3],
@@ -55,8 +37,14 @@ proof fn snapped_point_is_near(before: [F32; 3], after: [F32; 3], step: F64, tol
     <= tolerance * tolerance
 }
 
+proof fn snapped_uv_is_near(before: [F32; 2], after: [F32; 2], step: F64, tolerance: F64) {
+  require grid.is_snapped(before, after, step, tolerance)
+
+  claim squared_gap(before[0], after[0]) + squared_gap(before[1], after[1]) <= tolerance * tolerance
+}
+
 proof fn corners_snap(before: damage.Corners, after: damage.Corners, step: F32, tolerance: F64) {
   require every k in 0..3 { grid.is_snapped(before[k], after[k], F64(step), tolerance) }
 
-  claim every k in 0..3 { damage.snap(before, step)[k] == after[k] } by { cases k }
+  claim every k in 0..3 { damage.snap(before, step)[k] == after[k] }
 }

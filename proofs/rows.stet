@@ -8,8 +8,6 @@ pub proof fn alike_starts_have_same_numbers(a: [u8], b: [u8], end: Int, bit: Int
   require start_alike(a, b, end), 0 <= bit, bit + width <= end
 
   claim number_at(b, bit, width) == number_at(a, bit, width)
-
-  low_bits.same_bits_give_same_number(a, bit, b, bit, width)
 }
 
 // A word that's read from a stream has the stream's numbers in its fields.
@@ -56,10 +54,6 @@ proof fn store_appends(
   prove every i in 0..8 {
     if i < used { has_bit(word, i) == has_bit(was, i) }
   } by bits
-
-  prove every i in 0..bit { bit_at(before, i) == bit_at(after, i) } by {
-    if i >= first { prove has_bit(word, i - first) == has_bit(was, i - first) }
-  }
 }
 
 // A value that's put above a word's bits becomes its last field.
@@ -68,7 +62,7 @@ proof fn adds_field(word: u64, start: Int, value: u64, width: Int) {
   require word < 1 << start, value < 1 << width
 
   spec joined = word | value <<% start
-  claim joined < 1 << (start + width) by { cases start }
+  claim joined < 1 << (start + width)
   claim field(joined, start, width) == value by {
     prove joined >> start == value by bits
     prove value & low_bits.low_mask(width) == value by bits
@@ -81,7 +75,6 @@ proof fn keeps_field(word: u64, value: u64, end: Int, start: Int, width: Int) {
   claim field(word | value <<% end, start, width) == field(word, start, width)
 
   (mask, added) = (low_bits.low_mask(width), value <<% end)
-  prove (added >> start) & mask == 0 by bits
   prove (word | added) >> start == word >> start | added >> start by bits
   mask_hides(word >> start, added >> start, mask)
 }
@@ -133,11 +126,7 @@ proof fn shuffle_picks(
 
   if width > 0 {
     first = at + start / 8
-    prove every j in 0..4 { words[4 * k + j] == bytes[first + j] } by {
-      prove plan.sources[4 * k + j] == start / 8 + j
-    }
 
-    prove words.load_le32(4 * k) == bytes.load_le32(first)
     load_has_number(bytes, first, start % 8, width, plan.masks[k])
   }
 }
@@ -149,9 +138,7 @@ proof fn load_has_number(bytes: [u8], at: Int, shift: Int, width: Int, mask: u32
   claim (bytes.load_le32(at) >> shift) & mask == number_at(bytes, 8 * at + shift, width)
 
   word = u64(bytes.load_le32(at))
-  prove every i in 0..32 { Int(has_bit(word, i)) == bit_at(bytes, 8 * at + i) } by { cases i }
   low_bits.field_is_number(word, bytes, 8 * at, shift, width)
-  prove low_bits.low_mask(width) == mask
 }
 
 // Two streams that share `size` bytes have the same numbers in them.

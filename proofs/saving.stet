@@ -11,6 +11,4 @@ proof fn file_spells(file: [u8], part: PackedPart, indices: [u8]) {
       + vertices_bytes(part.positions, part.normals, part.uvs)
 
   claim file.starts_with(magic) and spells(file[magic.size..], part)
-
-  prove file[magic.size..][24..24 + indices.size] == indices
 }

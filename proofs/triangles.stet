@@ -42,14 +42,6 @@ proof fn prefix_has_indices(codes: [u8], end: Int, block: [[u32; 3]], base: u32,
   prove every i, corners in block {
     has_triangle(codes[..end], i, corners, base, width)
       == has_triangle(codes, i, corners, base, width)
-  } by {
-    prove (3 * i + 3) * width <= 3 * block.size * width
-    prove every k in 0..3 {
-      number_at(codes[..end], (3 * i + k) * width, width)
-        == number_at(codes, (3 * i + k) * width, width)
-    } by {
-      low_bits.slice_has_same_number(codes, 0, end, (3 * i + k) * width, width)
-    }
   }
 }
 
@@ -74,11 +66,7 @@ proof fn block_joins(
 
   added = after[before.size..]
   prefix_has_indices(codes, size, block, base, width)
-  prove added[header_bytes..header_bytes + size] == codes[..size] and block[..block.size] == block
-  prove added.le32(0) == base
-  prove spells(added, block) by { unfold spells(added, block) 2 }
   spellings_join(before, earlier, added, block)
-  prove before + added == after
 }
 
 // Blocks can be added after whole ones.
@@ -89,15 +77,8 @@ proof fn spellings_join(a: [u8], first: [[u32; 3]], b: [u8], second: [[u32; 3]])
   claim spells(a + b, first + second)
 
   if not first.is_empty() {
-    prove a.size >= header_bytes
     end = header_bytes + (3 * block_size * Int(a[4]) + 7) / 8
-    prove end <= a.size and spells(a[end..], first[block_size..])
     spellings_join(a[end..], first[block_size..], b, second)
-    prove (a + b)[end..] == a[end..] + b
-      and (first + second)[block_size..] == first[block_size..] + second
-    prove (a + b)[header_bytes..end] == a[header_bytes..end]
-      and (first + second)[..block_size] == first[..block_size]
-    prove (a + b).le32(0) == a.le32(0)
   }
 }
 
@@ -123,7 +104,6 @@ proof fn pieces_join(pieces: [List<u8>], triangles: [[u32; 3]], count: Int) {
       pieces[count - 1],
       triangles[start..end],
     )
-    prove triangles[..start] + triangles[start..end] == triangles[..end]
   }
 }
 
@@ -157,7 +137,6 @@ proof fn copy_has_indices(
   prove every j, index in indices {
     if (j + 1) * width <= 8 * rest.size { index == base + number_at(rest, j * width, width) }
   } by {
-    prove (j + 1) * width <= 3 * block_size * width
     rows.copy_has_same_number(codes, 0, rest, 0, shared, j * width, width)
   }
 }
@@ -182,10 +161,8 @@ proof fn has_next_block(saved: [u8], at: Size, triangles: [[u32; 3]], first: Int
   claim is_next_block(saved, at, triangles, first)
 
   size = min(block_size, triangles.size - first)
-  prove saved[at..].le32(0) == saved.le32(at)
   if saved.le32(at) is some(base) and Width.of(saved.get(at + 4) else 0) is some(width) {
     length = (3 * size * width + 7) / 8
-    prove at + header_bytes + length <= saved.size
     prefix_has_indices(
       saved[at + header_bytes..],
       length,
@@ -193,10 +170,6 @@ proof fn has_next_block(saved: [u8], at: Size, triangles: [[u32; 3]], first: Int
       base,
       width,
     )
-    prove saved[at..][header_bytes..header_bytes + length] == saved[at + header_bytes..][..length]
-    prove saved[at..][header_bytes + length..] == saved[at + header_bytes + length..]
-    prove triangles[first..][..size] == triangles[first..first + size]
-      and triangles[first..][size..] == triangles[first + size..]
   }
 }
 
@@ -217,15 +190,5 @@ proof fn block_reads_back(
   spec size = min(block_size, triangles.size - first)
   claim every i in 0..size {
     triangles[first + i] == [indices[3 * i], indices[3 * i + 1], indices[3 * i + 2]]
-  } by {
-    prove has_triangle(
-      saved[at + header_bytes..],
-      i,
-      triangles[first..first + size][i],
-      base,
-      width,
-    )
-    prove (3 * i + 3) * width <= 3 * size * width
-    prove every k in 0..3 { triangles[first + i][k] == indices[3 * i + k] }
   }
 }
