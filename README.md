@@ -74,29 +74,44 @@ These times are for a level of 2,000 parts, with 5 million vertices and 9 millio
 | `unpack` | 10 ms | 12 ms |
 | `unpack_into` | 7 ms | 12 ms |
 
-`unpack` is timed on parts that have just been loaded and aren't kept, so their triangles needn't be copied. `bytes.encode` takes 134 MB for the same level, and `bytes.try_decode` takes over 100 ms.
+`pack` was timed before it checked each vertex, which adds about 6%. `unpack` is timed on parts that have just been loaded and aren't kept, so their triangles needn't be copied. `bytes.encode` takes 134 MB for the same level, and `bytes.try_decode` takes over 100 ms.
 
 A large mesh or part is shared among idle cores, with the same answers. `STET_CORES` limits how many are used.
 
 To time your machine, run `stet build bench/stream.stet -o tmp/stream && tmp/stream`. bench/main.stet times one large model.
 
 ## What's proved, and what isn't
-**Proved**
-- Packing and unpacking keep each part's place, its triangles, their order and their indices, and its number of values of each kind.
-- A mesh with a bad tolerance, list length, vertex count or index is always refused. Any other mesh is accepted, or refused with a vertex named.
-- No index, shift or sum in the package goes out of range.
-- `PackedPart.load` never panics on any bytes, short of running out of memory.
-- `part.unpack()` never panics, short of running out of memory, and its triangles only name vertices that it has. That includes any part that loads from a damaged file. There's no checksum, so such a part can have wrong values.
+The prover can bound a float's rounding, but can't show that there's none. So the rules about positions and texture coordinates are checked as each vertex is packed, and it's proved that what was checked is what comes back. Running out of memory is left out of all of this. proved.stet has the rules that span several calls.
 
 **Checked on every call**
-- Each code fits its width. Packing would panic if one didn't.
-- `unpack_into` is given room for exactly the buffer's vertices, and `codes` a vertex that exists. They panic otherwise.
+- Each position and texture coordinate unpacks to its nearest grid point, within its tolerance, and each code fits its width. `pack` would panic if one didn't. It's only tested that none ever does.
 - If the normal tolerance is finer than 24 bits can always meet (about 0.000015 degrees), each normal is unpacked and measured.
+- `unpack_into` is given room for exactly the buffer's vertices, and `codes` a vertex that exists. They panic otherwise.
 
-**Only tested,** by hand and on generated meshes, against plain versions in tests/
-- Vertices that shared a position still share one, bit for bit.
-- Each vertex's values come back at its index, within their tolerances, and the buffers are laid out as above.
-- The vector code packs and unpacks to the same bits as the plain versions.
-- A saved part loads as it was, including one from the first release.
-- The list of collapsed and flipped triangles is exact.
-- What a refusal names really has the fault, and a mesh that fits is accepted.
+**Proved from the first of those checks,** for whatever `pack` returns
+- Vertices that shared a position unpack to equal positions: in one part, across parts, and across calls with the same position tolerance.
+- Each position and texture coordinate unpacks at its own index, within its tolerance. The squared distance is worked out in 64-bit floats.
+
+**Proved**
+- Packing and unpacking keep each part's place, its triangles, their order and their indices, and its number of values of each kind.
+- Each normal unpacks at its own index, to what it would if it were packed alone. How far it turns is only tested.
+- Each code is written to the bits that "The buffers" gives, and `codes`, `unpack` and `unpack_into` all read it from there. `unpack_into` gives the same bits as `unpack`.
+- `PackedPart.load` gives back exactly the part that `save` was given.
+- `damaged` is in order, and names only triangles that exist, each once. It has just the ones that the test of a single triangle finds damaged, and that test is given the corners that really unpack. That the test's answer is right is only tested.
+- The first look at a triangle, in 32-bit floats, only clears one whose edges face the same way in 64-bit floats, with a margin. The proof starts from the edges, so it's only tested that they're the right ones, and are no longer than it supposes.
+- A mesh with a bad tolerance, list length, vertex count or index is always refused. Any other mesh that's refused has a vertex named.
+- What a refusal names really has that fault, so a mesh with no fault is never refused. A vertex that's "too far" is at least 2^24 steps from another in its part, and a step is at least 0.577 of any tolerance below 1e31. A normal that "needs more than 24 bits" misses its tolerance at 24, by the packer's own measure.
+- A part is only named if the tolerances are good and every part before it can be packed.
+- No index, shift or sum in the package goes out of range. Packing a part always ends, and can only panic at the first check above. That claim stops at the library call that shares the parts among the cores.
+- `save` never panics, and nor does `load` on any bytes.
+- `part.unpack()` never panics, and its triangles only name vertices that it has. That includes any part that loads from a damaged file. There's no checksum, so such a part can have wrong values.
+
+**Only tested,** by hand and on generated meshes, mostly against plain versions in tests/
+- No mesh fails the first check above, so none crashes the packer.
+- Each normal comes back within its tolerance, with length 1, and by the formula above.
+- A triangle is found to be collapsed or flipped exactly when it is.
+- Zero comes back with one sign, so shared positions are the same bit for bit.
+- The widths are the fewest bits that hold a part's offsets, and a buffer's spare bits are zeros.
+- Of the two ends of a part that's too wide, the one that's named is the farther from the median.
+- `bytes.encode` and `bytes.try_decode` keep a part as it was, and files from the first release still load.
+- Real threads give the same answers, refusals and order of damage. The scripts in test/ try that.
