@@ -78,6 +78,21 @@ test "the farthest point is named, even if another is nearly as far" {
   expect pack(points, 1.0) fails BadValue { vertex: 4, fault: :too_far }
 }
 
+// The median of these is 25,000,000.5, or its mirror image.
+test "with an even number of points, the median is halfway between the middle two" {
+  side: F32 = each(-1.0, 1.0)
+  points: List<[F32; 2]> = [[0.0, 0.0], [side, 0.0], [side * 5e7, 0.0], [side * 9e7, 0.0]]
+  expect pack(points, 1.0) fails BadValue { vertex: 3, fault: :too_far }
+}
+
+// In F64, both ends are 2e7 from the median.
+test "the farther end is named, even if the other is nearly as far" {
+  expect pack<2>([[2e7, 0.0], [1e-10, 0.0], [-2e7, 0.0]], 1.0) fails BadValue {
+    vertex: 2,
+    fault: :too_far,
+  }
+}
+
 test "of points that are equally far from the median, the first is named" {
   stray: F32 = each(-1e9, 1e9)
   points: List<[F32; 2]> = [[0.0, 0.0], [stray, 0.0], [-stray, 0.0], [stray, 0.0], [-stray, 0.0]]
