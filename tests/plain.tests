@@ -133,6 +133,17 @@ fn exact_normal(corners: [[F32; 3]; 3]) -> List<Integer> {
   [(1, 2), (2, 0), (0, 1)].map(((j, k)) => a[j].mul(b[k]).sub(a[k].mul(b[j])))
 }
 
+// Returns the place of the first value that's farthest from the median.
+pub fn farthest_from_median(values: [F32]) -> Size {
+  // These are doubled, so that the mean of the middle two is whole.
+  sorted = values.sorted()
+  median = whole(sorted[(values.size - 1) / 2]).add(whole(sorted[values.size / 2]))
+  distances = values.map(x => whole(x).add(whole(x)).sub(median).abs())
+
+  distances.find_where(distance => distances.all(other => distance.compare(other) >= 0))
+    else panic("there's a value")
+}
+
 // Every finite F32 is a whole multiple of 2^-149.
 fn whole(x: F32) -> Integer {
   Integer.from_float(F64(x).ldexp(149)) else panic("x is finite")

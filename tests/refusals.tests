@@ -1,10 +1,10 @@
-// Plants faults in generated meshes. The refusal has to be for one of them, in the first part that
-// has any.
+// Plants faults in generated meshes, and checks which one the refusal names.
 
 import meshquant { Attribute, BadVertex, Fault, MissingVertex, Part, Refusal, Tolerances }
 import meshquant { WrongCount }
 import random { Rng }
 import ./helpers { map_array }
+import ./plain
 
 // Only a normal along an axis is sure to meet this tolerance.
 const tolerances = Tolerances { position: 0.001, normal_degrees: 1e-9 }
@@ -99,5 +99,51 @@ test "a refusal is for a fault that was planted in the first part that has one" 
     }
 
     expect meshquant.pack(parts, tolerances) fails refusal and planted.has(refusal)
+  }
+}
+
+// Returns coordinates that are too far apart for 24 bits. Round ones make ties, and tiny ones
+// break them by less than an F64 can show.
+fn scattered(count: Size, edit rng: Rng) -> List<F32> {
+  loop {
+    values = List.filled_by(count, _ => match rng.below(4) {
+      0 | 1 => F32(20_000 * (rng.below(5) - 2))
+      2 => F32((rng.float() - 0.5).ldexp(-rng.below(140)))
+      else => F32(1e5 * (rng.float() - 0.5))
+    })
+
+    if values.any(a => values.any(b => a - b >= 20_000.0)) { return values }
+  }
+}
+
+// Returns a part that has these values on one axis of its positions or texture coordinates.
+fn part_with(values: [F32], attribute: Attribute, axis: Size) -> Part {
+  var part = Part {
+    positions: List.filled(values.size, [0.0; 3]),
+    uvs: List.filled(values.size, [0.0; 2]),
+    triangles: [],
+  }
+
+  for vertex, x in values {
+    if attribute == :uv { part.uvs[vertex][axis] = x } else { part.positions[vertex][axis] = x }
+  }
+
+  part
+}
+
+test "a part that's too wide and its mirror image name the vertex farthest from the median" (
+  seed: u32,
+) {
+  var rng = random.new(seed)
+  for count in 2..10 {
+    values = scattered(count, edit rng)
+    attribute: Attribute = if rng.chance(0.5) { :position } else { :uv }
+    axis = rng.below(if attribute == :uv { 2 } else { 3 })
+    vertex = plain.farthest_from_median(values)
+    expected = Refusal.bad_vertex(BadVertex { part: 0, vertex, attribute, fault: :too_far })
+    for side in [F32(1), F32(-1)] {
+      part = part_with(values.map(x => side * x), attribute, axis)
+      expect meshquant.pack([part], tolerances) fails refusal and refusal == expected
+    }
   }
 }
