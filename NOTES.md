@@ -23,7 +23,7 @@ SPEC.md is silent on these. Each says what the package does until the owner deci
 - A coordinate halfway between two grid lines goes to the even one, so mirrored positions stay mirrored. -0 comes back as 0.
 - The step and the normals' width come from the tolerances alone. A part that happens to lie on a coarser grid takes no fewer bits, and is still refused if it spans 2^24 steps.
 - A part that's wider than the largest 32-bit float (3.4e38) is refused at any tolerance, since its offsets would unpack to infinity.
-- If a part is too wide, the vertex that's named is the one farthest from the median on the first axis that doesn't fit.
+- If a part is too wide, the vertex that's named is the one farthest from the median on the first axis that doesn't fit. Of several that are equally far, it's the first.
 - A refusal reports one fault: a bad tolerance if there is one, and otherwise one in the first part that has any.
 - Only shared vertices are sealed. A vertex in the middle of another triangle's edge (a T-junction) can move off that edge.
 - Only `PackedPart.load` opens what `save` wrote. `bytes.try_decode` rejects it, so the first release can't read it.

@@ -7,6 +7,7 @@
 
 part proofs/grid
 
+import math
 import ./buffers { Buffer, Width, max_code, max_vertices }
 import ./faults { BadValue }
 import ./sharing
@@ -166,13 +167,16 @@ fn outlier<n>(points: [[F32; n]], axis: Size, low: F32, high: F32) -> Size {
 
   claim result < points.size and (points[result][axis] == low or points[result][axis] == high)
 
-  median = points.map(point => F64(point[axis])).sorted()[points.size / 2]
-
-  // Only the ends are compared, since the distances of points near one could round to a tie.
   lowest = points.find_where(point => point[axis] == low) else panic("a point gave that end")
   highest = points.find_where(point => point[axis] == high) else panic("a point gave that end")
-  (below, above) = (median - F64(low), F64(high) - median)
-  if below == above { min(lowest, highest) } else if below > above { lowest } else { highest }
+
+  // The median is halfway between the middle two, which are one point if the count is odd.
+  sorted = points.map(point => F64(point[axis])).sorted()
+  (left, right) = (sorted[(points.size - 1) / 2], sorted[points.size / 2])
+
+  // This is how much farther the high end is than the low one. Rounding could make it a tie.
+  lead = math.exact_sum([F64(high), -right, F64(low), -left])
+  if lead == 0.0 { min(lowest, highest) } else if lead > 0.0 { highest } else { lowest }
 }
 
 simd fn write_offsets<n>(
