@@ -6,7 +6,7 @@ part proofs/proved
 
 import ./damage
 import ./grid
-import ./meshquant { PackedMesh, PackedPart, Part, Tolerances, pack }
+import ./meshquant { PackedMesh, PackedPart, Part, Points, Tolerances, pack }
 
 // Vertices that shared a position still share one: in one part, in two, or in two calls of `pack`
 // with the same position tolerance.
@@ -84,6 +84,19 @@ pub proof fn uvs_stay_near(parts: [Part], tolerances: Tolerances, part: Size, ve
   }
 }
 
+// A shader that follows README.md's formula in F32s gets what `unpack` does, and so the same seal.
+pub proof fn positions_follow_formula(part: PackedPart, vertex: Size) {
+  require vertex < part.positions.buffer.count
+
+  claim follows_formula(part.positions, vertex, part.unpack().positions[vertex])
+}
+
+pub proof fn uvs_follow_formula(part: PackedPart, vertex: Size) {
+  require vertex < part.positions.buffer.count
+
+  claim if part.uvs is some(uvs) { follows_formula(uvs, vertex, part.unpack().uvs[vertex]) }
+}
+
 // A normal comes back as it would if it were packed alone, so it's never another vertex's.
 pub proof fn normals_stay_in_place(
   parts: [Part],
@@ -131,6 +144,15 @@ pub proof fn damage_is_to_what_unpacks(
 // apart.
 pub proof fn saved_parts_load(part: PackedPart) {
   claim identical(PackedPart.load(part.save()), some(part))
+}
+
+spec fn follows_formula<n>(points: Points<n>, vertex: Size, value: [F32; n]) -> Bool {
+  require vertex < points.buffer.count
+
+  codes = points.buffer.codes(vertex)
+  every axis in 0..n {
+    identical(value[axis], points.origin[axis] + F32(codes[axis]) * points.step)
+  }
 }
 
 spec fn squared_gap(before: F32, after: F32) -> F64 {
