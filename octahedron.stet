@@ -4,6 +4,8 @@
 // Seen from above, the upper half covers a diamond, and the lower half is folded out into the
 // corners of the square around it. The codes are the place in that square, from 0 to 2 * radius.
 
+part proofs/octahedron
+
 import vectors { Vec3, vec3 }
 import ./buffers { Buffer, max_vertices, max_width }
 import ./faults { BadValue }
@@ -37,9 +39,12 @@ pub fn pack(directions: [[F32; 3]], tolerance_degrees: F64) -> Directions {
   }
 
   for vertex, direction in directions {
+    invariant every earlier in 0..vertex { is_direction(directions[earlier]) }
+
     length = taxicab(widen(direction))
     if not length.is_finite() { fail BadValue { vertex, fault: :not_finite } }
     if length == 0.0 { fail BadValue { vertex, fault: :zero_length } }
+    proof length_shows_direction(direction)
   }
 
   tolerance = tolerance_degrees.to_radians()
@@ -175,8 +180,8 @@ fn angle_between(a: [F32; 3], b: [F32; 3]) -> F64 {
   widen(a).cross(widen(b)).length().atan2(widen(a).dot(widen(b)))
 }
 
-// Whether each of the directions unpacks at its own index, at a width whose worst angle is within
-// the tolerance. If there's no such width, each direction's own angle has to be.
+// Whether each vector has a direction, and unpacks at its own index, at a width whose worst angle
+// is within the tolerance. If there's no such width, each direction's own angle has to be.
 pub spec fn Directions.holds(self, directions: [[F32; 3]], tolerance_degrees: F64) -> Bool {
   opaque
   width = Width.of(@buffer.widths[0]) else return false
@@ -184,9 +189,15 @@ pub spec fn Directions.holds(self, directions: [[F32; 3]], tolerance_degrees: F6
   @buffer.count == directions.size
     and width == (width_for(tolerance) else max_width)
     and every vertex, direction in directions {
-      identical(@at(vertex), as_unpacked(direction, width))
+      is_direction(direction)
+        and identical(@at(vertex), as_unpacked(direction, width))
         and (worst_angle(width) <= tolerance or angle_between(direction, @at(vertex)) <= tolerance)
     }
+}
+
+spec fn is_direction(vector: [F32; 3]) -> Bool {
+  opaque
+  (every x in vector { x.is_finite() }) and any x in vector { x != 0.0 }
 }
 
 // What a direction comes back as, whatever else is packed with it.

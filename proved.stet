@@ -113,6 +113,21 @@ pub proof fn normals_stay_in_place(
   }
 }
 
+// A normal that's zero or isn't finite has no angle to keep, so it's never accepted.
+pub proof fn normals_have_directions(
+  parts: [Part],
+  tolerances: Tolerances,
+  part: Size,
+  vertex: Size,
+) {
+  require part < parts.size, vertex < parts[part].normals.size
+
+  claim if pack(parts, tolerances) returns _ {
+    normal = parts[part].normals[vertex]
+    (every x in normal { x.is_finite() }) and any x in normal { x != 0.0 }
+  }
+}
+
 // The packer judges a triangle without unpacking it, but by the very corners that it unpacks to.
 pub proof fn damage_is_to_what_unpacks(
   parts: [Part],
