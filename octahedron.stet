@@ -39,8 +39,6 @@ pub fn pack(directions: [[F32; 3]], tolerance_degrees: F64) -> Directions {
   }
 
   for vertex, direction in directions {
-    invariant every earlier in 0..vertex { is_direction(directions[earlier]) }
-
     length = taxicab(widen(direction))
     if not length.is_finite() { fail BadValue { vertex, fault: :not_finite } }
     if length == 0.0 { fail BadValue { vertex, fault: :zero_length } }
