@@ -44,7 +44,7 @@ fn main() {
 - **`pack`** returns the packed parts, and lists the triangles that collapsed or flipped. Those stay where they were in their parts. A part may leave out its normals or texture coordinates.
 - **A refusal** says where the fault is, as in `part 1, vertex 3: its normal has no length`. A vertex is refused if a value isn't finite, a normal is zero, or a tolerance would take more than 24 bits. A part can span at least 9.6 million tolerances (up to the largest 32-bit float), so split a larger one or loosen the tolerance. A tolerance that isn't above zero, a list of the wrong length and an index with no vertex are refused too.
 - **`part.unpack()`** returns new lists. To fill memory that you already have, call `unpack_into(edit out)` on a packed part's `positions`, `normals` or `uvs`, where `out` has an item for each vertex.
-- **`part.save()`** returns bytes, and `PackedPart.load(saved)` reads them, or returns none if it can tell that they're damaged. `bytes.encode` and `bytes.try_decode` work too, as in a saved type of your own, but they're several times slower and take more room. `load` also opens what `bytes.encode` wrote for one part, at that slower speed.
+- **`part.save()`** returns bytes, and `PackedPart.load(saved)` reads them. It returns none if they're cut short or their sizes and indices don't fit together. There's no checksum, so most other damage loads as wrong values, even NaNs: keep the bytes somewhere that checks them. `bytes.encode` and `bytes.try_decode` work too, as in a saved type of your own, but they're several times slower and take more room. `load` also opens what `bytes.encode` wrote for one part, at that slower speed.
 - **Parts can be packed by separate calls,** on other cores or in a later patch. They stay sealed as long as the position tolerance is the same.
 
 ## The buffers
@@ -95,23 +95,28 @@ The prover can bound a float's rounding, but can't show that there's none. So th
 **Proved**
 - Packing and unpacking keep each part's place, its triangles, their order and their indices, and its number of values of each kind.
 - Each normal unpacks at its own index, to what it would if it were packed alone. How far it turns is only tested.
+- A normal that's zero or isn't finite is never accepted.
 - Each code is written to the bits that "The buffers" gives, and `codes`, `unpack` and `unpack_into` all read it from there. `unpack_into` gives the same bits as `unpack`.
+- Positions and texture coordinates unpack to just what that section's formula gives in 32-bit floats.
 - `PackedPart.load` gives back exactly the part that `save` was given.
 - `damaged` is in order, and names only triangles that exist, each once. It has just the ones that the test of a single triangle finds damaged, and that test is given the corners that really unpack. That the test's answer is right is only tested.
 - The first look at a triangle, in 32-bit floats, only clears one whose edges face the same way in 64-bit floats, with a margin. The proof starts from the edges, so it's only tested that they're the right ones, and are no longer than it supposes.
 - A mesh with a bad tolerance, list length, vertex count or index is always refused. Any other mesh that's refused has a vertex named.
-- What a refusal names really has that fault, so a mesh with no fault is never refused. A vertex that's "too far" is at least 2^24 steps from another in its part, and a step is at least 0.577 of any tolerance below 1e31. A normal that "needs more than 24 bits" misses its tolerance at 24, by the packer's own measure.
+- A mesh with no fault is never refused, and what a refusal names has that fault, in these senses:
+  - A vertex that's "too far" is at least 2^24 steps from another in its part, and a step is at least 0.577 of any tolerance below 1e31. That's as true of the vertices that a stray left behind, so it's only tested that the stray is the one that's named.
+  - A normal that "needs more than 24 bits" misses its tolerance at 24, by the packer's own measure. Another width might happen to hit it.
 - A part is only named if the tolerances are good and every part before it can be packed.
 - No index, shift or sum in the package goes out of range. Packing a part always ends, and can only panic at the first check above. That claim stops at the library call that shares the parts among the cores.
 - `save` never panics, and nor does `load` on any bytes.
-- `part.unpack()` never panics, and its triangles only name vertices that it has. That includes any part that loads from a damaged file. There's no checksum, so such a part can have wrong values.
+- `part.unpack()` never panics, and its triangles only name vertices that it has. That includes any part that loads from a damaged file.
 
 **Only tested,** by hand and on generated meshes, mostly against plain versions in tests/
-- No mesh fails the first check above, so none crashes the packer.
+- No mesh fails the first check above, so none crashes the packer. That includes refusing a value that isn't finite, or a part that's too wide, before it gets there.
+- The formula for positions and texture coordinates never rounds, so a shader that fuses its multiply and add gets the same values.
 - Each normal comes back within its tolerance, with length 1, and by the formula above.
 - A triangle is found to be collapsed or flipped exactly when it is.
 - Zero comes back with one sign, so shared positions are the same bit for bit.
 - The widths are the fewest bits that hold a part's offsets, and a buffer's spare bits are zeros.
-- Of the two ends of a part that's too wide, the one that's named is the farther from the median.
+- In a part that's too wide, the vertex that's named is the farthest from the median.
 - `bytes.encode` and `bytes.try_decode` keep a part as it was, and files from the first release still load.
 - Real threads give the same answers, refusals and order of damage. The scripts in test/ try that.
