@@ -110,3 +110,19 @@ test "a damaged file is rejected, or unpacks to lists that fit together" {
     }
   }
 }
+
+const readme_porch = Part {
+  positions: [[0.7, 0.0, 0.0], [0.7, 0.0, 2.1], [1.5, 0.0, 0.0]],
+  normals: [[0.0, 1.0, 0.0], [0.0, 1.0, 0.0], [0.6, 0.8, 0.0]],
+  uvs: [[0.0, 0.0], [0.0, 1.0], [1.0, 0.0]],
+  triangles: [[0, 1, 2]],
+}
+
+// These bytes are in the positions' origin and step.
+test "a part doesn't load if damage has moved its vertices" {
+  (at, was, now) = each((36, 0x33, 0x73), (49, 0x3a, 0x7a))
+  var saved = packed(readme_porch).save()
+  expect saved[at] == was
+  saved[at] = u8(now)
+  expect PackedPart.load(saved)?.unpack().positions is none
+}
