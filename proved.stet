@@ -161,6 +161,15 @@ pub proof fn saved_parts_load(part: PackedPart) {
   claim identical(PackedPart.load(part.save()), some(part))
 }
 
+// If any one byte has changed since a part was saved, it doesn't load.
+pub proof fn changed_parts_dont_load(part: PackedPart, damaged: [u8], at: Size, byte: u8) {
+  claim if at < part.save().size
+      and byte != part.save()[at]
+      and damaged == part.save().with_item_at(at, byte) {
+    PackedPart.load(damaged) is none
+  }
+}
+
 spec fn follows_formula<n>(points: Points<n>, vertex: Size, value: [F32; n]) -> Bool {
   require vertex < points.buffer.count
 

@@ -4,6 +4,7 @@
 import bytes { Bytes }
 import codec
 import meshquant { Directions, PackedPart, Part, Points, Tolerances }
+import random
 
 // PackedPart as the first release declared it.
 data FirstPart is Bytes {
@@ -125,4 +126,56 @@ test "a part doesn't load if damage has moved its vertices" {
   expect saved[at] == was
   saved[at] = u8(now)
   expect PackedPart.load(saved)?.unpack().positions is none
+}
+
+test "a part doesn't load with any one byte changed to any other value" {
+  saved = packed(readme_porch).save()
+  at = each(0..saved.size)
+  var damaged = copy saved
+  for change in 1..=255 {
+    damaged[at] = saved[at] ^ u8(change)
+    expect PackedPart.load(damaged) is none
+  }
+}
+
+fn expect_protected(part: PackedPart) {
+  var saved = part.save()
+  expect PackedPart.load(saved) == part
+  for at in 0..saved.size {
+    for bit in 0..8 {
+      saved[at] ^= u8(1) << bit
+      expect PackedPart.load(saved) is none
+      saved[at] ^= u8(1) << bit
+    }
+  }
+}
+
+test "a part doesn't load with any one bit flipped, whatever it leaves out" {
+  part = each(Part { positions: [], triangles: [] }, Part { ..readme_porch, normals: [], uvs: [] })
+  expect_protected(packed(part))
+}
+
+test "a half-written patch doesn't load" {
+  moved = readme_porch.positions.map(([x, y, z]) => [x + 1.0, y, z + 1.0])
+  patch = packed(Part { ..readme_porch, positions: moved }).save()
+  original = packed(readme_porch).save()
+  (front, back) = each((original, patch), (patch, original))
+  for k in 0..=min(front.size, back.size) {
+    mixed = concat([front[..k], back[k..]])
+    expect (PackedPart.load(mixed) is none) == (mixed != front and mixed != back)
+  }
+}
+
+// The seed spreads the damage evenly, where generated bytes would mostly be small.
+test "a part doesn't load with many bytes overwritten" (seed: u64) {
+  var rng = random.new(seed)
+  saved = packed(porch).save()
+  var damaged = copy saved
+  for _ in 0..1 + rng.below(4) {
+    start = rng.below(saved.size)
+    fill = rng.choice([0, 255, rng.below(256)]) else panic("there are three")
+    for at in start..min(start + 1 + rng.below(16), saved.size) { damaged[at] = u8(fill) }
+  }
+
+  expect (PackedPart.load(damaged) is none) == (damaged != saved)
 }
