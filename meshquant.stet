@@ -185,13 +185,14 @@ pub fn PackedPart.save(self) -> List<u8> {
   saving.save(self)
 }
 
-// Loads what `save` or `bytes.encode` returned, or returns none if it's damaged in a way that
-// shows.
+// Loads what `save` returned, or returns none if it's damaged. It also loads what `bytes.encode` or
+// an earlier release's `save` returned, but those have no checksum, so most damage gets through.
 pub fn PackedPart.load(saved: [u8]) -> PackedPart? {
   claim never panics
 
-  rest = saved.strip_prefix(saving.magic) else return bytes.try_decode<PackedPart>(saved)
-  saving.load(rest)
+  if saving.has_checksum(saved) { return saving.load(saved) }
+  rest = saved.strip_prefix(saving.unchecked_magic) else return bytes.try_decode<PackedPart>(saved)
+  saving.load_unchecked(rest)
 }
 
 data Outcome { part: PackedPart, damaged: List<damage.Damaged> }

@@ -7,6 +7,7 @@ part proofs/proved
 import ./damage
 import ./grid
 import ./meshquant { PackedMesh, PackedPart, Part, Points, Tolerances, pack }
+import ./saving
 
 // Vertices that shared a position still share one: in one part, in two, or in two calls of `pack`
 // with the same position tolerance.
@@ -168,6 +169,9 @@ pub proof fn changed_parts_dont_load(part: PackedPart, damaged: [u8], at: Size, 
       and damaged == part.save().with_item_at(at, byte) {
     PackedPart.load(damaged) is none
   }
+
+  saved = part.save()
+  if at < saved.size and byte != saved[at] { saving.change_shows(saved, at, byte) }
 }
 
 spec fn follows_formula<n>(points: Points<n>, vertex: Size, value: [F32; n]) -> Bool {

@@ -6,12 +6,16 @@
 //     positions    the origin's F32s, the step's F32, a byte for each width, and the buffer's bytes
 //     normals      a byte of 0 if there are none, or else 1, a byte for each width, and the bytes
 //     uvs          a byte of 0 if there are none, or else 1 and the same as for positions
+//     checksum     a u32: the CRC-32 of all the bytes before it
+//
+// Earlier releases wrote the same with `unchecked_magic`, and no checksum.
 //
 // `bytes.encode` is slow on a list of arrays. It can't be given this format, since every caller
 // that has recorded its saved types would then stop compiling until it vouched for the change.
 
 part proofs/saving
 
+import crc
 import cursor { Cursor }
 import ./buffers { Buffer, VertexCount, Width }
 import ./grid { Points }
@@ -20,16 +24,23 @@ import ./octahedron { Directions }
 import ./sharing
 import ./triangles
 
-// What `bytes.encode` returns for a record never starts with an ASCII letter.
-pub const magic: [u8] = "MQP1".bytes
+// These differ in every byte, so that damage to one doesn't make the other. What `bytes.encode`
+// returns for a record never starts with an ASCII letter.
+pub const magic: [u8] = "mqp2".bytes
+pub const unchecked_magic: [u8] = "MQP1".bytes
+
+const checksum_bytes = 4
+
+// This includes a vertex's share of the triangles, and only decides when to use another core.
+const rough_bytes_per_vertex = 16
 
 // What a part with every kind of data takes, apart from its triangles and its buffers' bytes.
-const max_header_bytes = 66
+const max_header_bytes = 66 + checksum_bytes
 
 data Damaged {}
 
 pub fn save(part: PackedPart) -> List<u8> {
-  claim result.starts_with(magic) and spells(result[magic.size..], part)
+  claim is_intact(result) and spells(result[magic.size..result.size - checksum_bytes], part)
 
   pieces = triangles.encode_in_pieces(part.triangles)
   var index_bytes: Size = 0
@@ -59,6 +70,7 @@ pub fn save(part: PackedPart) -> List<u8> {
 
   put_vertices(edit out, part)
   proof file_spells(out, part, pieces.flat_map(bytes => bytes))
+  out.put_le32(crc.crc32(0, out))
   out
 }
 
@@ -104,9 +116,35 @@ fn put_size(edit out: List<u8>, size: Size) {
   out.put_le64(u64(size))
 }
 
-// Takes the bytes that follow the magic. No memory is set aside for a count that they couldn't
-// hold.
+// Whether the bytes are for `load`. One byte of the magic may be wrong, so that such a file is
+// never left to a reader that has no checksum.
+pub fn has_checksum(saved: [u8]) -> Bool {
+  saved.size >= magic.size and (saved[0] == magic[0] or saved[1..magic.size] == magic[1..])
+}
+
 pub fn load(saved: [u8]) -> PackedPart? {
+  claim if result is not none { is_intact(saved) }
+  claim every part: PackedPart {
+    if is_intact(saved) and spells(saved[magic.size..saved.size - checksum_bytes], part) {
+      identical(result, some(part))
+    }
+  }
+
+  end = saved.size - checksum_bytes
+  if end < magic.size or not saved.starts_with(magic) { return none }
+
+  // The reader is safe on any bytes, so it needn't wait for the checksum.
+  (part, checksum) = sharing.both(
+    end / rough_bytes_per_vertex,
+    () => load_unchecked(saved[magic.size..end]),
+    () => crc.crc32(0, saved[..end]),
+  )
+  if saved.le32(end) == checksum { part } else { none }
+}
+
+// Takes the bytes between the magic and any checksum. No memory is set aside for a count that they
+// couldn't hold.
+pub fn load_unchecked(saved: [u8]) -> PackedPart? {
   claim every part: PackedPart {
     if spells(saved, part) { identical(result, some(part)) }
   }
@@ -245,7 +283,16 @@ fn get_flag(edit input: Cursor) -> Bool {
   }
 }
 
-// Whether the bytes after the magic are exactly this part, in the format at the top of this file.
+// Whether a file starts with the magic and ends with the right checksum.
+pub spec fn is_intact(saved: [u8]) -> Bool {
+  end = saved.size - checksum_bytes
+  end >= magic.size
+    and saved.starts_with(magic)
+    and saved.le32(end) == crc.crc32_of(0, saved[..end])
+}
+
+// Whether the bytes between the magic and any checksum are exactly this part, in the format at the
+// top of this file.
 pub spec fn spells(saved: [u8], part: PackedPart) -> Bool {
   opaque
   vertices = vertices_bytes(part.positions, part.normals, part.uvs)

@@ -1,6 +1,7 @@
 // Packs a mesh with damaged triangles, and meshes with faults, on several cores. The first parts
 // are much the largest, so the later ones are finished before them.
 
+import crc
 import meshquant { BadVertex, DamagedTriangle, MissingVertex, PackedPart, Part, Refusal }
 import meshquant { Tolerances, WrongCount }
 
@@ -103,10 +104,19 @@ fn check_damaged_files(part: PackedPart) {
   check(PackedPart.load(saved) == part, "a part changed as it was saved")
   check(PackedPart.load(saved[..saved.size - 1]) is none, "a file that was cut short loaded")
 
+  contents = saved[..saved.size - 4]
+  check(load_forged(contents) == part, "a file with the right checksum didn't load")
+  check(load_forged(contents[..contents.size - 1]) is none, "a file with a short buffer loaded")
+
   // The first block of triangles follows a header of 28 bytes, and starts with its lowest index.
-  var misplaced = copy saved
+  var misplaced = copy contents
   misplaced.store_le32(28, u32(part.positions.buffer.count))
-  check(PackedPart.load(misplaced) is none, "a file with a missing vertex loaded")
+  check(load_forged(misplaced) is none, "a file with a missing vertex loaded")
+}
+
+// Adds the right checksum, so that only the reader's other checks can reject the bytes.
+fn load_forged(contents: [u8]) -> PackedPart? {
+  PackedPart.load(concat([contents, crc.crc32(0, contents).le_bytes()]))
 }
 
 data Broken { problem: Text }

@@ -3,6 +3,7 @@
 
 import bytes { Bytes }
 import codec
+import crc
 import meshquant { Directions, PackedPart, Part, Points, Tolerances }
 import random
 
@@ -27,6 +28,10 @@ fn packed(part: Part) -> PackedPart {
   meshquant.pack([part], Tolerances { position: 0.001 }).parts[0]
 }
 
+fn from_hex(lines: [Str]) -> List<u8> {
+  codec.from_hex(lines.join("").replace(" ", "")) else panic("it's hex")
+}
+
 const porch = Part {
   positions: [[0.5, 0.0, 0.0], [0.5, 0.0, 2.0], [1.5, 0.0, 0.0]],
   normals: [[0.0, 1.0, 0.0], [0.0, 0.0, -1.0], [1.0, 0.0, 0.0]],
@@ -43,7 +48,7 @@ const saved_porch = [
 ]
 
 test "a file from the first release loads" {
-  saved = codec.from_hex(saved_porch.join("")) else panic("it's hex")
+  saved = from_hex(saved_porch)
   expect bytes.try_decode<PackedPart>(saved)?.unpack() == porch
   expect PackedPart.load(saved)?.unpack() == porch
   expect bytes.encode(as_first(packed(porch))) == saved
@@ -67,25 +72,43 @@ test "an index with no vertex is rejected in a file from the first release" {
   expect PackedPart.load(bytes.encode(broken)) is none
 }
 
-test "the format, worked by hand" {
-  hex = [
-    "4d515031 0300000000000000 0200000000000000 0700000000000000",
-    "00000000 02 a401",
-    "0000003f 00000000 00000000 0000803a 0b000c 0000000000200001000000000000000000000000",
-    "01 0808 7ffefefefe7f00000000000000000000",
-    "01 00000000 00000000 00000039 0e0e 0000000000008000200000000000000000000000",
-  ]
+// What `save` wrote before it had a checksum.
+const unchecked_porch = [
+  "4d515031 0300000000000000 0200000000000000 0700000000000000",
+  "00000000 02 a401",
+  "0000003f 00000000 00000000 0000803a 0b000c 0000000000200001000000000000000000000000",
+  "01 0808 7ffefefefe7f00000000000000000000",
+  "01 00000000 00000000 00000039 0e0e 0000000000008000200000000000000000000000",
+]
 
-  saved = codec.from_hex(hex.join("").replace(" ", "")) else panic("it's hex")
+test "the format, worked by hand" {
+  // The checksum is from zlib's crc32.
+  saved = concat([from_hex(["6d717032"]), from_hex(unchecked_porch)[4..], from_hex(["63f7d088"])])
   expect packed(porch).save() == saved
   expect bytes.try_decode<PackedPart>(saved) is none
   expect PackedPart.load(saved)?.unpack() == porch
+}
+
+test "a file with no checksum loads, and not if it's cut short or runs on" {
+  saved = from_hex(unchecked_porch)
+  expect bytes.try_decode<PackedPart>(saved) is none
+  expect PackedPart.load(saved)?.unpack() == porch
+  expect PackedPart.load(concat([saved, [0]])) is none
+  for size in 0..saved.size { expect PackedPart.load(saved[..size]) is none }
+}
+
+test "saving a part from an earlier release protects it" {
+  saved = if each(true, false) { from_hex(saved_porch) } else { from_hex(unchecked_porch) }
+  part = PackedPart.load(saved) else panic("it's sound")
+  expect part.unpack() == porch
+  expect_protected(part)
 }
 
 test "a part loads whatever it leaves out, and not if it's cut short or runs on" {
   part = packed(
     each(
       porch,
+      readme_porch,
       Part { ..porch, normals: [] },
       Part { ..porch, uvs: [], triangles: [] },
       Part { positions: [], triangles: [] },
@@ -98,12 +121,17 @@ test "a part loads whatever it leaves out, and not if it's cut short or runs on"
   for size in 0..saved.size { expect PackedPart.load(saved[..size]) is none }
 }
 
-test "a damaged file is rejected, or unpacks to lists that fit together" {
-  saved = packed(porch).save()
+test "a forged or unchecked file is rejected, or unpacks to lists that fit together" {
+  is_forged = each(true, false)
+  saved = if is_forged { packed(porch).save() } else { from_hex(unchecked_porch) }
   for at in 0..saved.size {
     for change in [1, 2, 4, 8, 16, 32, 64, 128, 255] {
       var damaged = copy saved
       damaged[at] ^= u8(change)
+      if is_forged {
+        damaged.store_le32(saved.size - 4, crc.crc32(0, damaged[..saved.size - 4]))
+      }
+
       part = PackedPart.load(damaged)?.unpack() else continue
       count = part.positions.size
       expect [part.normals.size, part.uvs.size].all(size => size == 0 or size == count)
@@ -117,6 +145,15 @@ const readme_porch = Part {
   normals: [[0.0, 1.0, 0.0], [0.0, 1.0, 0.0], [0.6, 0.8, 0.0]],
   uvs: [[0.0, 0.0], [0.0, 1.0], [1.0, 0.0]],
   triangles: [[0, 1, 2]],
+}
+
+test "README.md's porch saves to at most 135 bytes, and loads as it was" {
+  part = packed(readme_porch)
+  saved = part.save()
+  expect saved.size <= 135
+  expect PackedPart.load(saved) == part
+  expect part.unpack().positions
+    == [[0.7001953125, 0.0, 0.0], [0.7001953125, 0.0, 2.099609375], [1.5, 0.0, 0.0]]
 }
 
 // These bytes are in the positions' origin and step.
