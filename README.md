@@ -41,10 +41,12 @@ fn main() {
 | `normal_degrees` | An angle | 1 |
 | `uv` | A straight-line distance, where a texture is 1 wide | 1/8192 |
 
-- **`pack`** returns the packed parts, and lists the triangles that collapsed or flipped. Those stay where they were in their parts. A part may leave out its normals or texture coordinates.
+- **`pack`** returns the packed parts, and lists the triangles that collapsed or flipped. Those stay where they were in their parts. Only positions are judged, so a triangle's texture coordinates can collapse without its being listed. A part may leave out its normals or texture coordinates.
 - **A refusal** says where the fault is, as in `part 1, vertex 3: its normal has no length`. A vertex is refused if a value isn't finite, a normal is zero, or a tolerance would take more than 24 bits. A part can span at least 9.6 million tolerances (up to the largest 32-bit float), so split a larger one or loosen the tolerance. A tolerance that isn't above zero, a list of the wrong length and an index with no vertex are refused too.
 - **`part.unpack()`** returns new lists. To fill memory that you already have, call `unpack_into(edit out)` on a packed part's `positions`, `normals` or `uvs`, where `out` has an item for each vertex.
-- **`part.save()`** returns bytes, and `PackedPart.load(saved)` reads them. It returns none if they're cut short or their sizes and indices don't fit together. There's no checksum, so most other damage loads as wrong values, even NaNs: keep the bytes somewhere that checks them. `bytes.encode` and `bytes.try_decode` work too, as in a saved type of your own, but they're several times slower and take more room. `load` also opens what `bytes.encode` wrote for one part, at that slower speed.
+- **`part.save()`** returns bytes, and `PackedPart.load(saved)` reads them. They end with a CRC-32, so it returns none if any one byte has changed, or if they're cut short or run on. Wider accidental damage gets through about once in four billion times. A file that's forged on purpose can load as wrong values, but can't crash `load` or `unpack`.
+- **Older files have no checksum.** `load` still opens what an earlier release's `save` wrote, and what `bytes.encode` writes for one part. It can't tell when their values are damaged, so they may load wrong, even as NaNs. Loading such a part and saving it again protects it from then on. `bytes.encode` and `bytes.try_decode` also work in a saved type of your own, with no checksum there either. They're several times slower, and take more room.
+- **A T-junction can open,** and isn't listed. Only shared vertices are sealed, so one in the middle of another triangle's edge can move off that edge. The cure is to give both sides the vertex.
 - **Parts can be packed by separate calls,** on other cores or in a later patch. They stay sealed as long as the position tolerance is the same.
 
 ## The buffers
@@ -99,6 +101,7 @@ The prover can bound a float's rounding, but can't show that there's none. So th
 - Each code is written to the bits that "The buffers" gives, and `codes`, `unpack` and `unpack_into` all read it from there. `unpack_into` gives the same bits as `unpack`.
 - Positions and texture coordinates unpack to just what that section's formula gives in 32-bit floats.
 - `PackedPart.load` gives back exactly the part that `save` was given.
+- If any one byte of what `save` returned is changed, to any other value, `load` returns none.
 - `damaged` is in order, and names only triangles that exist, each once. It has just the ones that the test of a single triangle finds damaged, and that test is given the corners that really unpack. That the test's answer is right is only tested.
 - The first look at a triangle, in 32-bit floats, only clears one whose edges face the same way in 64-bit floats, with a margin. The proof starts from the edges, so it's only tested that they're the right ones, and are no longer than it supposes.
 - A mesh with a bad tolerance, list length, vertex count or index is always refused. Any other mesh that's refused has a vertex named.
@@ -108,7 +111,7 @@ The prover can bound a float's rounding, but can't show that there's none. So th
 - A part is only named if the tolerances are good and every part before it can be packed.
 - No index, shift or sum in the package goes out of range. Packing a part always ends, and can only panic at the first check above. That claim stops at the library call that shares the parts among the cores.
 - `save` never panics, and nor does `load` on any bytes.
-- `part.unpack()` never panics, and its triangles only name vertices that it has. That includes any part that loads from a damaged file.
+- `part.unpack()` never panics, and its triangles only name vertices that it has. That includes any part that loads from a forged file, or a damaged one with no checksum.
 
 **Only tested,** by hand and on generated meshes, mostly against plain versions in tests/
 - No mesh fails the first check above, so none crashes the packer. That includes refusing a value that isn't finite, or a part that's too wide, before it gets there.
@@ -118,5 +121,6 @@ The prover can bound a float's rounding, but can't show that there's none. So th
 - Zero comes back with one sign, so shared positions are the same bit for bit.
 - The widths are the fewest bits that hold a part's offsets, and a buffer's spare bits are zeros.
 - In a part that's too wide, the vertex that's named is the farthest from the median.
-- `bytes.encode` and `bytes.try_decode` keep a part as it was, and files from the first release still load.
-- Real threads give the same answers, refusals and order of damage. The scripts in test/ try that.
+- A saved part doesn't load if it's cut short, runs on, is half patched or has several bytes overwritten. The odds of one in four billion are those of any CRC-32, and aren't measured.
+- `bytes.encode` and `bytes.try_decode` keep a part as it was, and files from earlier releases still load.
+- Real threads give the same answers, saved bytes, refusals and order of damage. The scripts in test/ try that.
