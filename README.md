@@ -70,13 +70,13 @@ These times are for a level of 2,000 parts, with 5 million vertices and 9 millio
 
 | For the whole level | Four cores | One core |
 |-|-|-|
-| `pack` | 42 ms | 128 ms |
-| `save`, to 83 MB | 29 ms | 34 ms |
-| `load` | 11 ms | 14 ms |
-| `unpack` | 10 ms | 12 ms |
-| `unpack_into` | 7 ms | 12 ms |
+| `pack` | 57 ms | 206 ms |
+| `save`, to 83 MB | 49 ms | 60 ms |
+| `load` | 20 ms | 29 ms |
+| `unpack` | 15 ms | 21 ms |
+| `unpack_into` | 11 ms | 20 ms |
 
-`pack` was timed before it checked each vertex, which adds about 6%. `unpack` is timed on parts that have just been loaded and aren't kept, so their triangles needn't be copied. `bytes.encode` takes 134 MB for the same level, and `bytes.try_decode` takes over 100 ms.
+The server is shared, and on a quiet day it has been nearly twice as fast. The checksum accounts for up to a fifth of the times for `save` and `load`. `unpack` is timed on parts that have just been loaded and aren't kept, so their triangles needn't be copied. `bytes.encode` takes 134 MB for the same level, and `bytes.try_decode` takes over 100 ms.
 
 A large mesh or part is shared among idle cores, with the same answers. `STET_CORES` limits how many are used.
 
