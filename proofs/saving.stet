@@ -19,10 +19,5 @@ pub proof fn change_shows(file: [u8], at: Size, byte: u8) {
   claim not is_intact(file.with_item_at(at, byte))
 
   end = file.size - checksum_bytes
-  if at < end {
-    prove file.with_item_at(at, byte)[..end] == file[..end].with_item_at(at, byte)
-    crc.crc32_shows_change(0, file[..end], at, byte)
-  } else {
-    prove file.with_item_at(at, byte)[..end] == file[..end]
-  }
+  if at < end { crc.crc32_shows_change(0, file[..end], at, byte) }
 }
