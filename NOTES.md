@@ -6,16 +6,20 @@ There are none.
 ## Rules that must always hold
 1. Vertices that shared a position before packing share exactly the same position afterward, even across parts.
 2. My parts, vertices and triangles stay in their order, and no vertex index changes.
-3. Every position, normal and texture coordinate comes back within its tolerance.
+3. Every position, normal, tangent, texture coordinate and light-map coordinate comes back at its own vertex, within its tolerance, and no handedness changes.
 4. A mesh is refused only for a real fault, and the refusal names the vertex, triangle or tolerance that has it.
 5. Every triangle that collapsed or flipped is listed, and no other is.
 6. No mesh crashes the packer, and no saved data crashes the unpacker.
 7. A part that I save loads back exactly as it was.
 8. If any one byte of a newly saved part has changed, it doesn't load.
-9. Every part that an earlier release saved still loads, with the same values.
+9. Every part that an earlier release saved still loads, with the same values, and with no tangents or light-map coordinates.
+10. No vertex of a mesh that's accepted has a broken frame. A frame is broken if the cross product of the normal and the tangent is zero as given or as unpacked, or if those two are a right angle or more apart.
+11. Adding tangents or light-map coordinates never changes what the rest of an accepted mesh unpacks to, or which triangles are listed.
+12. A part with neither of those kinds saves to the very bytes that it did before they were added.
 
 ## Other rules
-- "Surface directions" are normals. A vertex has at most one normal and one pair of texture coordinates.
+- "Surface directions" are normals and tangents. A vertex has at most one value of each kind.
+- A tangent's direction follows every rule of normals, and a light-map coordinate every rule of texture coordinates.
 - A code has 24 bits at most, and a mesh that needs more is refused.
 - The step follows from the tolerance alone, never from a coarser grid that the data happens to lie on. Nor is a normal given fewer bits because they happen to hit it.
 - A triangle has collapsed only if its area is now exactly zero.
@@ -29,6 +33,10 @@ There are none.
 - A part that's wider than the largest 32-bit float (3.4e38) is refused at any tolerance, since its offsets would unpack to infinity.
 - If a part is too wide, the vertex that's named is the one farthest from the median on the first axis that doesn't fit. Of several that are equally far, it's the first.
 - A refusal reports one fault: a bad tolerance if there is one, and otherwise one in the first part that has any.
-- Only `PackedPart.load` opens what `save` wrote. `bytes.try_decode` rejects it, and so does an earlier release's `load`.
+- Among the tolerances, and within a part, the tangents' faults come after those of the positions, normals, texture coordinates and triangles, and the light-map coordinates' come last. That includes a list of the wrong length.
+- The tangents' faults come in this order: no normals; a list of the wrong length; the first vertex whose direction isn't finite, is zero or has a bad handedness, in that order; the first that needs more than 24 bits; and the first broken frame.
+- A frame that isn't broken is accepted, however narrow it is.
+- Only `PackedPart.load` opens what `save` wrote. `bytes.try_decode` rejects it, and so does the `load` of a release from before the checksum.
+- A stored part that has tangents but no normals doesn't load.
 - `save` gives the same bytes for the same part, on any number of cores.
-- `bytes.encode` keeps its format, since callers that have recorded their saved types would otherwise stop compiling.
+- A program that packs, stores and unpacks parts goes on compiling, even if it has recorded its saved types. Only a match on every refusal, attribute or fault may need new cases. The bytes that `bytes.encode` writes may change.
