@@ -36,20 +36,22 @@ pub type Fault = faults.Fault
 // The indices of a triangle's corners among the vertices of its part.
 pub type Triangle = [u32; 3]
 
-// One separately stored piece of a model. `normals` and `uvs` each have an item for every position,
-// or are empty.
+// One separately stored piece of a model. Each list that has a default has an item for every
+// position, or is empty.
 pub data Part {
   positions: List<[F32; 3]>,
   normals: List<[F32; 3]> = [],
   uvs: List<[F32; 2]> = [],
+  light_map_uvs: List<[F32; 2]> = [],
   triangles: List<Triangle>,
 }
 
 // How far each kind of value may move. Each has to be above zero.
 pub data Tolerances {
-  position: F64,              // a straight-line distance, in the model's units
-  normal_degrees: F64 = 1.0,  // an angle
-  uv: F64 = 1.0 / 8192.0,     // a straight-line distance, where a texture is 1 wide
+  position: F64,                     // a straight-line distance, in the model's units
+  normal_degrees: F64 = 1.0,         // an angle
+  uv: F64 = 1.0 / 8192.0,            // a straight-line distance, where a texture is 1 wide
+  light_map_uv: F64 = 1.0 / 8192.0,  // the same, where a light map is 1 wide
 }
 
 // The damaged triangles are listed in order, and are still in their parts.
@@ -61,11 +63,13 @@ pub data PackedPart {
   positions: Points<3>,
   normals: Directions?,
   uvs: Points<2>?,
+  light_map_uvs: Points<2>? = none,
   triangles: List<Triangle>,
 }
   where normals is not some(stored) or stored.buffer.count == positions.buffer.count,
     uvs is not some(stored) or stored.buffer.count == positions.buffer.count,
-    triangles.all(corners => corners.all(vertex => vertex < positions.buffer.count))
+    triangles.all(corners => corners.all(vertex => vertex < positions.buffer.count)),
+    light_map_uvs is not some(stored) or stored.buffer.count == positions.buffer.count
 
 // Each part can be saved and loaded by itself. The reader rejects one that breaks a `where`, so a
 // renderer is never given a short buffer or an index past its end.
@@ -75,6 +79,7 @@ pub table Attribute | noun: Str {
   position          | "position"
   normal            | "normal"
   uv                | "texture coordinate"
+  light_map_uv      | "light-map coordinate"
 }
 
 // Parts, vertices and triangles are numbered from 0.
@@ -143,6 +148,7 @@ pub fn pack(parts: [Part], tolerances: Tolerances) -> PackedMesh fails Refusal {
   if not tolerances.position > 0.0 { fail :bad_tolerance(:position) }
   if not tolerances.normal_degrees > 0.0 { fail :bad_tolerance(:normal) }
   if not tolerances.uv > 0.0 { fail :bad_tolerance(:uv) }
+  if not tolerances.light_map_uv > 0.0 { fail :bad_tolerance(:light_map_uv) }
 
   outcomes = pack_parts(parts, tolerances)
   spec packed = outcomes
@@ -163,10 +169,15 @@ pub fn PackedPart.unpack(self) -> Part {
     every vertex, uv in result.uvs { identical(uv, stored.at(vertex)) }
   }
 
+  claim if @light_map_uvs is some(stored) {
+    every vertex, uv in result.light_map_uvs { identical(uv, stored.at(vertex)) }
+  }
+
   // The triangles are stored here, and not on another core, so that the compiler can leave out
   // their copy for a caller that's finished with the packed part.
   (positions, (normals, uvs)) = @unpack_vertices()
-  Part { positions, normals, uvs, triangles: @triangles }
+  light_map_uvs = @light_map_uvs?.unpack() else []
+  Part { positions, normals, uvs, light_map_uvs, triangles: @triangles }
 }
 
 fn PackedPart.unpack_vertices(self) -> (List<[F32; 3]>, (List<[F32; 3]>, List<[F32; 2]>)) {
@@ -192,7 +203,7 @@ pub fn PackedPart.load(saved: [u8]) -> PackedPart? {
 
   if saving.has_checksum(saved) { return saving.load(saved) }
   rest = saved.strip_prefix(saving.unchecked_magic) else return bytes.try_decode<PackedPart>(saved)
-  saving.load_unchecked(rest)
+  saving.load_older(rest)
 }
 
 data Outcome { part: PackedPart, damaged: List<damage.Damaged> }
@@ -279,7 +290,22 @@ fn pack_part(part: Part, number: Size, tolerances: Tolerances) -> Outcome fails 
     uvs = grid.pack(part.uvs, tolerances.uv) catch bad { fail refusal_for(bad, number, :uv) }
   }
 
-  Outcome { part: PackedPart { positions, normals, uvs, triangles: corners }, damaged }
+  light_map_uvs = pack_light_map_uvs(part, number, tolerances)
+  Outcome {
+    part: PackedPart { positions, normals, uvs, light_map_uvs, triangles: corners },
+    damaged,
+  }
+}
+
+fn pack_light_map_uvs(part: Part, number: Size, tolerances: Tolerances) -> Points<2>?
+    fails Refusal {
+  proved require are_positive(tolerances) and part.positions.size <= max_vertices
+
+  if part.light_map_uvs.is_empty() { return none }
+  check_count(part, number, :light_map_uv, part.light_map_uvs.size)
+  grid.pack(part.light_map_uvs, tolerances.light_map_uv) catch bad {
+    fail refusal_for(bad, number, :light_map_uv)
+  }
 }
 
 fn gather(take outcomes: List<Outcome>) -> PackedMesh {
@@ -308,7 +334,7 @@ fn gather(take outcomes: List<Outcome>) -> PackedMesh {
   PackedMesh { parts, damaged }
 }
 
-// Refuses a part whose lists of vertex data don't fit together.
+// Refuses a part whose positions, normals and texture coordinates don't fit together.
 fn check_counts(part: Part, number: Size) fails Refusal {
   claim succeeds == has_matching_counts(part)
   claim if fails refusal {
@@ -316,13 +342,15 @@ fn check_counts(part: Part, number: Size) fails Refusal {
       and every tolerances: Tolerances { has_fault(part, tolerances, refusal) }
   }
 
-  vertex_count = part.positions.size
-  if vertex_count > max_vertices { fail :too_many_vertices(number) }
+  if part.positions.size > max_vertices { fail :too_many_vertices(number) }
+  check_count(part, number, :normal, part.normals.size)
+  check_count(part, number, :uv, part.uvs.size)
+}
 
-  for (attribute, count) in [(Attribute.normal, part.normals.size), (Attribute.uv, part.uvs.size)] {
-    if count != 0 and count != vertex_count {
-      fail :wrong_count(WrongCount { part: number, attribute, count, vertex_count })
-    }
+fn check_count(part: Part, number: Size, attribute: Attribute, count: Size) fails Refusal {
+  vertex_count = part.positions.size
+  if count != 0 and count != vertex_count {
+    fail :wrong_count(WrongCount { part: number, attribute, count, vertex_count })
   }
 }
 
@@ -347,14 +375,19 @@ fn refusal_for(bad: BadValue, part: Size, attribute: Attribute) -> Refusal {
 }
 
 spec fn are_positive(tolerances: Tolerances) -> Bool {
-  tolerances.position > 0.0 and tolerances.normal_degrees > 0.0 and tolerances.uv > 0.0
+  tolerances.position > 0.0
+    and tolerances.normal_degrees > 0.0
+    and tolerances.uv > 0.0
+    and tolerances.light_map_uv > 0.0
 }
 
 // Whether a renderer could draw the part without reading past the end of a list.
 pub spec fn fits_together(part: Part) -> Bool {
-  has_matching_counts(part) and every corners in part.triangles {
-    every vertex in corners { vertex < part.positions.size }
-  }
+  has_matching_counts(part)
+    and (part.light_map_uvs.size == 0 or part.light_map_uvs.size == part.positions.size)
+    and every corners in part.triangles {
+      every vertex in corners { vertex < part.positions.size }
+    }
 }
 
 spec fn has_matching_counts(part: Part) -> Bool {
@@ -370,6 +403,7 @@ pub spec fn has_same_shape(part: Part, packed: PackedPart) -> Bool {
     and packed.positions.buffer.count == part.positions.size
     and (packed.normals?.buffer.count else 0) == part.normals.size
     and (packed.uvs?.buffer.count else 0) == part.uvs.size
+    and (packed.light_map_uvs?.buffer.count else 0) == part.light_map_uvs.size
 }
 
 // Whether each vertex's values unpack at its index, to what they and the tolerances alone decide.
@@ -379,6 +413,8 @@ pub spec fn keeps_values(part: Part, packed: PackedPart, tolerances: Tolerances)
     and (packed.normals is not some(normals)
       or normals.holds(part.normals, tolerances.normal_degrees))
     and (packed.uvs is not some(uvs) or uvs.holds(part.uvs, tolerances.uv))
+    and (packed.light_map_uvs is not some(uvs)
+      or uvs.holds(part.light_map_uvs, tolerances.light_map_uv))
 }
 
 // Whether the tolerance, part, triangle or vertex that a refusal names really has the fault.
@@ -387,6 +423,7 @@ pub spec fn is_justified(refusal: Refusal, parts: [Part], tolerances: Tolerances
     :bad_tolerance(:position) => not tolerances.position > 0.0
     :bad_tolerance(:normal) => not tolerances.normal_degrees > 0.0
     :bad_tolerance(:uv) => not tolerances.uv > 0.0
+    :bad_tolerance(:light_map_uv) => not tolerances.light_map_uv > 0.0
     else => part_named(refusal) is some(number)
       and number < parts.size
       and has_fault(parts[number], tolerances, refusal)
@@ -413,6 +450,7 @@ spec fn has_fault(part: Part, tolerances: Tolerances, refusal: Refusal) -> Bool 
         :position => false
         :normal => count == part.normals.size
         :uv => count == part.uvs.size
+        :light_map_uv => count == part.light_map_uvs.size
       }
 
       is_count and vertex_count == part.positions.size and count != 0 and count != vertex_count
@@ -424,6 +462,7 @@ spec fn has_fault(part: Part, tolerances: Tolerances, refusal: Refusal) -> Bool 
         :position => grid.has_fault(part.positions, tolerances.position, bad)
         :normal => octahedron.has_fault(part.normals, tolerances.normal_degrees, bad)
         :uv => grid.has_fault(part.uvs, tolerances.uv, bad)
+        :light_map_uv => grid.has_fault(part.light_map_uvs, tolerances.light_map_uv, bad)
       }
     }
   }

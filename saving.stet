@@ -5,10 +5,14 @@
 //     triangles    as triangles.stet writes them
 //     positions    the origin's F32s, the step's F32, a byte for each width, and the buffer's bytes
 //     normals      a byte of 0 if there are none, or else 1, a byte for each width, and the bytes
-//     uvs          a byte of 0 if there are none, or else 1 and the same as for positions
+//     flags        a byte, whose bit 0 is set if there are uvs, and bit 1 if there's a light map
+//     uvs          the same as for positions, if there are any
+//     light map    the same again, if there is one
 //     checksum     a u32: the CRC-32 of all the bytes before it
 //
-// Earlier releases wrote the same with `unchecked_magic`, and no checksum.
+// Whatever is in a file is announced before it, so no file is the start of another.
+//
+// Earlier releases wrote the same with `unchecked_magic`, no checksum, and bit 1 never set.
 //
 // `bytes.encode` is slow on a list of arrays. It can't be given this format, since every caller
 // that has recorded its saved types would then stop compiling until it vouched for the change.
@@ -35,7 +39,7 @@ const checksum_bytes = 4
 const rough_bytes_per_vertex = 16
 
 // What a part with every kind of data takes, apart from its triangles and its buffers' bytes.
-const max_header_bytes = 66 + checksum_bytes
+const max_header_bytes = 80 + checksum_bytes
 
 data Damaged {}
 
@@ -53,6 +57,7 @@ pub fn save(part: PackedPart) -> List<u8> {
   vertex_bytes = part.positions.buffer.bytes.size
     + (part.normals?.buffer.bytes.size else 0)
     + (part.uvs?.buffer.bytes.size else 0)
+    + (part.light_map_uvs?.buffer.bytes.size else 0)
 
   var out = List<u8>()
   out.reserve_exact(max_header_bytes + index_bytes + vertex_bytes)
@@ -75,13 +80,20 @@ pub fn save(part: PackedPart) -> List<u8> {
 }
 
 fn put_vertices(edit out: List<u8>, part: PackedPart) {
-  claim out == old out + vertices_bytes(part.positions, part.normals, part.uvs)
+  claim out == old out + vertices_bytes(part)
 
   put_points(edit out, part.positions)
   out.push(u8(part.normals is not none))
   if part.normals is some(normals) { put_buffer(edit out, normals.buffer) }
-  out.push(u8(part.uvs is not none))
+  put_flags(edit out, part.uvs is not none, part.light_map_uvs is not none)
   if part.uvs is some(uvs) { put_points(edit out, uvs) }
+  if part.light_map_uvs is some(uvs) { put_points(edit out, uvs) }
+}
+
+fn put_flags(edit out: List<u8>, first: Bool, second: Bool) {
+  claim out == old out + [flags_byte(first, second)]
+
+  out.push(u8(first) + 2 * u8(second))
 }
 
 fn put_points<n>(edit out: List<u8>, points: Points<n>) {
@@ -142,9 +154,16 @@ pub fn load(saved: [u8]) -> PackedPart? {
   if saved.le32(end) == checksum { part } else { none }
 }
 
+// Takes the bytes after `unchecked_magic`. Only damage can give them a kind of data that came
+// later.
+pub fn load_older(saved: [u8]) -> PackedPart? {
+  part = try load_unchecked(saved)
+  if part.light_map_uvs is none { part } else { none }
+}
+
 // Takes the bytes between the magic and any checksum. No memory is set aside for a count that they
 // couldn't hold.
-pub fn load_unchecked(saved: [u8]) -> PackedPart? {
+fn load_unchecked(saved: [u8]) -> PackedPart? {
   claim every part: PackedPart {
     if spells(saved, part) { identical(result, some(part)) }
   }
@@ -170,33 +189,41 @@ fn get_part(edit input: Cursor) -> PackedPart {
     () => get_vertices(rest, count),
   )
   checked = take decoded else fail Damaged {}
-  Vertices { positions, normals, uvs } = take vertices
+  Vertices { positions, normals, uvs, light_map_uvs } = take vertices
   if checked.vertex_count != positions.buffer.count { panic("both have the header's count") }
-  PackedPart { positions, normals, uvs, triangles: take checked.triangles }
+  PackedPart { positions, normals, uvs, light_map_uvs, triangles: take checked.triangles }
 }
 
-data Vertices { positions: Points<3>, normals: Directions?, uvs: Points<2>? }
+data Vertices {
+  positions: Points<3>,
+  normals: Directions?,
+  uvs: Points<2>?,
+  light_map_uvs: Points<2>?,
+}
   where normals is not some(stored) or stored.buffer.count == positions.buffer.count,
-    uvs is not some(stored) or stored.buffer.count == positions.buffer.count
+    uvs is not some(stored) or stored.buffer.count == positions.buffer.count,
+    light_map_uvs is not some(stored) or stored.buffer.count == positions.buffer.count
 
 fn get_vertices(saved: [u8], count: VertexCount) -> Vertices {
   claim if succeeds { result.positions.buffer.count == count }
   claim every part: PackedPart {
-    if part.positions.buffer.count == count
-        and saved == vertices_bytes(part.positions, part.normals, part.uvs) {
+    if part.positions.buffer.count == count and saved == vertices_bytes(part) {
       succeeds
         and identical(result.positions, part.positions)
         and identical(result.normals, part.normals)
         and identical(result.uvs, part.uvs)
+        and identical(result.light_map_uvs, part.light_map_uvs)
     }
   }
 
   var input = cursor.new(saved)
   positions = get_points<3>(edit input, count)
   normals: Directions? = if get_flag(edit input) { get_directions(edit input, count) } else { none }
-  uvs: Points<2>? = if get_flag(edit input) { get_points<2>(edit input, count) } else { none }
+  (has_uvs, has_light_map) = get_flags(edit input)
+  uvs: Points<2>? = if has_uvs { get_points<2>(edit input, count) } else { none }
+  light_map_uvs: Points<2>? = if has_light_map { get_points<2>(edit input, count) } else { none }
   if not input.is_at_end() { fail Damaged {} }
-  Vertices { positions, normals, uvs }
+  Vertices { positions, normals, uvs, light_map_uvs }
 }
 
 fn get_points<n>(edit input: Cursor, count: VertexCount) -> Points<n> {
@@ -283,6 +310,16 @@ fn get_flag(edit input: Cursor) -> Bool {
   }
 }
 
+fn get_flags(edit input: Cursor) -> (Bool, Bool) {
+  match input.u8() {
+    0 => (false, false)
+    1 => (true, false)
+    2 => (false, true)
+    3 => (true, true)
+    else => fail Damaged {}
+  }
+}
+
 // Whether a file starts with the magic and ends with the right checksum.
 pub spec fn is_intact(saved: [u8]) -> Bool {
   end = saved.size - checksum_bytes
@@ -295,7 +332,7 @@ pub spec fn is_intact(saved: [u8]) -> Bool {
 // top of this file.
 pub spec fn spells(saved: [u8], part: PackedPart) -> Bool {
   opaque
-  vertices = vertices_bytes(part.positions, part.normals, part.uvs)
+  vertices = vertices_bytes(part)
   index_bytes = Size.of(saved.size - 24 - vertices.size) else return false
   indices = saved[24..24 + index_bytes]
   triangles.spells(indices, part.triangles)
@@ -308,10 +345,16 @@ spec fn counts_bytes(part: PackedPart, index_bytes: Size) -> [u8] {
     + size_bytes(index_bytes)
 }
 
-spec fn vertices_bytes(positions: Points<3>, normals: Directions?, uvs: Points<2>?) -> [u8] {
-  points_bytes(positions)
-    + (if normals is some(stored) { [u8(1)] + buffer_bytes(stored.buffer) } else { [u8(0)] })
-    + (if uvs is some(stored) { [u8(1)] + points_bytes(stored) } else { [u8(0)] })
+spec fn vertices_bytes(part: PackedPart) -> [u8] {
+  points_bytes(part.positions)
+    + (if part.normals is some(stored) { [u8(1)] + buffer_bytes(stored.buffer) } else { [u8(0)] })
+    + [flags_byte(part.uvs is not none, part.light_map_uvs is not none)]
+    + (if part.uvs is some(stored) { points_bytes(stored) } else { [] })
+    + (if part.light_map_uvs is some(stored) { points_bytes(stored) } else { [] })
+}
+
+spec fn flags_byte(bit_0: Bool, bit_1: Bool) -> u8 {
+  u8((if bit_0 { 1 } else { 0 }) + (if bit_1 { 2 } else { 0 }))
 }
 
 spec fn points_bytes<n>(points: Points<n>) -> [u8] {

@@ -15,6 +15,7 @@ fn sound_part(edit rng: Rng) -> Part {
     positions: List.filled_by(count, _ => map_array([0; 3], _ => F32(100.0 * rng.float()))),
     normals: List.filled(count, [0.0, -2.0, 0.0]),
     uvs: List.filled_by(count, _ => [F32(rng.float()), F32(rng.float())]),
+    light_map_uvs: List.filled_by(count, _ => [F32(rng.float()), F32(rng.float())]),
     triangles: List.filled_by(count, _ => map_array([0; 3], _ => u32(rng.below(count)))),
   }
 }
@@ -31,21 +32,23 @@ fn spoil(edit part: Part, number: Size, place: Size, edit rng: Rng) -> Refusal {
     1 => {
       // The list keeps the places that other faults go in.
       count = [place + 1, vertex_count + 1][if place + 1 < vertex_count { rng.below(2) } else { 1 }]
-      attribute: Attribute = if rng.chance(0.5) { :normal } else { :uv }
-      if attribute == :normal {
-        resize(edit part.normals, count)
-      } else {
-        resize(edit part.uvs, count)
+      attribute = Attribute.all[1 + rng.below(Attribute.all.size - 1)]
+      match attribute {
+        :position => panic("the positions set the count")
+        :normal => resize(edit part.normals, count)
+        :uv => resize(edit part.uvs, count)
+        :light_map_uv => resize(edit part.light_map_uvs, count)
       }
 
       :wrong_count(WrongCount { part: number, attribute, count, vertex_count })
     }
     else => {
-      attribute = Attribute.all[rng.below(3)]
+      attribute = Attribute.all[rng.below(Attribute.all.size)]
       fault = match attribute {
         :position => spoil_point(edit part.positions[place], edit rng)
         :normal => spoil_normal(edit part.normals[place], edit rng)
         :uv => spoil_point(edit part.uvs[place], edit rng)
+        :light_map_uv => spoil_point(edit part.light_map_uvs[place], edit rng)
       }
 
       :bad_vertex(BadVertex { part: number, vertex: place, attribute, fault })

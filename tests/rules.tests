@@ -41,9 +41,13 @@ fn expect_within_tolerances(before: Part, packed: PackedPart, tolerances: Tolera
   after = packed.unpack()
   expect after.positions.size == before.positions.size
   expect after.normals.size == before.normals.size and after.uvs.size == before.uvs.size
+  expect after.light_map_uvs.size == before.light_map_uvs.size
 
   expect_near(before.positions, after.positions, packed.positions, tolerances.position)
   if packed.uvs is some(uvs) { expect_near(before.uvs, after.uvs, uvs, tolerances.uv) }
+  if packed.light_map_uvs is some(uvs) {
+    expect_near(before.light_map_uvs, after.light_map_uvs, uvs, tolerances.light_map_uv)
+  }
 
   normals = packed.normals else return
   for vertex, normal in before.normals {
@@ -58,6 +62,10 @@ fn expect_within_tolerances(before: Part, packed: PackedPart, tolerances: Tolera
 fn expect_plain_answers(before: Part, packed: PackedPart) {
   expect packed.positions == plain.packed_points(before.positions, packed.positions.step)
   if packed.uvs is some(uvs) { expect uvs == plain.packed_points(before.uvs, uvs.step) }
+  if packed.light_map_uvs is some(uvs) {
+    expect uvs == plain.packed_points(before.light_map_uvs, uvs.step)
+  }
+
   expect PackedPart.load(packed.save()) == packed
     and PackedPart.load(bytes.encode(packed)) == packed
 
@@ -66,11 +74,13 @@ fn expect_plain_answers(before: Part, packed: PackedPart) {
     positions: List.filled(before.positions.size, [F32.nan(); 3]),
     normals: List.filled(before.normals.size, [F32.nan(); 3]),
     uvs: List.filled(before.uvs.size, [F32.nan(); 2]),
+    light_map_uvs: List.filled(before.light_map_uvs.size, [F32.nan(); 2]),
     triangles: before.triangles,
   }
 
   packed.positions.unpack_into(edit room.positions)
   if packed.uvs is some(uvs) { uvs.unpack_into(edit room.uvs) }
+  if packed.light_map_uvs is some(uvs) { uvs.unpack_into(edit room.light_map_uvs) }
   if packed.normals is some(normals) {
     normals.unpack_into(edit room.normals)
     expect normals == plain.packed_directions(before.normals, normals.buffer.widths[0])
@@ -118,6 +128,10 @@ fn any_part(edit rng: Rng, pool: [[F32; 3]]) -> Part {
       F32(rng.float()),
       F32(4.0 * awkward_number(edit rng)),
     ]),
+    light_map_uvs: List.filled_by(count * rng.below(2), _ => [
+      F32(awkward_number(edit rng)),
+      F32(rng.float()),
+    ]),
     triangles: List.filled_by(
       rng.below(16),
       _ => map_array([count; 3], limit => u32(rng.below(limit))),
@@ -140,6 +154,7 @@ test "a mesh that fits is accepted and keeps the rules, at any scale and place" 
     position: radius * (1.0 + rng.float()).ldexp(-fineness),
     normal_degrees: (1.0 + rng.float()).ldexp(7 - rng.below(23)),
     uv: (1.0 + rng.float()).ldexp(-rng.below(21)),
+    light_map_uv: (1.0 + rng.float()).ldexp(-rng.below(21)),
   }
 
   mesh = meshquant.pack(parts, tolerances)
@@ -147,6 +162,11 @@ test "a mesh that fits is accepted and keeps the rules, at any scale and place" 
 
   // A part comes out the same if it's packed alone.
   expect meshquant.pack(parts[1..2], tolerances).parts == mesh.parts[1..2]
+
+  // The rest comes out the same without the light map.
+  bare = meshquant.pack(parts.map(part => Part { ..part, light_map_uvs: [] }), tolerances)
+  expect bare.parts == mesh.parts.map(part => PackedPart { ..part, light_map_uvs: none })
+  expect bare.damaged == mesh.damaged
 }
 
 test "a small copy of the benchmark's level keeps the rules" {
@@ -168,13 +188,14 @@ test "a part that's large enough to be shared among cores gives the plain answer
     positions: List.filled_by(count, _ => map_array([0; 3], _ => F32(awkward_number(edit rng)))),
     normals: List.filled_by(count, _ => any_normal(edit rng)),
     uvs: List.filled_by(count, _ => [F32(rng.float()), F32(rng.float())]),
+    light_map_uvs: List.filled_by(count, _ => [F32(rng.float()), F32(rng.float())]),
     triangles: List.filled_by(count, i => map_array([0; 3], _ => u32(rng.below(i + 1)))),
   }
 
   expect_plain_answers(part, meshquant.pack([part], Tolerances { position: 0.001 }).parts[0])
 }
 
-data Vertex { position: [F32; 3], normal: [F32; 3], uv: [F32; 2] }
+data Vertex { position: [F32; 3], normal: [F32; 3], uv: [F32; 2], light_map_uv: [F32; 2] }
 
 // A step is never less than 0.57 of the tolerance, so 24 bits span at least 9.6 million tolerances.
 // But no span can pass the largest F32.
@@ -188,8 +209,10 @@ fn has_fault(part: Part, tolerances: Tolerances, bad: meshquant.BadVertex) -> Bo
     (:position, :not_finite) => part.positions[bad.vertex].any(x => not x.is_finite())
     (:normal, :not_finite) => part.normals[bad.vertex].any(x => not x.is_finite())
     (:uv, :not_finite) => part.uvs[bad.vertex].any(x => not x.is_finite())
+    (:light_map_uv, :not_finite) => part.light_map_uvs[bad.vertex].any(x => not x.is_finite())
     (:position, :too_far) => is_far_out(part.positions, bad.vertex, tolerances.position)
     (:uv, :too_far) => is_far_out(part.uvs, bad.vertex, tolerances.uv)
+    (:light_map_uv, :too_far) => is_far_out(part.light_map_uvs, bad.vertex, tolerances.light_map_uv)
     (:normal, :zero_length) => part.normals[bad.vertex] == [0.0; 3]
     (:normal, :too_precise) => tolerances.normal_degrees < 0.000016
     else => false
@@ -201,16 +224,18 @@ test "any floats keep the rules, or are refused for a real fault" (
   exponent: i8,
   has_normals: Bool,
   has_uvs: Bool,
+  has_light_map: Bool,
 ) {
   part = Part {
     positions: vertices.map(vertex => vertex.position),
     normals: if has_normals { vertices.map(vertex => vertex.normal) } else { [] },
     uvs: if has_uvs { vertices.map(vertex => vertex.uv) } else { [] },
+    light_map_uvs: if has_light_map { vertices.map(vertex => vertex.light_map_uv) } else { [] },
     triangles: [[0, 1, 2]],
   }
 
   limit = F64(1).ldexp(exponent)
-  tolerances = Tolerances { position: limit, normal_degrees: limit, uv: limit }
+  tolerances = Tolerances { position: limit, normal_degrees: limit, uv: limit, light_map_uv: limit }
   mesh = meshquant.pack([part], tolerances) catch refusal {
     expect refusal is :bad_vertex(bad) and has_fault(part, tolerances, bad)
     return

@@ -39,6 +39,8 @@ const porch = Part {
   triangles: [[0, 1, 2], [2, 1, 0]],
 }
 
+const lit_porch = Part { ..porch, light_map_uvs: [[0.5, 0.25], [0.5, 0.5], [0.625, 0.25]] }
+
 // The first release's program wrote these bytes.
 const saved_porch = [
   "84e7ab35c9a3d6aaeb62430001024302010081249d833604b5b545e4420808507ffefefefe7f000000000000",
@@ -97,6 +99,11 @@ test "a file with no checksum loads, and not if it's cut short or runs on" {
   for size in 0..saved.size { expect PackedPart.load(saved[..size]) is none }
 }
 
+test "a file with no checksum can't have a kind of data that came later" {
+  saved = packed(lit_porch).save()
+  expect PackedPart.load(concat(["MQP1", saved[4..saved.size - 4]])) is none
+}
+
 test "saving a part from an earlier release protects it" {
   saved = if each(true, false) { from_hex(saved_porch) } else { from_hex(unchecked_porch) }
   part = PackedPart.load(saved) else panic("it's sound")
@@ -109,6 +116,8 @@ test "a part loads whatever it leaves out, and not if it's cut short or runs on"
     each(
       porch,
       readme_porch,
+      lit_porch,
+      Part { ..lit_porch, normals: [], uvs: [] },
       Part { ..porch, normals: [] },
       Part { ..porch, uvs: [], triangles: [] },
       Part { positions: [], triangles: [] },
@@ -123,7 +132,7 @@ test "a part loads whatever it leaves out, and not if it's cut short or runs on"
 
 test "a forged or unchecked file is rejected, or unpacks to lists that fit together" {
   is_forged = each(true, false)
-  saved = if is_forged { packed(porch).save() } else { from_hex(unchecked_porch) }
+  saved = if is_forged { packed(each(porch, lit_porch)).save() } else { from_hex(unchecked_porch) }
   for at in 0..saved.size {
     for change in [1, 2, 4, 8, 16, 32, 64, 128, 255] {
       var damaged = copy saved
@@ -134,7 +143,8 @@ test "a forged or unchecked file is rejected, or unpacks to lists that fit toget
 
       part = PackedPart.load(damaged)?.unpack() else continue
       count = part.positions.size
-      expect [part.normals.size, part.uvs.size].all(size => size == 0 or size == count)
+      sizes = [part.normals.size, part.uvs.size, part.light_map_uvs.size]
+      expect sizes.all(size => size == 0 or size == count)
       expect part.triangles.all(corners => corners.all(vertex => vertex < count))
     }
   }
