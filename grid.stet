@@ -263,7 +263,7 @@ pub spec fn has_fault<n>(points: [[F32; n]], tolerance: F64, bad: BadValue) -> B
         are_far_apart(point[axis], other[axis], step_for(tolerance, n))
       }
     }
-    :zero_length | :too_precise => false
+    else => false
   }
 }
 

@@ -13,9 +13,9 @@ import ./geometry { taxicab, widen }
 import ./sharing
 
 // Two bits hold -1, 0 and 1, which is enough for the six axes.
-const min_width = 2
+pub const min_width = 2
 
-type Width = Int where min_width <= it <= max_width
+pub type Width = Int where min_width <= it <= max_width
 
 // Rounding a unit vector to F32s turns it by less than this many radians.
 const rounding_angle = 1e-7
@@ -38,12 +38,7 @@ pub fn pack(directions: [[F32; 3]], tolerance_degrees: F64) -> Directions {
     }
   }
 
-  for vertex, direction in directions {
-    length = taxicab(widen(direction))
-    if not length.is_finite() { fail BadValue { vertex, fault: :not_finite } }
-    if length == 0.0 { fail BadValue { vertex, fault: :zero_length } }
-    proof length_shows_direction(direction)
-  }
+  for vertex, direction in directions { check_direction(direction, vertex) }
 
   tolerance = tolerance_degrees.to_radians()
   if width_for(tolerance) is some(width) { return write_codes(directions, width) }
@@ -57,6 +52,16 @@ pub fn pack(directions: [[F32; 3]], tolerance_degrees: F64) -> Directions {
   }
 
   packed
+}
+
+// Fails if a vertex's vector has no direction.
+pub inline fn check_direction(vector: [F32; 3], vertex: Size) {
+  claim if succeeds { is_direction(vector) }
+
+  length = taxicab(widen(vector))
+  if not length.is_finite() { fail BadValue { vertex, fault: :not_finite } }
+  if length == 0.0 { fail BadValue { vertex, fault: :zero_length } }
+  proof length_shows_direction(vector)
 }
 
 // Returns none if no directions could have the buffer's widths.
@@ -115,7 +120,7 @@ simd fn write_codes(directions: [[F32; 3]], width: Width) -> Directions {
 }
 
 // Returns the fewest bits that keep every direction within the tolerance, if there are enough.
-fn width_for(tolerance: F64) -> Width? {
+pub fn width_for(tolerance: F64) -> Width? {
   claim if result is some(width) { worst_angle(width) <= tolerance }
 
   for width in min_width..=max_width {
@@ -125,13 +130,13 @@ fn width_for(tolerance: F64) -> Width? {
   none
 }
 
-fn radius_for(width: Width) -> Int { (1 << (width - 1)) - 1 }
+pub fn radius_for(width: Width) -> Int { (1 << (width - 1)) - 1 }
 
 // A face's whole points form equilateral triangles, so one is always within sqrt(2 / 3). The face
 // is at least radius / sqrt(3) from the center, and the angle is at most the ratio of the two.
 fn worst_angle(width: Width) -> F64 { F64(2).sqrt() / F64(radius_for(width)) + rounding_angle }
 
-inline fn fold(direction: [F32; 3], radius: F64) -> [F32; 2] {
+pub inline fn fold(direction: [F32; 3], radius: F64) -> [F32; 2] {
   signed = widen(direction)
   point = nearest_whole_point(signed.abs() * (radius / taxicab(signed)), radius)
   u = if signed.z < 0.0 { radius - point.y } else { point.x }
@@ -156,7 +161,7 @@ inline fn nearest_whole_point(point: Vec3<F64>, radius: F64) -> Vec3<F64> {
   vec3(x, y, radius - x - y)
 }
 
-inline fn unfold(codes: [i32; 2], radius: F32) -> [F32; 3] {
+pub inline fn unfold(codes: [i32; 2], radius: F32) -> [F32; 3] {
   (u, v) = (F32(codes[0]) - radius, F32(codes[1]) - radius)
   z = radius - u.abs() - v.abs()
   depth = if z < 0.0 { -z } else { 0.0 }
@@ -174,7 +179,7 @@ inline fn divide(a: F32, b: F32, inverse: F32) -> F32 {
   (-guess).mul_add(b, a).mul_add(inverse, guess)
 }
 
-fn angle_between(a: [F32; 3], b: [F32; 3]) -> F64 {
+pub fn angle_between(a: [F32; 3], b: [F32; 3]) -> F64 {
   widen(a).cross(widen(b)).length().atan2(widen(a).dot(widen(b)))
 }
 
@@ -214,6 +219,6 @@ pub spec fn has_fault(directions: [[F32; 3]], tolerance_degrees: F64, bad: BadVa
     :zero_length => every x in direction { x == 0.0 }
     :too_precise => not angle_between(direction, as_unpacked(direction, max_width))
       <= tolerance_degrees.to_radians()
-    :too_far => false
+    else => false
   }
 }
