@@ -123,14 +123,32 @@ pub fn damage(before: [[F32; 3]; 3], after: [[F32; 3]; 3]) -> Damage? {
   (was, now) = (exact_normal(before), exact_normal(after))
   if was.all(x => x.is_zero()) { return none }
   if now.all(x => x.is_zero()) { return :collapsed }
-  facing = was[0].mul(now[0]).add(was[1].mul(now[1])).add(was[2].mul(now[2]))
-  if facing.sign() > 0 { none } else { :flipped }
+  if dot(was, now).sign() > 0 { none } else { :flipped }
 }
 
 fn exact_normal(corners: [[F32; 3]; 3]) -> List<Integer> {
   a = List.filled_by(3, k => whole(corners[1][k]).sub(whole(corners[0][k])))
   b = List.filled_by(3, k => whole(corners[2][k]).sub(whole(corners[0][k])))
+  cross(a, b)
+}
+
+pub fn is_broken_frame(
+  normal: [F32; 3],
+  tangent: [F32; 4],
+  new_normal: [F32; 3],
+  new_tangent: [F32; 4],
+) -> Bool {
+  was = cross(normal.map(whole), tangent[..3].map(whole))
+  now = cross(new_normal.map(whole), new_tangent[..3].map(whole))
+  was.all(x => x.is_zero()) or now.all(x => x.is_zero()) or dot(was, now).sign() <= 0
+}
+
+fn cross(a: [Integer], b: [Integer]) -> List<Integer> {
   [(1, 2), (2, 0), (0, 1)].map(((j, k)) => a[j].mul(b[k]).sub(a[k].mul(b[j])))
+}
+
+fn dot(a: [Integer], b: [Integer]) -> Integer {
+  a[0].mul(b[0]).add(a[1].mul(b[1])).add(a[2].mul(b[2]))
 }
 
 // Returns the place of the first value that's farthest from the median.

@@ -1,0 +1,36 @@
+// Decides whether packing broke a vertex's frame. The answer is exact, however narrow the frame is.
+//
+// A shader crosses the normal with the tangent. The frame is sound if that cross product as given
+// and as unpacked have a dot product above zero, which also rules out either one's being zero.
+
+import math { ExactSum }
+import vectors { Vec3 }
+import ./geometry { widen }
+import ./tangents { Tangent, direction_of }
+
+pub data Frame { normal: [F32; 3], tangent: Tangent }
+
+// Each term of the estimate in `is_sound` goes through five roundings of at most 1.2e-16. The
+// products inside a cross product aren't among them, since F64 holds any product of two F32s.
+const relative_error = 1e-15
+
+// Both frames have to be finite.
+pub inline fn is_sound(before: Frame, after: Frame) -> Bool {
+  (was, now) = (before.cross(), after.cross())
+  was.dot(now) > relative_error * was.abs().dot(now.abs()) or exact_dot(before, after) > 0.0
+}
+
+inline fn Frame.cross(self) -> Vec3<F64> { widen(@normal).cross(widen(direction_of(@tangent))) }
+
+// Returns the dot product of the two cross products, with the exact sign.
+fn exact_dot(a: Frame, b: Frame) -> F64 {
+  var sum = ExactSum.new()
+  for (j, k) in [(0, 1), (0, 2), (1, 0), (1, 2), (2, 0), (2, 1)] {
+    sum.add_product(a.product(j, k), b.product(j, k))
+    sum.add_product(a.product(j, k), -b.product(k, j))
+  }
+
+  sum.value()
+}
+
+inline fn Frame.product(self, j: Int, k: Int) -> F64 { F64(@normal[j]) * F64(@tangent[k]) }
