@@ -6,6 +6,7 @@ pub table Fault  | description: Str {
   zero_length    | "has no length"
   too_precise    | "needs more than 24 bits at this tolerance"
   bad_handedness | "has a handedness that isn't 1 or -1"
+  broken_frame   | "is too nearly in line with its normal at these tolerances"
 }
 
 pub data BadValue { vertex: Size, fault: Fault }

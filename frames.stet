@@ -6,13 +6,35 @@
 import math { ExactSum }
 import vectors { Vec3 }
 import ./geometry { widen }
-import ./tangents { Tangent, direction_of }
+import ./octahedron { Directions }
+import ./tangents { Tangent, Tangents, direction_of }
 
 pub data Frame { normal: [F32; 3], tangent: Tangent }
 
 // Each term of the estimate in `is_sound` goes through five roundings of at most 1.2e-16. The
 // products inside a cross product aren't among them, since F64 holds any product of two F32s.
 const relative_error = 1e-15
+
+// Returns the first vertex whose frame is broken when it's unpacked.
+pub simd fn first_broken(
+  normals: [[F32; 3]],
+  tangents: [Tangent],
+  packed_normals: Directions,
+  packed_tangents: Tangents,
+) -> Size? {
+  proved require tangents.size == normals.size
+  proved require packed_normals.buffer.count == normals.size
+    and packed_tangents.buffer.count == normals.size
+
+  (new_normals, new_tangents) = (packed_normals.unpack(), packed_tangents.unpack())
+  for vertex, normal in normals {
+    before = Frame { normal, tangent: tangents[vertex] }
+    after = Frame { normal: new_normals[vertex], tangent: new_tangents[vertex] }
+    if not is_sound(before, after) { return vertex }
+  }
+
+  none
+}
 
 // Both frames have to be finite.
 pub inline fn is_sound(before: Frame, after: Frame) -> Bool {
@@ -34,3 +56,18 @@ fn exact_dot(a: Frame, b: Frame) -> F64 {
 }
 
 inline fn Frame.product(self, j: Int, k: Int) -> F64 { F64(@normal[j]) * F64(@tangent[k]) }
+
+// Whether packing breaks a frame, whatever else is packed with it.
+pub spec fn breaks(
+  normal: [F32; 3],
+  tangent: Tangent,
+  normal_degrees: F64,
+  tangent_degrees: F64,
+) -> Bool {
+  after = Frame {
+    normal: octahedron.as_unpacked(normal, octahedron.width_at(normal_degrees)),
+    tangent: tangents.as_unpacked(tangent, octahedron.width_at(tangent_degrees)),
+  }
+
+  not is_sound(Frame { normal, tangent }, after)
+}

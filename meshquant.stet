@@ -18,10 +18,12 @@ import parallel
 import ./buffers { max_vertices }
 import ./damage
 import ./faults { BadValue }
+import ./frames
 import ./grid
 import ./octahedron
 import ./saving
 import ./sharing
+import ./tangents
 import ./triangles
 
 // Callers need these types from the private modules.
@@ -30,6 +32,7 @@ pub type VertexCount = buffers.VertexCount
 pub type Buffer<n> = buffers.Buffer<n>
 pub type Points<n> = grid.Points<n>
 pub type Directions = octahedron.Directions
+pub type Tangents = tangents.Tangents
 pub type Damage = damage.Damage
 pub type Fault = faults.Fault
 
@@ -37,11 +40,13 @@ pub type Fault = faults.Fault
 pub type Triangle = [u32; 3]
 
 // One separately stored piece of a model. Each list that has a default has an item for every
-// position, or is empty.
+// position, or is empty. A tangent is a direction and then a handedness of 1 or -1, and needs a
+// normal.
 pub data Part {
   positions: List<[F32; 3]>,
   normals: List<[F32; 3]> = [],
   uvs: List<[F32; 2]> = [],
+  tangents: List<[F32; 4]> = [],
   light_map_uvs: List<[F32; 2]> = [],
   triangles: List<Triangle>,
 }
@@ -51,7 +56,8 @@ pub data Tolerances {
   position: F64,                     // a straight-line distance, in the model's units
   normal_degrees: F64 = 1.0,         // an angle
   uv: F64 = 1.0 / 8192.0,            // a straight-line distance, where a texture is 1 wide
-  light_map_uv: F64 = 1.0 / 8192.0,  // the same, where a light map is 1 wide
+  tangent_degrees: F64 = 1.0,        // an angle
+  light_map_uv: F64 = 1.0 / 8192.0,  // a straight-line distance, where a light map is 1 wide
 }
 
 // The damaged triangles are listed in order, and are still in their parts.
@@ -63,12 +69,15 @@ pub data PackedPart {
   positions: Points<3>,
   normals: Directions?,
   uvs: Points<2>?,
+  tangents: Tangents? = none,
   light_map_uvs: Points<2>? = none,
   triangles: List<Triangle>,
 }
   where normals is not some(stored) or stored.buffer.count == positions.buffer.count,
     uvs is not some(stored) or stored.buffer.count == positions.buffer.count,
     triangles.all(corners => corners.all(vertex => vertex < positions.buffer.count)),
+    tangents is none or normals is not none,
+    tangents is not some(stored) or stored.buffer.count == positions.buffer.count,
     light_map_uvs is not some(stored) or stored.buffer.count == positions.buffer.count
 
 // Each part can be saved and loaded by itself. The reader rejects one that breaks a `where`, so a
@@ -79,6 +88,7 @@ pub table Attribute | noun: Str {
   position          | "position"
   normal            | "normal"
   uv                | "texture coordinate"
+  tangent           | "tangent"
   light_map_uv      | "light-map coordinate"
 }
 
@@ -89,6 +99,7 @@ pub type Refusal =
   | wrong_count(WrongCount)
   | missing_vertex(MissingVertex)
   | bad_vertex(BadVertex)
+  | tangents_without_normals(Size)
 
 pub data WrongCount { part: Size, attribute: Attribute, count: Size, vertex_count: Size }
 pub data MissingVertex { part: Size, triangle: Size, vertex: u32 }
@@ -107,6 +118,7 @@ Refusal is Shown {
         "part {part}, triangle {triangle}: there's no vertex {vertex}"
       :bad_vertex(BadVertex { part, vertex, attribute, fault }) =>
         "part {part}, vertex {vertex}: its {attribute.noun} {fault.description}"
+      :tangents_without_normals(part) => "part {part} has tangents but no normals"
     }
   }
 }
@@ -148,6 +160,7 @@ pub fn pack(parts: [Part], tolerances: Tolerances) -> PackedMesh fails Refusal {
   if not tolerances.position > 0.0 { fail :bad_tolerance(:position) }
   if not tolerances.normal_degrees > 0.0 { fail :bad_tolerance(:normal) }
   if not tolerances.uv > 0.0 { fail :bad_tolerance(:uv) }
+  if not tolerances.tangent_degrees > 0.0 { fail :bad_tolerance(:tangent) }
   if not tolerances.light_map_uv > 0.0 { fail :bad_tolerance(:light_map_uv) }
 
   outcomes = pack_parts(parts, tolerances)
@@ -169,6 +182,10 @@ pub fn PackedPart.unpack(self) -> Part {
     every vertex, uv in result.uvs { identical(uv, stored.at(vertex)) }
   }
 
+  claim if @tangents is some(stored) {
+    every vertex, tangent in result.tangents { identical(tangent, stored.at(vertex)) }
+  }
+
   claim if @light_map_uvs is some(stored) {
     every vertex, uv in result.light_map_uvs { identical(uv, stored.at(vertex)) }
   }
@@ -176,8 +193,8 @@ pub fn PackedPart.unpack(self) -> Part {
   // The triangles are stored here, and not on another core, so that the compiler can leave out
   // their copy for a caller that's finished with the packed part.
   (positions, (normals, uvs)) = @unpack_vertices()
-  light_map_uvs = @light_map_uvs?.unpack() else []
-  Part { positions, normals, uvs, light_map_uvs, triangles: @triangles }
+  (tangents, light_map_uvs) = @unpack_lighting()
+  Part { positions, normals, uvs, tangents, light_map_uvs, triangles: @triangles }
 }
 
 fn PackedPart.unpack_vertices(self) -> (List<[F32; 3]>, (List<[F32; 3]>, List<[F32; 2]>)) {
@@ -187,6 +204,12 @@ fn PackedPart.unpack_vertices(self) -> (List<[F32; 3]>, (List<[F32; 3]>, List<[F
     () => @positions.unpack(),
     () => sharing.both(size, () => @normals?.unpack() else [], () => @uvs?.unpack() else []),
   )
+}
+
+// This only wakes another core for a part that has both kinds.
+fn PackedPart.unpack_lighting(self) -> (List<[F32; 4]>, List<[F32; 2]>) {
+  size = min(@tangents?.buffer.count else 0, @light_map_uvs?.buffer.count else 0)
+  sharing.both(size, () => @tangents?.unpack() else [], () => @light_map_uvs?.unpack() else [])
 }
 
 // Returns bytes for `PackedPart.load`. They're fewer than `bytes.encode` gives, and load faster.
@@ -290,11 +313,40 @@ fn pack_part(part: Part, number: Size, tolerances: Tolerances) -> Outcome fails 
     uvs = grid.pack(part.uvs, tolerances.uv) catch bad { fail refusal_for(bad, number, :uv) }
   }
 
+  // Any fault of these two comes after the others, even a list of the wrong length.
+  tangents = pack_tangents(part, number, tolerances, normals)
   light_map_uvs = pack_light_map_uvs(part, number, tolerances)
   Outcome {
-    part: PackedPart { positions, normals, uvs, light_map_uvs, triangles: corners },
+    part: PackedPart { positions, normals, uvs, tangents, light_map_uvs, triangles: corners },
     damaged,
   }
+}
+
+fn pack_tangents(
+  part: Part,
+  number: Size,
+  tolerances: Tolerances,
+  normals: Directions?,
+) -> Tangents? fails Refusal {
+  proved require are_positive(tolerances) and has_matching_counts(part)
+  proved require if normals is some(stored) {
+    stored.buffer.count == part.normals.size and part.normals.size > 0
+  } else {
+    part.normals.size == 0
+  }
+
+  if part.tangents.is_empty() { return none }
+  packed_normals = normals else fail :tangents_without_normals(number)
+  check_count(part, number, :tangent, part.tangents.size)
+  packed = tangents.pack(part.tangents, tolerances.tangent_degrees) catch bad {
+    fail refusal_for(bad, number, :tangent)
+  }
+
+  if frames.first_broken(part.normals, part.tangents, packed_normals, packed) is some(vertex) {
+    fail refusal_for(BadValue { vertex, fault: :broken_frame }, number, :tangent)
+  }
+
+  packed
 }
 
 fn pack_light_map_uvs(part: Part, number: Size, tolerances: Tolerances) -> Points<2>?
@@ -378,12 +430,14 @@ spec fn are_positive(tolerances: Tolerances) -> Bool {
   tolerances.position > 0.0
     and tolerances.normal_degrees > 0.0
     and tolerances.uv > 0.0
+    and tolerances.tangent_degrees > 0.0
     and tolerances.light_map_uv > 0.0
 }
 
 // Whether a renderer could draw the part without reading past the end of a list.
 pub spec fn fits_together(part: Part) -> Bool {
   has_matching_counts(part)
+    and (part.tangents.size == 0 or part.tangents.size == part.normals.size)
     and (part.light_map_uvs.size == 0 or part.light_map_uvs.size == part.positions.size)
     and every corners in part.triangles {
       every vertex in corners { vertex < part.positions.size }
@@ -403,6 +457,7 @@ pub spec fn has_same_shape(part: Part, packed: PackedPart) -> Bool {
     and packed.positions.buffer.count == part.positions.size
     and (packed.normals?.buffer.count else 0) == part.normals.size
     and (packed.uvs?.buffer.count else 0) == part.uvs.size
+    and (packed.tangents?.buffer.count else 0) == part.tangents.size
     and (packed.light_map_uvs?.buffer.count else 0) == part.light_map_uvs.size
 }
 
@@ -423,6 +478,7 @@ pub spec fn is_justified(refusal: Refusal, parts: [Part], tolerances: Tolerances
     :bad_tolerance(:position) => not tolerances.position > 0.0
     :bad_tolerance(:normal) => not tolerances.normal_degrees > 0.0
     :bad_tolerance(:uv) => not tolerances.uv > 0.0
+    :bad_tolerance(:tangent) => not tolerances.tangent_degrees > 0.0
     :bad_tolerance(:light_map_uv) => not tolerances.light_map_uv > 0.0
     else => part_named(refusal) is some(number)
       and number < parts.size
@@ -433,7 +489,7 @@ pub spec fn is_justified(refusal: Refusal, parts: [Part], tolerances: Tolerances
 pub spec fn part_named(refusal: Refusal) -> Size? {
   match refusal {
     :bad_tolerance(_) => none
-    :too_many_vertices(part) => part
+    :too_many_vertices(part) | :tangents_without_normals(part) => part
     :wrong_count(wrong) => wrong.part
     :missing_vertex(missing) => missing.part
     :bad_vertex(bad) => bad.part
@@ -445,11 +501,13 @@ spec fn has_fault(part: Part, tolerances: Tolerances, refusal: Refusal) -> Bool 
   match refusal {
     :bad_tolerance(_) => false
     :too_many_vertices(_) => part.positions.size > 1 << 32
+    :tangents_without_normals(_) => part.tangents.size > 0 and part.normals.size == 0
     :wrong_count(WrongCount { attribute, count, vertex_count, .. }) => {
       is_count = match attribute {
         :position => false
         :normal => count == part.normals.size
         :uv => count == part.uvs.size
+        :tangent => count == part.tangents.size
         :light_map_uv => count == part.light_map_uvs.size
       }
 
@@ -462,10 +520,18 @@ spec fn has_fault(part: Part, tolerances: Tolerances, refusal: Refusal) -> Bool 
         :position => grid.has_fault(part.positions, tolerances.position, bad)
         :normal => octahedron.has_fault(part.normals, tolerances.normal_degrees, bad)
         :uv => grid.has_fault(part.uvs, tolerances.uv, bad)
+        :tangent if fault == :broken_frame => has_broken_frame(part, tolerances, vertex)
+        :tangent => tangents.has_fault(part.tangents, tolerances.tangent_degrees, bad)
         :light_map_uv => grid.has_fault(part.light_map_uvs, tolerances.light_map_uv, bad)
       }
     }
   }
+}
+
+spec fn has_broken_frame(part: Part, tolerances: Tolerances, vertex: Int) -> Bool {
+  normal = part.normals.get(vertex) else return false
+  tangent = part.tangents.get(vertex) else return false
+  frames.breaks(normal, tangent, tolerances.normal_degrees, tolerances.tangent_degrees)
 }
 
 spec fn is_missing(part: Part, missing: MissingVertex) -> Bool {

@@ -8,7 +8,7 @@ part proofs/octahedron
 
 import vectors { Vec3, vec3 }
 import ./buffers { Buffer, max_vertices, max_width }
-import ./faults { BadValue }
+import ./faults { BadValue, Fault }
 import ./geometry { taxicab, widen }
 import ./sharing
 
@@ -190,12 +190,16 @@ pub spec fn Directions.holds(self, directions: [[F32; 3]], tolerance_degrees: F6
   width = Width.of(@buffer.widths[0]) else return false
   tolerance = tolerance_degrees.to_radians()
   @buffer.count == directions.size
-    and width == (width_for(tolerance) else max_width)
+    and width == width_at(tolerance_degrees)
     and every vertex, direction in directions {
       is_direction(direction)
         and identical(@at(vertex), as_unpacked(direction, width))
         and (worst_angle(width) <= tolerance or angle_between(direction, @at(vertex)) <= tolerance)
     }
+}
+
+pub spec fn width_at(tolerance_degrees: F64) -> Width {
+  width_for(tolerance_degrees.to_radians()) else max_width
 }
 
 spec fn is_direction(vector: [F32; 3]) -> Bool {
@@ -213,8 +217,12 @@ pub spec fn as_unpacked(direction: [F32; 3], width: Width) -> [F32; 3] {
 // Whether the direction that's named really has the fault.
 pub spec fn has_fault(directions: [[F32; 3]], tolerance_degrees: F64, bad: BadValue) -> Bool {
   opaque
-  direction = directions.get(bad.vertex) else return false
-  match bad.fault {
+  directions.get(bad.vertex) is some(direction)
+    and is_fault_of(direction, tolerance_degrees, bad.fault)
+}
+
+pub spec fn is_fault_of(direction: [F32; 3], tolerance_degrees: F64, fault: Fault) -> Bool {
+  match fault {
     :not_finite => any x in direction { not x.is_finite() }
     :zero_length => every x in direction { x == 0.0 }
     :too_precise => not angle_between(direction, as_unpacked(direction, max_width))

@@ -4,7 +4,9 @@
 //     counts       three u64s: of vertices, of triangles, and of the triangles' bytes
 //     triangles    as triangles.stet writes them
 //     positions    the origin's F32s, the step's F32, a byte for each width, and the buffer's bytes
-//     normals      a byte of 0 if there are none, or else 1, a byte for each width, and the bytes
+//     flags        a byte, whose bit 0 is set if there are normals, and bit 1 if there are tangents
+//     normals      a byte for each width, and the buffer's bytes, if there are any
+//     tangents     the same again, if there are any
 //     flags        a byte, whose bit 0 is set if there are uvs, and bit 1 if there's a light map
 //     uvs          the same as for positions, if there are any
 //     light map    the same again, if there is one
@@ -26,6 +28,7 @@ import ./grid { Points }
 import ./meshquant { PackedPart }
 import ./octahedron { Directions }
 import ./sharing
+import ./tangents { Tangents }
 import ./triangles
 
 // These differ in every byte, so that damage to one doesn't make the other. What `bytes.encode`
@@ -39,7 +42,7 @@ const checksum_bytes = 4
 const rough_bytes_per_vertex = 16
 
 // What a part with every kind of data takes, apart from its triangles and its buffers' bytes.
-const max_header_bytes = 80 + checksum_bytes
+const max_header_bytes = 83 + checksum_bytes
 
 data Damaged {}
 
@@ -57,6 +60,7 @@ pub fn save(part: PackedPart) -> List<u8> {
   vertex_bytes = part.positions.buffer.bytes.size
     + (part.normals?.buffer.bytes.size else 0)
     + (part.uvs?.buffer.bytes.size else 0)
+    + (part.tangents?.buffer.bytes.size else 0)
     + (part.light_map_uvs?.buffer.bytes.size else 0)
 
   var out = List<u8>()
@@ -83,8 +87,9 @@ fn put_vertices(edit out: List<u8>, part: PackedPart) {
   claim out == old out + vertices_bytes(part)
 
   put_points(edit out, part.positions)
-  out.push(u8(part.normals is not none))
+  put_flags(edit out, part.normals is not none, part.tangents is not none)
   if part.normals is some(normals) { put_buffer(edit out, normals.buffer) }
+  if part.tangents is some(tangents) { put_buffer(edit out, tangents.buffer) }
   put_flags(edit out, part.uvs is not none, part.light_map_uvs is not none)
   if part.uvs is some(uvs) { put_points(edit out, uvs) }
   if part.light_map_uvs is some(uvs) { put_points(edit out, uvs) }
@@ -158,7 +163,7 @@ pub fn load(saved: [u8]) -> PackedPart? {
 // later.
 pub fn load_older(saved: [u8]) -> PackedPart? {
   part = try load_unchecked(saved)
-  if part.light_map_uvs is none { part } else { none }
+  if part.tangents is none and part.light_map_uvs is none { part } else { none }
 }
 
 // Takes the bytes between the magic and any checksum. No memory is set aside for a count that they
@@ -189,19 +194,22 @@ fn get_part(edit input: Cursor) -> PackedPart {
     () => get_vertices(rest, count),
   )
   checked = take decoded else fail Damaged {}
-  Vertices { positions, normals, uvs, light_map_uvs } = take vertices
+  Vertices { positions, normals, uvs, tangents, light_map_uvs } = take vertices
   if checked.vertex_count != positions.buffer.count { panic("both have the header's count") }
-  PackedPart { positions, normals, uvs, light_map_uvs, triangles: take checked.triangles }
+  PackedPart { positions, normals, uvs, tangents, light_map_uvs, triangles: take checked.triangles }
 }
 
 data Vertices {
   positions: Points<3>,
   normals: Directions?,
   uvs: Points<2>?,
+  tangents: Tangents?,
   light_map_uvs: Points<2>?,
 }
   where normals is not some(stored) or stored.buffer.count == positions.buffer.count,
     uvs is not some(stored) or stored.buffer.count == positions.buffer.count,
+    tangents is none or normals is not none,
+    tangents is not some(stored) or stored.buffer.count == positions.buffer.count,
     light_map_uvs is not some(stored) or stored.buffer.count == positions.buffer.count
 
 fn get_vertices(saved: [u8], count: VertexCount) -> Vertices {
@@ -212,18 +220,22 @@ fn get_vertices(saved: [u8], count: VertexCount) -> Vertices {
         and identical(result.positions, part.positions)
         and identical(result.normals, part.normals)
         and identical(result.uvs, part.uvs)
+        and identical(result.tangents, part.tangents)
         and identical(result.light_map_uvs, part.light_map_uvs)
     }
   }
 
   var input = cursor.new(saved)
   positions = get_points<3>(edit input, count)
-  normals: Directions? = if get_flag(edit input) { get_directions(edit input, count) } else { none }
+  (has_normals, has_tangents) = get_flags(edit input)
+  if has_tangents and not has_normals { fail Damaged {} }
+  normals: Directions? = if has_normals { get_directions(edit input, count) } else { none }
+  tangents: Tangents? = if has_tangents { get_tangents(edit input, count) } else { none }
   (has_uvs, has_light_map) = get_flags(edit input)
   uvs: Points<2>? = if has_uvs { get_points<2>(edit input, count) } else { none }
   light_map_uvs: Points<2>? = if has_light_map { get_points<2>(edit input, count) } else { none }
   if not input.is_at_end() { fail Damaged {} }
-  Vertices { positions, normals, uvs, light_map_uvs }
+  Vertices { positions, normals, uvs, tangents, light_map_uvs }
 }
 
 fn get_points<n>(edit input: Cursor, count: VertexCount) -> Points<n> {
@@ -260,6 +272,17 @@ fn get_directions(edit input: Cursor, count: VertexCount) -> Directions {
   }
 
   octahedron.from_buffer(get_buffer<2>(edit input, count)) else fail Damaged {}
+}
+
+fn get_tangents(edit input: Cursor, count: VertexCount) -> Tangents {
+  claim if succeeds { result.buffer.count == count }
+  claim every stored: Tangents {
+    if stored.buffer.count == count and (old input.rest).starts_with(buffer_bytes(stored.buffer)) {
+      succeeds and result == stored and old input.rest == buffer_bytes(stored.buffer) + input.rest
+    }
+  }
+
+  tangents.from_buffer(get_buffer<3>(edit input, count)) else fail Damaged {}
 }
 
 fn get_buffer<n>(edit input: Cursor, count: VertexCount) -> Buffer<n> {
@@ -302,14 +325,6 @@ fn get_size(edit input: Cursor) -> Size {
   Size.of(input.le64()) else fail Damaged {}
 }
 
-fn get_flag(edit input: Cursor) -> Bool {
-  match input.u8() {
-    0 => false
-    1 => true
-    else => fail Damaged {}
-  }
-}
-
 fn get_flags(edit input: Cursor) -> (Bool, Bool) {
   match input.u8() {
     0 => (false, false)
@@ -347,7 +362,9 @@ spec fn counts_bytes(part: PackedPart, index_bytes: Size) -> [u8] {
 
 spec fn vertices_bytes(part: PackedPart) -> [u8] {
   points_bytes(part.positions)
-    + (if part.normals is some(stored) { [u8(1)] + buffer_bytes(stored.buffer) } else { [u8(0)] })
+    + [flags_byte(part.normals is not none, part.tangents is not none)]
+    + (if part.normals is some(stored) { buffer_bytes(stored.buffer) } else { [] })
+    + (if part.tangents is some(stored) { buffer_bytes(stored.buffer) } else { [] })
     + [flags_byte(part.uvs is not none, part.light_map_uvs is not none)]
     + (if part.uvs is some(stored) { points_bytes(stored) } else { [] })
     + (if part.light_map_uvs is some(stored) { points_bytes(stored) } else { [] })

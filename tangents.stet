@@ -37,6 +37,14 @@ pub fn pack(tangents: [Tangent], tolerance_degrees: F64) -> Tangents {
   packed
 }
 
+// Returns none if no tangents could have the buffer's widths.
+pub fn from_buffer(take buffer: Buffer<3>) -> Tangents? {
+  claim if result is some(tangents) { tangents.buffer.count == old buffer.count }
+
+  [width, other, last] = buffer.widths
+  if width < min_width or other != width or last != 1 { none } else { Tangents { buffer } }
+}
+
 // Returns directions of length 1, each with its handedness.
 pub simd fn Tangents.unpack(self) -> List<Tangent> {
   claim result.size == @buffer.count
@@ -92,3 +100,21 @@ inline fn unfold(codes: [i32; 3], radius: F32) -> Tangent {
 }
 
 pub inline fn direction_of(tangent: Tangent) -> [F32; 3] { [tangent[0], tangent[1], tangent[2]] }
+
+// What a tangent comes back as: its direction as a normal would, and the same handedness.
+pub spec fn as_unpacked(tangent: Tangent, width: Width) -> Tangent {
+  [x, y, z] = octahedron.as_unpacked(direction_of(tangent), width)
+  [x, y, z, tangent[3]]
+}
+
+// Whether the tangent that's named really has the fault.
+pub spec fn has_fault(tangents: [Tangent], tolerance_degrees: F64, bad: BadValue) -> Bool {
+  opaque
+  tangent = tangents.get(bad.vertex) else return false
+  match bad.fault {
+    :bad_handedness => not has_handedness(tangent)
+    else => octahedron.is_fault_of(direction_of(tangent), tolerance_degrees, bad.fault)
+  }
+}
+
+spec fn has_handedness(tangent: Tangent) -> Bool { tangent[3] == 1.0 or tangent[3] == -1.0 }

@@ -6,8 +6,8 @@ import random { Rng }
 import ./helpers { map_array }
 import ./plain
 
-// Only a normal along an axis is sure to meet this tolerance.
-const tolerances = Tolerances { position: 0.001, normal_degrees: 1e-9 }
+// Only a direction along an axis is sure to meet these tolerances.
+const tolerances = Tolerances { position: 0.001, normal_degrees: 1e-9, tangent_degrees: 1e-9 }
 
 fn sound_part(edit rng: Rng) -> Part {
   count = 7 + rng.below(if rng.chance(0.2) { 300 } else { 10 })
@@ -15,6 +15,7 @@ fn sound_part(edit rng: Rng) -> Part {
     positions: List.filled_by(count, _ => map_array([0; 3], _ => F32(100.0 * rng.float()))),
     normals: List.filled(count, [0.0, -2.0, 0.0]),
     uvs: List.filled_by(count, _ => [F32(rng.float()), F32(rng.float())]),
+    tangents: List.filled(count, [0.0, 0.0, 3.0, -1.0]),
     light_map_uvs: List.filled_by(count, _ => [F32(rng.float()), F32(rng.float())]),
     triangles: List.filled_by(count, _ => map_array([0; 3], _ => u32(rng.below(count)))),
   }
@@ -37,6 +38,7 @@ fn spoil(edit part: Part, number: Size, place: Size, edit rng: Rng) -> Refusal {
         :position => panic("the positions set the count")
         :normal => resize(edit part.normals, count)
         :uv => resize(edit part.uvs, count)
+        :tangent => resize(edit part.tangents, count)
         :light_map_uv => resize(edit part.light_map_uvs, count)
       }
 
@@ -48,6 +50,7 @@ fn spoil(edit part: Part, number: Size, place: Size, edit rng: Rng) -> Refusal {
         :position => spoil_point(edit part.positions[place], edit rng)
         :normal => spoil_normal(edit part.normals[place], edit rng)
         :uv => spoil_point(edit part.uvs[place], edit rng)
+        :tangent => spoil_tangent(edit part.tangents[place], edit rng)
         :light_map_uv => spoil_point(edit part.light_map_uvs[place], edit rng)
       }
 
@@ -81,6 +84,25 @@ fn spoil_normal(edit normal: [F32; 3], edit rng: Rng) -> Fault {
     else => {
       normal[rng.below(3)] = if rng.chance(0.5) { F32.nan() } else { -F32.infinity() }
       :not_finite
+    }
+  }
+}
+
+fn spoil_tangent(edit tangent: [F32; 4], edit rng: Rng) -> Fault {
+  match rng.below(4) {
+    0 => {
+      tangent[3] = [F32.nan(), 0.0, -2.0][rng.below(3)]
+      :bad_handedness
+    }
+    1 => {
+      tangent = [0.0, 5.0, 0.0, 1.0]
+      :broken_frame
+    }
+    else => {
+      var direction = [tangent[0], tangent[1], tangent[2]]
+      fault = spoil_normal(edit direction, edit rng)
+      tangent[..3].copy_from(direction)
+      fault
     }
   }
 }

@@ -41,6 +41,11 @@ const porch = Part {
 
 const lit_porch = Part { ..porch, light_map_uvs: [[0.5, 0.25], [0.5, 0.5], [0.625, 0.25]] }
 
+const full_porch = Part {
+  ..lit_porch,
+  tangents: [[1.0, 0.0, 0.0, 1.0], [0.0, 1.0, 0.0, -1.0], [0.0, 0.0, 1.0, 1.0]],
+}
+
 // The first release's program wrote these bytes.
 const saved_porch = [
   "84e7ab35c9a3d6aaeb62430001024302010081249d833604b5b545e4420808507ffefefefe7f000000000000",
@@ -100,7 +105,7 @@ test "a file with no checksum loads, and not if it's cut short or runs on" {
 }
 
 test "a file with no checksum can't have a kind of data that came later" {
-  saved = packed(lit_porch).save()
+  saved = packed(each(lit_porch, Part { ..full_porch, light_map_uvs: [] })).save()
   expect PackedPart.load(concat(["MQP1", saved[4..saved.size - 4]])) is none
 }
 
@@ -117,6 +122,7 @@ test "a part loads whatever it leaves out, and not if it's cut short or runs on"
       porch,
       readme_porch,
       lit_porch,
+      full_porch,
       Part { ..lit_porch, normals: [], uvs: [] },
       Part { ..porch, normals: [] },
       Part { ..porch, uvs: [], triangles: [] },
@@ -132,7 +138,12 @@ test "a part loads whatever it leaves out, and not if it's cut short or runs on"
 
 test "a forged or unchecked file is rejected, or unpacks to lists that fit together" {
   is_forged = each(true, false)
-  saved = if is_forged { packed(each(porch, lit_porch)).save() } else { from_hex(unchecked_porch) }
+  saved = if is_forged {
+    packed(each(porch, lit_porch, full_porch)).save()
+  } else {
+    from_hex(unchecked_porch)
+  }
+
   for at in 0..saved.size {
     for change in [1, 2, 4, 8, 16, 32, 64, 128, 255] {
       var damaged = copy saved
@@ -143,7 +154,7 @@ test "a forged or unchecked file is rejected, or unpacks to lists that fit toget
 
       part = PackedPart.load(damaged)?.unpack() else continue
       count = part.positions.size
-      sizes = [part.normals.size, part.uvs.size, part.light_map_uvs.size]
+      sizes = [part.normals.size, part.uvs.size, part.tangents.size, part.light_map_uvs.size]
       expect sizes.all(size => size == 0 or size == count)
       expect part.triangles.all(corners => corners.all(vertex => vertex < count))
     }
