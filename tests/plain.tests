@@ -1,7 +1,7 @@
 // Slow and obvious versions of what the package promises. They call none of its functions.
 
 import big { Integer }
-import meshquant { Buffer, Damage, Directions, Points, Width }
+import meshquant { Buffer, Damage, Directions, Points, Tangents, Width }
 import ./helpers { map_array }
 
 // Reads a vertex's codes one bit at a time, as README.md describes them.
@@ -79,6 +79,15 @@ pub fn packed_directions(directions: [[F32; 3]], width: Width) -> Directions {
   Directions { buffer: buffer_of(directions.map(v => folded(wide(v), radius)), [width, width]) }
 }
 
+pub fn packed_tangents(tangents: [[F32; 4]], width: Width) -> Tangents {
+  vertices = tangents.map(([x, y, z, handedness]) => {
+    [u, v] = folded(wide([x, y, z]), F64((1 << (width - 1)) - 1))
+    [u, v, if handedness == 1.0 { 0 } else { 1 }]
+  })
+
+  Tangents { buffer: buffer_of(vertices, [width, width, 1]) }
+}
+
 fn folded(v: [F64; 3], radius: F64) -> [Int; 2] {
   exact = map_array(v, x => x.abs() * (radius / (v[0].abs() + v[1].abs() + v[2].abs())))
   var near = map_array(exact, x => x.round_half_even()), worst = 0
@@ -94,10 +103,20 @@ fn folded(v: [F64; 3], radius: F64) -> [Int; 2] {
   })
 }
 
-// README.md's formula for a normal, with each step rounded to an F32.
 pub fn normal(directions: Directions, vertex: Int) -> [F32; 3] {
-  radius = (1 << (directions.buffer.widths[0] - 1)) - 1
-  [u, v] = map_array(codes(directions.buffer, vertex), code => code - radius)
+  unfolded(codes(directions.buffer, vertex), directions.buffer.widths[0])
+}
+
+pub fn tangent(tangents: Tangents, vertex: Int) -> [F32; 4] {
+  [u, v, bit] = codes(tangents.buffer, vertex)
+  [x, y, z] = unfolded([u, v], tangents.buffer.widths[0])
+  [x, y, z, F32(1 - 2 * bit)]
+}
+
+// README.md's formula for a normal, with each step rounded to an F32.
+fn unfolded(pair: [Int; 2], width: Width) -> [F32; 3] {
+  radius = (1 << (width - 1)) - 1
+  [u, v] = map_array(pair, code => code - radius)
   z = radius - u.abs() - v.abs()
   moved = map_array([u, v], x => if x < 0 { x + max(0, -z) } else { x - max(0, -z) })
   [x, y, height] = map_array([moved[0], moved[1], z], whole => F32(whole))

@@ -2,6 +2,7 @@
 
 import bytes
 import meshquant { Damage, DamagedTriangle, PackedMesh, PackedPart, Part, Points, Tolerances }
+import meshquant { BadVertex }
 import random { Rng }
 import /bench/level
 import ./helpers { map_array }
@@ -17,6 +18,7 @@ fn expect_rules(parts: [Part], tolerances: Tolerances, mesh: PackedMesh) {
     expect after.triangles == before.triangles
     expect_within_tolerances(before, packed, tolerances)
     expect_plain_answers(before, packed)
+    expect_sound_tangents(before, after, tolerances)
 
     for vertex, position in before.positions {
       // Adding zero turns -0.0 into 0.0, which is the same position.
@@ -58,6 +60,40 @@ fn expect_within_tolerances(before: Part, packed: PackedPart, tolerances: Tolera
   }
 }
 
+fn expect_sound_tangents(before: Part, after: Part, tolerances: Tolerances) {
+  expect after.tangents.size == before.tangents.size
+  for vertex, was in before.tangents {
+    now = after.tangents[vertex]
+    turn = plain.degrees_between(plain.wide(direction_of(was)), plain.wide(direction_of(now)))
+    expect turn <= tolerances.tangent_degrees and now[3] == was[3]
+    expect not plain.is_broken_frame(before.normals[vertex], was, after.normals[vertex], now)
+  }
+}
+
+fn direction_of(tangent: [F32; 4]) -> [F32; 3] { [tangent[0], tangent[1], tangent[2]] }
+
+// Returns what the directions come back as if they're packed as normals.
+fn as_normals(directions: [[F32; 3]], degrees: F64) -> List<[F32; 3]> {
+  part = Part { positions: directions.map(_ => [F32(0); 3]), normals: directions, triangles: [] }
+  meshquant.pack([part], Tolerances { position: 1.0, normal_degrees: degrees }).parts[0]
+    .unpack().normals
+}
+
+// Lists the vertices whose frames would break, without packing a tangent.
+fn broken_frames(part: Part, tolerances: Tolerances) -> List<Size> {
+  normals = as_normals(part.normals, tolerances.normal_degrees)
+  var broken = List<Size>()
+  for vertex, direction in as_normals(part.tangents.map(direction_of), tolerances.tangent_degrees) {
+    [x, y, z] = direction
+    (normal, tangent) = (part.normals[vertex], part.tangents[vertex])
+    if plain.is_broken_frame(normal, tangent, normals[vertex], [x, y, z, tangent[3]]) {
+      broken.push(vertex)
+    }
+  }
+
+  broken
+}
+
 // Tuning mustn't change a bit of what's packed or unpacked.
 fn expect_plain_answers(before: Part, packed: PackedPart) {
   expect packed.positions == plain.packed_points(before.positions, packed.positions.step)
@@ -74,12 +110,21 @@ fn expect_plain_answers(before: Part, packed: PackedPart) {
     positions: List.filled(before.positions.size, [F32.nan(); 3]),
     normals: List.filled(before.normals.size, [F32.nan(); 3]),
     uvs: List.filled(before.uvs.size, [F32.nan(); 2]),
+    tangents: List.filled(before.tangents.size, [F32.nan(); 4]),
     light_map_uvs: List.filled(before.light_map_uvs.size, [F32.nan(); 2]),
     triangles: before.triangles,
   }
 
   packed.positions.unpack_into(edit room.positions)
   if packed.uvs is some(uvs) { uvs.unpack_into(edit room.uvs) }
+  if packed.tangents is some(tangents) {
+    tangents.unpack_into(edit room.tangents)
+    expect tangents == plain.packed_tangents(before.tangents, tangents.buffer.widths[0])
+    for vertex, tangent in after.tangents {
+      expect bits(tangent) == bits(plain.tangent(tangents, vertex))
+    }
+  }
+
   if packed.light_map_uvs is some(uvs) { uvs.unpack_into(edit room.light_map_uvs) }
   if packed.normals is some(normals) {
     normals.unpack_into(edit room.normals)
@@ -92,7 +137,7 @@ fn expect_plain_answers(before: Part, packed: PackedPart) {
   expect room == after
 }
 
-fn bits(v: [F32; 3]) -> [u32; 3] { map_array(v, x => x.bits()) }
+fn bits<n>(v: [F32; n]) -> [u32; n] { map_array(v, x => x.bits()) }
 
 fn expect_near<n>(before: [[F32; n]], after: [[F32; n]], packed: Points<n>, tolerance: F64) {
   for vertex, point in before {
@@ -115,6 +160,37 @@ fn any_normal(edit rng: Rng) -> [F32; 3] {
   loop {
     normal: [F32; 3] = map_array([0; 3], _ => F32(awkward_number(edit rng)))
     if normal != [0.0; 3] { return normal }
+  }
+}
+
+// Half of these are nearly in line with the normal.
+fn any_tangent(edit rng: Rng, normal: [F32; 3]) -> [F32; 4] {
+  loop {
+    var direction = any_normal(edit rng)
+    if rng.chance(0.5) {
+      (along, lean) = (F32(awkward_number(edit rng)), F32(1).ldexp(-rng.below(30)))
+      direction = map_array([0, 1, 2], k => along * normal[k] + lean * direction[k])
+    }
+
+    [x, y, z] = direction
+    if direction != [0.0; 3] {
+      return [x, y, z, if rng.chance(0.5) { 1.0 } else { -1.0 }]
+    }
+  }
+}
+
+// Gives a part tangents, and draws again those whose frames break. Until none does, it expects a
+// refusal for the first.
+fn add_tangents(edit part: Part, tolerances: Tolerances, edit rng: Rng) {
+  part.tangents = part.normals.map(normal => any_tangent(edit rng, normal))
+  loop {
+    broken = broken_frames(part, tolerances)
+    first = broken.first() else return
+    expected = BadVertex { part: 0, vertex: first, attribute: :tangent, fault: :broken_frame }
+    expect meshquant.pack([part], tolerances) fails :bad_vertex(bad) and bad == expected
+    for vertex in broken {
+      part.tangents[vertex] = any_tangent(edit rng, part.normals[vertex])
+    }
   }
 }
 
@@ -146,7 +222,7 @@ test "a mesh that fits is accepted and keeps the rules, at any scale and place" 
     map_array([0; 3], _ => awkward_number(edit rng).ldexp(rng.below(26)) * F64(rng.below(2)))
   pool =
     List.filled_by(24, _ => map_array(center, x => F32(radius * (x + awkward_number(edit rng)))))
-  parts = List.filled_by(3, _ => any_part(edit rng, pool))
+  var parts = List.filled_by(3, _ => any_part(edit rng, pool))
 
   // Half of the grids are coarse enough to damage many triangles.
   fineness = rng.below(if rng.chance(0.5) { 4 } else { 23 })
@@ -154,7 +230,12 @@ test "a mesh that fits is accepted and keeps the rules, at any scale and place" 
     position: radius * (1.0 + rng.float()).ldexp(-fineness),
     normal_degrees: (1.0 + rng.float()).ldexp(7 - rng.below(23)),
     uv: (1.0 + rng.float()).ldexp(-rng.below(21)),
+    tangent_degrees: (1.0 + rng.float()).ldexp(7 - rng.below(23)),
     light_map_uv: (1.0 + rng.float()).ldexp(-rng.below(21)),
+  }
+
+  for edit part in parts {
+    if rng.chance(0.5) { add_tangents(edit part, tolerances, edit rng) }
   }
 
   mesh = meshquant.pack(parts, tolerances)
@@ -163,9 +244,11 @@ test "a mesh that fits is accepted and keeps the rules, at any scale and place" 
   // A part comes out the same if it's packed alone.
   expect meshquant.pack(parts[1..2], tolerances).parts == mesh.parts[1..2]
 
-  // The rest comes out the same without the light map.
-  bare = meshquant.pack(parts.map(part => Part { ..part, light_map_uvs: [] }), tolerances)
-  expect bare.parts == mesh.parts.map(part => PackedPart { ..part, light_map_uvs: none })
+  // The rest comes out the same without the tangents and the light map.
+  bare =
+    meshquant.pack(parts.map(part => Part { ..part, tangents: [], light_map_uvs: [] }), tolerances)
+  expect bare.parts
+    == mesh.parts.map(part => PackedPart { ..part, tangents: none, light_map_uvs: none })
   expect bare.damaged == mesh.damaged
 }
 
@@ -184,9 +267,15 @@ test "a part that's large enough to be shared among cores gives the plain answer
   set_time_limit(120s)
   var rng = random.new(1)
   count = 21_003
+  normals = List.filled_by(count, _ => any_normal(edit rng))
   part = Part {
     positions: List.filled_by(count, _ => map_array([0; 3], _ => F32(awkward_number(edit rng)))),
-    normals: List.filled_by(count, _ => any_normal(edit rng)),
+    normals,
+    tangents: normals.map(([x, y, z]) => if x.abs() > z.abs() {
+      [-y, x, 0.0, 1.0]
+    } else {
+      [0.0, -z, y, -1.0]
+    }),
     uvs: List.filled_by(count, _ => [F32(rng.float()), F32(rng.float())]),
     light_map_uvs: List.filled_by(count, _ => [F32(rng.float()), F32(rng.float())]),
     triangles: List.filled_by(count, i => map_array([0; 3], _ => u32(rng.below(i + 1)))),
@@ -195,7 +284,18 @@ test "a part that's large enough to be shared among cores gives the plain answer
   expect_plain_answers(part, meshquant.pack([part], Tolerances { position: 0.001 }).parts[0])
 }
 
-data Vertex { position: [F32; 3], normal: [F32; 3], uv: [F32; 2], light_map_uv: [F32; 2] }
+data Vertex {
+  position: [F32; 3],
+  normal: [F32; 3],
+  uv: [F32; 2],
+  tangent: [F32; 3],
+  is_mirrored: Bool,
+  light_map_uv: [F32; 2],
+}
+
+fn Vertex.whole_tangent(self) -> [F32; 4] {
+  [@tangent[0], @tangent[1], @tangent[2], if @is_mirrored { -1.0 } else { 1.0 }]
+}
 
 // A step is never less than 0.57 of the tolerance, so 24 bits span at least 9.6 million tolerances.
 // But no span can pass the largest F32.
@@ -204,7 +304,7 @@ fn is_far_out<n>(points: [[F32; n]], vertex: Int, tolerance: F64) -> Bool {
   points.any(other => plain.distance(plain.wide(other), plain.wide(points[vertex])) > span)
 }
 
-fn has_fault(part: Part, tolerances: Tolerances, bad: meshquant.BadVertex) -> Bool {
+fn has_fault(part: Part, tolerances: Tolerances, bad: BadVertex) -> Bool {
   match (bad.attribute, bad.fault) {
     (:position, :not_finite) => part.positions[bad.vertex].any(x => not x.is_finite())
     (:normal, :not_finite) => part.normals[bad.vertex].any(x => not x.is_finite())
@@ -215,6 +315,10 @@ fn has_fault(part: Part, tolerances: Tolerances, bad: meshquant.BadVertex) -> Bo
     (:light_map_uv, :too_far) => is_far_out(part.light_map_uvs, bad.vertex, tolerances.light_map_uv)
     (:normal, :zero_length) => part.normals[bad.vertex] == [0.0; 3]
     (:normal, :too_precise) => tolerances.normal_degrees < 0.000016
+    (:tangent, :not_finite) => part.tangents[bad.vertex][..3].any(x => not x.is_finite())
+    (:tangent, :zero_length) => direction_of(part.tangents[bad.vertex]) == [0.0; 3]
+    (:tangent, :too_precise) => tolerances.tangent_degrees < 0.000016
+    (:tangent, :broken_frame) => broken_frames(part, tolerances).first() == bad.vertex
     else => false
   }
 }
@@ -224,18 +328,27 @@ test "any floats keep the rules, or are refused for a real fault" (
   exponent: i8,
   has_normals: Bool,
   has_uvs: Bool,
+  has_tangents: Bool,
   has_light_map: Bool,
 ) {
   part = Part {
     positions: vertices.map(vertex => vertex.position),
     normals: if has_normals { vertices.map(vertex => vertex.normal) } else { [] },
     uvs: if has_uvs { vertices.map(vertex => vertex.uv) } else { [] },
+    tangents: if has_normals and has_tangents { vertices.map(Vertex.whole_tangent) } else { [] },
     light_map_uvs: if has_light_map { vertices.map(vertex => vertex.light_map_uv) } else { [] },
     triangles: [[0, 1, 2]],
   }
 
   limit = F64(1).ldexp(exponent)
-  tolerances = Tolerances { position: limit, normal_degrees: limit, uv: limit, light_map_uv: limit }
+  tolerances = Tolerances {
+    position: limit,
+    normal_degrees: limit,
+    uv: limit,
+    tangent_degrees: limit,
+    light_map_uv: limit,
+  }
+
   mesh = meshquant.pack([part], tolerances) catch refusal {
     expect refusal is :bad_vertex(bad) and has_fault(part, tolerances, bad)
     return

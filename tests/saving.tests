@@ -4,7 +4,7 @@
 import bytes { Bytes }
 import codec
 import crc
-import meshquant { Directions, PackedPart, Part, Points, Tolerances }
+import meshquant { Directions, PackedPart, Part, Points, Tangents, Tolerances }
 import random
 
 // PackedPart as the first release declared it.
@@ -79,6 +79,36 @@ test "an index with no vertex is rejected in a file from the first release" {
   expect PackedPart.load(bytes.encode(broken)) is none
 }
 
+// PackedPart without its rules.
+data LoosePart is Bytes {
+  positions: Points<3>,
+  normals: Directions?,
+  tangents: Tangents?,
+  light_map_uvs: Points<2>?,
+  triangles: List<[u32; 3]>,
+}
+
+test "tangents or light-map coordinates that don't fit their part are rejected" {
+  PackedPart { positions, normals, tangents, light_map_uvs, triangles, .. } = packed(full_porch)
+  sound = LoosePart { positions, normals, tangents, light_map_uvs, triangles }
+  expect PackedPart.load(bytes.encode(sound))?.unpack() == Part { ..full_porch, uvs: [] }
+
+  dot = packed(Part {
+    positions: [[0.0; 3]],
+    normals: full_porch.normals[..1],
+    tangents: full_porch.tangents[..1],
+    light_map_uvs: [[0.0; 2]],
+    triangles: [],
+  })
+
+  broken = each(
+    LoosePart { ..sound, normals: none },
+    LoosePart { ..sound, tangents: dot.tangents },
+    LoosePart { ..sound, light_map_uvs: dot.light_map_uvs },
+  )
+  expect PackedPart.load(bytes.encode(broken)) is none
+}
+
 // What `save` wrote before it had a checksum.
 const unchecked_porch = [
   "4d515031 0300000000000000 0200000000000000 0700000000000000",
@@ -94,6 +124,29 @@ test "the format, worked by hand" {
   expect packed(porch).save() == saved
   expect bytes.try_decode<PackedPart>(saved) is none
   expect PackedPart.load(saved)?.unpack() == porch
+}
+
+test "the format with every kind of data, worked by hand" {
+  saved = from_hex([
+    "6d717032 0300000000000000 0200000000000000 0700000000000000",
+    "00000000 02 a401",
+    "0000003f 00000000 00000000 0000803a 0b000c 0000000000200001000000000000000000000000",
+    "03 0808 7ffefefefe7f00000000000000000000",
+    "080801 fe7ffefcfffd01000000000000000000",
+    "03 00000000 00000000 00000039 0e0e 0000000000008000200000000000000000000000",
+    "0000003f 0000803e 00000039 0b0c 0000000000200001000000000000000000000000",
+    "1f8945ec",
+  ])
+  expect packed(full_porch).save() == saved
+  expect PackedPart.load(saved)?.unpack() == full_porch
+}
+
+test "a part that's cut short or runs on doesn't load, even if its checksum happens to fit" {
+  saved = packed(each(porch, lit_porch, full_porch)).save()
+  for size in 0..=saved.size {
+    forged = concat([saved[..size], crc.crc32(0, saved[..size]).le_bytes()])
+    expect (PackedPart.load(forged) is none) == (forged != saved)
+  }
 }
 
 test "a file with no checksum loads, and not if it's cut short or runs on" {
