@@ -34,6 +34,17 @@ pub fn parts(shrink: Int = 1) -> List<Part> {
   level
 }
 
+// Adds light-map coordinates, and tangents if the part has normals. Each part fills a light map.
+pub fn add_lighting(edit part: Part) {
+  count = part.positions.size
+  side = count.isqrt() + 1
+  part.light_map_uvs =
+    List.filled_by(count, i => [F32(i % side) / F32(side), F32(i / side) / F32(side)])
+  part.tangents = part.normals.map(([x, y, z]) => {
+    if x.abs() > z.abs() { [-y, x, 0.0, 1.0] } else { [0.0, -z, y, -1.0] }
+  })
+}
+
 fn tile(number: Int, quads: Int, edit rng: Rng) -> Part {
   (east, south) = (number % tiles_in_a_row * quads, number / tiles_in_a_row * quads)
   meters = tile_meters / F64(quads)

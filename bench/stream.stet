@@ -1,6 +1,7 @@
 // Times a game level as it's packed to 1 mm, saved, and then streamed in ten times. The argument is
-// how many rounds of all that to run. The times go to standard error, and a digest of the answers
-// to standard output, so that two builds can be compared.
+// how many rounds of all that to run, and --lit after it adds tangents and light-map coordinates.
+// The times go to standard error, and a digest of the answers to standard output, so that two
+// builds can be compared.
 
 import io
 import meshquant { PackedPart, Part, Tolerances }
@@ -20,16 +21,21 @@ table Stage   | label: Str {
 type Times = [F64; 5]
 
 fn main() -> u8 {
-  rounds = match Env.args() {
-    [] => 5
-    [arg] if arg.to_int() is some(n) and n >= 1 => n
+  (rounds, is_lit) = match Env.args() {
+    [] => (5, false)
+    [arg] if arg.to_int() is some(n) and n >= 1 => (n, false)
+    [arg, "--lit"] if arg.to_int() is some(n) and n >= 1 => (n, true)
     else => {
-      Log.line("usage: stream [ROUNDS]")
+      Log.line("usage: stream [ROUNDS [--lit]]")
       return 2
     }
   }
 
-  parts = level.parts()
+  var parts = level.parts()
+  if is_lit {
+    for edit part in parts { level.add_lighting(edit part) }
+  }
+
   vertices = parts.sum(part => part.positions.size)
   triangles = parts.sum(part => part.triangles.size)
   Console.print("{vertices.with_commas()} vertices and {triangles.with_commas()} triangles")
@@ -39,6 +45,8 @@ fn main() -> u8 {
     positions: List.filled(largest, [0.0; 3]),
     normals: List.filled(largest, [0.0; 3]),
     uvs: List.filled(largest, [0.0; 2]),
+    tangents: List.filled(if is_lit { largest } else { 0 }, [0.0; 4]),
+    light_map_uvs: List.filled(if is_lit { largest } else { 0 }, [0.0; 2]),
     triangles: [],
   }
 
@@ -82,6 +90,8 @@ fn unpack_into(packed: PackedPart, edit room: Part) {
   packed.positions.unpack_into(edit room.positions[..count])
   if packed.normals is some(normals) { normals.unpack_into(edit room.normals[..count]) }
   if packed.uvs is some(uvs) { uvs.unpack_into(edit room.uvs[..count]) }
+  if packed.tangents is some(tangents) { tangents.unpack_into(edit room.tangents[..count]) }
+  if packed.light_map_uvs is some(uvs) { uvs.unpack_into(edit room.light_map_uvs[..count]) }
 }
 
 fn timed<R: Owned, E>(edit times: Times, stage: Stage, work: fn() -> R fails E) -> R fails E {
@@ -95,6 +105,8 @@ fn mix_vertex(edit digest: u64, part: Part, vertex: Int) {
   for x in part.positions[vertex] { mix(edit digest, x.bits()) }
   for x in part.normals.get(vertex) else [0.0; 3] { mix(edit digest, x.bits()) }
   for x in part.uvs.get(vertex) else [0.0; 2] { mix(edit digest, x.bits()) }
+  if part.tangents.get(vertex) is some(tangent) { mix(edit digest, tangent[0].bits()) }
+  if part.light_map_uvs.get(vertex) is some(uv) { mix(edit digest, uv[0].bits()) }
 }
 
 fn mix(edit digest: u64, word: u32) { digest = (digest ^ u64(word)) *% 0x100_0000_01b3 }
