@@ -137,6 +137,7 @@ pub fn rounding_went_wrong() -> never {
 // Converts whole numbers to codes. One that doesn't fit its width is forced to.
 pub inline fn to_codes<n>(wholes: [F32; n], widths: [Width; n]) -> [i32; n] {
   claim fit(result, widths)
+  claim every k in 0..n { result[k] == code_for(wholes[k], widths[k]) }
 
   var codes = [i32(0); n]
   for k in 0..n {
@@ -445,6 +446,12 @@ inline fn load_code(bytes: [u8], bit: Int, width: Width) -> i32 {
 }
 
 inline fn mask(width: Width) -> i32 { i32((1 << width) - 1) }
+
+// A code depends only on its own number and width, and not on the rest of its vertex.
+pub spec fn code_for(whole: F32, width: Width) -> i32 {
+  opaque
+  i32(whole.to_int_clamped(0, 1 << max_width)) & mask(width)
+}
 
 // Whether the bytes have these codes for a vertex, in the layout that the top of this file gives.
 pub spec fn has_codes<n>(bytes: [u8], widths: [Width; n], vertex: Int, codes: [i32; n]) -> Bool {

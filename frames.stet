@@ -26,6 +26,15 @@ pub simd fn first_broken(
   proved require packed_normals.buffer.count == normals.size
     and packed_tangents.buffer.count == normals.size
 
+  claim if result is some(vertex) {
+    vertex < normals.size
+      and not survives(normals, tangents, packed_normals, packed_tangents, vertex)
+  }
+
+  claim every vertex in 0..min(result else normals.size, normals.size) {
+    survives(normals, tangents, packed_normals, packed_tangents, vertex)
+  }
+
   (new_normals, new_tangents) = (packed_normals.unpack(), packed_tangents.unpack())
   for vertex, normal in normals {
     before = Frame { normal, tangent: tangents[vertex] }
@@ -56,6 +65,22 @@ fn exact_dot(a: Frame, b: Frame) -> F64 {
 }
 
 inline fn Frame.product(self, j: Int, k: Int) -> F64 { F64(@normal[j]) * F64(@tangent[k]) }
+
+pub spec fn survives(
+  normals: [[F32; 3]],
+  tangents: [Tangent],
+  packed_normals: Directions,
+  packed_tangents: Tangents,
+  vertex: Int,
+) -> Bool {
+  require 0 <= vertex < normals.size, vertex < tangents.size
+  require vertex < packed_normals.buffer.count, vertex < packed_tangents.buffer.count
+
+  is_sound(
+    Frame { normal: normals[vertex], tangent: tangents[vertex] },
+    Frame { normal: packed_normals.at(vertex), tangent: packed_tangents.at(vertex) },
+  )
+}
 
 // Whether packing breaks a frame, whatever else is packed with it.
 pub spec fn breaks(

@@ -329,10 +329,25 @@ fn pack_tangents(
   normals: Directions?,
 ) -> Tangents? fails Refusal {
   proved require are_positive(tolerances) and has_matching_counts(part)
+  proved require (normals is none) == part.normals.is_empty()
   proved require if normals is some(stored) {
-    stored.buffer.count == part.normals.size and part.normals.size > 0
-  } else {
-    part.normals.size == 0
+    stored.buffer.count == part.normals.size
+      and stored.holds(part.normals, tolerances.normal_degrees)
+  }
+
+  claim if succeeds {
+    tangents_fit(part) and (result is none) == part.tangents.is_empty()
+  }
+
+  claim if succeeds and result is some(stored) {
+    stored.buffer.count == part.tangents.size
+      and stored.holds(part.tangents, tolerances.tangent_degrees)
+  }
+
+  claim if succeeds { keeps_frames(part, tolerances, part.tangents.size) }
+  claim if tangents_fit(part) { succeeds or fails :bad_vertex(_) }
+  claim if fails refusal {
+    part_named(refusal) == number and has_fault(part, tolerances, refusal)
   }
 
   if part.tangents.is_empty() { return none }
@@ -352,6 +367,20 @@ fn pack_tangents(
 fn pack_light_map_uvs(part: Part, number: Size, tolerances: Tolerances) -> Points<2>?
     fails Refusal {
   proved require are_positive(tolerances) and part.positions.size <= max_vertices
+
+  claim if succeeds {
+    light_map_fits(part) and (result is none) == part.light_map_uvs.is_empty()
+  }
+
+  claim if succeeds and result is some(stored) {
+    stored.buffer.count == part.light_map_uvs.size
+      and stored.holds(part.light_map_uvs, tolerances.light_map_uv)
+  }
+
+  claim if light_map_fits(part) { succeeds or fails :bad_vertex(_) }
+  claim if fails refusal {
+    part_named(refusal) == number and has_fault(part, tolerances, refusal)
+  }
 
   if part.light_map_uvs.is_empty() { return none }
   check_count(part, number, :light_map_uv, part.light_map_uvs.size)
@@ -437,8 +466,8 @@ spec fn are_positive(tolerances: Tolerances) -> Bool {
 // Whether a renderer could draw the part without reading past the end of a list.
 pub spec fn fits_together(part: Part) -> Bool {
   has_matching_counts(part)
-    and (part.tangents.size == 0 or part.tangents.size == part.normals.size)
-    and (part.light_map_uvs.size == 0 or part.light_map_uvs.size == part.positions.size)
+    and tangents_fit(part)
+    and light_map_fits(part)
     and every corners in part.triangles {
       every vertex in corners { vertex < part.positions.size }
     }
@@ -449,6 +478,14 @@ spec fn has_matching_counts(part: Part) -> Bool {
   count <= max_vertices
     and (part.normals.size == 0 or part.normals.size == count)
     and (part.uvs.size == 0 or part.uvs.size == count)
+}
+
+spec fn tangents_fit(part: Part) -> Bool {
+  part.tangents.size == 0 or part.tangents.size == part.normals.size
+}
+
+spec fn light_map_fits(part: Part) -> Bool {
+  part.light_map_uvs.size == 0 or part.light_map_uvs.size == part.positions.size
 }
 
 // Whether the two have the same triangles in the same order, and as many values of each kind.
@@ -468,6 +505,9 @@ pub spec fn keeps_values(part: Part, packed: PackedPart, tolerances: Tolerances)
     and (packed.normals is not some(normals)
       or normals.holds(part.normals, tolerances.normal_degrees))
     and (packed.uvs is not some(uvs) or uvs.holds(part.uvs, tolerances.uv))
+    and (packed.tangents is not some(stored)
+      or stored.holds(part.tangents, tolerances.tangent_degrees))
+    and keeps_frames(part, tolerances, part.tangents.size)
     and (packed.light_map_uvs is not some(uvs)
       or uvs.holds(part.light_map_uvs, tolerances.light_map_uv))
 }
@@ -520,12 +560,19 @@ spec fn has_fault(part: Part, tolerances: Tolerances, refusal: Refusal) -> Bool 
         :position => grid.has_fault(part.positions, tolerances.position, bad)
         :normal => octahedron.has_fault(part.normals, tolerances.normal_degrees, bad)
         :uv => grid.has_fault(part.uvs, tolerances.uv, bad)
-        :tangent if fault == :broken_frame => has_broken_frame(part, tolerances, vertex)
+        :tangent if fault == :broken_frame =>
+          has_broken_frame(part, tolerances, vertex) and keeps_frames(part, tolerances, vertex)
         :tangent => tangents.has_fault(part.tangents, tolerances.tangent_degrees, bad)
         :light_map_uv => grid.has_fault(part.light_map_uvs, tolerances.light_map_uv, bad)
       }
     }
   }
+}
+
+// Whether no vertex before `end` has a broken frame.
+spec fn keeps_frames(part: Part, tolerances: Tolerances, end: Int) -> Bool {
+  opaque
+  every vertex in 0..end { not has_broken_frame(part, tolerances, vertex) }
 }
 
 spec fn has_broken_frame(part: Part, tolerances: Tolerances, vertex: Int) -> Bool {

@@ -57,6 +57,9 @@ pub fn pack(directions: [[F32; 3]], tolerance_degrees: F64) -> Directions {
 // Fails if a vertex's vector has no direction.
 pub inline fn check_direction(vector: [F32; 3], vertex: Size) {
   claim if succeeds { is_direction(vector) }
+  claim if fails bad {
+    bad.vertex == vertex and every degrees: F64 { is_fault_of(vector, degrees, bad.fault) }
+  }
 
   length = taxicab(widen(vector))
   if not length.is_finite() { fail BadValue { vertex, fault: :not_finite } }
@@ -134,7 +137,7 @@ pub fn radius_for(width: Width) -> Int { (1 << (width - 1)) - 1 }
 
 // A face's whole points form equilateral triangles, so one is always within sqrt(2 / 3). The face
 // is at least radius / sqrt(3) from the center, and the angle is at most the ratio of the two.
-fn worst_angle(width: Width) -> F64 { F64(2).sqrt() / F64(radius_for(width)) + rounding_angle }
+pub fn worst_angle(width: Width) -> F64 { F64(2).sqrt() / F64(radius_for(width)) + rounding_angle }
 
 pub inline fn fold(direction: [F32; 3], radius: F64) -> [F32; 2] {
   signed = widen(direction)
@@ -202,7 +205,7 @@ pub spec fn width_at(tolerance_degrees: F64) -> Width {
   width_for(tolerance_degrees.to_radians()) else max_width
 }
 
-spec fn is_direction(vector: [F32; 3]) -> Bool {
+pub spec fn is_direction(vector: [F32; 3]) -> Bool {
   opaque
   (every x in vector { x.is_finite() }) and any x in vector { x != 0.0 }
 }

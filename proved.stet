@@ -5,6 +5,7 @@
 part proofs/proved
 
 import ./damage
+import ./frames { Frame }
 import ./grid
 import ./meshquant { PackedMesh, PackedPart, Part, Points, Tolerances, pack }
 import ./saving
@@ -85,6 +86,32 @@ pub proof fn uvs_stay_near(parts: [Part], tolerances: Tolerances, part: Size, ve
   }
 }
 
+// Nor does a light-map coordinate.
+pub proof fn light_map_uvs_stay_near(
+  parts: [Part],
+  tolerances: Tolerances,
+  part: Size,
+  vertex: Size,
+) {
+  require part < parts.size, vertex < parts[part].light_map_uvs.size
+
+  claim if pack(parts, tolerances) returns mesh {
+    (before, after) =
+      (parts[part].light_map_uvs[vertex], mesh.parts[part].unpack().light_map_uvs[vertex])
+    squared_gap(before[0], after[0]) + squared_gap(before[1], after[1])
+      <= tolerances.light_map_uv * tolerances.light_map_uv
+  }
+
+  if pack(parts, tolerances) returns mesh {
+    snapped_uv_is_near(
+      parts[part].light_map_uvs[vertex],
+      mesh.parts[part].unpack().light_map_uvs[vertex],
+      grid.step_for(tolerances.light_map_uv, 2),
+      tolerances.light_map_uv,
+    )
+  }
+}
+
 // A shader that follows README.md's formula in F32s gets what `unpack` does, and so the same seal.
 pub proof fn positions_follow_formula(part: PackedPart, vertex: Size) {
   require vertex < part.positions.buffer.count
@@ -96,6 +123,14 @@ pub proof fn uvs_follow_formula(part: PackedPart, vertex: Size) {
   require vertex < part.positions.buffer.count
 
   claim if part.uvs is some(uvs) { follows_formula(uvs, vertex, part.unpack().uvs[vertex]) }
+}
+
+pub proof fn light_map_uvs_follow_formula(part: PackedPart, vertex: Size) {
+  require vertex < part.positions.buffer.count
+
+  claim if part.light_map_uvs is some(uvs) {
+    follows_formula(uvs, vertex, part.unpack().light_map_uvs[vertex])
+  }
 }
 
 // A normal comes back as it would if it were packed alone, so it's never another vertex's.
@@ -126,6 +161,92 @@ pub proof fn normals_have_directions(
   claim if pack(parts, tolerances) returns _ {
     normal = parts[part].normals[vertex]
     (every x in normal { x.is_finite() }) and any x in normal { x != 0.0 }
+  }
+}
+
+// A tangent's direction comes back as a lone normal would at that tolerance.
+pub proof fn tangents_unpack_as_normals(
+  parts: [Part],
+  tolerances: Tolerances,
+  part: Size,
+  vertex: Size,
+  alone: Part,
+  its_tolerances: Tolerances,
+) {
+  require part < parts.size, vertex < parts[part].tangents.size
+  require alone.normals.size == 1, its_tolerances.normal_degrees == tolerances.tangent_degrees
+  require every k in 0..3 {
+    identical(alone.normals[0][k], parts[part].tangents[vertex][k])
+  }
+
+  claim if pack(parts, tolerances) returns mesh and pack([alone], its_tolerances) returns single {
+    (tangent, normal) =
+      (mesh.parts[part].unpack().tangents[vertex], single.parts[0].unpack().normals[0])
+    every k in 0..3 { identical(tangent[k], normal[k]) }
+  }
+}
+
+// A tangent is only accepted with a direction and a handedness, and the handedness never changes.
+pub proof fn tangents_keep_handedness(
+  parts: [Part],
+  tolerances: Tolerances,
+  part: Size,
+  vertex: Size,
+) {
+  require part < parts.size, vertex < parts[part].tangents.size
+
+  spec given = parts[part].tangents[vertex]
+  claim if pack(parts, tolerances) returns _ {
+    (every k in 0..3 { given[k].is_finite() }) and any k in 0..3 { given[k] != 0.0 }
+  }
+
+  claim if pack(parts, tolerances) returns mesh {
+    (given[3] == 1.0 or given[3] == -1.0)
+      and mesh.parts[part].unpack().tangents[vertex][3] == given[3]
+  }
+}
+
+// Each vertex passes the test of a frame, with the very normal and tangent that it unpacks to.
+pub proof fn frames_stay_sound(parts: [Part], tolerances: Tolerances, part: Size, vertex: Size) {
+  require part < parts.size, vertex < parts[part].tangents.size
+
+  claim if pack(parts, tolerances) returns mesh {
+    (before, after) = (parts[part], mesh.parts[part].unpack())
+    frames.is_sound(
+      Frame { normal: before.normals[vertex], tangent: before.tangents[vertex] },
+      Frame { normal: after.normals[vertex], tangent: after.tangents[vertex] },
+    )
+  }
+}
+
+// Tangents, light-map coordinates and their tolerances never change what the rest of a part unpacks
+// to, or which of its triangles are listed.
+pub proof fn lighting_changes_nothing_else(
+  parts: [Part],
+  tolerances: Tolerances,
+  others: [Part],
+  other_tolerances: Tolerances,
+  part: Size,
+) {
+  require part < parts.size, part < others.size
+  require identical(parts[part].positions, others[part].positions)
+  require identical(parts[part].normals, others[part].normals)
+  require identical(parts[part].uvs, others[part].uvs)
+  require parts[part].triangles == others[part].triangles
+  require identical(tolerances.position, other_tolerances.position)
+  require identical(tolerances.normal_degrees, other_tolerances.normal_degrees)
+  require identical(tolerances.uv, other_tolerances.uv)
+
+  claim if pack(parts, tolerances) returns mesh and pack(others, other_tolerances) returns other {
+    (a, b) = (mesh.parts[part].unpack(), other.parts[part].unpack())
+    a.positions == b.positions
+      and identical(a.normals, b.normals)
+      and a.uvs == b.uvs
+      and a.triangles == b.triangles
+  }
+
+  claim if pack(parts, tolerances) returns mesh and pack(others, other_tolerances) returns other {
+    every listed in mesh.damaged { listed.part != part or other.damaged.has(listed) }
   }
 }
 
@@ -210,4 +331,20 @@ pub fn fills_uvs(part: PackedPart, edit room: [[F32; 2]]) {
   claim identical(room, part.unpack().uvs)
 
   if part.uvs is some(uvs) { uvs.unpack_into(edit room) }
+}
+
+pub fn fills_tangents(part: PackedPart, edit room: [[F32; 4]]) {
+  require room.size == (part.tangents?.buffer.count else 0)
+
+  claim identical(room, part.unpack().tangents)
+
+  if part.tangents is some(tangents) { tangents.unpack_into(edit room) }
+}
+
+pub fn fills_light_map_uvs(part: PackedPart, edit room: [[F32; 2]]) {
+  require room.size == (part.light_map_uvs?.buffer.count else 0)
+
+  claim identical(room, part.unpack().light_map_uvs)
+
+  if part.light_map_uvs is some(uvs) { uvs.unpack_into(edit room) }
 }

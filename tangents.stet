@@ -1,6 +1,8 @@
 // Packs tangents. Each has the two codes that octahedron.stet gives its direction, and then one bit
 // for its handedness: 0 for 1, and 1 for -1.
 
+part proofs/tangents
+
 import ./buffers { Buffer, max_vertices, max_width }
 import ./faults { BadValue }
 import ./octahedron { Width, angle_between, min_width, radius_for, width_for }
@@ -16,7 +18,13 @@ pub data Tangents { buffer: Buffer<3> }
 pub fn pack(tangents: [Tangent], tolerance_degrees: F64) -> Tangents {
   require tolerance_degrees > 0.0, tangents.size <= max_vertices
 
-  claim if succeeds { result.buffer.count == tangents.size }
+  claim if succeeds {
+    result.buffer.count == tangents.size and result.holds(tangents, tolerance_degrees)
+  }
+
+  claim if fails bad {
+    has_fault(tangents, tolerance_degrees, bad) and bad.fault != :broken_frame
+  }
 
   for vertex, tangent in tangents {
     octahedron.check_direction(direction_of(tangent), vertex)
@@ -83,9 +91,25 @@ simd fn write_codes(tangents: [Tangent], width: Width) -> Tangents {
   require tangents.size <= max_vertices
 
   claim result.buffer.count == tangents.size and result.buffer.widths[0] == width
+  claim every vertex, tangent in tangents {
+    if has_handedness(tangent) { identical(result.at(vertex), as_unpacked(tangent, width)) }
+  }
 
   radius = F64(radius_for(width))
   buffer = buffers.write<3>(tangents.size, [width, width, 1], i => fold(tangents[i], radius))
+  prove every vertex, tangent in tangents {
+    if has_handedness(tangent) {
+      identical(unfold(buffer.codes(vertex), F32(radius_for(width))), as_unpacked(tangent, width))
+    }
+  } by {
+    buffers.codes_read_back(buffer, vertex, buffers.to_codes<3>(fold(tangent, radius), [
+      width,
+      width,
+      1,
+    ]))
+    codes_keep_tangent(tangent, width)
+  }
+
   Tangents { buffer }
 }
 
@@ -101,8 +125,25 @@ inline fn unfold(codes: [i32; 3], radius: F32) -> Tangent {
 
 pub inline fn direction_of(tangent: Tangent) -> [F32; 3] { [tangent[0], tangent[1], tangent[2]] }
 
+// Whether each tangent has a handedness, and its direction is kept as in `Directions.holds`.
+pub spec fn Tangents.holds(self, tangents: [Tangent], tolerance_degrees: F64) -> Bool {
+  opaque
+  width = octahedron.width_at(tolerance_degrees)
+  tolerance = tolerance_degrees.to_radians()
+  @buffer.count == tangents.size
+    and @buffer.widths[0] == width
+    and every vertex, tangent in tangents {
+      octahedron.is_direction(direction_of(tangent))
+        and has_handedness(tangent)
+        and identical(@at(vertex), as_unpacked(tangent, width))
+        and (octahedron.worst_angle(width) <= tolerance
+          or angle_between(direction_of(tangent), direction_of(@at(vertex))) <= tolerance)
+    }
+}
+
 // What a tangent comes back as: its direction as a normal would, and the same handedness.
 pub spec fn as_unpacked(tangent: Tangent, width: Width) -> Tangent {
+  opaque
   [x, y, z] = octahedron.as_unpacked(direction_of(tangent), width)
   [x, y, z, tangent[3]]
 }
