@@ -1,7 +1,7 @@
 # Notes
 
 ## Open questions
-There are none.
+- Is it acceptable that a caller's pattern which lists every field of `Part`, `PackedPart` or `Tolerances` now needs a `..`? Stet asks for that whenever a record gains a field, and the only way around it is a second set of types and calls for parts with tangents or light-map coordinates. I took it to be like a match on every kind of refusal, and added the fields.
 
 ## Rules that must always hold
 1. Vertices that shared a position before packing share exactly the same position afterward, even across parts.
@@ -39,4 +39,4 @@ There are none.
 - Only `PackedPart.load` opens what `save` wrote. `bytes.try_decode` rejects it, and so does the `load` of a release from before the checksum.
 - A stored part that has tangents but no normals doesn't load.
 - `save` gives the same bytes for the same part, on any number of cores.
-- A program that packs, stores and unpacks parts goes on compiling, even if it has recorded its saved types. Only a match on every refusal, attribute or fault may need new cases. The bytes that `bytes.encode` writes may change.
+- A program that packs, stores and unpacks parts goes on compiling, even if it has recorded its saved types. Only a match on every refusal, attribute or fault may need new cases, or a pattern of every field a `..`. The bytes that `bytes.encode` writes may change.

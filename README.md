@@ -1,5 +1,5 @@
 # meshquant
-A Stet package that packs a model's positions, normals and texture coordinates into narrow integers, and keeps its separately stored parts sealed together. You give it tolerances, and it picks the bit widths. The demo's 20-meter asteroid goes from 256 bits a vertex to 85, to within a millimeter.
+A Stet package that packs a model's positions, normals, tangents, texture coordinates and light-map coordinates into narrow integers, and keeps its separately stored parts sealed together. You give it tolerances, and it picks the bit widths. The demo's 20-meter asteroid goes from 256 bits a vertex to 85, to within a millimeter.
 
 ## Using it
 Add it with `stet add PATH/TO/THIS/FOLDER game/meshquant`.
@@ -40,23 +40,28 @@ fn main() {
 | `position` | A straight-line distance, in the model's units | None |
 | `normal_degrees` | An angle | 1 |
 | `uv` | A straight-line distance, where a texture is 1 wide | 1/8192 |
+| `tangent_degrees` | An angle | 1 |
+| `light_map_uv` | A straight-line distance, where a light map is 1 wide | 1/8192 |
 
-- **`pack`** returns the packed parts, and lists the triangles that collapsed or flipped. Those stay where they were in their parts. Only positions are judged, so a triangle's texture coordinates can collapse without its being listed. A part may leave out its normals or texture coordinates.
-- **A refusal** says where the fault is, as in `part 1, vertex 3: its normal has no length`. A vertex is refused if a value isn't finite, a normal is zero, or a tolerance would take more than 24 bits. A part can span at least 9.6 million tolerances (up to the largest 32-bit float), so split a larger one or loosen the tolerance. A tolerance that isn't above zero, a list of the wrong length and an index with no vertex are refused too.
-- **`part.unpack()`** returns new lists. To fill memory that you already have, call `unpack_into(edit out)` on a packed part's `positions`, `normals` or `uvs`, where `out` has an item for each vertex.
+- **`pack`** returns the packed parts, and lists the triangles that collapsed or flipped. Those stay where they were in their parts. Only positions are judged, so a triangle's texture coordinates can collapse without its being listed. Each part may leave out its `normals`, `uvs`, `tangents` or `light_map_uvs`, except that tangents need normals.
+- **A tangent** is a direction of any length but zero, and then a handedness of exactly 1 or -1, as in `[0.8, -0.6, 0.0, 1.0]`. It needn't be at right angles to its normal, and isn't straightened.
+- **A broken frame is refused.** That's a vertex where the cross product of the normal and the tangent is zero, as given or as unpacked, or turns by a right angle or more. Finer tolerances can mend one that wasn't zero to begin with. This is judged exactly on the values that `unpack` returns, so a frame that's accepted may still be narrower than a shader's own rounding.
+- **A refusal** says where the fault is, as in `part 1, vertex 3: its normal has no length`. A vertex is refused if a value isn't finite, a normal or a tangent is zero, a handedness isn't 1 or -1, its frame breaks, or a tolerance would take more than 24 bits. A part can span at least 9.6 million tolerances (up to the largest 32-bit float), so split a larger one or loosen the tolerance. A tolerance that isn't above zero, a list of the wrong length, tangents with no normals and an index with no vertex are refused too.
+- **`part.unpack()`** returns new lists. To fill memory that you already have, call `unpack_into(edit out)` on a packed part's `positions`, `normals`, `uvs`, `tangents` or `light_map_uvs`, where `out` has an item for each vertex.
 - **`part.save()`** returns bytes, and `PackedPart.load(saved)` reads them. They end with a CRC-32, so it returns none if any one byte has changed, or if they're cut short or run on. Wider accidental damage gets through about once in four billion times. A file that's forged on purpose can load as wrong values, but can't crash `load` or `unpack`.
 - **Older files have no checksum.** `load` still opens what an earlier release's `save` wrote, and what `bytes.encode` writes for one part. It can't tell when their values are damaged, so they may load wrong, even as NaNs. Loading such a part and saving it again protects it from then on. `bytes.encode` and `bytes.try_decode` also work in a saved type of your own, with no checksum there either. They're several times slower, and take more room.
+- **Earlier releases can't load tangents or light-map coordinates.** A part with neither saves to the same bytes as before those were added, but an earlier release can't read what `bytes.encode` now writes for any part. A pattern that lists every field of `Part`, `PackedPart` or `Tolerances` needs the new ones, or a `..`.
 - **A T-junction can open,** and isn't listed. Only shared vertices are sealed, so one in the middle of another triangle's edge can move off that edge. The cure is to give both sides the vertex.
 - **Parts can be packed by separate calls,** on other cores or in a later patch. They stay sealed as long as the position tolerance is the same.
 
 ## The buffers
 A packed part has a buffer for each kind of data, with a `count`, `widths` and `bytes`. Each vertex has an unsigned code for each width, with no gaps and lowest bit first. Vertex `i` starts at bit `i * stride()`, where the stride is the sum of the widths, and at least 1. The bytes are whole 32-bit words with two to spare, so a shader can read two words wherever a code starts. `buffer.codes(i)` returns one vertex's codes, if you want them in a layout of your own.
 
-**Positions and texture coordinates** have a width for each axis of each part.
+**Positions, texture coordinates and light-map coordinates** have a width for each axis of each part.
 
     value[axis] = origin[axis] + code[axis] * step
 
-Every part has the same step, which is a power of two, and each origin lies on that grid. So this formula never rounds in 32-bit floats, and that's what keeps the seams shut. Work it out before any transform: folding the origin into a part's matrix rounds differently for each part.
+Each kind has its own step, which is a power of two and the same in every part, and each origin lies on that grid. So this formula never rounds in 32-bit floats, and that's what keeps the seams shut. Work it out before any transform: folding the origin into a part's matrix rounds differently for each part.
 
 **Normals** have one width for the whole mesh.
 
@@ -65,29 +70,37 @@ Every part has the same step, which is a power of two, and each origin lies on t
     if z < 0, move x and y toward zero by |z| each
     normal = normalize(x, y, z)
 
+**Tangents** have a width of their own for the first two codes, and one bit for the third.
+
+    tangent = the formula for a normal, with the tangents' width and codes
+    handedness = 1 - 2 * code[2]
+    bitangent = cross(normal, tangent) * handedness
+
 ## Speed
 These times are for a level of 2,000 parts, with 5 million vertices and 9 million triangles, on a Xeon server with AVX-512. With only AVX2, unpacking takes up to twice as long.
 
-| For the whole level | Four cores | One core |
-|-|-|-|
-| `pack` | 57 ms | 206 ms |
-| `save`, to 83 MB | 49 ms | 60 ms |
-| `load` | 20 ms | 29 ms |
-| `unpack` | 15 ms | 21 ms |
-| `unpack_into` | 11 ms | 20 ms |
+| For the whole level | Four cores | One core | Lit, four cores | Lit, one core |
+|-|-|-|-|-|
+| `pack` | 65 ms | 197 ms | 108 ms | 376 ms |
+| `save` | 55 ms | 58 ms | 65 ms | 79 ms |
+| `load` | 22 ms | 31 ms | 28 ms | 41 ms |
+| `unpack` | 16 ms | 21 ms | 33 ms | 40 ms |
+| `unpack_into` | 12 ms | 19 ms | 24 ms | 39 ms |
 
-The server is shared, and on a quiet day it has been nearly twice as fast. The checksum accounts for up to a fifth of the times for `save` and `load`. `unpack` is timed on parts that have just been loaded and aren't kept, so their triangles needn't be copied. `bytes.encode` takes 134 MB for the same level, and `bytes.try_decode` takes over 100 ms.
+The level saves to 83 MB. "Lit" is the same level with tangents and light-map coordinates added, at their default tolerances, and saves to 110 MB.
+
+The server is shared, and on a quiet day it has been nearly twice as fast. The checksum accounts for up to a fifth of the times for `save` and `load`. `unpack` is timed on parts that have just been loaded and aren't kept, so their triangles needn't be copied. `bytes.encode` takes 134 MB for the unlit level, and `bytes.try_decode` takes over 100 ms.
 
 A large mesh or part is shared among idle cores, with the same answers. `STET_CORES` limits how many are used.
 
-To time your machine, run `stet build bench/stream.stet -o tmp/stream && tmp/stream`. bench/main.stet times one large model.
+To time your machine, run `stet build bench/stream.stet -o tmp/stream && tmp/stream`, and `tmp/stream 5 --lit` for the lit level. bench/main.stet times one large model.
 
 ## What's proved, and what isn't
-The prover can bound a float's rounding, but can't show that there's none. So the rules about positions and texture coordinates are checked as each vertex is packed, and it's proved that what was checked is what comes back. Running out of memory is left out of all of this. proved.stet has the rules that span several calls.
+The prover can bound a float's rounding, but can't show that there's none. So the rules about positions and texture coordinates are checked as each vertex is packed, and it's proved that what was checked is what comes back. Running out of memory is left out of all of this. All that's said here of texture coordinates holds for light-map coordinates too. proved.stet has the rules that span several calls.
 
 **Checked on every call**
 - Each position and texture coordinate unpacks to its nearest grid point, within its tolerance, and each code fits its width. `pack` would panic if one didn't. It's only tested that none ever does.
-- If the normal tolerance is finer than 24 bits can always meet (about 0.000015 degrees), each normal is unpacked and measured.
+- If the normal or tangent tolerance is finer than 24 bits can always meet (about 0.000015 degrees), each direction of that kind is unpacked and measured.
 - `unpack_into` is given room for exactly the buffer's vertices, and `codes` a vertex that exists. They panic otherwise.
 
 **Proved from the first of those checks,** for whatever `pack` returns
@@ -97,17 +110,21 @@ The prover can bound a float's rounding, but can't show that there's none. So th
 **Proved**
 - Packing and unpacking keep each part's place, its triangles, their order and their indices, and its number of values of each kind.
 - Each normal unpacks at its own index, to what it would if it were packed alone. How far it turns is only tested.
-- A normal that's zero or isn't finite is never accepted.
+- Each tangent unpacks at its own index, with the handedness that it had, and the direction that a normal would get at that tolerance.
+- A normal or a tangent that's zero or isn't finite is never accepted, and nor is a handedness that isn't 1 or -1.
+- Every vertex that's accepted with a tangent passes the test of a single frame, and that test is given the normal and tangent that really unpack. That the test's answer is right is only tested.
+- If a mesh is accepted both with and without tangents or light-map coordinates, the rest of it unpacks to equal values, and the same triangles are listed.
 - Each code is written to the bits that "The buffers" gives, and `codes`, `unpack` and `unpack_into` all read it from there. `unpack_into` gives the same bits as `unpack`.
 - Positions and texture coordinates unpack to just what that section's formula gives in 32-bit floats.
 - `PackedPart.load` gives back exactly the part that `save` was given.
 - If any one byte of what `save` returned is changed, to any other value, `load` returns none.
 - `damaged` is in order, and names only triangles that exist, each once. It has just the ones that the test of a single triangle finds damaged, and that test is given the corners that really unpack. That the test's answer is right is only tested.
 - The first look at a triangle, in 32-bit floats, only clears one whose edges face the same way in 64-bit floats, with a margin. The proof starts from the edges, so it's only tested that they're the right ones, and are no longer than it supposes.
-- A mesh with a bad tolerance, list length, vertex count or index is always refused. Any other mesh that's refused has a vertex named.
+- A mesh with a bad tolerance, list length, vertex count or index, or with tangents but no normals, is always refused. Any other mesh that's refused has a vertex named.
 - A mesh with no fault is never refused, and what a refusal names has that fault, in these senses:
   - A vertex that's "too far" is at least 2^24 steps from another in its part, and a step is at least 0.577 of any tolerance below 1e31. That's as true of the vertices that a stray left behind, so it's only tested that the stray is the one that's named.
-  - A normal that "needs more than 24 bits" misses its tolerance at 24, by the packer's own measure. Another width might happen to hit it.
+  - A normal or a tangent that "needs more than 24 bits" misses its tolerance at 24, by the packer's own measure. Another width might happen to hit it.
+  - A tangent that's "too nearly in line" is the first in its part to fail the test of a single frame.
 - A part is only named if the tolerances are good and every part before it can be packed.
 - No index, shift or sum in the package goes out of range. Packing a part always ends, and can only panic at the first check above. That claim stops at the library call that shares the parts among the cores.
 - `save` never panics, and nor does `load` on any bytes.
@@ -116,11 +133,14 @@ The prover can bound a float's rounding, but can't show that there's none. So th
 **Only tested,** by hand and on generated meshes, mostly against plain versions in tests/
 - No mesh fails the first check above, so none crashes the packer. That includes refusing a value that isn't finite, or a part that's too wide, before it gets there.
 - The formula for positions and texture coordinates never rounds, so a shader that fuses its multiply and add gets the same values.
-- Each normal comes back within its tolerance, with length 1, and by the formula above.
+- Each normal and tangent comes back within its tolerance, with length 1, and by the formula above.
 - A triangle is found to be collapsed or flipped exactly when it is.
+- A frame is found to be broken exactly when it is.
+- Among the tolerances, and within a part, faults are reported in the order that NOTES.md gives.
 - Zero comes back with one sign, so shared positions are the same bit for bit.
 - The widths are the fewest bits that hold a part's offsets, and a buffer's spare bits are zeros.
 - In a part that's too wide, the vertex that's named is the farthest from the median.
 - A saved part doesn't load if it's cut short, runs on, is half patched or has several bytes overwritten. The odds of one in four billion are those of any CRC-32, and aren't measured.
 - `bytes.encode` and `bytes.try_decode` keep a part as it was, and files from earlier releases still load.
+- A part with no tangents or light-map coordinates saves to the bytes that it did before.
 - Real threads give the same answers, saved bytes, refusals and order of damage. The scripts in test/ try that.

@@ -66,7 +66,8 @@ fn exact_dot(a: Frame, b: Frame) -> F64 {
 
 inline fn Frame.product(self, j: Int, k: Int) -> F64 { F64(@normal[j]) * F64(@tangent[k]) }
 
-pub spec fn survives(
+// Whether a vertex's frame is sound as these buffers hold it.
+spec fn survives(
   normals: [[F32; 3]],
   tangents: [Tangent],
   packed_normals: Directions,
