@@ -1,12 +1,13 @@
 # Notes
 
 ## Open questions
-- Is it acceptable that a caller's pattern which lists every field of `Part`, `PackedPart` or `Tolerances` now needs a `..`? Stet asks for that whenever a record gains a field, and the only way around it is a second set of types and calls for parts with tangents or light-map coordinates. I took it to be like a match on every kind of refusal, and added the fields.
+- What should happen where parts with different position tolerances meet? The ticket doesn't say, and on their own grids they'd crack, against rule 1. I kept the seal: the shared position goes where the tightest of them puts it, and the looser part pays for that with the finer step. The alternative is to refuse such a mesh.
+- Is it still fine that a match on every kind of `Refusal` needs new cases? The last ticket allowed that, and this one only mentions patterns of fields. No older case can name a part's tolerance, so I took it to stand. `Attribute` and `Fault` have no new cases.
 
 ## Rules that must always hold
 1. Vertices that shared a position before packing share exactly the same position afterward, even across parts.
 2. My parts, vertices and triangles stay in their order, and no vertex index changes.
-3. Every position, normal, tangent, texture coordinate and light-map coordinate comes back at its own vertex, within its tolerance, and no handedness changes.
+3. Every position, normal, tangent, texture coordinate and light-map coordinate comes back at its own vertex, within its tolerance, and no handedness changes. A position's tolerance is its part's own, or the mesh's if the part has none.
 4. A mesh is refused only for a real fault, and the refusal names the vertex, triangle or tolerance that has it.
 5. Every triangle that collapsed or flipped is listed, and no other is.
 6. No mesh crashes the packer, and no saved data crashes the unpacker.
@@ -16,12 +17,17 @@
 10. No vertex of a mesh that's accepted has a broken frame. A frame is broken if the cross product of the normal and the tangent is zero as given or as unpacked, or if those two are a right angle or more apart.
 11. Adding tangents or light-map coordinates never changes what the rest of an accepted mesh unpacks to, or which triangles are listed.
 12. A part with neither of those kinds saves to the very bytes that it did before they were added.
+13. A mesh in which no part has its own tolerance keeps the answers, saved bytes and speed that it had before parts could have one.
+14. Giving a part the very tolerance that it would have used anyway changes no answer.
 
 ## Other rules
 - "Surface directions" are normals and tangents. A vertex has at most one value of each kind.
 - A tangent's direction follows every rule of normals, and a light-map coordinate every rule of texture coordinates.
 - A code has 24 bits at most, and a mesh that needs more is refused.
-- The step follows from the tolerance alone, never from a coarser grid that the data happens to lie on. Nor is a normal given fewer bits because they happen to hit it.
+- A position that several parts have goes to its nearest point on the grid of the tightest of their tolerances. Every other position stays on its own part's grid.
+- A part has the step of its own tolerance, unless a position that it shares goes somewhere other than its own grid would put it. Then it has the step of the tightest tolerance that moves one so.
+- If a part fits 24 bits at its own step but not at that finer one, the mesh is refused, and the first vertex that needs that step is named. This comes right after the part's other faults of position.
+- A step always follows from a tolerance, never from a coarser grid that the data happens to lie on. Nor is a normal given fewer bits because they happen to hit it.
 - A triangle has collapsed only if its area is now exactly zero.
 - A triangle that turns by a right angle has flipped.
 - A triangle that had no area isn't listed, even if it gains some.
@@ -32,7 +38,7 @@
 - A coordinate halfway between two grid lines goes to the even one, so mirrored positions stay mirrored. -0 comes back as 0.
 - A part that's wider than the largest 32-bit float (3.4e38) is refused at any tolerance, since its offsets would unpack to infinity.
 - If a part is too wide, the vertex that's named is the one farthest from the median on the first axis that doesn't fit. Of several that are equally far, it's the first.
-- A refusal reports one fault: a bad tolerance if there is one, and otherwise one in the first part that has any.
+- A refusal reports one fault: a bad tolerance of the mesh's if there is one, and otherwise one in the first part that has any. A part's own bad tolerance is its first fault, and never gets a part that it touches refused.
 - Among the tolerances, and within a part, the tangents' faults come after those of the positions, normals, texture coordinates and triangles, and the light-map coordinates' come last. That includes a list of the wrong length.
 - The tangents' faults come in this order: no normals; a list of the wrong length; the first vertex whose direction isn't finite, is zero or has a bad handedness, in that order; the first that needs more than 24 bits; and the first broken frame.
 - A frame that isn't broken is accepted, however narrow it is.
