@@ -98,6 +98,32 @@ pub simd fn find(points: [[F32; 3]], triangles: [[u32; 3]], step: F32) -> List<D
   found
 }
 
+// Like `find`, for points that unpack onto one grid, though not all at their nearest grid points.
+pub fn find_between(
+  points: [[F32; 3]],
+  unpacked: [[F32; 3]],
+  triangles: [[u32; 3]],
+  step: F32,
+) -> List<Damaged> {
+  proved require unpacked.size == points.size
+  proved require triangles.all(corners => corners.all(vertex => vertex < points.size))
+
+  var found = List<Damaged>()
+  for triangle, [a, b, c] in triangles {
+    (before, after) = ([points[a], points[b], points[c]], [unpacked[a], unpacked[b], unpacked[c]])
+    if judge(before, after, step) is some(damage) { found.push(Damaged { triangle, damage }) }
+  }
+
+  found
+}
+
+// The first look only knows about corners that went to their nearest grid points.
+pub fn judge(before: Corners, after: Corners, step: F32) -> Damage? {
+  nearest = snap(before, step)
+  if after != nearest { return assess(before, after) }
+  if is_plainly_sound(before, 1.0 / step) { none } else { assess(before, nearest) }
+}
+
 // Clears nearly every triangle but a sliver, in F32 and with no branch. It measures in steps, so an
 // edge's taxicab length is under 2^26, and snapping adds at most 3 to it. That 3 also outweighs any
 // underflow, and an overflow leaves a NaN, which clears nothing.

@@ -76,3 +76,15 @@ test "damage is found at any place in a block, and isn't carried into the next" 
   triangles[triangle] = [0, 1, 3]
   expect find(points, triangles, 1.0) == [Damaged { triangle, damage: :collapsed }]
 }
+
+test "corners that aren't at their nearest grid points are judged where they are" {
+  flat = with_tip([2.0, 0.1, 0.0])
+  triangles: List<[u32; 3]> = [[0, 0, 1], [0, 1, 2]]
+  collapsed: List<Damaged> = [Damaged { triangle: 1, damage: :collapsed }]
+  expect find_between(flat, snap(flat, 1.0), triangles, 1.0) == collapsed
+  expect find_between(flat, upright, triangles, 1.0).is_empty()
+  expect find_between(upright, upright, triangles, 1.0).is_empty()
+  expect find_between(upright, with_tip([2.0, 0.0, 0.0]), triangles, 1.0) == collapsed
+  expect find_between(upright, with_tip([2.0, -1.0, 0.0]), triangles, 1.0)
+    == [Damaged { triangle: 1, damage: :flipped }]
+}
