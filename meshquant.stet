@@ -3,8 +3,9 @@
 //     packed = meshquant.pack([hull, deck], Tolerances { position: 0.001 })
 //     hull_again = packed.parts[0].unpack()
 //
-// What a value unpacks to depends only on that value and its tolerance, and never on the part that
-// it's in. So parts stay sealed even if they're packed by separate calls with the same tolerances.
+// What a value unpacks to depends only on that value and its tolerance, which for a position is the
+// tightest of any part in the mesh that has it. So parts stay sealed, even if they're packed by
+// separate calls that give it the same tolerance.
 
 pub module
 
@@ -22,6 +23,7 @@ import ./frames
 import ./grid
 import ./octahedron
 import ./saving
+import ./seams { Seams }
 import ./sharing
 import ./tangents
 import ./triangles
@@ -41,7 +43,7 @@ pub type Triangle = [u32; 3]
 
 // One separately stored piece of a model. Each list that has a default has an item for every
 // position, or is empty. A tangent is a direction and then a handedness of 1 or -1, and needs a
-// normal.
+// normal. A `position_tolerance` replaces the mesh's for this part, and isn't stored.
 pub data Part {
   positions: List<[F32; 3]>,
   normals: List<[F32; 3]> = [],
@@ -49,6 +51,7 @@ pub data Part {
   tangents: List<[F32; 4]> = [],
   light_map_uvs: List<[F32; 2]> = [],
   triangles: List<Triangle>,
+  position_tolerance: F64? = none,
 }
 
 // How far each kind of value may move. Each has to be above zero.
@@ -100,10 +103,15 @@ pub type Refusal =
   | missing_vertex(MissingVertex)
   | bad_vertex(BadVertex)
   | tangents_without_normals(Size)
+  | bad_part_tolerance(Size)
+  | tight_seam(TightSeam)
 
 pub data WrongCount { part: Size, attribute: Attribute, count: Size, vertex_count: Size }
 pub data MissingVertex { part: Size, triangle: Size, vertex: u32 }
 pub data BadVertex { part: Size, vertex: Size, attribute: Attribute, fault: Fault }
+
+// The vertex has to meet a part with a tighter tolerance, and its own part is too wide for that.
+pub data TightSeam { part: Size, vertex: Size }
 
 Refusal is Shown {
   fn text(self) -> Text {
@@ -119,6 +127,8 @@ Refusal is Shown {
       :bad_vertex(BadVertex { part, vertex, attribute, fault }) =>
         "part {part}, vertex {vertex}: its {attribute.noun} {fault.description}"
       :tangents_without_normals(part) => "part {part} has tangents but no normals"
+      :bad_part_tolerance(part) => "part {part}: its position tolerance isn't above zero"
+      :tight_seam(TightSeam { part, vertex }) => "part {part}, vertex {vertex}: its position is shared with a tighter part, and its own part is too wide for 24 bits at that tolerance"
     }
   }
 }
@@ -143,7 +153,7 @@ pub fn pack(parts: [Part], tolerances: Tolerances) -> PackedMesh fails Refusal {
   // A bad tolerance is refused before any part, and a part before any later one.
   claim if fails refusal and part_named(refusal) is some(number) {
     are_positive(tolerances) and every earlier in 0..min(number, parts.size) {
-      pack_part(parts[earlier], earlier, tolerances) returns _
+      pack_part(parts[earlier], earlier, tolerances, find_seams(parts, tolerances)) returns _
     }
   }
 
@@ -163,7 +173,7 @@ pub fn pack(parts: [Part], tolerances: Tolerances) -> PackedMesh fails Refusal {
   if not tolerances.tangent_degrees > 0.0 { fail :bad_tolerance(:tangent) }
   if not tolerances.light_map_uv > 0.0 { fail :bad_tolerance(:light_map_uv) }
 
-  outcomes = pack_parts(parts, tolerances)
+  outcomes = pack_parts(parts, tolerances, find_seams(parts, tolerances))
   spec packed = outcomes
   mesh = gather(outcomes)
   proof gathering_keeps_damage(parts, packed, mesh)
@@ -231,7 +241,31 @@ pub fn PackedPart.load(saved: [u8]) -> PackedPart? {
 
 data Outcome { part: PackedPart, damaged: List<damage.Damaged> }
 
-fn pack_parts(parts: [Part], tolerances: Tolerances) -> List<Outcome> fails Refusal {
+fn Part.tolerance(self, tolerances: Tolerances) -> F64 {
+  @position_tolerance else tolerances.position
+}
+
+// A part with a bad tolerance has no grid. It's refused in its turn.
+fn Part.step(self, tolerances: Tolerances) -> F64? {
+  tolerance = @tolerance(tolerances)
+  if tolerance > 0.0 { grid.step_for(tolerance, 3) } else { none }
+}
+
+fn find_seams(parts: [Part], tolerances: Tolerances) -> Seams {
+  var coarsest = 0.0
+  for part in parts {
+    if part.step(tolerances) is some(step) and step > coarsest { coarsest = step }
+  }
+
+  var found = Seams.new(coarsest)
+  for part in parts {
+    if part.step(tolerances) is some(step) { found.add(part.positions, step) }
+  }
+
+  found
+}
+
+fn pack_parts(parts: [Part], tolerances: Tolerances, seams: Seams) -> List<Outcome> fails Refusal {
   proved require are_positive(tolerances)
 
   claim if succeeds {
@@ -255,14 +289,14 @@ fn pack_parts(parts: [Part], tolerances: Tolerances) -> List<Outcome> fails Refu
   claim if fails refusal { is_justified(refusal, parts, tolerances) }
   claim if fails refusal and part_named(refusal) is some(number) {
     every earlier in 0..min(number, parts.size) {
-      pack_part(parts[earlier], earlier, tolerances) returns _
+      pack_part(parts[earlier], earlier, tolerances, seams) returns _
     }
   }
 
   if parts.size > 1 and sharing.is_worthwhile(rough_size(parts)) {
-    parallel.filled_by(parts.size, number => pack_part(parts[number], number, tolerances))
+    parallel.filled_by(parts.size, number => pack_part(parts[number], number, tolerances, seams))
   } else {
-    List.filled_by(parts.size, number => pack_part(parts[number], number, tolerances))
+    List.filled_by(parts.size, number => pack_part(parts[number], number, tolerances, seams))
   }
 }
 
@@ -275,7 +309,8 @@ fn rough_size(parts: [Part]) -> Int {
 }
 
 // The steps are in an order that uses each list while it's still in the cache.
-fn pack_part(part: Part, number: Size, tolerances: Tolerances) -> Outcome fails Refusal {
+fn pack_part(part: Part, number: Size, tolerances: Tolerances, seams: Seams) -> Outcome
+    fails Refusal {
   proved require are_positive(tolerances)
 
   // `pack` can't make this claim itself, since one with an exception can't cover a parallel loop.
@@ -293,15 +328,13 @@ fn pack_part(part: Part, number: Size, tolerances: Tolerances) -> Outcome fails 
     part_named(refusal) == number and has_fault(part, tolerances, refusal)
   }
 
+  tolerance = part.tolerance(tolerances)
+  if not tolerance > 0.0 { fail :bad_part_tolerance(number) }
   check_counts(part, number)
   corners = triangles.checked_copy(part.triangles, part.positions.size)
     else fail :missing_vertex(first_missing_vertex(part, number))
 
-  positions = grid.pack(part.positions, tolerances.position) catch bad {
-    fail refusal_for(bad, number, :position)
-  }
-
-  damaged = damage.find(part.positions, corners, positions.step)
+  (positions, damaged) = pack_positions(part.positions, corners, number, tolerance, seams)
   var normals: Directions? = none, uvs: Points<2>? = none
   if not part.normals.is_empty() {
     normals = octahedron.pack(part.normals, tolerances.normal_degrees) catch bad {
@@ -320,6 +353,31 @@ fn pack_part(part: Part, number: Size, tolerances: Tolerances) -> Outcome fails 
     part: PackedPart { positions, normals, uvs, tangents, light_map_uvs, triangles: corners },
     damaged,
   }
+}
+
+// Also returns the triangles that packing the positions damages.
+fn pack_positions(
+  points: [[F32; 3]],
+  corners: [Triangle],
+  number: Size,
+  tolerance: F64,
+  seams: Seams,
+) -> (Points<3>, List<damage.Damaged>) fails Refusal {
+  proved require tolerance > 0.0 and points.size <= max_vertices
+  proved require corners.all(triangle => triangle.all(vertex => vertex < points.size))
+
+  alone = grid.pack(points, tolerance) catch bad { fail refusal_for(bad, number, :position) }
+  mended = seams.mend(points, tolerance) catch tight {
+    fail :tight_seam(TightSeam { part: number, vertex: tight.vertex })
+  }
+
+  if mended is some(sealed) {
+    damaged = damage.find_between(points, sealed.unpack(), corners, sealed.step)
+    return (sealed, damaged)
+  }
+
+  damaged = damage.find(points, corners, alone.step)
+  (alone, damaged)
 }
 
 fn pack_tangents(
@@ -529,7 +587,8 @@ pub spec fn is_justified(refusal: Refusal, parts: [Part], tolerances: Tolerances
 pub spec fn part_named(refusal: Refusal) -> Size? {
   match refusal {
     :bad_tolerance(_) => none
-    :too_many_vertices(part) | :tangents_without_normals(part) => part
+    :too_many_vertices(part) | :tangents_without_normals(part) | :bad_part_tolerance(part) => part
+    :tight_seam(seam) => seam.part
     :wrong_count(wrong) => wrong.part
     :missing_vertex(missing) => missing.part
     :bad_vertex(bad) => bad.part
@@ -539,7 +598,8 @@ pub spec fn part_named(refusal: Refusal) -> Size? {
 spec fn has_fault(part: Part, tolerances: Tolerances, refusal: Refusal) -> Bool {
   opaque
   match refusal {
-    :bad_tolerance(_) => false
+    :bad_tolerance(_) | :tight_seam(_) => false
+    :bad_part_tolerance(_) => part.position_tolerance is some(own) and not own > 0.0
     :too_many_vertices(_) => part.positions.size > 1 << 32
     :tangents_without_normals(_) => part.tangents.size > 0 and part.normals.size == 0
     :wrong_count(WrongCount { attribute, count, vertex_count, .. }) => {

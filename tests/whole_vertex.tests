@@ -2,21 +2,9 @@
 
 import bytes
 import meshquant { PackedPart, Part, Tolerances }
+import ./samples { field, porch }
 
 const millimeter = Tolerances { position: 0.001 }
-
-// These two are README.md's.
-const field = Part {
-  positions: [[-900.3, 0.0, 0.0], [0.7, 0.0, 2.1], [0.7, 0.0, 0.0]],
-  triangles: [[0, 1, 2]],
-}
-
-const porch = Part {
-  positions: [[0.7, 0.0, 0.0], [0.7, 0.0, 2.1], [1.5, 0.0, 0.0]],
-  normals: [[0.0, 1.0, 0.0], [0.0, 1.0, 0.0], [0.6, 0.8, 0.0]],
-  uvs: [[0.0, 0.0], [0.0, 1.0], [1.0, 0.0]],
-  triangles: [[0, 1, 2]],
-}
 
 const full_porch = Part {
   ..porch,
