@@ -1,4 +1,5 @@
-// Takes a model of a million triangles through packing, saving, loading and unpacking.
+// Takes a model of a million triangles through packing, saving, loading and unpacking, with one
+// position tolerance and then with three.
 
 import bytes
 import meshquant { PackedPart, Part, Tolerances }
@@ -7,7 +8,15 @@ import /demo/asteroid
 const side = 300
 
 fn main() {
-  parts = asteroid.parts(side)
+  var parts = asteroid.parts(side)
+  check_model(parts)
+
+  parts[1].position_tolerance = 0.002
+  parts[2].position_tolerance = 0.0001
+  check_model(parts)
+}
+
+fn check_model(parts: [Part]) {
   tolerances = Tolerances { position: 0.0005, normal_degrees: 0.25, uv: 0.0001 }
   mesh = meshquant.pack(parts, tolerances)
   check(mesh.damaged.is_empty(), "a triangle was listed as damaged")
@@ -23,8 +32,9 @@ fn main() {
     check(after.triangles == before.triangles, "the triangles changed")
     check(unpacked_in_place(loaded) == after, "unpacking in place gave other values")
 
+    tolerance = before.position_tolerance else tolerances.position
     for i, position in before.positions {
-      check(distance(position, after.positions[i]) <= tolerances.position, "a position is off")
+      check(distance(position, after.positions[i]) <= tolerance, "a position is off")
       check(distance(before.normals[i], after.normals[i]) <= chord, "a normal is off")
       check(distance(before.uvs[i], after.uvs[i]) <= tolerances.uv, "a uv is off")
 

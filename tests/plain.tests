@@ -1,7 +1,7 @@
 // Slow and obvious versions of what the package promises. They call none of its functions.
 
 import big { Integer }
-import meshquant { Buffer, Damage, Directions, Points, Tangents, Width }
+import meshquant { Buffer, Damage, Directions, Part, Points, Tangents, Width }
 import ./helpers { map_array }
 
 // Reads a vertex's codes one bit at a time, as README.md describes them.
@@ -51,6 +51,35 @@ fn buffer_of<n>(vertices: [[Int; n]], widths: [Width; n]) -> Buffer<n> {
   }
 
   Buffer { count: vertices.size, widths, bytes }
+}
+
+// The coarsest step at which half a cube's diagonal is within the tolerance.
+fn step_for(tolerance: F64) -> F64 {
+  F64(2).pow((2.0 * tolerance / F64(3).sqrt()).log2().floor().clamp(-149.0, 104.0))
+}
+
+fn nearest(position: [F32; 3], tolerance: F64) -> [F32; 3] {
+  step = step_for(tolerance)
+  map_array(position, x => F32((F64(x) / step).round_half_even() * step))
+}
+
+// What one part's positions are packed as, in a mesh with the given position tolerance.
+pub fn packed_positions(part: Part, parts: [Part], tolerance: F64) -> Points<3> {
+  own = part.position_tolerance else tolerance
+  var needed = own, landings = List<[F32; 3]>()
+  for position in part.positions {
+    var tightest = own
+    for other in parts {
+      its_own = other.position_tolerance else tolerance
+      if its_own < tightest and other.positions.has(position) { tightest = its_own }
+    }
+
+    landing = nearest(position, tightest)
+    if landing != nearest(position, own) { needed = min(needed, tightest) }
+    landings.push(landing)
+  }
+
+  packed_points(landings, F32(step_for(needed)))
 }
 
 // What points that fit are packed as, on a grid of the given step.

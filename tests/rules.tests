@@ -17,7 +17,7 @@ fn expect_rules(parts: [Part], tolerances: Tolerances, mesh: PackedMesh) {
     after = packed.unpack()
     expect after.triangles == before.triangles
     expect_within_tolerances(before, packed, tolerances)
-    expect_plain_answers(before, packed)
+    expect_plain_answers(before, packed, parts, tolerances)
     expect_sound_tangents(before, after, tolerances)
 
     for vertex, position in before.positions {
@@ -45,7 +45,8 @@ fn expect_within_tolerances(before: Part, packed: PackedPart, tolerances: Tolera
   expect after.normals.size == before.normals.size and after.uvs.size == before.uvs.size
   expect after.light_map_uvs.size == before.light_map_uvs.size
 
-  expect_near(before.positions, after.positions, packed.positions, tolerances.position)
+  tolerance = before.position_tolerance else tolerances.position
+  expect_near(before.positions, after.positions, packed.positions, tolerance)
   if packed.uvs is some(uvs) { expect_near(before.uvs, after.uvs, uvs, tolerances.uv) }
   if packed.light_map_uvs is some(uvs) {
     expect_near(before.light_map_uvs, after.light_map_uvs, uvs, tolerances.light_map_uv)
@@ -95,8 +96,8 @@ fn broken_frames(part: Part, tolerances: Tolerances) -> List<Size> {
 }
 
 // Tuning mustn't change a bit of what's packed or unpacked.
-fn expect_plain_answers(before: Part, packed: PackedPart) {
-  expect packed.positions == plain.packed_points(before.positions, packed.positions.step)
+fn expect_plain_answers(before: Part, packed: PackedPart, parts: [Part], tolerances: Tolerances) {
+  expect packed.positions == plain.packed_positions(before, parts, tolerances.position)
   if packed.uvs is some(uvs) { expect uvs == plain.packed_points(before.uvs, uvs.step) }
   if packed.light_map_uvs is some(uvs) {
     expect uvs == plain.packed_points(before.light_map_uvs, uvs.step)
@@ -194,6 +195,18 @@ fn add_tangents(edit part: Part, tolerances: Tolerances, edit rng: Rng) {
   }
 }
 
+fn any_pool(edit rng: Rng, count: Size, radius: F64) -> List<[F32; 3]> {
+  center: [F64; 3] =
+    map_array([0; 3], _ => awkward_number(edit rng).ldexp(rng.below(26)) * F64(rng.below(2)))
+  List.filled_by(count, _ => map_array(center, x => F32(radius * (x + awkward_number(edit rng)))))
+}
+
+// Half of the grids are coarse enough to damage many triangles.
+fn any_position_tolerance(edit rng: Rng, radius: F64) -> F64 {
+  fineness = rng.below(if rng.chance(0.5) { 4 } else { 23 })
+  radius * (1.0 + rng.float()).ldexp(-fineness)
+}
+
 // Draws the positions from a pool, so that parts share some and yet have different origins.
 fn any_part(edit rng: Rng, pool: [[F32; 3]]) -> Part {
   count = if rng.chance(0.03) { 250 + rng.below(20) } else { 1 + rng.below(20) }
@@ -218,16 +231,11 @@ fn any_part(edit rng: Rng, pool: [[F32; 3]]) -> Part {
 test "a mesh that fits is accepted and keeps the rules, at any scale and place" (seed: u32) {
   var rng = random.new(seed)
   radius = F64(1).ldexp(rng.below(240) - 140)
-  center: [F64; 3] =
-    map_array([0; 3], _ => awkward_number(edit rng).ldexp(rng.below(26)) * F64(rng.below(2)))
-  pool =
-    List.filled_by(24, _ => map_array(center, x => F32(radius * (x + awkward_number(edit rng)))))
+  pool = any_pool(edit rng, 24, radius)
   var parts = List.filled_by(3, _ => any_part(edit rng, pool))
 
-  // Half of the grids are coarse enough to damage many triangles.
-  fineness = rng.below(if rng.chance(0.5) { 4 } else { 23 })
   tolerances = Tolerances {
-    position: radius * (1.0 + rng.float()).ldexp(-fineness),
+    position: any_position_tolerance(edit rng, radius),
     normal_degrees: (1.0 + rng.float()).ldexp(7 - rng.below(23)),
     uv: (1.0 + rng.float()).ldexp(-rng.below(21)),
     tangent_degrees: (1.0 + rng.float()).ldexp(7 - rng.below(23)),
@@ -250,6 +258,61 @@ test "a mesh that fits is accepted and keeps the rules, at any scale and place" 
   expect bare.parts
     == mesh.parts.map(part => PackedPart { ..part, tangents: none, light_map_uvs: none })
   expect bare.damaged == mesh.damaged
+}
+
+test "parts with their own tolerances are accepted and keep the rules" (seed: u32) {
+  var rng = random.new(seed)
+  radius = F64(1).ldexp(rng.below(240) - 140)
+
+  // With a large pool, some parts share nothing.
+  pool = any_pool(edit rng, if rng.chance(0.5) { 24 } else { 300 }, radius)
+  tolerances = Tolerances { position: any_position_tolerance(edit rng, radius) }
+  var parts = List.filled_by(4, _ => any_part(edit rng, pool))
+  for edit part in parts {
+    if rng.chance(0.7) {
+      part.position_tolerance = any_position_tolerance(edit rng, radius)
+    }
+  }
+
+  mesh = meshquant.pack(parts, tolerances)
+  expect_rules(parts, tolerances, mesh)
+  expect meshquant.pack(parts.reversed(), tolerances).parts == mesh.parts.reversed()
+
+  // It changes nothing to give a part the tolerance that it would have used anyway.
+  for edit part in parts {
+    part.position_tolerance = part.position_tolerance else tolerances.position
+  }
+
+  expect meshquant.pack(parts, tolerances) == mesh
+}
+
+test "any two tolerances keep a seam shut, or are refused for a real fault" (
+  points: [[F32; 3]; 3],
+  first: F64,
+  second: F64,
+) {
+  parts: List<Part> = [
+    Part { positions: points[..], triangles: [[0, 1, 2]], position_tolerance: first },
+    Part { positions: points[..1], triangles: [], position_tolerance: second },
+  ]
+
+  tolerances = Tolerances { position: 1.0 }
+  mesh = meshquant.pack(parts, tolerances) catch refusal {
+    expect match refusal {
+      :bad_part_tolerance(part) => not [first, second][part] > 0.0
+      :bad_vertex(bad) => bad.part == 0 and has_fault(parts[0], Tolerances { position: first }, bad)
+      // The shared vertex may be in the middle of the span that doesn't fit.
+      :tight_seam(seam) => seam.part == 0
+        and seam.vertex == 0
+        and second < first
+        and is_far_out(points, 0, second / 2.0)
+      else => false
+    }
+
+    return
+  }
+
+  expect_rules(parts, tolerances, mesh)
 }
 
 test "a small copy of the benchmark's level keeps the rules" {
@@ -281,7 +344,8 @@ test "a part that's large enough to be shared among cores gives the plain answer
     triangles: List.filled_by(count, i => map_array([0; 3], _ => u32(rng.below(i + 1)))),
   }
 
-  expect_plain_answers(part, meshquant.pack([part], Tolerances { position: 0.001 }).parts[0])
+  tolerances = Tolerances { position: 0.001 }
+  expect_plain_answers(part, meshquant.pack([part], tolerances).parts[0], [part], tolerances)
 }
 
 data Vertex {
