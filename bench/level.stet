@@ -45,6 +45,13 @@ pub fn add_lighting(edit part: Part) {
   })
 }
 
+// Gives the ground's tiles a position tolerance of their own.
+pub fn loosen_ground(edit level: [Part], tolerance: F64) {
+  for edit part in level {
+    if part.positions.size == (tile_quads + 1).pow(2) { part.position_tolerance = tolerance }
+  }
+}
+
 fn tile(number: Int, quads: Int, edit rng: Rng) -> Part {
   (east, south) = (number % tiles_in_a_row * quads, number / tiles_in_a_row * quads)
   meters = tile_meters / F64(quads)

@@ -1,5 +1,6 @@
 // Times a game level as it's packed to 1 mm, saved, and then streamed in ten times. The argument is
 // how many rounds of all that to run, and --lit after it adds tangents and light-map coordinates.
+// With --hills there instead, the ground has its own tolerance of 20 mm.
 // The times go to standard error, and a digest of the answers to standard output, so that two
 // builds can be compared.
 
@@ -21,17 +22,19 @@ table Stage   | label: Str {
 type Times = [F64; 5]
 
 fn main() -> u8 {
-  (rounds, is_lit) = match Env.args() {
-    [] => (5, false)
-    [arg] if arg.to_int() is some(n) and n >= 1 => (n, false)
-    [arg, "--lit"] if arg.to_int() is some(n) and n >= 1 => (n, true)
+  (rounds, is_lit, has_loose_ground) = match Env.args() {
+    [] => (5, false, false)
+    [arg] if arg.to_int() is some(n) and n >= 1 => (n, false, false)
+    [arg, "--lit"] if arg.to_int() is some(n) and n >= 1 => (n, true, false)
+    [arg, "--hills"] if arg.to_int() is some(n) and n >= 1 => (n, false, true)
     else => {
-      Log.line("usage: stream [ROUNDS [--lit]]")
+      Log.line("usage: stream [ROUNDS [--lit | --hills]]")
       return 2
     }
   }
 
   var parts = level.parts()
+  if has_loose_ground { level.loosen_ground(edit parts, 0.02) }
   if is_lit {
     for edit part in parts { level.add_lighting(edit part) }
   }
