@@ -17,6 +17,9 @@ import ./sharing
 const finest_step = F64(1).ldexp(-149)
 const coarsest_step = F64(1).ldexp(104)
 
+// The steps are numbered from the finest, and each is twice the one before.
+pub type Level = u8 where it <= 253
+
 // Coordinate k of a point is origin[k] + offset[k] * step.
 pub data Points<n> { origin: [F32; n], step: F32, buffer: Buffer<n> }
 
@@ -108,15 +111,24 @@ pub fn step_for(tolerance: F64, dimensions: Int) -> F64 {
   // So 24 bits span 9.6 million tolerances.
   claim if 0.0 < tolerance < 1e31 and 1 <= dimensions <= 3 { result >= 0.577 * tolerance }
 
-  // The factor is just under 2, so that rounding here can't allow a step that's too large.
-  limit = tolerance * (2.0 - 1e-15) / F64(dimensions).sqrt()
-  (_, exponent) = limit.clamp(finest_step, coarsest_step).frexp()
-  proof if limit == limit {
-    power_is_over_half(limit.clamp(finest_step, coarsest_step))
-    power_is_an_f32(limit.clamp(finest_step, coarsest_step))
+  proof if tolerance > 0.0 and 1 <= dimensions <= 3 {
+    power_is_over_half(step_limit(tolerance, dimensions))
+    power_is_an_f32(step_limit(tolerance, dimensions))
   }
 
-  F64(1).ldexp(exponent - 1)
+  step_of(level_for(tolerance, dimensions))
+}
+
+pub fn level_for(tolerance: F64, dimensions: Int) -> Level {
+  (_, exponent) = step_limit(tolerance, dimensions).frexp()
+  Level(exponent + 148)
+}
+
+pub fn step_of(level: Level) -> F64 { F64(1).ldexp(Int(level) - 149) }
+
+// The factor is just under 2, so that rounding here can't allow a step that's too large.
+fn step_limit(tolerance: F64, dimensions: Int) -> F64 {
+  (tolerance * (2.0 - 1e-15) / F64(dimensions).sqrt()).clamp(finest_step, coarsest_step)
 }
 
 // Returns the number of the nearest grid line, which can be too large for an Int. A tie goes to the

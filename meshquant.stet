@@ -153,7 +153,7 @@ pub fn pack(parts: [Part], tolerances: Tolerances) -> PackedMesh fails Refusal {
   // A bad tolerance is refused before any part, and a part before any later one.
   claim if fails refusal and part_named(refusal) is some(number) {
     are_positive(tolerances) and every earlier in 0..min(number, parts.size) {
-      pack_part(parts[earlier], earlier, tolerances, find_seams(parts, tolerances)) returns _
+      pack_part(parts[earlier], earlier, tolerances, Seams.find(parts, tolerances)) returns _
     }
   }
 
@@ -173,7 +173,7 @@ pub fn pack(parts: [Part], tolerances: Tolerances) -> PackedMesh fails Refusal {
   if not tolerances.tangent_degrees > 0.0 { fail :bad_tolerance(:tangent) }
   if not tolerances.light_map_uv > 0.0 { fail :bad_tolerance(:light_map_uv) }
 
-  outcomes = pack_parts(parts, tolerances, find_seams(parts, tolerances))
+  outcomes = pack_parts(parts, tolerances, Seams.find(parts, tolerances))
   spec packed = outcomes
   mesh = gather(outcomes)
   proof gathering_keeps_damage(parts, packed, mesh)
@@ -241,28 +241,8 @@ pub fn PackedPart.load(saved: [u8]) -> PackedPart? {
 
 data Outcome { part: PackedPart, damaged: List<damage.Damaged> }
 
-fn Part.tolerance(self, tolerances: Tolerances) -> F64 {
+internal fn Part.tolerance(self, tolerances: Tolerances) -> F64 {
   @position_tolerance else tolerances.position
-}
-
-// A part with a bad tolerance has no grid. It's refused in its turn.
-fn Part.step(self, tolerances: Tolerances) -> F64? {
-  tolerance = @tolerance(tolerances)
-  if tolerance > 0.0 { grid.step_for(tolerance, 3) } else { none }
-}
-
-fn find_seams(parts: [Part], tolerances: Tolerances) -> Seams {
-  var coarsest = 0.0
-  for part in parts {
-    if part.step(tolerances) is some(step) and step > coarsest { coarsest = step }
-  }
-
-  var found = Seams.new(coarsest)
-  for part in parts {
-    if part.step(tolerances) is some(step) { found.add(part.positions, step) }
-  }
-
-  found
 }
 
 fn pack_parts(parts: [Part], tolerances: Tolerances, seams: Seams) -> List<Outcome> fails Refusal {
