@@ -6,7 +6,7 @@ import masks
 import math { ExactSum }
 import vectors { Vec3, vec3 }
 import ./geometry { taxicab, widen }
-import ./grid
+import ./grid { Points }
 
 // A flipped triangle's facing turned by a right angle or more.
 pub type Damage = collapsed | flipped
@@ -98,20 +98,26 @@ pub simd fn find(points: [[F32; 3]], triangles: [[u32; 3]], step: F32) -> List<D
   found
 }
 
-// Like `find`, for points that unpack onto one grid, though not all at their nearest grid points.
-pub fn find_between(
-  points: [[F32; 3]],
-  unpacked: [[F32; 3]],
-  triangles: [[u32; 3]],
-  step: F32,
-) -> List<Damaged> {
-  proved require unpacked.size == points.size
+// Like `find`, for points that weren't all packed at their nearest grid points.
+pub fn find_between(points: [[F32; 3]], packed: Points<3>, triangles: [[u32; 3]]) -> List<Damaged> {
+  proved require packed.buffer.count == points.size
   proved require triangles.all(corners => corners.all(vertex => vertex < points.size))
 
+  claim lists_damage_to(result, points, packed, triangles, triangles.size)
+
+  unpacked = packed.unpack()
   var found = List<Damaged>()
   for triangle, [a, b, c] in triangles {
+    invariant lists_damage_to(found, points, packed, triangles, triangle)
+
+    spec earlier = found
     (before, after) = ([points[a], points[b], points[c]], [unpacked[a], unpacked[b], unpacked[c]])
-    if judge(before, after, step) is some(damage) { found.push(Damaged { triangle, damage }) }
+    if judge(before, after, packed.step) is some(damage) {
+      found.push(Damaged { triangle, damage })
+    }
+
+    prove verdict_on(points, packed, triangles[triangle]) == judge(before, after, packed.step)
+    proof judges_next(earlier, found, points, packed, triangles, triangle)
   }
 
   found
@@ -233,6 +239,27 @@ pub spec fn lists_damage(
     })
 }
 
+// The same, by where the corners really unpack.
+pub spec fn lists_damage_to(
+  found: [Damaged],
+  points: [[F32; 3]],
+  packed: Points<3>,
+  triangles: [[u32; 3]],
+  end: Int,
+) -> Bool {
+  opaque
+  end <= triangles.size
+    and is_in_order(found)
+    and (every listed in found {
+      listed.triangle < end
+        and verdict_on(points, packed, triangles[listed.triangle]) == listed.damage
+    })
+    and (every triangle in 0..end {
+      verdict_on(points, packed, triangles[triangle]) is none
+        or any listed in found { listed.triangle == triangle }
+    })
+}
+
 pub spec fn is_in_order(found: [Damaged]) -> Bool {
   every j in 0..found.size {
     every i in 0..j { found[i].triangle < found[j].triangle }
@@ -248,6 +275,16 @@ pub spec fn verdict(points: [[F32; 3]], triangle: [u32; 3], step: F32) -> Damage
 
   before = corners_of(points, triangle)
   if is_plainly_sound(before, 1.0 / step) { none } else { assess(before, snap(before, step)) }
+}
+
+// The same, by where its corners really unpack.
+pub spec fn verdict_on(points: [[F32; 3]], packed: Points<3>, triangle: [u32; 3]) -> Damage? {
+  opaque
+  count = min(points.size, packed.buffer.count)
+  if triangle[0] >= count or triangle[1] >= count or triangle[2] >= count { return none }
+
+  after = [packed.at(triangle[0]), packed.at(triangle[1]), packed.at(triangle[2])]
+  judge(corners_of(points, triangle), after, packed.step)
 }
 
 pub spec fn corners_of(points: [[F32; 3]], triangle: [u32; 3]) -> Corners {

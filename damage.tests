@@ -81,10 +81,10 @@ test "corners that aren't at their nearest grid points are judged where they are
   flat = with_tip([2.0, 0.1, 0.0])
   triangles: List<[u32; 3]> = [[0, 0, 1], [0, 1, 2]]
   collapsed: List<Damaged> = [Damaged { triangle: 1, damage: :collapsed }]
-  expect find_between(flat, snap(flat, 1.0), triangles, 1.0) == collapsed
-  expect find_between(flat, upright, triangles, 1.0).is_empty()
-  expect find_between(upright, upright, triangles, 1.0).is_empty()
-  expect find_between(upright, with_tip([2.0, 0.0, 0.0]), triangles, 1.0) == collapsed
-  expect find_between(upright, with_tip([2.0, -1.0, 0.0]), triangles, 1.0)
+  expect find_between(flat, grid.pack(snap(flat, 1.0), 1.0), triangles) == collapsed
+  expect find_between(flat, grid.pack(upright, 1.0), triangles).is_empty()
+  expect find_between(upright, grid.pack(upright, 1.0), triangles).is_empty()
+  expect find_between(upright, grid.pack(with_tip([2.0, 0.0, 0.0]), 1.0), triangles) == collapsed
+  expect find_between(upright, grid.pack(with_tip([2.0, -1.0, 0.0]), 1.0), triangles)
     == [Damaged { triangle: 1, damage: :flipped }]
 }

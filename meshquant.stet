@@ -352,7 +352,7 @@ fn pack_positions(
   }
 
   if mended is some(sealed) {
-    damaged = damage.find_between(points, sealed.unpack(), corners, sealed.step)
+    damaged = damage.find_between(points, sealed, corners)
     return (sealed, damaged)
   }
 

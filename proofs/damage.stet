@@ -33,3 +33,58 @@ proof fn judges_one(
 
   claim lists_damage(after, points, triangles, step, triangle + 1)
 }
+
+proof fn judges_next(
+  before: [Damaged],
+  after: [Damaged],
+  points: [[F32; 3]],
+  packed: Points<3>,
+  triangles: [[u32; 3]],
+  triangle: Size,
+) {
+  require triangle < triangles.size, lists_damage_to(before, points, packed, triangles, triangle)
+  require if verdict_on(points, packed, triangles[triangle]) is some(damage) {
+    after == before + [Damaged { triangle, damage }]
+  } else {
+    after == before
+  }
+
+  claim lists_damage_to(after, points, packed, triangles, triangle + 1)
+}
+
+// `find` judges a triangle without unpacking it, but by the very corners that it unpacks to.
+pub proof fn snapped_corners_are_real(
+  found: [Damaged],
+  points: [[F32; 3]],
+  packed: Points<3>,
+  triangles: [[u32; 3]],
+  tolerance: F64,
+) {
+  require tolerance > 0.0, packed.holds(points, tolerance)
+  require lists_damage(found, points, triangles, packed.step, triangles.size)
+
+  claim lists_damage_to(found, points, packed, triangles, triangles.size)
+
+  prove every t in 0..triangles.size {
+    verdict_on(points, packed, triangles[t]) == verdict(points, triangles[t], packed.step)
+  } by {
+    verdicts_agree(points, packed, triangles[t], tolerance)
+  }
+}
+
+proof fn verdicts_agree(points: [[F32; 3]], packed: Points<3>, triangle: [u32; 3], tolerance: F64) {
+  require tolerance > 0.0, packed.holds(points, tolerance)
+
+  claim verdict_on(points, packed, triangle) == verdict(points, triangle, packed.step)
+
+  if triangle[0] < points.size and triangle[1] < points.size and triangle[2] < points.size {
+    after = [packed.at(triangle[0]), packed.at(triangle[1]), packed.at(triangle[2])]
+    corners_snap(corners_of(points, triangle), after, packed.step, tolerance)
+  }
+}
+
+proof fn corners_snap(before: Corners, after: Corners, step: F32, tolerance: F64) {
+  require every k in 0..3 { grid.is_snapped(before[k], after[k], F64(step), tolerance) }
+
+  claim after == snap(before, step)
+}
