@@ -4,7 +4,10 @@
 // and within all of their tolerances. A coarser part then needs the finer step to store it, but its
 // other positions stay on its own grid. So the finer step doesn't spread to its other neighbors.
 
+part proofs/seams
+
 import ./buffers { max_vertices }
+import ./faults { BadValue }
 import ./grid { Level, Points }
 import ./meshquant { Part, Tolerances }
 
@@ -28,8 +31,20 @@ const max_slots = 1 << 32
 
 // A mesh with one grid gets one slot, and none of its positions is read.
 pub fn Seams.find(parts: [Part], tolerances: Tolerances) -> Seams {
+  claim every part in parts {
+    if level_of(part, tolerances) is some(own) {
+      every point in part.positions {
+        is_finest(parts, tolerances, point, result.landing_level(point, own))
+      }
+    }
+  }
+
   var finest: Level = 253, coarsest: Level = 0
-  for part in parts {
+  for done, part in parts {
+    invariant every i in 0..done {
+      if level_of(parts[i], tolerances) is some(level) { finest <= level <= coarsest }
+    }
+
     level = level_of(part, tolerances) else continue
     (finest, coarsest) = (min(finest, level), max(coarsest, level))
   }
@@ -42,13 +57,23 @@ pub fn Seams.find(parts: [Part], tolerances: Tolerances) -> Seams {
   }
 
   var seams = Seams { finest, slots: List.filled(slot_count, finest), finer: Map() }
-  for part in parts {
+  for done, part in parts {
+    invariant seams.finest == finest and seams.finer.is_empty()
+    invariant every slot in seams.slots { finest <= slot }
+    invariant seams.has_slots_for(parts, tolerances, done)
+    invariant every slot in seams.slots { slot <= max(finest, coarsest) }
+
     if level_of(part, tolerances) is some(level) and level > finest {
       seams.raise_slots(part.positions, level)
     }
   }
 
-  for part in parts {
+  spec raised = seams
+  for done, part in parts {
+    invariant seams.finest == finest and seams.slots == raised.slots
+    invariant seams.has_only_levels_of(parts, tolerances)
+    invariant seams.is_as_fine_as(parts, tolerances, done)
+
     if level_of(part, tolerances) is some(level) and level < coarsest {
       seams.add_finer(part.positions, level)
     }
@@ -64,17 +89,45 @@ fn level_of(part: Part, tolerances: Tolerances) -> Level? {
 }
 
 fn Seams.raise_slots(edit self, points: [[F32; 3]], level: Level) {
-  for point in points {
+  claim @finest == old @finest and identical(@finer, old @finer) and @slots.size == old @slots.size
+  claim every i, slot in @slots { (old @slots)[i] <= slot <= max((old @slots)[i], level) }
+  claim every point in points { level <= @slot_level(place_of(point)) }
+
+  for done, point in points {
+    invariant @slots.size == old @slots.size
+    invariant every i, slot in @slots { (old @slots)[i] <= slot <= max((old @slots)[i], level) }
+    invariant every i in 0..done { level <= @slot_level(place_of(points[i])) }
+
     slot = slot_of(place_of(point), @slots.size)
     @slots[slot] = max(@slots[slot], level)
   }
 }
 
 fn Seams.add_finer(edit self, points: [[F32; 3]], level: Level) {
-  for point in points {
-    if level < @slots[slot_of(place_of(point), @slots.size)] and level < @level_at(point) {
-      @finer[place_of(point)] = level
+  proved require every place: Place { @level_at(place) <= @slot_level(place) }
+
+  claim @finest == old @finest and @slots == old @slots
+  claim every place: Place {
+    @level_at(place)
+      == if has_place(points, place) {
+        min((old self).level_at(place), level)
+      } else {
+        (old self).level_at(place)
+      }
+  }
+
+  for done, point in points {
+    invariant every place: Place {
+      @level_at(place)
+        == if has_place(points[..done], place) {
+          min((old self).level_at(place), level)
+        } else {
+          (old self).level_at(place)
+        }
     }
+
+    place = place_of(point)
+    if level < @slot_level(place) and level < @level_at(place) { @finer[place] = level }
   }
 }
 
@@ -83,18 +136,22 @@ fn Seams.add_finer(edit self, points: [[F32; 3]], level: Level) {
 pub fn Seams.mend(self, points: [[F32; 3]], tolerance: F64) -> Points<3>? fails TooTight {
   require points.size <= max_vertices
 
-  vertex = @tightest_seam(points, grid.level_for(tolerance, 3)) else return none
-  landings = points.map(point => snap(point, @level_at(point)))
-
-  // A tolerance of one step gives that step.
-  packed = grid.pack(landings, grid.step_of(@level_at(points[vertex]))) catch _ {
-    fail TooTight { vertex }
+  claim if succeeds and result is some(packed) { @holds(packed, points, tolerance) }
+  claim if succeeds and result is none {
+    @needed_level(points, grid.level_for(tolerance, 3), points.size) == grid.level_for(tolerance, 3)
   }
 
+  claim if fails tight { @is_too_tight(points, tolerance, tight.vertex) }
+
+  own = grid.level_for(tolerance, 3)
+  vertex = @tightest_seam(points, own) else return none
+  needed = @landing_level(points[vertex], own)
+  landings = points.map(point => @landing(point, own))
+  proof grid.step_gives_itself(needed)
+  packed = grid.pack(landings, grid.step_of(needed)) catch _ { fail TooTight { vertex } }
   for i, after in packed.unpack() {
-    if not grid.is_snapped(points[i], after, grid.step_of(@level_at(points[i])), tolerance) {
-      buffers.rounding_went_wrong()
-    }
+    step = grid.step_of(@landing_level(points[i], own))
+    if not grid.is_snapped(points[i], after, step, tolerance) { buffers.rounding_went_wrong() }
   }
 
   packed
@@ -103,11 +160,23 @@ pub fn Seams.mend(self, points: [[F32; 3]], tolerance: F64) -> Points<3>? fails 
 // Of the vertices that don't land where their own grid would put them, returns the first with the
 // finest grid.
 fn Seams.tightest_seam(self, points: [[F32; 3]], own: Level) -> Size? {
+  claim @needed_level(points, own, points.size)
+    == if result is some(vertex) { @landing_level(points[vertex], own) } else { own }
+
+  claim if result is some(vertex) { vertex < points.size and @moves(points[vertex], own) }
+
   if own <= @finest { return none }
 
   var tightest: Size? = none, needed = own
   for vertex, point in points {
-    level = @level_at(point)
+    invariant needed == @needed_level(points, own, vertex)
+    invariant if tightest is some(first) {
+      first < vertex and @moves(points[first], own) and needed == @landing_level(points[first], own)
+    } else {
+      needed == own
+    }
+
+    level = @landing_level(point, own)
     if level < needed and snap(point, level) != snap(point, own) {
       (tightest, needed) = (vertex, level)
     }
@@ -116,10 +185,18 @@ fn Seams.tightest_seam(self, points: [[F32; 3]], own: Level) -> Size? {
   tightest
 }
 
-fn Seams.level_at(self, point: [F32; 3]) -> Level {
-  place = place_of(point)
-  @finer.get(place) else @slots[slot_of(place, @slots.size)]
+// The grid that a point lands on, in a part whose own grid is given.
+pub fn Seams.landing_level(self, point: [F32; 3], own: Level) -> Level {
+  if own <= @finest { own } else { min(own, @level_at(place_of(point))) }
 }
+
+fn Seams.landing(self, point: [F32; 3], own: Level) -> [F32; 3] {
+  snap(point, @landing_level(point, own))
+}
+
+fn Seams.level_at(self, place: Place) -> Level { @finer.get(place) else @slot_level(place) }
+
+fn Seams.slot_level(self, place: Place) -> Level { @slots[slot_of(place, @slots.size)] }
 
 fn snap(point: [F32; 3], level: Level) -> [F32; 3] {
   step = grid.step_of(level)
@@ -132,7 +209,76 @@ fn place_of(point: [F32; 3]) -> Place {
 }
 
 fn slot_of(place: Place, slot_count: Int) -> Size {
+  require 0 < slot_count <= max_slots
+
+  claim result < slot_count
+
   odd: u64 = 0x9e37_79b9_7f4a_7c15
   hash = (((u64(place.0) *% odd) +% u64(place.1)) *% odd +% u64(place.2)) *% odd
   Int(((hash >> 32) * u64(slot_count)) >> 32)
+}
+
+// Whether each of a part's points unpacks at its own index, to its place on the grid that it lands
+// on, and the part has the step that this needs.
+pub spec fn Seams.holds(self, packed: Points<3>, points: [[F32; 3]], tolerance: F64) -> Bool {
+  opaque
+  own = grid.level_for(tolerance, 3)
+  packed.buffer.count == points.size
+    and identical(packed.step, F32(grid.step_of(@needed_level(points, own, points.size))))
+    and every vertex, point in points {
+      grid.is_snapped(point, packed.at(vertex), grid.step_of(@landing_level(point, own)), tolerance)
+    }
+}
+
+// The finest grid that moves one of the points before `end`, or else their own.
+pub spec fn Seams.needed_level(self, points: [[F32; 3]], own: Level, end: Int) -> Level {
+  require end <= points.size
+
+  claim result <= own
+  claim if own <= @finest { result == own }
+  claim every i in 0..end {
+    if @moves(points[i], own) { result <= @landing_level(points[i], own) }
+  }
+
+  if end <= 0 { return own }
+  (point, earlier) = (points[end - 1], @needed_level(points, own, end - 1))
+  if @moves(point, own) { min(earlier, @landing_level(point, own)) } else { earlier }
+}
+
+// Whether a finer grid takes the point away from where its own would put it.
+spec fn Seams.moves(self, point: [F32; 3], own: Level) -> Bool {
+  @landing_level(point, own) < own and @landing(point, own) != snap(point, own)
+}
+
+// Whether a finer grid moves the vertex, and its part's landings can't be packed on that grid.
+pub spec fn Seams.is_too_tight(self, points: [[F32; 3]], tolerance: F64, vertex: Int) -> Bool {
+  opaque
+  point = points.get(vertex) else return false
+  own = grid.level_for(tolerance, 3)
+  step = grid.step_of(@landing_level(point, own))
+  @moves(point, own) and any bad: BadValue {
+    grid.has_fault(points.map(each => @landing(each, own)), step, bad)
+  }
+}
+
+// Whether this is the finest grid of any part that has the point.
+pub spec fn is_finest(
+  parts: [Part],
+  tolerances: Tolerances,
+  point: [F32; 3],
+  level: Level,
+) -> Bool {
+  opaque
+  (any part in parts {
+    level_of(part, tolerances) == level and has_place(part.positions, place_of(point))
+  })
+    and every part in parts {
+      if level_of(part, tolerances) is some(own) and has_place(part.positions, place_of(point)) {
+        level <= own
+      }
+    }
+}
+
+spec fn has_place(points: [[F32; 3]], place: Place) -> Bool {
+  any point in points { place_of(point) == place }
 }

@@ -36,8 +36,8 @@ fn row(y: F32) -> List<[F32; 3]> { List.filled_by(1000, i => [F32(i) + 0.3, y, 0
 test "positions that only share a slot keep their own grids, and few of them need the Map" {
   (coarse, fine) = (part_at(1.0, row(0.0)), part_at(0.5, row(1.0)))
   seams = Seams.find([coarse, fine], Tolerances { position: 1.0 })
-  expect coarse.positions.all(point => grid.step_of(seams.level_at(point)) == 1.0)
-  expect fine.positions.all(point => grid.step_of(seams.level_at(point)) == 0.5)
+  expect coarse.positions.all(point => grid.step_of(seams.level_at(place_of(point))) == 1.0)
+  expect fine.positions.all(point => grid.step_of(seams.level_at(place_of(point))) == 0.5)
   expect 0 < seams.finer.size < 200
 }
 

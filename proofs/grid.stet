@@ -119,3 +119,37 @@ proof fn powers_are_f32s(exponent: Int) {
 
   claim identical(F64(F32(F64(1).ldexp(exponent))), F64(1).ldexp(exponent)) by bits
 }
+
+// A tolerance of one step gives that step.
+pub proof fn step_gives_itself(level: Level) {
+  claim step_of(level) > 0.0 and level_for(step_of(level), 3) == level
+
+  step = step_of(level)
+  prove finest_step <= step <= coarsest_step by bits
+  prove step <= step_limit(step, 3) < step * 2.0
+
+  (own, exponent) = (Int(level) - 149, step_limit(step, 3).frexp().1)
+  lies_between_powers(step_limit(step, 3))
+  doubling_gives_next_power(own)
+  powers_keep_order(exponent, own)
+  powers_keep_order(own + 1, exponent - 1)
+}
+
+proof fn lies_between_powers(x: F64) {
+  require 1e-46 < x < 1e32
+
+  spec exponent = x.frexp().1
+  claim -160 <= exponent <= 110 and F64(1).ldexp(exponent - 1) <= x < F64(1).ldexp(exponent) by bits
+}
+
+proof fn doubling_gives_next_power(exponent: Int) {
+  require -160 <= exponent <= 110
+
+  claim F64(1).ldexp(exponent) * 2.0 <= F64(1).ldexp(exponent + 1) by { cases exponent }
+}
+
+proof fn powers_keep_order(a: Int, b: Int) {
+  require -200 <= a <= 200, -200 <= b <= 200
+
+  claim if a <= b { F64(1).ldexp(a) <= F64(1).ldexp(b) } by bits
+}
