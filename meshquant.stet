@@ -144,8 +144,13 @@ pub fn pack(parts: [Part], tolerances: Tolerances) -> PackedMesh fails Refusal {
     every i, part in parts { keeps_values(part, result.parts[i], tolerances) }
   }
 
+  spec seams = Seams.find(parts, tolerances)
   claim if succeeds {
-    are_positive(tolerances) and every part in parts { fits_together(part) }
+    every i, part in parts { keeps_positions(part, result.parts[i], tolerances, seams) }
+  }
+
+  claim if succeeds {
+    are_positive(tolerances) and every part in parts { is_well_formed(part) }
   }
 
   claim if fails refusal { is_justified(refusal, parts, tolerances) }
@@ -153,7 +158,7 @@ pub fn pack(parts: [Part], tolerances: Tolerances) -> PackedMesh fails Refusal {
   // A bad tolerance is refused before any part, and a part before any later one.
   claim if fails refusal and part_named(refusal) is some(number) {
     are_positive(tolerances) and every earlier in 0..min(number, parts.size) {
-      pack_part(parts[earlier], earlier, tolerances, Seams.find(parts, tolerances)) returns _
+      pack_part(parts[earlier], earlier, tolerances, seams) returns _
     }
   }
 
@@ -162,8 +167,8 @@ pub fn pack(parts: [Part], tolerances: Tolerances) -> PackedMesh fails Refusal {
   }
 
   // Only a vertex's value can get a well-formed mesh refused.
-  claim if are_positive(tolerances) and every part in parts { fits_together(part) } {
-    succeeds or fails :bad_vertex(_)
+  claim if are_positive(tolerances) and every part in parts { is_well_formed(part) } {
+    succeeds or fails :bad_vertex(_) or fails :tight_seam(_)
   }
 
   // These are written with `not` so that they refuse a NaN too.
@@ -174,6 +179,7 @@ pub fn pack(parts: [Part], tolerances: Tolerances) -> PackedMesh fails Refusal {
   if not tolerances.light_map_uv > 0.0 { fail :bad_tolerance(:light_map_uv) }
 
   outcomes = pack_parts(parts, tolerances, Seams.find(parts, tolerances))
+  proof outcomes_are_true(parts, outcomes, tolerances, seams)
   spec packed = outcomes
   mesh = gather(outcomes)
   proof gathering_keeps_damage(parts, packed, mesh)
@@ -248,25 +254,21 @@ internal fn Part.tolerance(self, tolerances: Tolerances) -> F64 {
 fn pack_parts(parts: [Part], tolerances: Tolerances, seams: Seams) -> List<Outcome> fails Refusal {
   proved require are_positive(tolerances)
 
+  claim if succeeds { result.size == parts.size }
   claim if succeeds {
-    result.size == parts.size
-      and every i, part in parts { fits_together(part) and has_same_shape(part, result[i].part) }
+    every i, part in parts { result[i].is_true_to(part, tolerances, seams) }
   }
 
-  claim if succeeds {
-    every i, part in parts { keeps_values(part, result[i].part, tolerances) }
+  claim if every part in parts { is_well_formed(part) } {
+    succeeds or fails :bad_vertex(_) or fails :tight_seam(_)
   }
 
-  claim if succeeds {
-    every i, part in parts { result[i].lists_damage_in(part) }
+  claim if fails refusal {
+    part_named(refusal) is some(number)
+      and number < parts.size
+      and has_fault_among(parts[number], tolerances, seams, refusal)
   }
 
-  claim if succeeds {
-    every outcome in result { damage.is_in_order(outcome.damaged) }
-  }
-
-  claim if every part in parts { fits_together(part) } { succeeds or fails :bad_vertex(_) }
-  claim if fails refusal { is_justified(refusal, parts, tolerances) }
   claim if fails refusal and part_named(refusal) is some(number) {
     every earlier in 0..min(number, parts.size) {
       pack_part(parts[earlier], earlier, tolerances, seams) returns _
@@ -297,24 +299,18 @@ fn pack_part(part: Part, number: Size, tolerances: Tolerances, seams: Seams) -> 
   claim never panics except [buffers.rounding_went_wrong]
   claim terminates
 
-  claim if succeeds { fits_together(part) and has_same_shape(part, result.part) }
-  claim if succeeds {
-    keeps_values(part, result.part, tolerances) and result.lists_damage_in(part)
-  }
-
-  claim if succeeds { damage.is_in_order(result.damaged) }
-  claim if fits_together(part) { succeeds or fails :bad_vertex(_) }
+  claim if succeeds { result.is_true_to(part, tolerances, seams) }
+  claim if is_well_formed(part) { succeeds or fails :bad_vertex(_) or fails :tight_seam(_) }
   claim if fails refusal {
-    part_named(refusal) == number and has_fault(part, tolerances, refusal)
+    part_named(refusal) == number and has_fault_among(part, tolerances, seams, refusal)
   }
 
-  tolerance = part.tolerance(tolerances)
-  if not tolerance > 0.0 { fail :bad_part_tolerance(number) }
+  if not part.tolerance(tolerances) > 0.0 { fail :bad_part_tolerance(number) }
   check_counts(part, number)
   corners = triangles.checked_copy(part.triangles, part.positions.size)
     else fail :missing_vertex(first_missing_vertex(part, number))
 
-  (positions, damaged) = pack_positions(part.positions, corners, number, tolerance, seams)
+  (positions, damaged) = pack_positions(part, number, tolerances, seams)
   var normals: Directions? = none, uvs: Points<2>? = none
   if not part.normals.is_empty() {
     normals = octahedron.pack(part.normals, tolerances.normal_degrees) catch bad {
@@ -337,26 +333,44 @@ fn pack_part(part: Part, number: Size, tolerances: Tolerances, seams: Seams) -> 
 
 // Also returns the triangles that packing the positions damages.
 fn pack_positions(
-  points: [[F32; 3]],
-  corners: [Triangle],
+  part: Part,
   number: Size,
-  tolerance: F64,
+  tolerances: Tolerances,
   seams: Seams,
 ) -> (Points<3>, List<damage.Damaged>) fails Refusal {
-  proved require tolerance > 0.0 and points.size <= max_vertices
-  proved require corners.all(triangle => triangle.all(vertex => vertex < points.size))
+  proved require part.tolerance(tolerances) > 0.0 and part.positions.size <= max_vertices
+  proved require part.triangles.all(corners => corners.all(vertex => vertex < part.positions.size))
 
-  alone = grid.pack(points, tolerance) catch bad { fail refusal_for(bad, number, :position) }
-  mended = seams.mend(points, tolerance) catch tight {
+  claim if succeeds {
+    result.0.buffer.count == part.positions.size
+      and seams.holds(result.0, part.positions, part.tolerance(tolerances))
+      and damage.lists_damage_to(
+        result.1, part.positions, result.0, part.triangles, part.triangles.size,
+      )
+  }
+
+  claim succeeds or fails :bad_vertex(_) or fails :tight_seam(_)
+  claim if fails refusal {
+    part_named(refusal) == number and has_fault_among(part, tolerances, seams, refusal)
+  }
+
+  tolerance = part.tolerance(tolerances)
+  alone = grid.pack(part.positions, tolerance) catch bad {
+    fail refusal_for(bad, number, :position)
+  }
+
+  mended = seams.mend(part.positions, tolerance) catch tight {
     fail :tight_seam(TightSeam { part: number, vertex: tight.vertex })
   }
 
   if mended is some(sealed) {
-    damaged = damage.find_between(points, sealed, corners)
+    damaged = damage.find_between(part.positions, sealed, part.triangles)
     return (sealed, damaged)
   }
 
-  damaged = damage.find(points, corners, alone.step)
+  damaged = damage.find(part.positions, part.triangles, alone.step)
+  proof seams.unmoved_points_hold(alone, part.positions, tolerance)
+  proof damage.snapped_corners_are_real(damaged, part.positions, alone, part.triangles, tolerance)
   (alone, damaged)
 }
 
@@ -501,6 +515,11 @@ spec fn are_positive(tolerances: Tolerances) -> Bool {
     and tolerances.light_map_uv > 0.0
 }
 
+spec fn is_well_formed(part: Part) -> Bool {
+  opaque
+  fits_together(part) and (part.position_tolerance is not some(own) or own > 0.0)
+}
+
 // Whether a renderer could draw the part without reading past the end of a list.
 pub spec fn fits_together(part: Part) -> Bool {
   has_matching_counts(part)
@@ -536,12 +555,21 @@ pub spec fn has_same_shape(part: Part, packed: PackedPart) -> Bool {
     and (packed.light_map_uvs?.buffer.count else 0) == part.light_map_uvs.size
 }
 
-// Whether each vertex's values unpack at its index, to what they and the tolerances alone decide.
-// proved.stet has what follows from that: the seal, and the tolerances.
+// Whether each position unpacks at its index, to its place on the grid that the seams give it.
+// proved.stet has what follows from that: the seal, and the tolerance.
+spec fn keeps_positions(
+  part: Part,
+  packed: PackedPart,
+  tolerances: Tolerances,
+  seams: Seams,
+) -> Bool {
+  seams.holds(packed.positions, part.positions, part.tolerance(tolerances))
+}
+
+// Whether each vertex's other values unpack at its index, to what they and the tolerances alone
+// decide.
 pub spec fn keeps_values(part: Part, packed: PackedPart, tolerances: Tolerances) -> Bool {
-  packed.positions.holds(part.positions, tolerances.position)
-    and (packed.normals is not some(normals)
-      or normals.holds(part.normals, tolerances.normal_degrees))
+  (packed.normals is not some(normals) or normals.holds(part.normals, tolerances.normal_degrees))
     and (packed.uvs is not some(uvs) or uvs.holds(part.uvs, tolerances.uv))
     and (packed.tangents is not some(stored)
       or stored.holds(part.tangents, tolerances.tangent_degrees))
@@ -560,7 +588,7 @@ pub spec fn is_justified(refusal: Refusal, parts: [Part], tolerances: Tolerances
     :bad_tolerance(:light_map_uv) => not tolerances.light_map_uv > 0.0
     else => part_named(refusal) is some(number)
       and number < parts.size
-      and has_fault(parts[number], tolerances, refusal)
+      and has_fault_among(parts[number], tolerances, Seams.find(parts, tolerances), refusal)
   }
 }
 
@@ -575,6 +603,19 @@ pub spec fn part_named(refusal: Refusal) -> Size? {
   }
 }
 
+spec fn has_fault_among(
+  part: Part,
+  tolerances: Tolerances,
+  seams: Seams,
+  refusal: Refusal,
+) -> Bool {
+  match refusal {
+    :tight_seam(seam) => seams.is_too_tight(part.positions, part.tolerance(tolerances), seam.vertex)
+    else => has_fault(part, tolerances, refusal)
+  }
+}
+
+// Whether the part has the fault by itself.
 spec fn has_fault(part: Part, tolerances: Tolerances, refusal: Refusal) -> Bool {
   opaque
   match refusal {
@@ -597,7 +638,7 @@ spec fn has_fault(part: Part, tolerances: Tolerances, refusal: Refusal) -> Bool 
     :bad_vertex(BadVertex { vertex, attribute, fault, .. }) => {
       bad = BadValue { vertex, fault }
       match attribute {
-        :position => grid.has_fault(part.positions, tolerances.position, bad)
+        :position => grid.has_fault(part.positions, part.tolerance(tolerances), bad)
         :normal => octahedron.has_fault(part.normals, tolerances.normal_degrees, bad)
         :uv => grid.has_fault(part.uvs, tolerances.uv, bad)
         :tangent if fault == :broken_frame =>
@@ -656,7 +697,7 @@ pub spec fn lists_all_damage(mesh: PackedMesh, parts: [Part]) -> Bool {
 }
 
 spec fn damage_to(part: Part, packed: PackedPart, triangle: Int) -> Damage? {
-  damage.verdict(part.positions, try part.triangles.get(triangle), packed.positions.step)
+  damage.verdict_on(part.positions, packed.positions, try part.triangles.get(triangle))
 }
 
 spec fn is_listed(damaged: [DamagedTriangle], part: Int, triangle: Int) -> Bool {

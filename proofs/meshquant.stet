@@ -1,10 +1,39 @@
-// Lemmas about gathering the parts' lists of damage into one.
+// Lemmas about gathering the parts' outcomes into one mesh.
 
 part of meshquant
 
+// All that `pack` claims of one part. As one term, it's quick to carry through the parallel loop.
+spec fn Outcome.is_true_to(self, part: Part, tolerances: Tolerances, seams: Seams) -> Bool {
+  opaque
+  is_well_formed(part)
+    and has_same_shape(part, @part)
+    and keeps_positions(part, @part, tolerances, seams)
+    and keeps_values(part, @part, tolerances)
+    and @lists_damage_in(part)
+}
+
+proof fn outcomes_are_true(
+  parts: [Part],
+  outcomes: [Outcome],
+  tolerances: Tolerances,
+  seams: Seams,
+) {
+  require outcomes.size == parts.size
+  require every i, part in parts { outcomes[i].is_true_to(part, tolerances, seams) }
+
+  claim every i, part in parts {
+    is_well_formed(part) and has_same_shape(part, outcomes[i].part)
+  }
+
+  claim every i, part in parts { keeps_positions(part, outcomes[i].part, tolerances, seams) }
+  claim every i, part in parts { keeps_values(part, outcomes[i].part, tolerances) }
+  claim every i, part in parts { outcomes[i].lists_damage_in(part) }
+  claim every outcome in outcomes { damage.is_in_order(outcome.damaged) }
+}
+
 spec fn Outcome.lists_damage_in(self, part: Part) -> Bool {
-  damage.lists_damage(
-    @damaged, part.positions, part.triangles, @part.positions.step, part.triangles.size,
+  damage.lists_damage_to(
+    @damaged, part.positions, @part.positions, part.triangles, part.triangles.size,
   )
 }
 

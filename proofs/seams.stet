@@ -29,3 +29,36 @@ spec fn Seams.is_as_fine_as(self, parts: [Part], tolerances: Tolerances, end: In
     }
   }
 }
+
+// A part that needs no finer step is sealed as it is.
+pub proof fn Seams.unmoved_points_hold(
+  self,
+  packed: Points<3>,
+  points: [[F32; 3]],
+  tolerance: F64,
+) {
+  spec own = grid.level_for(tolerance, 3)
+
+  require packed.holds(points, tolerance), @needed_level(points, own, points.size) == own
+
+  claim @holds(packed, points, tolerance)
+
+  prove every vertex, point in points {
+    grid.is_snapped(point, packed.at(vertex), grid.step_of(@landing_level(point, own)), tolerance)
+  } by {
+    prove not @moves(point, own)
+    @unmoved_point_is_snapped(point, packed.at(vertex), own, tolerance)
+  }
+}
+
+proof fn Seams.unmoved_point_is_snapped(
+  self,
+  point: [F32; 3],
+  after: [F32; 3],
+  own: Level,
+  tolerance: F64,
+) {
+  require not @moves(point, own), grid.is_snapped(point, after, grid.step_of(own), tolerance)
+
+  claim grid.is_snapped(point, after, grid.step_of(@landing_level(point, own)), tolerance)
+}
