@@ -6,13 +6,40 @@ part proofs/proved
 
 import ./damage
 import ./frames { Frame }
-import ./grid
-import ./meshquant { PackedMesh, PackedPart, Part, Points, Tolerances, pack }
+import ./grid { Level }
+import ./meshquant {
+  Damage, DamagedTriangle, PackedMesh, PackedPart, Part, Points, Tolerances, pack,
+}
 import ./saving
+import ./seams { Seams }
+import ./tangents
 
-// Vertices that shared a position still share one: in one part, in two, or in two calls of `pack`
-// with the same position tolerance.
+// Vertices that shared a position still share one, in one part or two, whatever their tolerances.
 pub proof fn seams_stay_shut(
+  parts: [Part],
+  tolerances: Tolerances,
+  part: Size,
+  vertex: Size,
+  other_part: Size,
+  other_vertex: Size,
+) {
+  require part < parts.size, vertex < parts[part].positions.size
+  require other_part < parts.size, other_vertex < parts[other_part].positions.size
+  require parts[part].positions[vertex] == parts[other_part].positions[other_vertex]
+
+  claim if pack(parts, tolerances) returns mesh {
+    mesh.parts[part].unpack().positions[vertex]
+      == mesh.parts[other_part].unpack().positions[other_vertex]
+  }
+
+  seams_stay_shut_across_calls(
+    parts, tolerances, part, vertex, parts, tolerances, other_part, other_vertex,
+  )
+}
+
+// So they do in two calls of `pack`, if the tightest part that has the position is as tight in
+// both.
+pub proof fn seams_stay_shut_across_calls(
   parts: [Part],
   tolerances: Tolerances,
   part: Size,
@@ -25,43 +52,96 @@ pub proof fn seams_stay_shut(
   require part < parts.size, vertex < parts[part].positions.size
   require other_part < others.size, other_vertex < others[other_part].positions.size
   require parts[part].positions[vertex] == others[other_part].positions[other_vertex]
-  require tolerances.position == other_tolerances.position
 
-  claim if pack(parts, tolerances) returns mesh and pack(others, other_tolerances) returns other {
+  spec position = parts[part].positions[vertex]
+  claim if pack(parts, tolerances) returns mesh
+      and pack(others, other_tolerances) returns other
+      and are_as_tight(parts, tolerances, others, other_tolerances, position) {
     mesh.parts[part].unpack().positions[vertex]
       == other.parts[other_part].unpack().positions[other_vertex]
   }
 
-  if pack(parts, tolerances) returns mesh and pack(others, other_tolerances) returns other {
+  if pack(parts, tolerances) returns mesh
+      and pack(others, other_tolerances) returns other
+      and are_as_tight(parts, tolerances, others, other_tolerances, position) {
+    level =
+      Seams.find(parts, tolerances).landing_level(position, own_level(parts[part], tolerances))
+    other_level = Seams.find(others, other_tolerances).landing_level(
+      others[other_part].positions[other_vertex],
+      own_level(others[other_part], other_tolerances),
+    )
+    packing_lands(parts, tolerances, part)
+    packing_lands(others, other_tolerances, other_part)
+    seams.equal_points_are_as_fine(
+      others,
+      other_tolerances,
+      others[other_part].positions[other_vertex],
+      position,
+      other_level,
+    )
+    levels_agree(parts, tolerances, others, other_tolerances, position, level, other_level)
     equal_points_snap_alike(
-      parts[part].positions[vertex],
+      position,
       mesh.parts[part].unpack().positions[vertex],
       others[other_part].positions[other_vertex],
       other.parts[other_part].unpack().positions[other_vertex],
-      grid.step_for(tolerances.position, 3),
-      tolerances.position,
+      grid.step_of(level),
+      tolerance_of(parts[part], tolerances),
+      tolerance_of(others[other_part], other_tolerances),
     )
   }
 }
 
-// No position moves by more than its tolerance, in a straight line.
+// A part that touches no tighter one has its own tolerance's step, and each of its positions goes
+// to the nearest point of that grid. That's every part, if none has a tolerance of its own.
+pub proof fn untouched_parts_keep_their_grids(parts: [Part], tolerances: Tolerances, part: Size) {
+  require part < parts.size
+
+  spec tolerance = tolerance_of(parts[part], tolerances)
+
+  require every position in parts[part].positions {
+    every other in parts {
+      if other.positions.has(position) { tolerance <= tolerance_of(other, tolerances) }
+    }
+  }
+
+  claim if pack(parts, tolerances) returns mesh {
+    mesh.parts[part].positions.holds(parts[part].positions, tolerance)
+  }
+
+  if pack(parts, tolerances) returns mesh {
+    (found, own) = (Seams.find(parts, tolerances), own_level(parts[part], tolerances))
+    packing_lands(parts, tolerances, part)
+    prove every point in parts[part].positions { found.landing_level(point, own) == own } by {
+      tightest_is_finest(parts, tolerances, point, found.landing_level(point, own), tolerance)
+    }
+
+    found.own_grid_holds(mesh.parts[part].positions, parts[part].positions, tolerance)
+  }
+}
+
+// No position moves by more than its own part's tolerance, in a straight line.
 pub proof fn positions_stay_near(parts: [Part], tolerances: Tolerances, part: Size, vertex: Size) {
   require part < parts.size, vertex < parts[part].positions.size
 
+  spec tolerance = tolerance_of(parts[part], tolerances)
   claim if pack(parts, tolerances) returns mesh {
     (before, after) = (parts[part].positions[vertex], mesh.parts[part].unpack().positions[vertex])
     squared_gap(before[0], after[0])
         + squared_gap(before[1], after[1])
         + squared_gap(before[2], after[2])
-      <= tolerances.position * tolerances.position
+      <= tolerance * tolerance
   }
 
   if pack(parts, tolerances) returns mesh {
+    level = Seams.find(parts, tolerances)
+      .landing_level(parts[part].positions[vertex], own_level(parts[part], tolerances))
+    packing_lands(parts, tolerances, part)
     snapped_point_is_near(
       parts[part].positions[vertex],
       mesh.parts[part].unpack().positions[vertex],
-      grid.step_for(tolerances.position, 3),
-      tolerances.position,
+      grid.step_of(level),
+      tolerance,
     )
   }
 }
@@ -184,6 +264,18 @@ pub proof fn tangents_unpack_as_normals(
       (mesh.parts[part].unpack().tangents[vertex], single.parts[0].unpack().normals[0])
     every k in 0..3 { identical(tangent[k], normal[k]) }
   }
+
+  if pack(parts, tolerances) returns mesh and pack([alone], its_tolerances) returns single {
+    tangent_is_as_normal(
+      parts[part],
+      mesh.parts[part],
+      tolerances,
+      vertex,
+      alone,
+      single.parts[0],
+      its_tolerances,
+    )
+  }
 }
 
 // A tangent is only accepted with a direction and a handedness, and the handedness never changes.
@@ -220,7 +312,8 @@ pub proof fn frames_stay_sound(parts: [Part], tolerances: Tolerances, part: Size
 }
 
 // Tangents, light-map coordinates and their tolerances never change what the rest of a part unpacks
-// to, or which of its triangles are listed.
+// to, or which of its triangles are listed. Nor does it matter whether a position tolerance is the
+// part's own or the mesh's.
 pub proof fn lighting_changes_nothing_else(
   parts: [Part],
   tolerances: Tolerances,
@@ -233,7 +326,14 @@ pub proof fn lighting_changes_nothing_else(
   require identical(parts[part].normals, others[part].normals)
   require identical(parts[part].uvs, others[part].uvs)
   require parts[part].triangles == others[part].triangles
-  require identical(tolerances.position, other_tolerances.position)
+  require identical(
+    tolerance_of(parts[part], tolerances),
+    tolerance_of(others[part], other_tolerances),
+  )
+  require every position in parts[part].positions {
+    are_as_tight(parts, tolerances, others, other_tolerances, position)
+  }
+
   require identical(tolerances.normal_degrees, other_tolerances.normal_degrees)
   require identical(tolerances.uv, other_tolerances.uv)
 
@@ -248,32 +348,47 @@ pub proof fn lighting_changes_nothing_else(
   claim if pack(parts, tolerances) returns mesh and pack(others, other_tolerances) returns other {
     every listed in mesh.damaged { listed.part != part or other.damaged.has(listed) }
   }
+
+  if pack(parts, tolerances) returns mesh and pack(others, other_tolerances) returns other {
+    positions_land_alike(parts, tolerances, others, other_tolerances, part)
+    other_values_are_alike(
+      parts[part],
+      mesh.parts[part],
+      tolerances,
+      others[part],
+      other.parts[part],
+      other_tolerances,
+    )
+    damage_is_alike(parts, mesh, others, other, part)
+  }
 }
 
-// The packer judges a triangle without unpacking it, but by the very corners that it unpacks to.
+// A triangle is listed just if the test of one finds damage, given the very corners that it unpacks
+// to.
 pub proof fn damage_is_to_what_unpacks(
   parts: [Part],
   tolerances: Tolerances,
   part: Size,
   triangle: Size,
+  kind: Damage,
 ) {
   require part < parts.size, triangle < parts[part].triangles.size
 
   claim if pack(parts, tolerances) returns mesh {
     (packed, corners) = (mesh.parts[part], parts[part].triangles[triangle])
-    judged = damage.snap(damage.corners_of(parts[part].positions, corners), packed.positions.step)
-    every k in 0..3 { judged[k] == packed.unpack().positions[corners[k]] }
+    before = damage.corners_of(parts[part].positions, corners)
+    after = damage.corners_of(packed.unpack().positions, corners)
+    mesh.damaged.has(DamagedTriangle { part, triangle, damage: kind })
+      == (damage.judge(before, after, packed.positions.step) == kind)
   }
 
   if pack(parts, tolerances) returns mesh {
-    corners = parts[part].triangles[triangle]
-    after = mesh.parts[part].unpack().positions
-    corners_snap(
-      damage.corners_of(parts[part].positions, corners),
-      damage.corners_of(after, corners),
-      mesh.parts[part].positions.step,
-      tolerances.position,
-    )
+    (packed, corners) = (mesh.parts[part], parts[part].triangles[triangle])
+    before = damage.corners_of(parts[part].positions, corners)
+    after = damage.corners_of(packed.unpack().positions, corners)
+    prove damage.verdict_on(parts[part].positions, packed.positions, corners)
+      == damage.judge(before, after, packed.positions.step)
+    listed_by_verdict(parts, mesh, part, triangle, kind)
   }
 }
 
@@ -293,6 +408,39 @@ pub proof fn changed_parts_dont_load(part: PackedPart, damaged: [u8], at: Size, 
 
   saved = part.save()
   if at < saved.size and byte != saved[at] { saving.change_shows(saved, at, byte) }
+}
+
+spec fn tolerance_of(part: Part, tolerances: Tolerances) -> F64 {
+  if part.position_tolerance is some(own) { own } else { tolerances.position }
+}
+
+// Whether the tightest part that has the position is as tight in one mesh as in the other.
+spec fn are_as_tight(
+  parts: [Part],
+  tolerances: Tolerances,
+  others: [Part],
+  other_tolerances: Tolerances,
+  position: [F32; 3],
+) -> Bool {
+  is_no_tighter(parts, tolerances, others, other_tolerances, position)
+    and is_no_tighter(others, other_tolerances, parts, tolerances, position)
+}
+
+spec fn is_no_tighter(
+  parts: [Part],
+  tolerances: Tolerances,
+  others: [Part],
+  other_tolerances: Tolerances,
+  position: [F32; 3],
+) -> Bool {
+  every part in parts {
+    if part.positions.has(position) {
+      any other in others {
+        other.positions.has(position)
+          and tolerance_of(other, other_tolerances) <= tolerance_of(part, tolerances)
+      }
+    }
+  }
 }
 
 spec fn follows_formula<n>(points: Points<n>, vertex: Size, value: [F32; n]) -> Bool {

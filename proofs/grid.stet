@@ -153,3 +153,46 @@ proof fn powers_keep_order(a: Int, b: Int) {
 
   claim if a <= b { F64(1).ldexp(a) <= F64(1).ldexp(b) } by bits
 }
+
+// A tighter tolerance never gives a coarser grid.
+pub proof fn levels_keep_order(a: F64, b: F64) {
+  claim if 0.0 < a <= b { level_for(a, 3) <= level_for(b, 3) }
+
+  if 0.0 < a <= b {
+    prove step_limit(a, 3) <= step_limit(b, 3)
+    lies_between_powers(step_limit(a, 3))
+    lies_between_powers(step_limit(b, 3))
+    powers_keep_order(step_limit(b, 3).frexp().1, step_limit(a, 3).frexp().1 - 1)
+  }
+}
+
+pub proof fn steps_are_positive(level: Level) { claim F32(step_of(level)) > 0.0 by bits }
+
+// Nothing unpacks to -0.
+pub proof fn equal_points_are_identical(a: Points<3>, b: Points<3>, vertex: Size) {
+  require vertex < a.buffer.count, vertex < b.buffer.count, a.step > 0.0, b.step > 0.0
+  require a.at(vertex) == b.at(vertex)
+
+  claim identical(a.at(vertex), b.at(vertex))
+
+  prove every axis in 0..3 { identical(a.at(vertex)[axis], b.at(vertex)[axis]) } by {
+    zero_has_one_sign(a.origin[axis], a.buffer.codes(vertex)[axis], a.step)
+    zero_has_one_sign(b.origin[axis], b.buffer.codes(vertex)[axis], b.step)
+  }
+}
+
+proof fn zero_has_one_sign(origin: F32, code: i32, step: F32) {
+  require code >= 0, step > 0.0
+
+  spec value = origin + F32(code) * step
+  claim if value == 0.0 { identical(value, F32(0)) }
+
+  prove if code > 0 { F32(code) >= 0.5 }
+  prove if code == 0 { identical(F32(code), F32(0)) }
+  prove not identical(F32(code) * step, -F32(0))
+  sum_has_one_zero(origin, F32(code) * step)
+}
+
+proof fn sum_has_one_zero(a: F32, b: F32) {
+  claim if a + b == 0.0 and not identical(b, -F32(0)) { identical(a + b, F32(0)) } by bits
+}

@@ -62,3 +62,82 @@ proof fn Seams.unmoved_point_is_snapped(
 
   claim grid.is_snapped(point, after, grid.step_of(@landing_level(point, own)), tolerance)
 }
+
+pub proof fn Seams.own_grid_holds(self, packed: Points<3>, points: [[F32; 3]], tolerance: F64) {
+  spec own = grid.level_for(tolerance, 3)
+
+  require @holds(packed, points, tolerance)
+  require every point in points { @landing_level(point, own) == own }
+
+  claim packed.holds(points, tolerance)
+
+  prove every end in 0..points.size + 1 { @needed_level(points, own, end) == own }
+}
+
+pub proof fn Seams.needs_the_same(self, other: Seams, points: [[F32; 3]], own: Level, end: Int) {
+  require end <= points.size
+  require every point in points {
+    @landing_level(point, own) == other.landing_level(point, own)
+  }
+
+  claim @needed_level(points, own, end) == other.needed_level(points, own, end)
+
+  if end > 0 { @needs_the_same(other, points, own, end - 1) }
+}
+
+pub proof fn equal_points_are_as_fine(
+  parts: [Part],
+  tolerances: Tolerances,
+  a: [F32; 3],
+  b: [F32; 3],
+  level: Level,
+) {
+  require a == b, is_finest(parts, tolerances, a, level)
+
+  claim is_finest(parts, tolerances, b, level)
+
+  places_are_positions(a, b)
+}
+
+// This is `is_finest` again, in terms of positions and not their bits.
+pub proof fn finest_is_among(parts: [Part], tolerances: Tolerances, point: [F32; 3], level: Level) {
+  require point == point, is_finest(parts, tolerances, point, level)
+
+  claim any part in parts {
+    part.positions.has(point) and level == grid.level_for(part.tolerance(tolerances), 3)
+  }
+
+  claim every part in parts {
+    if part.positions.has(point) and part.tolerance(tolerances) > 0.0 {
+      level <= grid.level_for(part.tolerance(tolerances), 3)
+    }
+  }
+
+  prove every part in parts {
+    has_place(part.positions, place_of(point)) == part.positions.has(point)
+  } by {
+    prove every other in part.positions {
+      (place_of(other) == place_of(point)) == (other == point)
+    } by {
+      places_are_positions(other, point)
+    }
+  }
+}
+
+proof fn places_are_positions(a: [F32; 3], b: [F32; 3]) {
+  require b == b
+
+  claim (place_of(a) == place_of(b)) == (a == b)
+
+  prove every axis in 0..3 {
+    ((a[axis] + 0.0).bits() == (b[axis] + 0.0).bits()) == (a[axis] == b[axis])
+  } by {
+    bits_are_numbers(a[axis], b[axis])
+  }
+}
+
+proof fn bits_are_numbers(a: F32, b: F32) {
+  require b == b
+
+  claim ((a + 0.0).bits() == (b + 0.0).bits()) == (a == b) by bits
+}
