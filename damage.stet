@@ -108,16 +108,12 @@ pub fn find_between(points: [[F32; 3]], packed: Points<3>, triangles: [[u32; 3]]
   unpacked = packed.unpack()
   var found = List<Damaged>()
   for triangle, [a, b, c] in triangles {
-    invariant lists_damage_to(found, points, packed, triangles, triangle)
-
-    spec earlier = found
     (before, after) = ([points[a], points[b], points[c]], [unpacked[a], unpacked[b], unpacked[c]])
     if judge(before, after, packed.step) is some(damage) {
       found.push(Damaged { triangle, damage })
     }
 
     prove verdict_on(points, packed, triangles[triangle]) == judge(before, after, packed.step)
-    proof judges_next(earlier, found, points, packed, triangles, triangle)
   }
 
   found

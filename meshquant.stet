@@ -179,7 +179,6 @@ pub fn pack(parts: [Part], tolerances: Tolerances) -> PackedMesh fails Refusal {
   if not tolerances.light_map_uv > 0.0 { fail :bad_tolerance(:light_map_uv) }
 
   outcomes = pack_parts(parts, tolerances, Seams.find(parts, tolerances))
-  proof outcomes_are_true(parts, outcomes, tolerances, seams)
   spec packed = outcomes
   mesh = gather(outcomes)
   proof gathering_keeps_damage(parts, packed, mesh)

@@ -136,7 +136,6 @@ pub proof fn positions_stay_near(parts: [Part], tolerances: Tolerances, part: Si
   if pack(parts, tolerances) returns mesh {
     level = Seams.find(parts, tolerances)
       .landing_level(parts[part].positions[vertex], own_level(parts[part], tolerances))
-    packing_lands(parts, tolerances, part)
     snapped_point_is_near(
       parts[part].positions[vertex],
       mesh.parts[part].unpack().positions[vertex],
@@ -382,14 +381,7 @@ pub proof fn damage_is_to_what_unpacks(
       == (damage.judge(before, after, packed.positions.step) == kind)
   }
 
-  if pack(parts, tolerances) returns mesh {
-    (packed, corners) = (mesh.parts[part], parts[part].triangles[triangle])
-    before = damage.corners_of(parts[part].positions, corners)
-    after = damage.corners_of(packed.unpack().positions, corners)
-    prove damage.verdict_on(parts[part].positions, packed.positions, corners)
-      == damage.judge(before, after, packed.positions.step)
-    listed_by_verdict(parts, mesh, part, triangle, kind)
-  }
+  if pack(parts, tolerances) returns mesh { listed_by_verdict(parts, mesh, part, triangle, kind) }
 }
 
 // Any part loads just as it was saved, so the rules above also hold of parts that were stored

@@ -58,7 +58,6 @@ pub fn Seams.find(parts: [Part], tolerances: Tolerances) -> Seams {
 
   var seams = Seams { finest, slots: List.filled(slot_count, finest), finer: Map() }
   for done, part in parts {
-    invariant seams.finest == finest and seams.finer.is_empty()
     invariant every slot in seams.slots { finest <= slot }
     invariant seams.has_slots_for(parts, tolerances, done)
     invariant every slot in seams.slots { slot <= max(finest, coarsest) }
@@ -68,9 +67,7 @@ pub fn Seams.find(parts: [Part], tolerances: Tolerances) -> Seams {
     }
   }
 
-  spec raised = seams
   for done, part in parts {
-    invariant seams.finest == finest and seams.slots == raised.slots
     invariant seams.has_only_levels_of(parts, tolerances)
     invariant seams.is_as_fine_as(parts, tolerances, done)
 
@@ -93,11 +90,7 @@ fn Seams.raise_slots(edit self, points: [[F32; 3]], level: Level) {
   claim every i, slot in @slots { (old @slots)[i] <= slot <= max((old @slots)[i], level) }
   claim every point in points { level <= @slot_level(place_of(point)) }
 
-  for done, point in points {
-    invariant @slots.size == old @slots.size
-    invariant every i, slot in @slots { (old @slots)[i] <= slot <= max((old @slots)[i], level) }
-    invariant every i in 0..done { level <= @slot_level(place_of(points[i])) }
-
+  for point in points {
     slot = slot_of(place_of(point), @slots.size)
     @slots[slot] = max(@slots[slot], level)
   }

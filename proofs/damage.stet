@@ -34,24 +34,6 @@ proof fn judges_one(
   claim lists_damage(after, points, triangles, step, triangle + 1)
 }
 
-proof fn judges_next(
-  before: [Damaged],
-  after: [Damaged],
-  points: [[F32; 3]],
-  packed: Points<3>,
-  triangles: [[u32; 3]],
-  triangle: Size,
-) {
-  require triangle < triangles.size, lists_damage_to(before, points, packed, triangles, triangle)
-  require if verdict_on(points, packed, triangles[triangle]) is some(damage) {
-    after == before + [Damaged { triangle, damage }]
-  } else {
-    after == before
-  }
-
-  claim lists_damage_to(after, points, packed, triangles, triangle + 1)
-}
-
 // `find` judges a triangle without unpacking it, but by the very corners that it unpacks to.
 pub proof fn snapped_corners_are_real(
   found: [Damaged],

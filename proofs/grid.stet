@@ -176,6 +176,7 @@ pub proof fn equal_points_are_identical(a: Points<3>, b: Points<3>, vertex: Size
   claim identical(a.at(vertex), b.at(vertex))
 
   prove every axis in 0..3 { identical(a.at(vertex)[axis], b.at(vertex)[axis]) } by {
+    // Only zeros can be equal and not identical.
     zero_has_one_sign(a.origin[axis], a.buffer.codes(vertex)[axis], a.step)
     zero_has_one_sign(b.origin[axis], b.buffer.codes(vertex)[axis], b.step)
   }
@@ -188,11 +189,4 @@ proof fn zero_has_one_sign(origin: F32, code: i32, step: F32) {
   claim if value == 0.0 { identical(value, F32(0)) }
 
   prove if code > 0 { F32(code) >= 0.5 }
-  prove if code == 0 { identical(F32(code), F32(0)) }
-  prove not identical(F32(code) * step, -F32(0))
-  sum_has_one_zero(origin, F32(code) * step)
-}
-
-proof fn sum_has_one_zero(a: F32, b: F32) {
-  claim if a + b == 0.0 and not identical(b, -F32(0)) { identical(a + b, F32(0)) } by bits
 }

@@ -12,25 +12,6 @@ spec fn Outcome.is_true_to(self, part: Part, tolerances: Tolerances, seams: Seam
     and @lists_damage_in(part)
 }
 
-proof fn outcomes_are_true(
-  parts: [Part],
-  outcomes: [Outcome],
-  tolerances: Tolerances,
-  seams: Seams,
-) {
-  require outcomes.size == parts.size
-  require every i, part in parts { outcomes[i].is_true_to(part, tolerances, seams) }
-
-  claim every i, part in parts {
-    is_well_formed(part) and has_same_shape(part, outcomes[i].part)
-  }
-
-  claim every i, part in parts { keeps_positions(part, outcomes[i].part, tolerances, seams) }
-  claim every i, part in parts { keeps_values(part, outcomes[i].part, tolerances) }
-  claim every i, part in parts { outcomes[i].lists_damage_in(part) }
-  claim every outcome in outcomes { damage.is_in_order(outcome.damaged) }
-}
-
 spec fn Outcome.lists_damage_in(self, part: Part) -> Bool {
   damage.lists_damage_to(
     @damaged, part.positions, @part.positions, part.triangles, part.triangles.size,

@@ -272,7 +272,6 @@ proof fn same_levels_pack_alike(
   prove every vertex in 0..points.size {
     a.at(vertex) == b.at(vertex) and identical(a.at(vertex), b.at(vertex))
   } by {
-    prove a.at(vertex) == b.at(vertex)
     grid.equal_points_are_identical(a, b, vertex)
   }
 }

@@ -46,7 +46,6 @@ pub proof fn Seams.unmoved_points_hold(
   prove every vertex, point in points {
     grid.is_snapped(point, packed.at(vertex), grid.step_of(@landing_level(point, own)), tolerance)
   } by {
-    prove not @moves(point, own)
     @unmoved_point_is_snapped(point, packed.at(vertex), own, tolerance)
   }
 }
@@ -115,12 +114,6 @@ pub proof fn finest_is_among(parts: [Part], tolerances: Tolerances, point: [F32;
 
   prove every part in parts {
     has_place(part.positions, place_of(point)) == part.positions.has(point)
-  } by {
-    prove every other in part.positions {
-      (place_of(other) == place_of(point)) == (other == point)
-    } by {
-      places_are_positions(other, point)
-    }
   }
 }
 
