@@ -153,3 +153,10 @@ test "a bad tolerance isn't blamed on a part that it touches" {
   expect refusal_of([at(meadow, 0.02), at(field, each(0.0, -1.0, F64.nan()))])
     == "part 1: its position tolerance isn't above zero"
 }
+
+test "separate calls meet only where the tightest tolerance is the same in both" {
+  porch_corner = packed([porch]).parts[0].unpack().positions[0]
+  expect packed([at(field, 0.001)], 0.02).parts[0].unpack().positions[2] == porch_corner
+  expect packed([at(field, 0.02), porch]).parts[0].unpack().positions[2] == porch_corner
+  expect packed([at(field, 0.02)]).parts[0].unpack().positions[2] != porch_corner
+}
