@@ -1,7 +1,7 @@
 # Notes
 
 ## Open questions
-- What should happen where parts with different position tolerances meet? The ticket doesn't say, and on their own grids they'd crack, against rule 1. I kept the seal: the shared position goes where the tightest of them puts it, and the looser part pays for that with the finer step. The alternative is to refuse such a mesh.
+- What should happen where parts with different position tolerances meet? The ticket doesn't say, and on their own grids they'd crack, against rule 1. I kept the seal: the shared position goes where the tightest of them puts it, and the looser part pays for that with the finer step. The alternative is to refuse such a mesh. Parts that are packed by separate calls can't see each other, so those only meet if the tightest tolerance at the position is the same in each call.
 - Is it still fine that a match on every kind of `Refusal` needs new cases? The last ticket allowed that, and this one only mentions patterns of fields. No older case can name a part's tolerance, so I took it to stand. `Attribute` and `Fault` have no new cases.
 
 ## Rules that must always hold

@@ -20,7 +20,14 @@ fn main() {
     triangles: [[0, 1, 2]],
   }
 
-  mesh = meshquant.pack([field, porch], Tolerances { position: 0.001 })
+  // The rock is fine at 20 mm, so it takes 12 fewer bits a vertex than it would at the mesh's 1 mm.
+  rock = Part {
+    positions: [[10.3, 0.2, 5.1], [10.3, 1.7, 7.4], [14.9, 0.2, 5.1]],
+    triangles: [[0, 1, 2]],
+    position_tolerance: 0.02,
+  }
+
+  mesh = meshquant.pack([field, porch, rock], Tolerances { position: 0.001 })
   for found in mesh.damaged {
     Console.print("part {found.part}, triangle {found.triangle}: {found.damage}")
   }
@@ -44,15 +51,17 @@ fn main() {
 | `light_map_uv` | A straight-line distance, where a light map is 1 wide | 1/8192 |
 
 - **`pack`** returns the packed parts, and lists the triangles that collapsed or flipped. Those stay where they were in their parts. Only positions are judged, so a triangle's texture coordinates can collapse without its being listed. Each part may leave out its `normals`, `uvs`, `tangents` or `light_map_uvs`, except that tangents need normals.
+- **A part's `position_tolerance`** replaces the mesh's for that part, and may be looser or tighter. The other four tolerances stay the mesh's. It isn't stored, so a part that's been unpacked has none, and the release before this one loads and draws these parts.
+- **Parts with different tolerances stay sealed, and the looser one pays.** A position that they share goes where the tightest of them puts it. If that's off the looser part's grid, the whole of that part takes the finer step, and so loses its saving. Its other positions stay on its own grid, so its other neighbors don't pay. If it's too wide for 24 bits at the finer step, the mesh is refused, with the shared vertex named. To keep most of the saving, cut off the strip along the seam as a part of its own.
 - **A tangent** is a direction of any length but zero, and then a handedness of exactly 1 or -1, as in `[0.8, -0.6, 0.0, 1.0]`. It needn't be at right angles to its normal, and isn't straightened.
 - **A broken frame is refused.** That's a vertex where the cross product of the normal and the tangent is zero, as given or as unpacked, or turns by a right angle or more. Finer tolerances can mend one that wasn't zero to begin with. This is judged exactly on the values that `unpack` returns, so a frame that's accepted may still be narrower than a shader's own rounding.
-- **A refusal** says where the fault is, as in `part 1, vertex 3: its normal has no length`. A vertex is refused if a value isn't finite, a normal or a tangent is zero, a handedness isn't 1 or -1, its frame breaks, or a tolerance would take more than 24 bits. A part can span at least 9.6 million tolerances (up to the largest 32-bit float), so split a larger one or loosen the tolerance. A tolerance that isn't above zero, a list of the wrong length, tangents with no normals and an index with no vertex are refused too.
+- **A refusal** says where the fault is, as in `part 1, vertex 3: its normal has no length`. A vertex is refused if a value isn't finite, a normal or a tangent is zero, a handedness isn't 1 or -1, its frame breaks, or a tolerance would take more than 24 bits. A part can span at least 9.6 million tolerances (up to the largest 32-bit float), so split a larger one or loosen the tolerance. A tolerance that isn't above zero (the mesh's or a part's), a list of the wrong length, tangents with no normals and an index with no vertex are refused too.
 - **`part.unpack()`** returns new lists. To fill memory that you already have, call `unpack_into(edit out)` on a packed part's `positions`, `normals`, `uvs`, `tangents` or `light_map_uvs`, where `out` has an item for each vertex.
 - **`part.save()`** returns bytes, and `PackedPart.load(saved)` reads them. They end with a CRC-32, so it returns none if any one byte has changed, or if they're cut short or run on. Wider accidental damage gets through about once in four billion times. A file that's forged on purpose can load as wrong values, but can't crash `load` or `unpack`.
 - **Older files have no checksum.** `load` still opens what an earlier release's `save` wrote, and what `bytes.encode` writes for one part. It can't tell when their values are damaged, so they may load wrong, even as NaNs. Loading such a part and saving it again protects it from then on. `bytes.encode` and `bytes.try_decode` also work in a saved type of your own, with no checksum there either. They're several times slower, and take more room.
 - **Earlier releases can't load tangents or light-map coordinates.** A part with neither saves to the same bytes as before those were added, but an earlier release can't read what `bytes.encode` now writes for any part. A pattern that lists every field of `Part`, `PackedPart` or `Tolerances` needs the new ones, or a `..`.
 - **A T-junction can open,** and isn't listed. Only shared vertices are sealed, so one in the middle of another triangle's edge can move off that edge. The cure is to give both sides the vertex.
-- **Parts can be packed by separate calls,** on other cores or in a later patch. They stay sealed as long as the position tolerance is the same.
+- **Parts can be packed by separate calls,** on other cores or in a later patch. They stay sealed as long as the tightest position tolerance of the parts that have a position is the same in each call. A call can't see the parts of another, so where parts with different tolerances meet, pack all that meet there in one call.
 
 ## The buffers
 A packed part has a buffer for each kind of data, with a `count`, `widths` and `bytes`. Each vertex has an unsigned code for each width, with no gaps and lowest bit first. Vertex `i` starts at bit `i * stride()`, where the stride is the sum of the widths, and at least 1. The bytes are whole 32-bit words with two to spare, so a shader can read two words wherever a code starts. `buffer.codes(i)` returns one vertex's codes, if you want them in a layout of your own.
@@ -61,7 +70,7 @@ A packed part has a buffer for each kind of data, with a `count`, `widths` and `
 
     value[axis] = origin[axis] + code[axis] * step
 
-Each kind has its own step, which is a power of two and the same in every part, and each origin lies on that grid. So this formula never rounds in 32-bit floats, and that's what keeps the seams shut. Work it out before any transform: folding the origin into a part's matrix rounds differently for each part.
+Each kind has its own step, which is a power of two, and each origin lies on that grid. The positions' step can differ between parts if any has its own tolerance, so read it from each part. The other steps are the same in every part. So this formula never rounds in 32-bit floats, and that's what keeps the seams shut. Work it out before any transform: folding the origin into a part's matrix rounds differently for each part.
 
 **Normals** have one width for the whole mesh.
 
@@ -89,23 +98,27 @@ These times are for a level of 2,000 parts, with 5 million vertices and 9 millio
 
 The level saves to 83 MB. "Lit" is the same level with tangents and light-map coordinates added, at their default tolerances, and saves to 110 MB.
 
+Parts with different position tolerances take longer to pack, since `pack` has to find the positions that they share. With its ground at 20 mm, the level saves to 81 MB, and packs in 140 to 390 ms on four cores, or 320 to 740 ms on one, depending on how busy the server is. Loading and unpacking are no slower.
+
 The server is shared, and on a quiet day it has been nearly twice as fast. The checksum accounts for up to a fifth of the times for `save` and `load`. `unpack` is timed on parts that have just been loaded and aren't kept, so their triangles needn't be copied. `bytes.encode` takes 134 MB for the unlit level, and `bytes.try_decode` takes over 100 ms.
 
 A large mesh or part is shared among idle cores, with the same answers. `STET_CORES` limits how many are used.
 
-To time your machine, run `stet build bench/stream.stet -o tmp/stream && tmp/stream`, and `tmp/stream 5 --lit` for the lit level. bench/main.stet times one large model.
+To time your machine, run `stet build bench/stream.stet -o tmp/stream && tmp/stream`, `tmp/stream 5 --lit` for the lit level, or `tmp/stream 5 --hills` for the one with looser ground. bench/main.stet times one large model.
 
 ## What's proved, and what isn't
 The prover can bound a float's rounding, but can't show that there's none. So the rules about positions and texture coordinates are checked as each vertex is packed, and it's proved that what was checked is what comes back. Running out of memory is left out of all of this. All that's said here of texture coordinates holds for light-map coordinates too. proved.stet has the rules that span several calls.
 
 **Checked on every call**
-- Each position and texture coordinate unpacks to its nearest grid point, within its tolerance, and each code fits its width. `pack` would panic if one didn't. It's only tested that none ever does.
+- Each position and texture coordinate unpacks to the nearest point of the grid that it lands on, within its tolerance, and each code fits its width. `pack` would panic if one didn't. It's only tested that none ever does.
 - If the normal or tangent tolerance is finer than 24 bits can always meet (about 0.000015 degrees), each direction of that kind is unpacked and measured.
 - `unpack_into` is given room for exactly the buffer's vertices, and `codes` a vertex that exists. They panic otherwise.
 
 **Proved from the first of those checks,** for whatever `pack` returns
-- Vertices that shared a position unpack to equal positions: in one part, across parts, and across calls with the same position tolerance.
-- Each position and texture coordinate unpacks at its own index, within its tolerance. The squared distance is worked out in 64-bit floats.
+- Vertices that shared a position unpack to equal positions: in one part, across parts whatever their tolerances, and across calls if the tightest part with that position is as tight in both.
+- Each position and texture coordinate unpacks at its own index, within its tolerance, which for a position is that of its own part. The squared distance is worked out in 64-bit floats.
+- Each position lands on the finest grid of any part that has it. A part has its own tolerance's step, unless a finer grid moves one of its positions, and then it has the finest that does.
+- A part that touches no tighter one has its own tolerance's step, and each of its positions goes to the nearest point of that grid. That's every part, if none has a tolerance of its own.
 
 **Proved**
 - Packing and unpacking keep each part's place, its triangles, their order and their indices, and its number of values of each kind.
@@ -113,20 +126,21 @@ The prover can bound a float's rounding, but can't show that there's none. So th
 - Each tangent unpacks at its own index, with the handedness that it had, and the direction that a normal would get at that tolerance.
 - A normal or a tangent that's zero or isn't finite is never accepted, and nor is a handedness that isn't 1 or -1.
 - Every vertex that's accepted with a tangent passes the test of a single frame, and that test is given the normal and tangent that really unpack. That the test's answer is right is only tested.
-- If a mesh is accepted both with and without tangents or light-map coordinates, the rest of it unpacks to equal values, and the same triangles are listed.
+- If a mesh is accepted both with and without tangents or light-map coordinates, the rest of it unpacks to equal values, and the same triangles are listed. The same is true of its positions, normals, texture coordinates and triangles if a part is given the tolerance that it would have used anyway.
 - Each code is written to the bits that "The buffers" gives, and `codes`, `unpack` and `unpack_into` all read it from there. `unpack_into` gives the same bits as `unpack`.
 - Positions and texture coordinates unpack to just what that section's formula gives in 32-bit floats.
 - `PackedPart.load` gives back exactly the part that `save` was given.
 - If any one byte of what `save` returned is changed, to any other value, `load` returns none.
 - `damaged` is in order, and names only triangles that exist, each once. It has just the ones that the test of a single triangle finds damaged, and that test is given the corners that really unpack. That the test's answer is right is only tested.
 - The first look at a triangle, in 32-bit floats, only clears one whose edges face the same way in 64-bit floats, with a margin. The proof starts from the edges, so it's only tested that they're the right ones, and are no longer than it supposes.
-- A mesh with a bad tolerance, list length, vertex count or index, or with tangents but no normals, is always refused. Any other mesh that's refused has a vertex named.
+- A mesh with a bad tolerance (its own or a part's), list length, vertex count or index, or with tangents but no normals, is always refused. Any other mesh that's refused has a vertex named.
 - A mesh with no fault is never refused, and what a refusal names has that fault, in these senses:
   - A vertex that's "too far" is at least 2^24 steps from another in its part, and a step is at least 0.577 of any tolerance below 1e31. That's as true of the vertices that a stray left behind, so it's only tested that the stray is the one that's named.
+  - A vertex that's "shared with a tighter part" is moved by that part's grid. At that step, two of the places where its own part's positions land are at least 2^24 steps apart, or one isn't finite. It's only tested that the last never happens, and that the first vertex to need the step is named.
   - A normal or a tangent that "needs more than 24 bits" misses its tolerance at 24, by the packer's own measure. Another width might happen to hit it.
   - A tangent that's "too nearly in line" is the first in its part to fail the test of a single frame.
-- A part is only named if the tolerances are good and every part before it can be packed.
-- No index, shift or sum in the package goes out of range. Packing a part always ends, and can only panic at the first check above. That claim stops at the library call that shares the parts among the cores.
+- A part is only named if the mesh's tolerances are good and every part before it can be packed.
+- No index, shift or sum in the package goes out of range. Packing a part always ends, and can only panic at the first check above. That claim leaves out finding the positions that parts share, and stops at the library call that shares the parts among the cores.
 - `save` never panics, and nor does `load` on any bytes.
 - `part.unpack()` never panics, and its triangles only name vertices that it has. That includes any part that loads from a forged file, or a damaged one with no checksum.
 
@@ -143,4 +157,5 @@ The prover can bound a float's rounding, but can't show that there's none. So th
 - A saved part doesn't load if it's cut short, runs on, is half patched or has several bytes overwritten. The odds of one in four billion are those of any CRC-32, and aren't measured.
 - `bytes.encode` and `bytes.try_decode` keep a part as it was, and files from earlier releases still load.
 - A part with no tangents or light-map coordinates saves to the bytes that it did before.
+- A mesh in which no part has its own tolerance saves to the bytes that it did before. Giving a part the tolerance that it would have used anyway leaves its packed part the same.
 - Real threads give the same answers, saved bytes, refusals and order of damage. The scripts in test/ try that.
