@@ -55,7 +55,7 @@ fn main() {
 - **Parts with different tolerances stay sealed, and the looser one pays.** A position that they share goes where the tightest of them puts it. If that's off the looser part's grid, the whole of that part takes the finer step, and so loses its saving. Its other positions stay on its own grid, so its other neighbors don't pay. If it's too wide for 24 bits at the finer step, the mesh is refused, with the shared vertex named. To keep most of the saving, cut off the strip along the seam as a part of its own.
 - **A tangent** is a direction of any length but zero, and then a handedness of exactly 1 or -1, as in `[0.8, -0.6, 0.0, 1.0]`. It needn't be at right angles to its normal, and isn't straightened.
 - **A broken frame is refused.** That's a vertex where the cross product of the normal and the tangent is zero, as given or as unpacked, or turns by a right angle or more. Finer tolerances can mend one that wasn't zero to begin with. This is judged exactly on the values that `unpack` returns, so a frame that's accepted may still be narrower than a shader's own rounding.
-- **A refusal** says where the fault is, as in `part 1, vertex 3: its normal has no length`. A vertex is refused if a value isn't finite, a normal or a tangent is zero, a handedness isn't 1 or -1, its frame breaks, or a tolerance would take more than 24 bits. A part can span at least 9.6 million tolerances (up to the largest 32-bit float), so split a larger one or loosen the tolerance. A tolerance that isn't above zero (the mesh's or a part's), a list of the wrong length, tangents with no normals and an index with no vertex are refused too.
+- **A refusal** says where the fault is, as in `part 1, vertex 3: its normal has no length`. A vertex is refused if a value isn't finite, a normal or a tangent is zero, a handedness isn't 1 or -1, its frame breaks, or a tolerance would take more than 24 bits. A part can span at least 9.6 million tolerances (up to the largest 32-bit float), so split a larger one or loosen the tolerance. If the part takes a tighter neighbor's step, it's the neighbor's tolerance that counts. A tolerance that isn't above zero (the mesh's or a part's), a list of the wrong length, tangents with no normals and an index with no vertex are refused too.
 - **`part.unpack()`** returns new lists. To fill memory that you already have, call `unpack_into(edit out)` on a packed part's `positions`, `normals`, `uvs`, `tangents` or `light_map_uvs`, where `out` has an item for each vertex.
 - **`part.save()`** returns bytes, and `PackedPart.load(saved)` reads them. They end with a CRC-32, so it returns none if any one byte has changed, or if they're cut short or run on. Wider accidental damage gets through about once in four billion times. A file that's forged on purpose can load as wrong values, but can't crash `load` or `unpack`.
 - **Older files have no checksum.** `load` still opens what an earlier release's `save` wrote, and what `bytes.encode` writes for one part. It can't tell when their values are damaged, so they may load wrong, even as NaNs. Loading such a part and saving it again protects it from then on. `bytes.encode` and `bytes.try_decode` also work in a saved type of your own, with no checksum there either. They're several times slower, and take more room.
@@ -107,49 +107,53 @@ A large mesh or part is shared among idle cores, with the same answers. `STET_CO
 To time your machine, run `stet build bench/stream.stet -o tmp/stream && tmp/stream`, `tmp/stream 5 --lit` for the lit level, or `tmp/stream 5 --hills` for the one with looser ground. bench/main.stet times one large model.
 
 ## What's proved, and what isn't
-The prover can bound a float's rounding, but can't show that there's none. So the rules about positions and texture coordinates are checked as each vertex is packed, and it's proved that what was checked is what comes back. Running out of memory is left out of all of this. All that's said here of texture coordinates holds for light-map coordinates too. proved.stet has the rules that span several calls.
+What's said here of texture coordinates holds for light-map coordinates too. Running out of memory is left out. proved.stet has the rules that span several calls.
 
 **Checked on every call**
-- Each position and texture coordinate unpacks to the nearest point of the grid that it lands on, within its tolerance, and each code fits its width. `pack` would panic if one didn't. It's only tested that none ever does.
-- If the normal or tangent tolerance is finer than 24 bits can always meet (about 0.000015 degrees), each direction of that kind is unpacked and measured.
-- `unpack_into` is given room for exactly the buffer's vertices, and `codes` a vertex that exists. They panic otherwise.
+- As `pack` stores each position and texture coordinate, it checks that the value will unpack to its grid point, within its tolerance, and panics if not. This is *the rounding check*. It's only tested that no mesh fails it.
+- If the normal or tangent tolerance is finer than 24 bits can always meet (about 0.000015 degrees), each direction of that kind is unpacked and measured, and the mesh is refused if one misses.
+- `unpack_into` panics unless it's given room for exactly the buffer's vertices, and `codes` unless it's given a vertex that exists.
 
-**Proved from the first of those checks,** for whatever `pack` returns
-- Vertices that shared a position unpack to equal positions: in one part, across parts whatever their tolerances, and across calls if the tightest part with that position is as tight in both.
-- Each position and texture coordinate unpacks at its own index, within its tolerance, which for a position is that of its own part. The squared distance is worked out in 64-bit floats.
-- Each position lands on the finest grid of any part that has it. A part has its own tolerance's step, unless a finer grid moves one of its positions, and then it has the finest that does.
-- A part that touches no tighter one has its own tolerance's step, and each of its positions goes to the nearest point of that grid. That's every part, if none has a tolerance of its own.
+**Proved from the rounding check,** for any mesh that `pack` returns
+- Vertices that shared a position still share one, in one part or across parts, whatever their tolerances. So they do across calls, if the tightest tolerance at that position is the same in both.
+- Each position and texture coordinate comes back at its own vertex, within its tolerance, as measured in 64-bit floats. A position's tolerance is that of its own part.
+- Each position lands on the finest grid of any part that has it.
+- A part keeps the step of its own tolerance, unless a finer grid moves one of its positions. Then it takes the finest step that does. So a part that touches no tighter one always keeps its own.
 
-**Proved**
-- Packing and unpacking keep each part's place, its triangles, their order and their indices, and its number of values of each kind.
-- Each normal unpacks at its own index, to what it would if it were packed alone. How far it turns is only tested.
-- Each tangent unpacks at its own index, with the handedness that it had, and the direction that a normal would get at that tolerance.
+**Proved of the values**
+- Parts, triangles and indices stay as they were, in their order, and each part keeps its number of values of each kind.
+- Each normal comes back at its own vertex, as it would if it were packed alone. Each tangent does too, with its handedness, and with the direction that a normal would get at that tolerance. That they're within their tolerances is only tested.
+- Adding tangents or light-map coordinates doesn't change what the rest unpacks to, or which triangles are listed, provided that the mesh is still accepted.
+- Giving a part the tolerance that it would have used anyway doesn't change its positions, normals, texture coordinates or listed triangles, with the same proviso.
+- Each code is in the bits that "The buffers" gives, and positions and texture coordinates unpack by its formula, in 32-bit floats. `unpack_into` gives just what `unpack` does.
+
+**Partly proved: damaged triangles and broken frames.** One function judges a triangle, and another judges a frame. It's only tested that their verdicts are right, and that includes not refusing a sound frame. This much is proved:
+- Every triangle and frame is judged by the values that it really unpacks to.
+- `damaged` has just the triangles that were judged damaged, in order, and each once.
+- A mesh is only accepted if every frame was judged sound. If it's refused for a frame, the first in that part to be judged broken is named.
+- Most triangles are cleared by a quick estimate. Its rounding error is bounded, but it's only tested that it measures the right edges, and that they're short enough for that bound.
+
+**Proved of refusals**
+- A mesh is always refused for a bad tolerance (its own or a part's), list length, vertex count or index, or for tangents with no normals. Any other refusal names a vertex.
 - A normal or a tangent that's zero or isn't finite is never accepted, and nor is a handedness that isn't 1 or -1.
-- Every vertex that's accepted with a tangent passes the test of a single frame, and that test is given the normal and tangent that really unpack. That the test's answer is right is only tested.
-- If a mesh is accepted both with and without tangents or light-map coordinates, the rest of it unpacks to equal values, and the same triangles are listed. The same is true of its positions, normals, texture coordinates and triangles if a part is given the tolerance that it would have used anyway.
-- Each code is written to the bits that "The buffers" gives, and `codes`, `unpack` and `unpack_into` all read it from there. `unpack_into` gives the same bits as `unpack`.
-- Positions and texture coordinates unpack to just what that section's formula gives in 32-bit floats.
-- `PackedPart.load` gives back exactly the part that `save` was given.
-- If any one byte of what `save` returned is changed, to any other value, `load` returns none.
-- `damaged` is in order, and names only triangles that exist, each once. It has just the ones that the test of a single triangle finds damaged, and that test is given the corners that really unpack. That the test's answer is right is only tested.
-- The first look at a triangle, in 32-bit floats, only clears one whose edges face the same way in 64-bit floats, with a margin. The proof starts from the edges, so it's only tested that they're the right ones, and are no longer than it supposes.
-- A mesh with a bad tolerance (its own or a part's), list length, vertex count or index, or with tangents but no normals, is always refused. Any other mesh that's refused has a vertex named.
-- A mesh with no fault is never refused, and what a refusal names has that fault, in these senses:
-  - A vertex that's "too far" is at least 2^24 steps from another in its part, and a step is at least 0.577 of any tolerance below 1e31. That's as true of the vertices that a stray left behind, so it's only tested that the stray is the one that's named.
-  - A vertex that's "shared with a tighter part" is moved by that part's grid. At that step, two of the places where its own part's positions land are at least 2^24 steps apart, or one isn't finite. It's only tested that the last never happens, and that the first vertex to need the step is named.
-  - A normal or a tangent that "needs more than 24 bits" misses its tolerance at 24, by the packer's own measure. Another width might happen to hit it.
-  - A tangent that's "too nearly in line" is the first in its part to fail the test of a single frame.
 - A part is only named if the mesh's tolerances are good and every part before it can be packed.
-- No index, shift or sum in the package goes out of range. Packing a part always ends, and can only panic at the first check above. That claim leaves out finding the positions that parts share, and stops at the library call that shares the parts among the cores.
-- `save` never panics, and nor does `load` on any bytes.
-- `part.unpack()` never panics, and its triangles only name vertices that it has. That includes any part that loads from a forged file, or a damaged one with no checksum.
+- What a refusal names really has that fault. For three of the faults, that means only this:
+  - **"Too far":** the vertex is at least 2^24 steps from another in its part. A step is at least 0.577 of any tolerance below 1e31. It's only tested that the stray is named, and not a vertex that it's far from.
+  - **"Shared with a tighter part":** that part's grid moves the vertex, and at that step its own part is too wide for 24 bits or has a position that rounds to infinity. It's only tested that the last never happens, and that the first vertex to need the step is named. The parts might still have met at some other point, which `pack` doesn't look for.
+  - **"Needs more than 24 bits":** the normal or tangent misses its tolerance at 24 bits, by the packer's own measure of angles. Another width might happen to hit it.
 
-**Only tested,** by hand and on generated meshes, mostly against plain versions in tests/
-- No mesh fails the first check above, so none crashes the packer. That includes refusing a value that isn't finite, or a part that's too wide, before it gets there.
+**Proved of saving, and of crashes**
+- `PackedPart.load` gives back exactly the part that `save` was given.
+- If any one byte of what `save` returned has changed, `load` returns none.
+- `save`, `load` and `part.unpack()` never panic, and an unpacked part's triangles only name vertices that it has. That holds even for a forged file, or a damaged one with no checksum.
+- No index, shift or sum in the package goes out of range.
+- Packing one part always ends, and can only panic at the rounding check. That's only tested of `pack` as a whole, which also finds the positions that parts share, and spreads the parts over the cores.
+
+**Also only tested,** by hand and on generated meshes, mostly against plain versions in tests/
+- A position or texture coordinate that isn't finite, or a part that's too wide, is refused before it can fail the rounding check.
+- A value's grid point is the nearest one. The rounding check finds that point by the same code as the packer.
 - The formula for positions and texture coordinates never rounds, so a shader that fuses its multiply and add gets the same values.
-- Each normal and tangent comes back within its tolerance, with length 1, and by the formula above.
-- A triangle is found to be collapsed or flipped exactly when it is.
-- A frame is found to be broken exactly when it is.
+- Each normal and tangent comes back with length 1, and by its formula in "The buffers".
 - Among the tolerances, and within a part, faults are reported in the order that NOTES.md gives.
 - Zero comes back with one sign, so shared positions are the same bit for bit.
 - The widths are the fewest bits that hold a part's offsets, and a buffer's spare bits are zeros.
