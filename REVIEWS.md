@@ -21,3 +21,28 @@ README.md or NOTES.md allows each of these, and I saw each happen. The mesh's to
 5. **A T-junction opens without being listed,** and looser parts make the gap wider. At 0.02, (1, 0.008, 0) ends up 7.8 mm off the edge from (0, 0, 0) to (2, 0.016, 0).
 6. **Only positions are judged for damage.** Texture or light-map coordinates (0, 0), (0, 0.00001) and (0.00001, 0) all unpack to (0, 0), and nothing is listed.
 7. **A file from before the checksum can load wrong.** With one bit flipped in its origin, the porch's positions load with x = 2.4e38.
+
+## 2027-01-07, of 532457f (a second look at the same code)
+**No bug found.** There are seven more gaps for the owner to decide, below.
+
+### What I tried
+The review above was mostly of positions, on one kind of machine. I looked at the other kinds of data, other builds and other callers, through programs that add the package as a user would.
+- **460,000 normals, at every width from 2 to 24 bits,** each at the tightest tolerance that gets that width. They included the directions farthest from any code, the folds, and lengths from 1e-45 to 3e38. All came back within tolerance (the worst used 99.997% of it), and by README.md's formula. So did those of 30,000 more that were accepted at tolerances too fine for 24 bits to promise.
+- **60,000 frames, most of them narrow, against exact arithmetic.** The 24,000 that were refused were just the broken ones.
+- **460,000 texture and light-map coordinates in 2,500 meshes, against exact arithmetic.** I read them from the saved bytes as a shader would. Steps, widths, nearest grid points, spare bits, the sign of zero and the checksum all agreed, and so did the damaged triangles. Each of 5,160 NaNs and infinities, put at every vertex of every kind of data, was named rightly.
+- **Other builds.** All of that gives the same answers and saved bytes with AVX-512, with only AVX2, with `--dev` or `--min`, as JavaScript and as Wasm. (Node 22's own WASI crashed on three Wasm runs, but not with `--no-turbo-fast-api-calls`, or with its reads and writes replaced.) I couldn't build for ARM here.
+- **Several callers at once:** 64 tasks, and eight threads of a C program, half of them flushing tiny floats to zero. All got the same bytes.
+- **Size.** A part of 18 million vertices, with its triangles in order or shuffled, and one whose buffer has over 2^32 bits, each pack in under 3 seconds and load back equal from both stored forms.
+- **Programs written for the last release** still build if they write parts as JSON, pack in a constant or export to C, and one with a claim about its packed positions still releases. `stet release` passes on the package itself.
+- Packing what was unpacked gives the same normals again. README.md's advice to cut off the strip along a seam works.
+
+### For the owner to decide
+I saw each of these happen, and none breaks a rule as it's meant. The mesh's tolerance is 0.001, and the numbers go on from the list above.
+
+8. **Loosening a part can make it larger, as well as less exact.** README.md only says that it loses its saving. Take the flat floor (0, 0.1, 0), (0, 0.1, 3), (3, 0.1, 0), with a prop that has its first vertex. It has widths 12, 0 and 12. At its own 0.02 it has 12, 3 and 12, and is no longer flat: the shared corner is 5.9 mm above the others. A floor of 4.8 million vertices goes from 68.1 MB to 69.9 MB in this way.
+9. **Loosening a part can get an accepted mesh refused.** Move that floor's last vertex to (16383.995, 0.1, 0). The mesh is accepted with the floor at 0.001, and the floor alone is accepted at 0.02. With the floor at 0.02 beside the prop, it's refused as too wide for the tighter tolerance, which it has just fitted.
+10. **A seam that's off by one float's last bit opens once its sides have different tolerances.** Exporters that transform each part by itself leave such seams. Edges at x = 0.7 and x = 0.70000005 both unpack to 0.7001953 today. Give the right-hand part 0.02, and its edge goes to 0.703125. That's a crack of 2.9 mm, and nothing is listed.
+11. **A loose part can swallow a tight one that lies on it.** A rug at y = 0.012 is over a floor at y = 0.008, with no vertex shared. With the floor at 0.02, the floor unpacks to 0.0156 and the rug to 0.0117, so the rug is hidden. With one tolerance, rounding never swaps two heights.
+12. **A mirrored part doesn't stay mirrored if a tighter part touches one side.** NOTES.md says that mirrored positions stay mirrored, though it's speaking of ties. At 0.02, (0.7, 0, 0) and (-0.7, 0, 0) unpack with x = 0.7001953 and -0.703125 if a prop has the first.
+13. **An accepted frame's bitangent can turn by nearly a right angle.** At the default 1 degree, the normal (-0.73, 0.99, 0.62) and the tangent (-0.72, 0.99, 0.61, 1) are accepted, and their cross product turns by 87 degrees. NOTES.md allows that, but such a vertex is lit wrongly without warning.
+14. **A wrapper can't hand refusals or damaged triangles to Python as they are.** An `export fn` that fails with `Refusal`, or returns `DamagedTriangle`s, gets `not-exportable`, which names `Fault` or `Damage`. Rust rejects `Refusal` too, and C takes it. The last release did the same with `Refusal`, and README.md only promises callers in Stet.
