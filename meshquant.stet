@@ -63,10 +63,19 @@ pub data Tolerances {
   light_map_uv: F64 = 1.0 / 8192.0,  // a straight-line distance, where a light map is 1 wide
 }
 
-// The damaged triangles are listed in order, and are still in their parts.
-pub data PackedMesh { parts: List<PackedPart>, damaged: List<DamagedTriangle> }
+// The damaged triangles are listed in order, and are still in their parts. The moved seams are in
+// order of part and then vertex, with one for each pair of parts.
+pub data PackedMesh {
+  parts: List<PackedPart>,
+  damaged: List<DamagedTriangle>,
+  moved_seams: List<MovedSeam> = [],
+}
 
 pub data DamagedTriangle { part: Size, triangle: Size, damage: Damage }
+
+// The first of a part's vertices that the tighter part `moved_by` puts somewhere other than where
+// the part's own grid would.
+pub data MovedSeam { part: Size, vertex: Size, moved_by: Size }
 
 pub data PackedPart {
   positions: Points<3>,

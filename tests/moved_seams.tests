@@ -1,0 +1,73 @@
+// Worked examples of the seams that a tighter part moves.
+
+import meshquant { PackedMesh, Part, Tolerances }
+import ./samples { field, porch }
+
+const floor = triangle([0.0, 0.1, 0.0], [0.0, 0.1, 3.0], [3.0, 0.1, 0.0])
+
+fn triangle(a: [F32; 3], b: [F32; 3], c: [F32; 3]) -> Part {
+  Part { positions: [a, b, c], triangles: [[0, 1, 2]] }
+}
+
+fn prop(x: F32, y: F32, z: F32) -> Part { triangle([x, y, z], [x, y + 0.25, z], [x + 0.25, y, z]) }
+
+fn at(part: Part, tolerance: F64) -> Part { Part { ..part, position_tolerance: tolerance } }
+
+fn loose(part: Part) -> Part { at(part, 0.02) }
+
+fn packed(parts: [Part]) -> PackedMesh { meshquant.pack(parts, Tolerances { position: 0.001 }) }
+
+fn entries(mesh: PackedMesh) -> List<(Size, Size, Size)> {
+  mesh.moved_seams.map(seam => (seam.part, seam.vertex, seam.moved_by))
+}
+
+test "a prop lists each loose part that a patch has to ship with it" {
+  before = packed([loose(field), loose(porch)])
+  expect entries(before) == []
+  expect before.parts.map(part => part.positions.buffer.widths) == [[16, 0, 8], [6, 0, 8]]
+
+  after = packed([loose(field), loose(porch), prop(0.7, 0.0, 0.0)])
+  expect entries(after) == [(0, 2, 2), (1, 0, 2)]
+  expect after.parts[..2].map(part => part.positions.buffer.widths) == [[20, 0, 12], [10, 0, 12]]
+
+  expect entries(packed([field, porch, prop(0.7, 0.0, 0.0)])) == []
+}
+
+test "a part that's larger for being loose is listed" {
+  touching = prop(each(0.0, -0.0), 0.1, 0.0)
+  expect packed([floor, touching]).parts[0].positions.buffer.widths == [12, 0, 12]
+
+  mesh = packed([loose(floor), touching])
+  expect entries(mesh) == [(0, 0, 1)]
+  expect mesh.parts[0].positions.buffer.widths == [12, 3, 12]
+}
+
+test "two parts that share several positions are listed once" {
+  expect entries(packed([loose(field), porch])) == [(0, 1, 1)]
+}
+
+test "a part that's been given a finer step doesn't move its other neighbors" {
+  mesh = packed([loose(field), loose(porch), prop(-900.3, 0.0, 0.0)])
+  expect entries(mesh) == [(0, 0, 2)]
+  expect mesh.parts[0].positions.step == 1.0 / 1024.0
+  expect mesh.parts[1].positions.step == 1.0 / 64.0
+}
+
+test "a position that both grids put in one place isn't listed" {
+  x: F32 = each(1.5, 1.5001)
+  var stretched = loose(porch)
+  stretched.positions[2][0] = x
+  mesh = packed([stretched, prop(x, 0.0, 0.0)])
+  expect entries(mesh) == [] and mesh.parts[0].positions.step == 1.0 / 64.0
+}
+
+test "the first part with the finest step moves a vertex" {
+  parts: List<Part> = [loose(porch), prop(0.7, 0.0, 2.1), prop(0.7, 0.0, 0.0)]
+
+  // 0.0009 has the same step as the mesh's 0.001.
+  expect entries(packed(parts + [at(parts[2], 0.0009)])) == [(0, 0, 2), (0, 1, 1)]
+
+  mesh = packed(parts + [at(parts[2], 0.0001)])
+  expect entries(mesh) == [(0, 0, 3), (0, 1, 1), (2, 0, 3)]
+  expect mesh.parts[0].positions.buffer.widths == [14, 0, 16]
+}
