@@ -1,7 +1,7 @@
 // Slow and obvious versions of what the package promises. They call none of its functions.
 
 import big { Integer }
-import meshquant { Buffer, Damage, Directions, Part, Points, Tangents, Width }
+import meshquant { Buffer, Damage, Directions, MovedSeam, Part, Points, Tangents, Width }
 import ./helpers { map_array }
 
 // Reads a vertex's codes one bit at a time, as README.md describes them.
@@ -80,6 +80,34 @@ pub fn packed_positions(part: Part, parts: [Part], tolerance: F64) -> Points<3> 
   }
 
   packed_points(landings, F32(step_for(needed)))
+}
+
+// The part that moves a part's vertex, if one does.
+pub fn mover(part: Part, vertex: Size, parts: [Part], tolerance: F64) -> Size? {
+  (position, own) = (part.positions[vertex], part.position_tolerance else tolerance)
+  var first: Size? = none, tightest = own
+  for number, other in parts {
+    its_own = other.position_tolerance else tolerance
+    if its_own < own and step_for(its_own) < step_for(tightest) and other.positions.has(position) {
+      (first, tightest) = (number, its_own)
+    }
+  }
+
+  if nearest(position, tightest) == nearest(position, own) { none } else { first }
+}
+
+pub fn moved_seams(parts: [Part], tolerance: F64) -> List<MovedSeam> {
+  var seams = List<MovedSeam>()
+  for number, part in parts {
+    for vertex in 0..part.positions.size {
+      moved_by = mover(part, vertex, parts, tolerance) else continue
+      if not seams.any(seam => seam.part == number and seam.moved_by == moved_by) {
+        seams.push(MovedSeam { part: number, vertex, moved_by })
+      }
+    }
+  }
+
+  seams
 }
 
 // What points that fit are packed as, on a grid of the given step.

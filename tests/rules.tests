@@ -37,6 +37,7 @@ fn expect_rules(parts: [Part], tolerances: Tolerances, mesh: PackedMesh) {
   }
 
   expect mesh.damaged == damaged
+  expect mesh.moved_seams == plain.moved_seams(parts, tolerances.position)
 }
 
 fn expect_within_tolerances(before: Part, packed: PackedPart, tolerances: Tolerances) {
@@ -284,6 +285,52 @@ test "parts with their own tolerances are accepted and keep the rules" (seed: u3
   }
 
   expect meshquant.pack(parts, tolerances) == mesh
+}
+
+// A few small parts that mostly touch. Their tolerances are close, so that many have the same step,
+// and many positions go to one place on two grids.
+fn any_neighbors(edit rng: Rng, radius: F64) -> List<Part> {
+  pool = any_pool(edit rng, 8, radius)
+  List.filled_by(6, _ => {
+    count = 1 + rng.below(5)
+    Part {
+      positions: List.filled_by(count, _ => pool[rng.below(pool.size)]),
+      triangles: [map_array([count; 3], limit => u32(rng.below(limit)))],
+      position_tolerance: radius * (1.0 + rng.float()).ldexp(-rng.below(5)),
+    }
+  })
+}
+
+test "a part is listed just when it has lost its own step" (seed: u32) {
+  var rng = random.new(seed)
+  radius = F64(1).ldexp(rng.below(240) - 140)
+  (parts, tolerances) = (any_neighbors(edit rng, radius), Tolerances { position: radius })
+  mesh = meshquant.pack(parts, tolerances)
+  for number, part in parts {
+    own_step = meshquant.pack([part], tolerances).parts[0].positions.step
+    expect mesh.moved_seams.any(seam => seam.part == number)
+      == (mesh.parts[number].positions.step != own_step)
+  }
+
+  expect_rules(parts, tolerances, mesh)
+}
+
+// Read the other way, this adds the parts.
+test "taking parts out only changes those that are listed as moved by them" (seed: u32) {
+  var rng = random.new(seed)
+  radius = F64(1).ldexp(rng.below(240) - 140)
+  (parts, tolerances) = (any_neighbors(edit rng, radius), Tolerances { position: radius })
+  mesh = meshquant.pack(parts, tolerances)
+  numbers = List.filled_by(parts.size, number => number)
+  for taken in numbers {
+    also_taken = if rng.chance(0.5) { taken } else { rng.below(parts.size) }
+    kept = numbers.filter(number => number != taken and number != also_taken)
+    rest = meshquant.pack(kept.map(number => parts[number]), tolerances)
+    for i, number in kept {
+      expect rest.parts[i] == mesh.parts[number]
+        or mesh.moved_seams.any(seam => seam.part == number and not kept.has(seam.moved_by))
+    }
+  }
 }
 
 test "any two tolerances keep a seam shut, or are refused for a real fault" (
