@@ -19,6 +19,8 @@
 12. A part with neither of those kinds saves to the very bytes that it did before they were added.
 13. A mesh in which no part has its own tolerance keeps the answers, saved bytes and speed that it had before parts could have one.
 14. Giving a part the very tolerance that it would have used anyway changes no answer.
+15. A part has an entry among the moved seams just when its step isn't that of its own tolerance.
+16. If I take a part out of an accepted mesh, and the rest is accepted, only the parts listed as moved by it can change.
 
 ## Other rules
 - "Surface directions" are normals and tangents. A vertex has at most one value of each kind.

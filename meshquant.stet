@@ -23,7 +23,7 @@ import ./frames
 import ./grid
 import ./octahedron
 import ./saving
-import ./seams { Seams }
+import ./seams { Move, Seams }
 import ./sharing
 import ./tangents
 import ./triangles
@@ -253,7 +253,7 @@ pub fn PackedPart.load(saved: [u8]) -> PackedPart? {
   saving.load_older(rest)
 }
 
-data Outcome { part: PackedPart, damaged: List<damage.Damaged> }
+data Outcome { part: PackedPart, damaged: List<damage.Damaged>, moves: List<Move> }
 
 internal fn Part.tolerance(self, tolerances: Tolerances) -> F64 {
   @position_tolerance else tolerances.position
@@ -318,7 +318,7 @@ fn pack_part(part: Part, number: Size, tolerances: Tolerances, seams: Seams) -> 
   corners = triangles.checked_copy(part.triangles, part.positions.size)
     else fail :missing_vertex(first_missing_vertex(part, number))
 
-  (positions, damaged) = pack_positions(part, number, tolerances, seams)
+  (positions, damaged, moves) = pack_positions(part, number, tolerances, seams)
   var normals: Directions? = none, uvs: Points<2>? = none
   if not part.normals.is_empty() {
     normals = octahedron.pack(part.normals, tolerances.normal_degrees) catch bad {
@@ -336,16 +336,17 @@ fn pack_part(part: Part, number: Size, tolerances: Tolerances, seams: Seams) -> 
   Outcome {
     part: PackedPart { positions, normals, uvs, tangents, light_map_uvs, triangles: corners },
     damaged,
+    moves,
   }
 }
 
-// Also returns the triangles that packing the positions damages.
+// Also returns the triangles that packing the positions damages, and the seams that it moves.
 fn pack_positions(
   part: Part,
   number: Size,
   tolerances: Tolerances,
   seams: Seams,
-) -> (Points<3>, List<damage.Damaged>) fails Refusal {
+) -> (Points<3>, List<damage.Damaged>, List<Move>) fails Refusal {
   proved require part.tolerance(tolerances) > 0.0 and part.positions.size <= max_vertices
   proved require part.triangles.all(corners => corners.all(vertex => vertex < part.positions.size))
 
@@ -372,14 +373,14 @@ fn pack_positions(
   }
 
   if mended is some(sealed) {
-    damaged = damage.find_between(part.positions, sealed, part.triangles)
-    return (sealed, damaged)
+    damaged = damage.find_between(part.positions, sealed.positions, part.triangles)
+    return (sealed.positions, damaged, sealed.moves)
   }
 
   damaged = damage.find(part.positions, part.triangles, alone.step)
   proof seams.unmoved_points_hold(alone, part.positions, tolerance)
   proof damage.snapped_corners_are_real(damaged, part.positions, alone, part.triangles, tolerance)
-  (alone, damaged)
+  (alone, damaged, [])
 }
 
 fn pack_tangents(
@@ -460,7 +461,7 @@ fn gather(take outcomes: List<Outcome>) -> PackedMesh {
     and has_damage_of(result.damaged, old outcomes, (old outcomes).size, 0)
 
   spec all = outcomes
-  var parts = List<PackedPart>(), damaged = List<DamagedTriangle>()
+  var parts = List<PackedPart>(), damaged = List<DamagedTriangle>(), moved_seams = List<MovedSeam>()
   parts.reserve_exact(outcomes.size)
   for number, outcome in take outcomes {
     for i, found in outcome.damaged {
@@ -469,10 +470,14 @@ fn gather(take outcomes: List<Outcome>) -> PackedMesh {
       damaged.push(DamagedTriangle { part: number, triangle: found.triangle, damage: found.damage })
     }
 
+    for move in outcome.moves {
+      moved_seams.push(MovedSeam { part: number, vertex: move.vertex, moved_by: move.mover.part })
+    }
+
     parts.push(outcome.part)
   }
 
-  PackedMesh { parts, damaged }
+  PackedMesh { parts, damaged, moved_seams }
 }
 
 // Refuses a part whose positions, normals and texture coordinates don't fit together.

@@ -14,11 +14,20 @@ import ./meshquant { Part, Tolerances }
 // The grid that each of a mesh's positions lands on. Putting them all in a Map would take ten times
 // as long as packing them. So they're hashed to slots, and each slot has the coarsest grid of any
 // part with a position there. Only a position that lands on a finer one is in the Map.
-pub type Seams { finest: Level, slots: List<Level>, finer: Map<Place, Level> }
+pub type Seams { finest: Level, slots: List<Level>, finer: Map<Place, Tightest> }
   where 0 < slots.size <= max_slots
 
 // A position's bits, since a float can't be a key.
 type Place = (u32, u32, u32)
+
+// The first part with the finest grid, of those that have a position.
+pub data Tightest { part: Size, level: Level }
+
+// A tighter part takes this vertex away from where its own part's grid would put it.
+pub data Move { vertex: Size, mover: Tightest }
+
+// A part's positions at a finer step, and the first move by each part that makes one.
+pub data Mended { positions: Points<3>, moves: List<Move> }
 
 // This vertex needs a step at which its part doesn't fit in 24 bits.
 pub data TooTight { vertex: Size }
@@ -72,7 +81,7 @@ pub fn Seams.find(parts: [Part], tolerances: Tolerances) -> Seams {
     invariant seams.is_as_fine_as(parts, tolerances, done)
 
     if level_of(part, tolerances) is some(level) and level < coarsest {
-      seams.add_finer(part.positions, level)
+      seams.add_finer(part.positions, Tightest { part: done, level })
     }
   }
 
@@ -96,14 +105,15 @@ fn Seams.raise_slots(edit self, points: [[F32; 3]], level: Level) {
   }
 }
 
-fn Seams.add_finer(edit self, points: [[F32; 3]], level: Level) {
+// The parts are added in order, so a place stays with the first of those that tie.
+fn Seams.add_finer(edit self, points: [[F32; 3]], owner: Tightest) {
   proved require every place: Place { @level_at(place) <= @slot_level(place) }
 
   claim @finest == old @finest and @slots == old @slots
   claim every place: Place {
     @level_at(place)
       == if has_place(points, place) {
-        min((old self).level_at(place), level)
+        min((old self).level_at(place), owner.level)
       } else {
         (old self).level_at(place)
       }
@@ -113,23 +123,23 @@ fn Seams.add_finer(edit self, points: [[F32; 3]], level: Level) {
     invariant every place: Place {
       @level_at(place)
         == if has_place(points[..done], place) {
-          min((old self).level_at(place), level)
+          min((old self).level_at(place), owner.level)
         } else {
           (old self).level_at(place)
         }
     }
 
     place = place_of(point)
-    if level < @slot_level(place) and level < @level_at(place) { @finer[place] = level }
+    if owner.level < @slot_level(place) and owner.level < @level_at(place) { @finer[place] = owner }
   }
 }
 
 // Packs a part's points so that they meet the finer parts, or returns none if they already do on
 // the part's own grid. They have to be finite.
-pub fn Seams.mend(self, points: [[F32; 3]], tolerance: F64) -> Points<3>? fails TooTight {
+pub fn Seams.mend(self, points: [[F32; 3]], tolerance: F64) -> Mended? fails TooTight {
   require points.size <= max_vertices
 
-  claim if succeeds and result is some(packed) { @holds(packed, points, tolerance) }
+  claim if succeeds and result is some(mended) { @holds(mended.positions, points, tolerance) }
   claim if succeeds and result is none {
     @needed_level(points, grid.level_for(tolerance, 3), points.size) == grid.level_for(tolerance, 3)
   }
@@ -137,57 +147,52 @@ pub fn Seams.mend(self, points: [[F32; 3]], tolerance: F64) -> Points<3>? fails 
   claim if fails tight { @is_too_tight(points, tolerance, tight.vertex) }
 
   own = grid.level_for(tolerance, 3)
-  vertex = @tightest_seam(points, own) else return none
-  needed = @landing_level(points[vertex], own)
+  moves = @first_moves(points, own)
+  Move { vertex, mover } = moves.min_by(move => move.mover.level) else return none
   landings = points.map(point => @landing(point, own))
-  proof grid.step_gives_itself(needed)
-  packed = grid.pack(landings, grid.step_of(needed)) catch _ { fail TooTight { vertex } }
+  proof grid.step_gives_itself(mover.level)
+  packed = grid.pack(landings, grid.step_of(mover.level)) catch _ { fail TooTight { vertex } }
   for i, after in packed.unpack() {
     step = grid.step_of(@landing_level(points[i], own))
     if not grid.is_snapped(points[i], after, step, tolerance) { buffers.rounding_went_wrong() }
   }
 
-  packed
+  Mended { positions: packed, moves }
 }
 
-// Of the vertices that don't land where their own grid would put them, returns the first with the
-// finest grid.
-fn Seams.tightest_seam(self, points: [[F32; 3]], own: Level) -> Size? {
-  claim @needed_level(points, own, points.size)
-    == if result is some(vertex) { @landing_level(points[vertex], own) } else { own }
+// Returns the first vertex that each tighter part moves, in the order of the vertices.
+fn Seams.first_moves(self, points: [[F32; 3]], own: Level) -> List<Move> {
+  if own <= @finest { return [] }
 
-  claim if result is some(vertex) { vertex < points.size and @moves(points[vertex], own) }
-
-  if own <= @finest { return none }
-
-  var tightest: Size? = none, needed = own
+  var moves = List<Move>(), movers = Set<Tightest>()
   for vertex, point in points {
-    invariant needed == @needed_level(points, own, vertex)
-    invariant if tightest is some(first) {
-      first < vertex and @moves(points[first], own) and needed == @landing_level(points[first], own)
-    } else {
-      needed == own
-    }
-
-    level = @landing_level(point, own)
-    if level < needed and snap(point, level) != snap(point, own) {
-      (tightest, needed) = (vertex, level)
+    mover = @tighter(point, own) else continue
+    if not movers.has(mover) and snap(point, mover.level) != snap(point, own) {
+      movers.add(mover)
+      moves.push(Move { vertex, mover })
     }
   }
 
-  tightest
+  moves
+}
+
+// The part whose grid a point lands on, if that's finer than the given one of the point's own part.
+fn Seams.tighter(self, point: [F32; 3], own: Level) -> Tightest? {
+  if own <= @finest { return none }
+  tightest = try @finer.get(place_of(point))
+  if tightest.level < own { tightest } else { none }
 }
 
 // The grid that a point lands on, in a part whose own grid is given.
 pub fn Seams.landing_level(self, point: [F32; 3], own: Level) -> Level {
-  if own <= @finest { own } else { min(own, @level_at(place_of(point))) }
+  @tighter(point, own)?.level else own
 }
 
 fn Seams.landing(self, point: [F32; 3], own: Level) -> [F32; 3] {
   snap(point, @landing_level(point, own))
 }
 
-fn Seams.level_at(self, place: Place) -> Level { @finer.get(place) else @slot_level(place) }
+fn Seams.level_at(self, place: Place) -> Level { @finer.get(place)?.level else @slot_level(place) }
 
 fn Seams.slot_level(self, place: Place) -> Level { @slots[slot_of(place, @slots.size)] }
 

@@ -6,7 +6,8 @@ fn part_at(step: F64, positions: [[F32; 3]]) -> Part {
 
 // Mends a part with a step of 1, in a mesh that also has the others.
 fn mended(points: [[F32; 3]], others: [Part]) -> Points<3>? {
-  Seams.find([part_at(1.0, points)] + others, Tolerances { position: 1.0 }).mend(points, 1.0)
+  Seams.find([part_at(1.0, points)] + others, Tolerances { position: 1.0 })
+    .mend(points, 1.0)?.positions
 }
 
 test "a shared point lands on the finest grid that has it, and the others on their own" {
