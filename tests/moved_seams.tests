@@ -71,3 +71,24 @@ test "the first part with the finest step moves a vertex" {
   expect entries(mesh) == [(0, 0, 3), (0, 1, 1), (2, 0, 3)]
   expect mesh.parts[0].positions.buffer.widths == [14, 0, 16]
 }
+
+const ridge = triangle([100.0009, 50.0, 900.0], [100.0, 80.0, 950.0], [30_100.0, 50.0, 900.0])
+
+fn refusal_of(parts: [Part]) -> Text {
+  _ = packed(parts) catch refusal { return "{refusal}" }
+  "accepted"
+}
+
+test "a part that's too wide to meet a tighter one is refused, and both are named" {
+  var long_floor = floor
+  long_floor.positions[2][0] = 16_383.995
+  wide = each(ridge, long_floor)
+  [x, y, z] = wide.positions[0]
+  expect refusal_of([loose(wide), prop(x, y, z)])
+    == "part 0, vertex 0: its position is shared with part 1, which is tighter, and its own part is too wide for 24 bits at that tolerance"
+}
+
+test "the tighter part that's named may come before the one that's refused" {
+  expect refusal_of([prop(0.0, 0.0, 0.0), prop(100.0009, 50.0, 900.0), loose(ridge)])
+    == "part 2, vertex 0: its position is shared with part 1, which is tighter, and its own part is too wide for 24 bits at that tolerance"
+}

@@ -142,7 +142,7 @@ test "a triangle on a seam is judged where its corners really land" {
 
 test "a seam that a part is too wide to meet is refused" {
   expect refusal_of([field, at(meadow, 0.02)])
-    == "part 1, vertex 0: its position is shared with a tighter part, and its own part is too wide for 24 bits at that tolerance"
+    == "part 1, vertex 0: its position is shared with part 0, which is tighter, and its own part is too wide for 24 bits at that tolerance"
 
   unlit = Part { ..at(meadow, 0.02), normals: List.filled(3, [0.0; 3]) }
   expect packed([field, unlit]) fails :tight_seam(_)
