@@ -83,7 +83,7 @@ pub fn packed_positions(part: Part, parts: [Part], tolerance: F64) -> Points<3> 
 }
 
 // The part that moves a part's vertex, if one does.
-pub fn mover(part: Part, vertex: Size, parts: [Part], tolerance: F64) -> Size? {
+fn mover(part: Part, vertex: Size, parts: [Part], tolerance: F64) -> Size? {
   (position, own) = (part.positions[vertex], part.position_tolerance else tolerance)
   var first: Size? = none, tightest = own
   for number, other in parts {

@@ -333,6 +333,31 @@ test "taking parts out only changes those that are listed as moved by them" (see
   }
 }
 
+test "a refused seam names the first vertex that needs the step, and the part that moves it" (
+  seed: u32,
+) {
+  var rng = random.new(seed)
+  radius = F64(1).ldexp(rng.below(240) - 140)
+  tolerances = Tolerances { position: radius }
+  var parts = any_neighbors(edit rng, radius)
+  steps = parts.map(part => meshquant.pack([part], tolerances).parts[0].positions.step)
+
+  // One part gets a vertex that's so far out that it only fits at its own step.
+  wide = rng.below(parts.size)
+  [x, y, z] = parts[wide].positions[0]
+  parts[wide].positions.push([x + 12e6 * steps[wide], y, z])
+
+  moved = plain.moved_seams(parts, radius).filter(seam => seam.part == wide)
+  if moved.min_by(seam => steps[seam.moved_by]) is some(seam) {
+    expect meshquant.pack(parts, tolerances) fails refusal
+      and "{refusal}".starts_with(
+        "part {wide}, vertex {seam.vertex}: its position is shared with part {seam.moved_by}, "
+      )
+  } else {
+    expect_rules(parts, tolerances, meshquant.pack(parts, tolerances))
+  }
+}
+
 test "any two tolerances keep a seam shut, or are refused for a real fault" (
   points: [[F32; 3]; 3],
   first: F64,
