@@ -119,8 +119,9 @@ pub data WrongCount { part: Size, attribute: Attribute, count: Size, vertex_coun
 pub data MissingVertex { part: Size, triangle: Size, vertex: u32 }
 pub data BadVertex { part: Size, vertex: Size, attribute: Attribute, fault: Fault }
 
-// The vertex has to meet a part with a tighter tolerance, and its own part is too wide for that.
-pub data TightSeam { part: Size, vertex: Size }
+// The vertex has to meet the tighter part `moved_by`, and its own part is too wide for that. `pack`
+// always gives `moved_by`. It's optional so that a program that builds one without it compiles.
+pub data TightSeam { part: Size, vertex: Size, moved_by: Size? = none }
 
 Refusal is Shown {
   fn text(self) -> Text {
@@ -137,7 +138,10 @@ Refusal is Shown {
         "part {part}, vertex {vertex}: its {attribute.noun} {fault.description}"
       :tangents_without_normals(part) => "part {part} has tangents but no normals"
       :bad_part_tolerance(part) => "part {part}: its position tolerance isn't above zero"
-      :tight_seam(TightSeam { part, vertex }) => "part {part}, vertex {vertex}: its position is shared with a tighter part, and its own part is too wide for 24 bits at that tolerance"
+      :tight_seam(TightSeam { part, vertex, moved_by }) => {
+        other = moved_by.map(number => "part {number}, which is tighter") else "a tighter part"
+        "part {part}, vertex {vertex}: its position is shared with {other}, and its own part is too wide for 24 bits at that tolerance"
+      }
     }
   }
 }
@@ -369,7 +373,7 @@ fn pack_positions(
   }
 
   mended = seams.mend(part.positions, tolerance) catch tight {
-    fail :tight_seam(TightSeam { part: number, vertex: tight.vertex })
+    fail :tight_seam(TightSeam { part: number, vertex: tight.vertex, moved_by: tight.moved_by })
   }
 
   if mended is some(sealed) {

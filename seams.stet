@@ -29,8 +29,8 @@ pub data Move { vertex: Size, mover: Tightest }
 // A part's positions at a finer step, and the first move by each part that makes one.
 pub data Mended { positions: Points<3>, moves: List<Move> }
 
-// This vertex needs a step at which its part doesn't fit in 24 bits.
-pub data TooTight { vertex: Size }
+// To meet the part `moved_by`, this vertex needs a step at which its own doesn't fit in 24 bits.
+pub data TooTight { vertex: Size, moved_by: Size }
 
 // With this many, about one in eight of the finer parts' positions gets into the Map by chance.
 const slots_per_position = 8
@@ -151,7 +151,10 @@ pub fn Seams.mend(self, points: [[F32; 3]], tolerance: F64) -> Mended? fails Too
   Move { vertex, mover } = moves.min_by(move => move.mover.level) else return none
   landings = points.map(point => @landing(point, own))
   proof grid.step_gives_itself(mover.level)
-  packed = grid.pack(landings, grid.step_of(mover.level)) catch _ { fail TooTight { vertex } }
+  packed = grid.pack(landings, grid.step_of(mover.level)) catch _ {
+    fail TooTight { vertex, moved_by: mover.part }
+  }
+
   for i, after in packed.unpack() {
     step = grid.step_of(@landing_level(points[i], own))
     if not grid.is_snapped(points[i], after, step, tolerance) { buffers.rounding_went_wrong() }

@@ -29,7 +29,10 @@ test "0 and -0 are one position" {
 test "a part that's too wide for the finer step names the first vertex that needs it" {
   others = [part_at(0.5, along_x([0.4])), part_at(0.25, along_x([1.3, 2.3]))]
   expect mended(along_x([0.4, 4_194_304.0, 1.3, 2.3]), others)?.buffer.widths == [24, 0, 0]
-  expect mended(along_x([0.4, 4_194_305.0, 1.3, 2.3]), others) fails TooTight { vertex: 2 }
+  expect mended(along_x([0.4, 4_194_305.0, 1.3, 2.3]), others) fails TooTight {
+    vertex: 2,
+    moved_by: 2,
+  }
 }
 
 fn row(y: F32) -> List<[F32; 3]> { List.filled_by(1000, i => [F32(i) + 0.3, y, 0.0]) }

@@ -1,6 +1,6 @@
 // Worked examples of the seams that a tighter part moves.
 
-import meshquant { PackedMesh, Part, Tolerances }
+import meshquant { PackedMesh, Part, Refusal, TightSeam, Tolerances }
 import ./samples { field, porch }
 
 const floor = triangle([0.0, 0.1, 0.0], [0.0, 0.1, 3.0], [3.0, 0.1, 0.0])
@@ -91,4 +91,12 @@ test "a part that's too wide to meet a tighter one is refused, and both are name
 test "the tighter part that's named may come before the one that's refused" {
   expect refusal_of([prop(0.0, 0.0, 0.0), prop(100.0009, 50.0, 900.0), loose(ridge)])
     == "part 2, vertex 0: its position is shared with part 1, which is tighter, and its own part is too wide for 24 bits at that tolerance"
+}
+
+test "a program can still build a mesh or a refusal without the tighter parts" {
+  expect PackedMesh { parts: [], damaged: [] } == packed([])
+
+  refusal: Refusal = :tight_seam(TightSeam { part: 1, vertex: 2 })
+  expect "{refusal}"
+    == "part 1, vertex 2: its position is shared with a tighter part, and its own part is too wide for 24 bits at that tolerance"
 }

@@ -376,6 +376,7 @@ test "any two tolerances keep a seam shut, or are refused for a real fault" (
       // The shared vertex may be in the middle of the span that doesn't fit.
       :tight_seam(seam) => seam.part == 0
         and seam.vertex == 0
+        and seam.moved_by == 1
         and second < first
         and is_far_out(points, 0, second / 2.0)
       else => false
