@@ -61,6 +61,8 @@ fn main() {
 - **Older files have no checksum.** `load` still opens what an earlier release's `save` wrote, and what `bytes.encode` writes for one part. It can't tell when their values are damaged, so they may load wrong, even as NaNs. Loading such a part and saving it again protects it from then on. `bytes.encode` and `bytes.try_decode` also work in a saved type of your own, with no checksum there either. They're several times slower, and take more room.
 - **Earlier releases can't load tangents or light-map coordinates.** A part with neither saves to the same bytes as before those were added, but an earlier release can't read what `bytes.encode` now writes for any part. A pattern that lists every field of `Part`, `PackedPart` or `Tolerances` needs the new ones, or a `..`.
 - **A T-junction can open,** and isn't listed. Only shared vertices are sealed, so one in the middle of another triangle's edge can move off that edge. The cure is to give both sides the vertex.
+- **A seam that's only nearly shared can open wide,** and isn't listed. Only equal positions are shared (0 and -0 are equal), since any other nearness would be a guess. Edges at x = 0.7 and x = 0.70000005 happen to meet at a tolerance of 1 mm, but are 2.9 mm apart if one side has 20 mm. The cure is to weld nearly equal vertices before packing.
+- **Two surfaces that are close can swap places,** and aren't listed. At 20 mm, a floor at y = 0.008 unpacks to 0.0156, which hides a rug at y = 0.012 that has 1 mm. The cure is to keep two surfaces farther apart than the sum of their tolerances.
 - **Parts can be packed by separate calls,** on other cores or in a later patch. They stay sealed as long as the tightest position tolerance of the parts that have a position is the same in each call. A call can't see the parts of another, so where parts with different tolerances meet, pack all that meet there in one call.
 
 ## The buffers

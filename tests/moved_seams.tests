@@ -21,6 +21,11 @@ fn entries(mesh: PackedMesh) -> List<(Size, Size, Size)> {
   mesh.moved_seams.map(seam => (seam.part, seam.vertex, seam.moved_by))
 }
 
+// What each part's positions unpack to on one axis.
+fn along(axis: Size, mesh: PackedMesh) -> List<List<F32>> {
+  mesh.parts.map(part => part.unpack().positions.map(position => position[axis]))
+}
+
 test "a prop lists each loose part that a patch has to ship with it" {
   before = packed([loose(field), loose(porch)])
   expect entries(before) == []
@@ -70,6 +75,28 @@ test "the first part with the finest step moves a vertex" {
   mesh = packed(parts + [at(parts[2], 0.0001)])
   expect entries(mesh) == [(0, 0, 3), (0, 1, 1), (2, 0, 3)]
   expect mesh.parts[0].positions.buffer.widths == [14, 0, 16]
+}
+
+test "edges that are nearly equal aren't shared or listed, until they're welded" {
+  left = triangle([0.0, 0.0, 0.0], [0.7, 0.0, 1.0], [0.7, 0.0, 0.0])
+  apart =
+    packed([left, loose(triangle([0.70000005, 0.0, 0.0], [0.70000005, 0.0, 1.0], [1.5, 0.0, 0.0]))])
+  expect entries(apart) == []
+  expect along(0, apart) == [[0.0, 0.7001953, 0.7001953], [0.703125, 0.703125, 1.5]]
+
+  welded = packed([left, loose(triangle([0.7, 0.0, 0.0], [0.7, 0.0, 1.0], [1.5, 0.0, 0.0]))])
+  expect entries(welded) == [(1, 0, 0)]
+  expect along(0, welded) == [[0.0, 0.7001953, 0.7001953], [0.7001953, 0.7001953, 1.5]]
+}
+
+fn flat(y: F32) -> Part { triangle([0.0, y, 0.0], [0.0, y, 3.0], [3.0, y, 0.0]) }
+
+test "a loose floor can rise through a rug unlisted, unless their tolerances fit between them" {
+  near = packed([loose(flat(0.008)), flat(0.012)])
+  expect entries(near) == [] and along(1, near) == [[0.015625; 3], [0.01171875; 3]]
+
+  far = packed([loose(flat(0.008)), flat(0.03)])
+  expect along(1, far) == [[0.015625; 3], [0.030273438; 3]]
 }
 
 const ridge = triangle([100.0009, 50.0, 900.0], [100.0, 80.0, 950.0], [30_100.0, 50.0, 900.0])
