@@ -179,6 +179,10 @@ pub fn pack(parts: [Part], tolerances: Tolerances) -> PackedMesh fails Refusal {
     is_in_order(result.damaged) and lists_all_damage(result, parts)
   }
 
+  claim if succeeds {
+    seams_are_in_order(result.moved_seams) and lists_all_moves(result, parts, tolerances, seams)
+  }
+
   // Only a vertex's value can get a well-formed mesh refused.
   claim if are_positive(tolerances) and every part in parts { is_well_formed(part) } {
     succeeds or fails :bad_vertex(_) or fails :tight_seam(_)
@@ -195,6 +199,7 @@ pub fn pack(parts: [Part], tolerances: Tolerances) -> PackedMesh fails Refusal {
   spec packed = outcomes
   mesh = gather(outcomes)
   proof gathering_keeps_damage(parts, packed, mesh)
+  proof gathering_keeps_moves(parts, tolerances, seams, packed, mesh)
   mesh
 }
 
@@ -362,6 +367,7 @@ fn pack_positions(
       )
   }
 
+  claim if succeeds { lists_moves_in(result.2, part, tolerances, seams) }
   claim succeeds or fails :bad_vertex(_) or fails :tight_seam(_)
   claim if fails refusal {
     part_named(refusal) == number and has_fault_among(part, tolerances, seams, refusal)
@@ -456,6 +462,7 @@ fn pack_light_map_uvs(part: Part, number: Size, tolerances: Tolerances) -> Point
 
 fn gather(take outcomes: List<Outcome>) -> PackedMesh {
   proved require every outcome in outcomes { damage.is_in_order(outcome.damaged) }
+  proved require every outcome in outcomes { seams.are_in_order(outcome.moves) }
 
   claim never panics
   claim result.parts.size == (old outcomes).size
@@ -463,6 +470,9 @@ fn gather(take outcomes: List<Outcome>) -> PackedMesh {
 
   claim is_in_order(result.damaged)
     and has_damage_of(result.damaged, old outcomes, (old outcomes).size, 0)
+
+  claim seams_are_in_order(result.moved_seams)
+    and has_moves_of(result.moved_seams, old outcomes, (old outcomes).size, 0)
 
   spec all = outcomes
   var parts = List<PackedPart>(), damaged = List<DamagedTriangle>(), moved_seams = List<MovedSeam>()
@@ -474,7 +484,9 @@ fn gather(take outcomes: List<Outcome>) -> PackedMesh {
       damaged.push(DamagedTriangle { part: number, triangle: found.triangle, damage: found.damage })
     }
 
-    for move in outcome.moves {
+    for i, move in outcome.moves {
+      invariant seams_are_in_order(moved_seams) and has_moves_of(moved_seams, all, number, i)
+
       moved_seams.push(MovedSeam { part: number, vertex: move.vertex, moved_by: move.mover.part })
     }
 
@@ -627,7 +639,8 @@ spec fn has_fault_among(
   refusal: Refusal,
 ) -> Bool {
   match refusal {
-    :tight_seam(seam) => seams.is_too_tight(part.positions, part.tolerance(tolerances), seam.vertex)
+    :tight_seam(seam) => seam.moved_by is some(other)
+      and seams.is_too_tight(part.positions, part.tolerance(tolerances), seam.vertex, other)
     else => has_fault(part, tolerances, refusal)
   }
 }
@@ -719,4 +732,47 @@ spec fn damage_to(part: Part, packed: PackedPart, triangle: Int) -> Damage? {
 
 spec fn is_listed(damaged: [DamagedTriangle], part: Int, triangle: Int) -> Bool {
   any listed in damaged { listed.part == part and listed.triangle == triangle }
+}
+
+// Whether the list goes by part and then by vertex, with no vertex twice.
+spec fn seams_are_in_order(listed: [MovedSeam]) -> Bool {
+  opaque
+  every j in 0..listed.size {
+    every i in 0..j {
+      listed[i].part < listed[j].part
+        or (listed[i].part == listed[j].part and listed[i].vertex < listed[j].vertex)
+    }
+  }
+}
+
+// Whether each entry is the first move of one part by another, and no such pair is left out.
+// proved.stet says the same in terms of the parts alone.
+internal spec fn lists_all_moves(
+  mesh: PackedMesh,
+  parts: [Part],
+  tolerances: Tolerances,
+  seams: Seams,
+) -> Bool {
+  opaque
+  (every listed in mesh.moved_seams {
+    listed.part < parts.size
+      and seams.first_mover(
+        parts[listed.part].positions,
+        own_level(parts[listed.part], tolerances),
+        listed.vertex,
+      ) is some(mover)
+      and mover.part == listed.moved_by
+  })
+    and every number, part in parts {
+      own = own_level(part, tolerances)
+      every point in part.positions {
+        seams.mover(point, own) is not some(mover) or any listed in mesh.moved_seams {
+          listed.part == number and seams.first_mover(part.positions, own, listed.vertex) == mover
+        }
+      }
+    }
+}
+
+spec fn own_level(part: Part, tolerances: Tolerances) -> grid.Level {
+  grid.level_for(part.tolerance(tolerances), 3)
 }

@@ -48,6 +48,8 @@ pub fn Seams.find(parts: [Part], tolerances: Tolerances) -> Seams {
     }
   }
 
+  claim result.has_first_owners(parts, tolerances)
+
   var finest: Level = 253, coarsest: Level = 0
   for done, part in parts {
     invariant every i in 0..done {
@@ -79,6 +81,7 @@ pub fn Seams.find(parts: [Part], tolerances: Tolerances) -> Seams {
   for done, part in parts {
     invariant seams.has_only_levels_of(parts, tolerances)
     invariant seams.is_as_fine_as(parts, tolerances, done)
+    invariant seams.has_first_owners(parts, tolerances)
 
     if level_of(part, tolerances) is some(level) and level < coarsest {
       seams.add_finer(part.positions, Tightest { part: done, level })
@@ -111,21 +114,21 @@ fn Seams.add_finer(edit self, points: [[F32; 3]], owner: Tightest) {
 
   claim @finest == old @finest and @slots == old @slots
   claim every place: Place {
-    @level_at(place)
-      == if has_place(points, place) {
-        min((old self).level_at(place), owner.level)
+    @finer.get(place)
+      == if has_place(points, place) and owner.level < (old self).level_at(place) {
+        some(owner)
       } else {
-        (old self).level_at(place)
+        (old @finer).get(place)
       }
   }
 
   for done, point in points {
     invariant every place: Place {
-      @level_at(place)
-        == if has_place(points[..done], place) {
-          min((old self).level_at(place), owner.level)
+      @finer.get(place)
+        == if has_place(points[..done], place) and owner.level < (old self).level_at(place) {
+          some(owner)
         } else {
-          (old self).level_at(place)
+          (old @finer).get(place)
         }
     }
 
@@ -144,7 +147,13 @@ pub fn Seams.mend(self, points: [[F32; 3]], tolerance: F64) -> Mended? fails Too
     @needed_level(points, grid.level_for(tolerance, 3), points.size) == grid.level_for(tolerance, 3)
   }
 
-  claim if fails tight { @is_too_tight(points, tolerance, tight.vertex) }
+  claim if succeeds {
+    @lists_moves(result?.moves else [], points, grid.level_for(tolerance, 3), points.size)
+  }
+
+  claim if fails tight {
+    @is_too_tight(points, tolerance, tight.vertex, tight.moved_by)
+  }
 
   own = grid.level_for(tolerance, 3)
   moves = @first_moves(points, own)
@@ -165,10 +174,17 @@ pub fn Seams.mend(self, points: [[F32; 3]], tolerance: F64) -> Mended? fails Too
 
 // Returns the first vertex that each tighter part moves, in the order of the vertices.
 fn Seams.first_moves(self, points: [[F32; 3]], own: Level) -> List<Move> {
+  claim @lists_moves(result, points, own, points.size)
+
   if own <= @finest { return [] }
 
   var moves = List<Move>(), movers = Set<Tightest>()
   for vertex, point in points {
+    invariant @lists_moves(moves, points, own, vertex)
+    invariant every each: Tightest {
+      movers.has(each) == any move in moves { move.mover == each }
+    }
+
     mover = @tighter(point, own) else continue
     if not movers.has(mover) and snap(point, mover.level) != snap(point, own) {
       movers.add(mover)
@@ -237,6 +253,10 @@ pub spec fn Seams.needed_level(self, points: [[F32; 3]], own: Level, end: Int) -
 
   claim result <= own
   claim if own <= @finest { result == own }
+  claim result == own or any i in 0..end {
+    @moves(points[i], own) and result == @landing_level(points[i], own)
+  }
+
   claim every i in 0..end {
     if @moves(points[i], own) { result <= @landing_level(points[i], own) }
   }
@@ -251,13 +271,56 @@ spec fn Seams.moves(self, point: [F32; 3], own: Level) -> Bool {
   @landing_level(point, own) < own and @landing(point, own) != snap(point, own)
 }
 
-// Whether a finer grid moves the vertex, and its part's landings can't be packed on that grid.
-pub spec fn Seams.is_too_tight(self, points: [[F32; 3]], tolerance: F64, vertex: Int) -> Bool {
+pub spec fn Seams.mover(self, point: [F32; 3], own: Level) -> Tightest? {
+  if @moves(point, own) { @tighter(point, own) } else { none }
+}
+
+// Whether the list has just the first move by each part, of the points before `end`, in order.
+pub spec fn Seams.lists_moves(
+  self,
+  moves: [Move],
+  points: [[F32; 3]],
+  own: Level,
+  end: Int,
+) -> Bool {
+  opaque
+
+  require end <= points.size
+
+  are_in_order(moves)
+    and (every move in moves {
+      move.vertex < end and @first_mover(points, own, move.vertex) == move.mover
+    })
+    and every vertex in 0..end {
+      @mover(points[vertex], own) is not some(mover) or any move in moves { move.mover == mover }
+    }
+}
+
+pub spec fn are_in_order(moves: [Move]) -> Bool {
+  every j in 0..moves.size {
+    every i in 0..j { moves[i].vertex < moves[j].vertex }
+  }
+}
+
+// The part that moves a vertex, if it moves no earlier one.
+pub spec fn Seams.first_mover(self, points: [[F32; 3]], own: Level, vertex: Int) -> Tightest? {
+  mover = try @mover(try points.get(vertex), own)
+  if every earlier in 0..vertex { @mover(points[earlier], own) != mover } { mover } else { none }
+}
+
+// Whether that part moves the vertex, and the landings of its own can't be packed on that grid.
+pub spec fn Seams.is_too_tight(
+  self,
+  points: [[F32; 3]],
+  tolerance: F64,
+  vertex: Int,
+  moved_by: Int,
+) -> Bool {
   opaque
   point = points.get(vertex) else return false
   own = grid.level_for(tolerance, 3)
   step = grid.step_of(@landing_level(point, own))
-  @moves(point, own) and any bad: BadValue {
+  @mover(point, own) is some(mover) and mover.part == moved_by and any bad: BadValue {
     grid.has_fault(points.map(each => @landing(each, own)), step, bad)
   }
 }
@@ -276,6 +339,18 @@ pub spec fn is_finest(
     and every part in parts {
       if level_of(part, tolerances) is some(own) and has_place(part.positions, place_of(point)) {
         level <= own
+      }
+    }
+}
+
+// Whether the part has the place and that grid, and every earlier part that has it is coarser.
+spec fn is_first_at(parts: [Part], tolerances: Tolerances, place: Place, owner: Tightest) -> Bool {
+  owner.part < parts.size
+    and level_of(parts[owner.part], tolerances) == owner.level
+    and has_place(parts[owner.part].positions, place)
+    and every i in 0..owner.part {
+      if level_of(parts[i], tolerances) is some(level) and has_place(parts[i].positions, place) {
+        owner.level < level
       }
     }
 }

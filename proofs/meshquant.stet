@@ -10,6 +10,11 @@ spec fn Outcome.is_true_to(self, part: Part, tolerances: Tolerances, seams: Seam
     and keeps_positions(part, @part, tolerances, seams)
     and keeps_values(part, @part, tolerances)
     and @lists_damage_in(part)
+    and lists_moves_in(@moves, part, tolerances, seams)
+}
+
+spec fn lists_moves_in(moves: [Move], part: Part, tolerances: Tolerances, seams: Seams) -> Bool {
+  seams.lists_moves(moves, part.positions, own_level(part, tolerances), part.positions.size)
 }
 
 spec fn Outcome.lists_damage_in(self, part: Part) -> Bool {
@@ -56,4 +61,40 @@ proof fn gathering_keeps_damage(parts: [Part], outcomes: [Outcome], mesh: Packed
   require has_damage_of(mesh.damaged, outcomes, outcomes.size, 0)
 
   claim lists_all_damage(mesh, parts)
+}
+
+// This is `has_damage_of` for the moved seams.
+spec fn has_moves_of(listed: [MovedSeam], outcomes: [Outcome], number: Int, count: Int) -> Bool {
+  opaque
+  (every seam in listed {
+    seam.part <= number and seam.part < outcomes.size and any i, move in outcomes[seam.part].moves {
+      (seam.part < number or i < count)
+        and move.vertex == seam.vertex
+        and move.mover.part == seam.moved_by
+    }
+  })
+    and every part, outcome in outcomes {
+      every i, move in outcome.moves {
+        if part < number or (part == number and i < count) {
+          any seam in listed { seam.part == part and seam.vertex == move.vertex }
+        }
+      }
+    }
+}
+
+proof fn gathering_keeps_moves(
+  parts: [Part],
+  tolerances: Tolerances,
+  seams: Seams,
+  outcomes: [Outcome],
+  mesh: PackedMesh,
+) {
+  require outcomes.size == parts.size
+  require every i, outcome in outcomes {
+    lists_moves_in(outcome.moves, parts[i], tolerances, seams)
+  }
+
+  require has_moves_of(mesh.moved_seams, outcomes, outcomes.size, 0)
+
+  claim lists_all_moves(mesh, parts, tolerances, seams)
 }

@@ -30,6 +30,14 @@ spec fn Seams.is_as_fine_as(self, parts: [Part], tolerances: Tolerances, end: In
   }
 }
 
+// Whether each place in the Map has the first of the parts with its grid.
+pub spec fn Seams.has_first_owners(self, parts: [Part], tolerances: Tolerances) -> Bool {
+  opaque
+  every place: Place {
+    @finer.get(place) is not some(owner) or is_first_at(parts, tolerances, place, owner)
+  }
+}
+
 // A part that needs no finer step is sealed as it is.
 pub proof fn Seams.unmoved_points_hold(
   self,
