@@ -8,7 +8,7 @@ import ./damage
 import ./frames { Frame }
 import ./grid { Level }
 import ./meshquant {
-  Damage, DamagedTriangle, PackedMesh, PackedPart, Part, Points, Tolerances, pack,
+  Damage, DamagedTriangle, MovedSeam, PackedMesh, PackedPart, Part, Points, Tolerances, pack,
 }
 import ./saving
 import ./seams { Seams }
@@ -117,6 +117,60 @@ pub proof fn untouched_parts_keep_their_grids(parts: [Part], tolerances: Toleran
     }
 
     found.own_grid_holds(mesh.parts[part].positions, parts[part].positions, tolerance)
+  }
+}
+
+// An entry is listed just if that part moves the vertex, and moves no earlier one of the same part.
+pub proof fn first_moves_are_listed(parts: [Part], tolerances: Tolerances, seam: MovedSeam) {
+  claim if pack(parts, tolerances) returns mesh {
+    mesh.moved_seams.has(seam)
+      == (is_moved_by(parts, tolerances, seam.part, seam.vertex, seam.moved_by)
+        and every earlier in 0..seam.vertex {
+          not is_moved_by(parts, tolerances, seam.part, earlier, seam.moved_by)
+        })
+  }
+
+  if pack(parts, tolerances) returns mesh and seam.part < parts.size {
+    packing_lands(parts, tolerances, seam.part)
+    listed_by_mover(parts, tolerances, Seams.find(parts, tolerances), mesh, seam)
+  }
+}
+
+// A part has an entry just when its step isn't that of its own tolerance.
+pub proof fn listed_parts_have_finer_steps(parts: [Part], tolerances: Tolerances, part: Size) {
+  require part < parts.size
+
+  spec own_step = F32(grid.step_for(tolerance_of(parts[part], tolerances), 3))
+  claim if pack(parts, tolerances) returns mesh {
+    (any seam in mesh.moved_seams { seam.part == part })
+      == (mesh.parts[part].positions.step != own_step)
+  }
+
+  if pack(parts, tolerances) returns mesh {
+    (found, own) = (Seams.find(parts, tolerances), own_level(parts[part], tolerances))
+    packing_lands(parts, tolerances, part)
+    listed_by_level(parts, tolerances, found, mesh, part)
+    grid.steps_differ(
+      found.needed_level(parts[part].positions, own, parts[part].positions.size),
+      own,
+    )
+  }
+}
+
+// A refused seam names the part that moves its vertex.
+pub proof fn refused_seams_name_their_movers(parts: [Part], tolerances: Tolerances) {
+  claim if pack(parts, tolerances) fails :tight_seam(seam) {
+    seam.moved_by is some(other) and is_moved_by(parts, tolerances, seam.part, seam.vertex, other)
+  }
+
+  if pack(parts, tolerances) fails :tight_seam(seam) and seam.moved_by is some(other) {
+    Seams.find(parts, tolerances).mover_is_right(
+      parts,
+      tolerances,
+      parts[seam.part].positions[seam.vertex],
+      own_level(parts[seam.part], tolerances),
+      other,
+    )
   }
 }
 
@@ -404,6 +458,18 @@ pub proof fn changed_parts_dont_load(part: PackedPart, damaged: [u8], at: Size, 
 
 spec fn tolerance_of(part: Part, tolerances: Tolerances) -> F64 {
   if part.position_tolerance is some(own) { own } else { tolerances.position }
+}
+
+spec fn is_moved_by(
+  parts: [Part],
+  tolerances: Tolerances,
+  part: Int,
+  vertex: Int,
+  other: Size,
+) -> Bool {
+  0 <= part < parts.size
+    and parts[part].positions.get(vertex) is some(position)
+    and seams.is_moved_by(parts, tolerances, position, own_level(parts[part], tolerances), other)
 }
 
 // Whether the tightest part that has the position is as tight in one mesh as in the other.

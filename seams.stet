@@ -343,6 +343,24 @@ pub spec fn is_finest(
     }
 }
 
+// Whether `other` is the first part with the finest grid that has the point, and that grid puts it
+// somewhere other than where its own would.
+pub spec fn is_moved_by(
+  parts: [Part],
+  tolerances: Tolerances,
+  point: [F32; 3],
+  own: Level,
+  other: Size,
+) -> Bool {
+  opaque
+  part = parts.get(other) else return false
+  level = level_of(part, tolerances) else return false
+  level < own
+    and is_finest(parts, tolerances, point, level)
+    and is_first_at(parts, tolerances, place_of(point), Tightest { part: other, level })
+    and snap(point, level) != snap(point, own)
+}
+
 // Whether the part has the place and that grid, and every earlier part that has it is coarser.
 spec fn is_first_at(parts: [Part], tolerances: Tolerances, place: Place, owner: Tightest) -> Bool {
   owner.part < parts.size

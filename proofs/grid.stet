@@ -168,6 +168,15 @@ pub proof fn levels_keep_order(a: F64, b: F64) {
 
 pub proof fn steps_are_positive(level: Level) { claim F32(step_of(level)) > 0.0 by bits }
 
+pub proof fn steps_differ(a: Level, b: Level) {
+  claim (F32(step_of(a)) == F32(step_of(b))) == (a == b)
+
+  step_gives_itself(a)
+  step_gives_itself(b)
+  powers_are_f32s(Int(a) - 149)
+  powers_are_f32s(Int(b) - 149)
+}
+
 // Nothing unpacks to -0.
 pub proof fn equal_points_are_identical(a: Points<3>, b: Points<3>, vertex: Size) {
   require vertex < a.buffer.count, vertex < b.buffer.count, a.step > 0.0, b.step > 0.0

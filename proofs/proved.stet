@@ -190,6 +190,53 @@ proof fn tightest_is_finest(
   }
 }
 
+proof fn listed_by_mover(
+  parts: [Part],
+  tolerances: Tolerances,
+  found: Seams,
+  mesh: PackedMesh,
+  seam: MovedSeam,
+) {
+  require seam.part < parts.size
+
+  spec (points, own) = (parts[seam.part].positions, own_level(parts[seam.part], tolerances))
+
+  require meshquant.lists_all_moves(mesh, parts, tolerances, found)
+  require found.has_first_owners(parts, tolerances)
+  require every point in points {
+    seams.is_finest(parts, tolerances, point, found.landing_level(point, own))
+  }
+
+  claim mesh.moved_seams.has(seam)
+    == (is_moved_by(parts, tolerances, seam.part, seam.vertex, seam.moved_by)
+      and every earlier in 0..seam.vertex {
+        not is_moved_by(parts, tolerances, seam.part, earlier, seam.moved_by)
+      })
+
+  prove every vertex, point in points {
+    (found.mover(point, own)?.part == seam.moved_by)
+        == is_moved_by(parts, tolerances, seam.part, vertex, seam.moved_by)
+      and (found.mover(point, own) is not some(mover)
+        or (mover.part < parts.size and mover.level == own_level(parts[mover.part], tolerances)))
+  } by {
+    found.mover_is_right(parts, tolerances, point, own, seam.moved_by)
+  }
+}
+
+proof fn listed_by_level(
+  parts: [Part],
+  tolerances: Tolerances,
+  found: Seams,
+  mesh: PackedMesh,
+  part: Size,
+) {
+  require part < parts.size, meshquant.lists_all_moves(mesh, parts, tolerances, found)
+
+  spec (points, own) = (parts[part].positions, own_level(parts[part], tolerances))
+  claim (any seam in mesh.moved_seams { seam.part == part })
+    == (found.needed_level(points, own, points.size) != own)
+}
+
 proof fn positions_land_alike(
   parts: [Part],
   tolerances: Tolerances,

@@ -38,6 +38,24 @@ pub spec fn Seams.has_first_owners(self, parts: [Part], tolerances: Tolerances) 
   }
 }
 
+// The table gives the mover that the parts themselves do.
+pub proof fn Seams.mover_is_right(
+  self,
+  parts: [Part],
+  tolerances: Tolerances,
+  point: [F32; 3],
+  own: Level,
+  other: Size,
+) {
+  require @has_first_owners(parts, tolerances)
+  require is_finest(parts, tolerances, point, @landing_level(point, own))
+
+  claim (@mover(point, own)?.part == other) == is_moved_by(parts, tolerances, point, own, other)
+  claim if @mover(point, own) is some(mover) {
+    mover.part < parts.size and level_of(parts[mover.part], tolerances) == mover.level
+  }
+}
+
 // A part that needs no finer step is sealed as it is.
 pub proof fn Seams.unmoved_points_hold(
   self,
