@@ -1,8 +1,7 @@
 # Notes
 
 ## Open questions
-- What should happen where parts with different position tolerances meet? The ticket doesn't say, and on their own grids they'd crack, against rule 1. I kept the seal: the shared position goes where the tightest of them puts it, and the looser part pays for that with the finer step. The alternative is to refuse such a mesh. Parts that are packed by separate calls can't see each other, so those only meet if the tightest tolerance at the position is the same in each call.
-- Is it still fine that a match on every kind of `Refusal` needs new cases? The last ticket allowed that, and this one only mentions patterns of fields. No older case can name a part's tolerance, so I took it to stand. `Attribute` and `Fault` have no new cases.
+None.
 
 ## Rules that must always hold
 1. Vertices that shared a position before packing share exactly the same position afterward, even across parts.
@@ -28,7 +27,8 @@
 - A code has 24 bits at most, and a mesh that needs more is refused.
 - A position that several parts have goes to its nearest point on the grid of the tightest of their tolerances. Every other position stays on its own part's grid.
 - A part has the step of its own tolerance, unless a position that it shares goes somewhere other than its own grid would put it. Then it has the step of the tightest tolerance that moves one so.
-- If a part fits 24 bits at its own step but not at that finer one, the mesh is refused, and the first vertex that needs that step is named. This comes right after the part's other faults of position.
+- If a part fits 24 bits at its own step but not at that finer one, the mesh is refused, and the first vertex that needs that step is named, with the part that moves it. This comes right after the part's other faults of position.
+- A `TightSeam` that a program builds without `moved_by` says "a tighter part" in place of its number. One from `pack` always has it.
 - A step always follows from a tolerance, never from a coarser grid that the data happens to lie on. Nor is a normal given fewer bits because they happen to hit it.
 - A triangle has collapsed only if its area is now exactly zero.
 - A triangle that turns by a right angle has flipped.
@@ -46,5 +46,6 @@
 - A frame that isn't broken is accepted, however narrow it is.
 - Only `PackedPart.load` opens what `save` wrote. `bytes.try_decode` rejects it, and so does the `load` of a release from before the checksum.
 - A stored part that has tangents but no normals doesn't load.
+- The moved seams are in no part's bytes. A program's own saved type that holds a whole `PackedMesh` keeps them, as it does the damaged triangles, and one that it saved before there was a list loads with an empty one.
 - `save` gives the same bytes for the same part, on any number of cores.
 - A program that packs, stores and unpacks parts goes on compiling, even if it has recorded its saved types. Only a match on every refusal, attribute or fault may need new cases, or a pattern of every field a `..`. The bytes that `bytes.encode` writes may change.

@@ -32,6 +32,10 @@ fn main() {
     Console.print("part {found.part}, triangle {found.triangle}: {found.damage}")
   }
 
+  for seam in mesh.moved_seams {
+    Console.print("part {seam.part}, vertex {seam.vertex}: moved by part {seam.moved_by}")
+  }
+
   for part in mesh.parts {
     saved = part.save()
     loaded = PackedPart.load(saved) else panic("it was just saved")
@@ -50,20 +54,43 @@ fn main() {
 | `tangent_degrees` | An angle | 1 |
 | `light_map_uv` | A straight-line distance, where a light map is 1 wide | 1/8192 |
 
-- **`pack`** returns the packed parts, and lists the triangles that collapsed or flipped. Those stay where they were in their parts. Only positions are judged, so a triangle's texture coordinates can collapse without its being listed. Each part may leave out its `normals`, `uvs`, `tangents` or `light_map_uvs`, except that tangents need normals.
+- **`pack`** returns the packed parts, and lists the [moved seams](#moved-seams-and-patches) and the triangles that collapsed or flipped. Those triangles stay where they were in their parts. Only positions are judged, so a triangle's texture coordinates can collapse without its being listed. Each part may leave out its `normals`, `uvs`, `tangents` or `light_map_uvs`, except that tangents need normals.
 - **A part's `position_tolerance`** replaces the mesh's for that part, and may be looser or tighter. The other four tolerances stay the mesh's. It isn't stored, so a part that's been unpacked has none, and the release before this one loads and draws these parts.
-- **Parts with different tolerances stay sealed, and the looser one pays.** A position that they share goes where the tightest of them puts it. If that's off the looser part's grid, the whole of that part takes the finer step, and so loses its saving. Its other positions stay on its own grid, so its other neighbors don't pay. If it's too wide for 24 bits at the finer step, the mesh is refused, with the shared vertex named. To keep most of the saving, cut off the strip along the seam as a part of its own.
+- **Parts with different tolerances stay sealed, and the looser one pays.** A position that they share goes where the tightest of them puts it. If that's off the looser part's grid, the whole of that part takes the finer step, and is listed in `moved_seams`. It loses its saving, and may even grow. Its other positions stay on its own grid, so its other neighbors don't pay. If it's too wide for 24 bits at the finer step, the mesh is refused. The refusal names the shared vertex, and has the part that moves it as `moved_by`. To keep most of the saving, cut off the strip along the seam as a part of its own.
 - **A tangent** is a direction of any length but zero, and then a handedness of exactly 1 or -1, as in `[0.8, -0.6, 0.0, 1.0]`. It needn't be at right angles to its normal, and isn't straightened.
 - **A broken frame is refused.** That's a vertex where the cross product of the normal and the tangent is zero, as given or as unpacked, or turns by a right angle or more. Finer tolerances can mend one that wasn't zero to begin with. This is judged exactly on the values that `unpack` returns, so a frame that's accepted may still be narrower than a shader's own rounding.
 - **A refusal** says where the fault is, as in `part 1, vertex 3: its normal has no length`. A vertex is refused if a value isn't finite, a normal or a tangent is zero, a handedness isn't 1 or -1, its frame breaks, or a tolerance would take more than 24 bits. A part can span at least 9.6 million tolerances (up to the largest 32-bit float), so split a larger one or loosen the tolerance. If the part takes a tighter neighbor's step, it's the neighbor's tolerance that counts. A tolerance that isn't above zero (the mesh's or a part's), a list of the wrong length, tangents with no normals and an index with no vertex are refused too.
 - **`part.unpack()`** returns new lists. To fill memory that you already have, call `unpack_into(edit out)` on a packed part's `positions`, `normals`, `uvs`, `tangents` or `light_map_uvs`, where `out` has an item for each vertex.
 - **`part.save()`** returns bytes, and `PackedPart.load(saved)` reads them. They end with a CRC-32, so it returns none if any one byte has changed, or if they're cut short or run on. Wider accidental damage gets through about once in four billion times. A file that's forged on purpose can load as wrong values, but can't crash `load` or `unpack`.
 - **Older files have no checksum.** `load` still opens what an earlier release's `save` wrote, and what `bytes.encode` writes for one part. It can't tell when their values are damaged, so they may load wrong, even as NaNs. Loading such a part and saving it again protects it from then on. `bytes.encode` and `bytes.try_decode` also work in a saved type of your own, with no checksum there either. They're several times slower, and take more room.
-- **Earlier releases can't load tangents or light-map coordinates.** A part with neither saves to the same bytes as before those were added, but an earlier release can't read what `bytes.encode` now writes for any part. A pattern that lists every field of `Part`, `PackedPart` or `Tolerances` needs the new ones, or a `..`.
+- **Earlier releases can't load tangents or light-map coordinates.** A part with neither saves to the same bytes as before those were added, but an earlier release can't read what `bytes.encode` now writes for any part.
+- **Programs written for an earlier release still compile,** with two exceptions. A match on every `Refusal` may need new cases, and so may one on every `Attribute` or `Fault`. A pattern that lists every field of `Part`, `PackedPart`, `PackedMesh`, `Tolerances` or `TightSeam` needs the new ones, or a `..`.
 - **A T-junction can open,** and isn't listed. Only shared vertices are sealed, so one in the middle of another triangle's edge can move off that edge. The cure is to give both sides the vertex.
 - **A seam that's only nearly shared can open wide,** and isn't listed. Only equal positions are shared (0 and -0 are equal), since any other nearness would be a guess. Edges at x = 0.7 and x = 0.70000005 happen to meet at a tolerance of 1 mm, but are 2.9 mm apart if one side has 20 mm. The cure is to weld nearly equal vertices before packing.
 - **Two surfaces that are close can swap places,** and aren't listed. At 20 mm, a floor at y = 0.008 unpacks to 0.0156, which hides a rug at y = 0.012 that has 1 mm. The cure is to keep two surfaces farther apart than the sum of their tolerances.
 - **Parts can be packed by separate calls,** on other cores or in a later patch. They stay sealed as long as the tightest position tolerance of the parts that have a position is the same in each call. A call can't see the parts of another, so where parts with different tolerances meet, pack all that meet there in one call.
+
+## Moved seams and patches
+A vertex is *moved* if a tighter part puts its position anywhere other than where its own part's grid would. The part that moves it is, of those that have the position, the one whose own tolerance gives the finest step. Of several with that step, it's the first.
+
+Each entry of `mesh.moved_seams` has a `part`, a `vertex` of it, and the part that it's `moved_by`. There's one entry for each such pair of parts, with the first vertex moved so, in order of part and then vertex. A part has an entry just when its step isn't that of its own tolerance. `save` doesn't store the list.
+
+The example above lists nothing. Give its field and porch a tolerance of 0.02, and their corner (0.7, 0, 0) unpacks with x = 0.703125. Add a prop with that vertex as part 3, and the corner goes to 0.7001953 in both. The list then prints as:
+
+    part 0, vertex 2: moved by part 3
+    part 1, vertex 0: moved by part 3
+
+**The list says what a patch has to ship.** The prop's patch needs the field and the porch too, and with only one of them it leaves a crack of 2.9 mm. Pack the whole level as it will be after the patch, with the same `Tolerances` as before, and ship these parts from that mesh:
+
+| If the patch | Ship |
+|-|-|
+| Adds a part | That part, and each that the new list has as moved by it |
+| Takes a part out | Each that the old list has as moved by it |
+| Changes a part's positions or its tolerance | That part, and each that either list has as moved by it |
+
+No other part changes. For the old list, keep it from the last release or pack that level again. Each list numbers the parts as its own call had them.
+
+**A listed part can be larger and less exact than if it weren't loose.** Its moved vertices are on the finer grid, and the rest on its own. The flat floor (0, 0.1, 0), (0, 0.1, 3), (3, 0.1, 0) has widths 12, 0 and 12 at 0.001. At 0.02, with a prop at 0.001 on its first vertex, it has 12, 3 and 12, and that corner is 5.9 mm above the others. Take away such a part's own tolerance, or cut off the strip along its seam.
 
 ## The buffers
 A packed part has a buffer for each kind of data, with a `count`, `widths` and `bytes`. Each vertex has an unsigned code for each width, with no gaps and lowest bit first. Vertex `i` starts at bit `i * stride()`, where the stride is the sum of the widths, and at least 1. The bytes are whole 32-bit words with two to spare, so a shader can read two words wherever a code starts. `buffer.codes(i)` returns one vertex's codes, if you want them in a layout of your own.
@@ -129,6 +156,11 @@ What's said here of texture coordinates holds for light-map coordinates too. Run
 - Giving a part the tolerance that it would have used anyway doesn't change its positions, normals, texture coordinates or listed triangles, with the same proviso.
 - Each code is in the bits that "The buffers" gives, and positions and texture coordinates unpack by its formula, in 32-bit floats. `unpack_into` gives just what `unpack` does.
 
+**Proved of moved seams,** for any mesh that `pack` returns
+- An entry is listed just if that part moves that vertex, and no earlier vertex of the same part. The entries are in order, and each is there once. Where a grid puts a position is worked out by the packer's own rounding.
+- A part has an entry just when its step isn't that of its own tolerance.
+- It's only tested that taking parts out, or adding them, changes no part but those listed as moved by them. That's what the table for patches rests on.
+
 **Partly proved: damaged triangles and broken frames.** One function judges a triangle, and another judges a frame. It's only tested that their verdicts are right, and that includes not refusing a sound frame. This much is proved:
 - Every triangle and frame is judged by the values that it really unpacks to.
 - `damaged` has just the triangles that were judged damaged, in order, and each once.
@@ -141,7 +173,7 @@ What's said here of texture coordinates holds for light-map coordinates too. Run
 - A part is only named if the mesh's tolerances are good and every part before it can be packed.
 - What a refusal names really has that fault. For three of the faults, that means only this:
   - **"Too far":** the vertex is at least 2^24 steps from another in its part. A step is at least 0.577 of any tolerance below 1e31. It's only tested that the stray is named, and not a vertex that it's far from.
-  - **"Shared with a tighter part":** that part's grid moves the vertex, and at that step its own part is too wide for 24 bits or has a position that rounds to infinity. It's only tested that the last never happens, and that the first vertex to need the step is named. The parts might still have met at some other point, which `pack` doesn't look for.
+  - **"Shared with part N, which is tighter":** that's the part that moves the vertex, and at its step the vertex's own part is too wide for 24 bits or has a position that rounds to infinity. It's only tested that the last never happens, and that the first vertex to need the step is named. The parts might still have met at some other point, which `pack` doesn't look for.
   - **"Needs more than 24 bits":** the normal or tangent misses its tolerance at 24 bits, by the packer's own measure of angles. Another width might happen to hit it.
 
 **Proved of saving, and of crashes**
@@ -164,4 +196,4 @@ What's said here of texture coordinates holds for light-map coordinates too. Run
 - `bytes.encode` and `bytes.try_decode` keep a part as it was, and files from earlier releases still load.
 - A part with no tangents or light-map coordinates saves to the bytes that it did before.
 - A mesh in which no part has its own tolerance saves to the bytes that it did before. Giving a part the tolerance that it would have used anyway leaves its packed part the same.
-- Real threads give the same answers, saved bytes, refusals and order of damage. The scripts in test/ try that.
+- Real threads give the same answers, saved bytes, refusals, and order of damage and of moved seams. The scripts in test/ try that.
