@@ -8,7 +8,8 @@ import ./damage
 import ./frames { Frame }
 import ./grid { Level }
 import ./meshquant {
-  Damage, DamagedTriangle, MovedSeam, PackedMesh, PackedPart, Part, Points, Tolerances, pack,
+  Damage, DamagedTriangle, MovedSeam, PackedMesh, PackedPart, Part, Points, TightSeam, Tolerances,
+  pack,
 }
 import ./saving
 import ./seams { Seams }
@@ -163,15 +164,7 @@ pub proof fn refused_seams_name_their_movers(parts: [Part], tolerances: Toleranc
     seam.moved_by is some(other) and is_moved_by(parts, tolerances, seam.part, seam.vertex, other)
   }
 
-  if pack(parts, tolerances) fails :tight_seam(seam) and seam.moved_by is some(other) {
-    Seams.find(parts, tolerances).mover_is_right(
-      parts,
-      tolerances,
-      parts[seam.part].positions[seam.vertex],
-      own_level(parts[seam.part], tolerances),
-      other,
-    )
-  }
+  if pack(parts, tolerances) fails :tight_seam(seam) { refused_by_mover(parts, tolerances, seam) }
 }
 
 // No position moves by more than its own part's tolerance, in a straight line.

@@ -237,6 +237,32 @@ proof fn listed_by_level(
     == (found.needed_level(points, own, points.size) != own)
 }
 
+proof fn refused_by_mover(parts: [Part], tolerances: Tolerances, seam: TightSeam) {
+  spec found = Seams.find(parts, tolerances)
+
+  require seam.part < parts.size
+  require seam.moved_by is some(other)
+    and found.is_too_tight(
+      parts[seam.part].positions,
+      tolerance_of(parts[seam.part], tolerances),
+      seam.vertex,
+      other,
+    )
+
+  claim seam.moved_by is some(other)
+    and is_moved_by(parts, tolerances, seam.part, seam.vertex, other)
+
+  if seam.moved_by is some(other) {
+    found.mover_is_right(
+      parts,
+      tolerances,
+      parts[seam.part].positions[seam.vertex],
+      own_level(parts[seam.part], tolerances),
+      other,
+    )
+  }
+}
+
 proof fn positions_land_alike(
   parts: [Part],
   tolerances: Tolerances,
