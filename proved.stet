@@ -132,7 +132,6 @@ pub proof fn first_moves_are_listed(parts: [Part], tolerances: Tolerances, seam:
   }
 
   if pack(parts, tolerances) returns mesh and seam.part < parts.size {
-    packing_lands(parts, tolerances, seam.part)
     listed_by_mover(parts, tolerances, Seams.find(parts, tolerances), mesh, seam)
   }
 }

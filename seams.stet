@@ -122,16 +122,7 @@ fn Seams.add_finer(edit self, points: [[F32; 3]], owner: Tightest) {
       }
   }
 
-  for done, point in points {
-    invariant every place: Place {
-      @finer.get(place)
-        == if has_place(points[..done], place) and owner.level < (old self).level_at(place) {
-          some(owner)
-        } else {
-          (old @finer).get(place)
-        }
-    }
-
+  for point in points {
     place = place_of(point)
     if owner.level < @slot_level(place) and owner.level < @level_at(place) { @finer[place] = owner }
   }

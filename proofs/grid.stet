@@ -171,8 +171,6 @@ pub proof fn steps_are_positive(level: Level) { claim F32(step_of(level)) > 0.0 
 pub proof fn steps_differ(a: Level, b: Level) {
   claim (F32(step_of(a)) == F32(step_of(b))) == (a == b)
 
-  step_gives_itself(a)
-  step_gives_itself(b)
   powers_are_f32s(Int(a) - 149)
   powers_are_f32s(Int(b) - 149)
 }

@@ -288,6 +288,8 @@ proof fn positions_land_alike(
     (first, second) = (Seams.find(parts, tolerances), Seams.find(others, other_tolerances))
     own = own_level(parts[part], tolerances)
     packing_lands(parts, tolerances, part)
+
+    // It lands on the finest grid in the other mesh too, so the two levels can be compared.
     packing_lands(others, other_tolerances, part)
     prove every point in points {
       first.landing_level(point, own) == second.landing_level(point, own)

@@ -95,8 +95,6 @@ pub proof fn Seams.own_grid_holds(self, packed: Points<3>, points: [[F32; 3]], t
   require every point in points { @landing_level(point, own) == own }
 
   claim packed.holds(points, tolerance)
-
-  prove every end in 0..points.size + 1 { @needed_level(points, own, end) == own }
 }
 
 pub proof fn Seams.needs_the_same(self, other: Seams, points: [[F32; 3]], own: Level, end: Int) {
