@@ -1,4 +1,4 @@
-const millimeter = Tolerances { position: 0.001 }
+import ./tests/packing { millimeter, refusal_of }
 
 // A wall between two x coordinates. Vertices 0 and 3 are on its left, and 1 and 2 on its right.
 fn wall(left: F32, right: F32) -> Part {
@@ -10,11 +10,8 @@ fn wall(left: F32, right: F32) -> Part {
   }
 }
 
-// Returns the message for a mesh whose second part is the one given.
-fn refusal_of(part: Part, tolerances: Tolerances = millimeter) -> Text {
-  _ = pack([wall(0.0, 1.0), part], tolerances) catch refusal { return "{refusal}" }
-  "accepted"
-}
+// A faulty part goes second, so that a refusal can't name it by saying part 0.
+fn after_sound_wall(part: Part) -> List<Part> { [wall(0.0, 1.0), part] }
 
 test "a small part stays sealed to a large one" {
   mesh = pack([wall(-900.3, 0.7), wall(0.7, 0.9)], millimeter)
@@ -45,32 +42,35 @@ test "a tolerance has to be above zero" {
   bad = each(0.0, -1.0, F64.nan())
   expect pack([], Tolerances { position: bad }) fails :bad_tolerance(:position)
   expect pack([], Tolerances { ..millimeter, normal_degrees: bad }) fails :bad_tolerance(:normal)
-  expect refusal_of(wall(1.0, 2.0), Tolerances { ..millimeter, uv: bad })
+  expect refusal_of(after_sound_wall(wall(1.0, 2.0)), Tolerances { ..millimeter, uv: bad })
     == "the texture coordinate tolerance isn't above zero"
 }
 
 test "a refusal names the vertex" {
   var stray = wall(1.0, 2.0)
   stray.positions[2][1] = -20_000.0
-  expect refusal_of(stray)
+  expect refusal_of(after_sound_wall(stray))
     == "part 1, vertex 2: its position is too far from the rest of its part for 24 bits at this tolerance"
 
   var unlit = wall(1.0, 2.0)
   unlit.normals[1] = [0.0, 0.0, 0.0]
-  expect refusal_of(unlit) == "part 1, vertex 1: its normal has no length"
+  expect refusal_of(after_sound_wall(unlit)) == "part 1, vertex 1: its normal has no length"
 
   var unmapped = wall(1.0, 2.0)
   unmapped.uvs[3][0] = F32.nan()
-  expect refusal_of(unmapped) == "part 1, vertex 3: its texture coordinate isn't finite"
+  expect refusal_of(after_sound_wall(unmapped))
+    == "part 1, vertex 3: its texture coordinate isn't finite"
 }
 
 test "a part's lists have to fit together" {
-  expect refusal_of(Part { ..wall(1.0, 2.0), uvs: [[0.0, 0.0]] })
-    == "part 1 has 1 texture coordinate for 4 vertices"
-  expect refusal_of(Part { ..wall(1.0, 2.0), normals: List.filled(5, [0.0, 0.0, 1.0]) })
-    == "part 1 has 5 normals for 4 vertices"
-  expect refusal_of(Part { ..wall(1.0, 2.0), triangles: [[0, 1, 2], [0, 1, 3], [0, 4, 1]] })
-    == "part 1, triangle 2: there's no vertex 4"
+  short = Part { ..wall(1.0, 2.0), uvs: [[0.0, 0.0]] }
+  expect refusal_of(after_sound_wall(short)) == "part 1 has 1 texture coordinate for 4 vertices"
+
+  long = Part { ..wall(1.0, 2.0), normals: List.filled(5, [0.0, 0.0, 1.0]) }
+  expect refusal_of(after_sound_wall(long)) == "part 1 has 5 normals for 4 vertices"
+
+  dangling = Part { ..wall(1.0, 2.0), triangles: [[0, 1, 2], [0, 1, 3], [0, 4, 1]] }
+  expect refusal_of(after_sound_wall(dangling)) == "part 1, triangle 2: there's no vertex 4"
 }
 
 test "damaged triangles are listed, and keep their places" {

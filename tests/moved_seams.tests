@@ -1,21 +1,10 @@
 // Worked examples of the seams that a tighter part moves.
 
-import meshquant { PackedMesh, Part, Refusal, TightSeam, Tolerances }
-import ./samples { field, porch }
+import meshquant { PackedMesh, Part, Refusal, TightSeam }
+import ./packing { packed, refusal_of }
+import ./samples { at, field, loose, porch, prop, ridge, triangle }
 
 const floor = triangle([0.0, 0.1, 0.0], [0.0, 0.1, 3.0], [3.0, 0.1, 0.0])
-
-fn triangle(a: [F32; 3], b: [F32; 3], c: [F32; 3]) -> Part {
-  Part { positions: [a, b, c], triangles: [[0, 1, 2]] }
-}
-
-fn prop(x: F32, y: F32, z: F32) -> Part { triangle([x, y, z], [x, y + 0.25, z], [x + 0.25, y, z]) }
-
-fn at(part: Part, tolerance: F64) -> Part { Part { ..part, position_tolerance: tolerance } }
-
-fn loose(part: Part) -> Part { at(part, 0.02) }
-
-fn packed(parts: [Part]) -> PackedMesh { meshquant.pack(parts, Tolerances { position: 0.001 }) }
 
 fn entries(mesh: PackedMesh) -> List<(Size, Size, Size)> {
   mesh.moved_seams.map(seam => (seam.part, seam.vertex, seam.moved_by))
@@ -99,24 +88,20 @@ test "a loose floor can rise through a rug unlisted, unless their tolerances fit
   expect along(1, far) == [[0.015625; 3], [0.030273438; 3]]
 }
 
-const ridge = triangle([100.0009, 50.0, 900.0], [100.0, 80.0, 950.0], [30_100.0, 50.0, 900.0])
-
-fn refusal_of(parts: [Part]) -> Text {
-  _ = packed(parts) catch refusal { return "{refusal}" }
-  "accepted"
-}
+// A prop on this ridge's first vertex moves it.
+const off_grid_ridge = triangle([100.0009, 50.0, 900.0], ridge.positions[1], ridge.positions[2])
 
 test "a part that's too wide to meet a tighter one is refused, and both are named" {
   var long_floor = floor
   long_floor.positions[2][0] = 16_383.995
-  wide = each(ridge, long_floor)
+  wide = each(off_grid_ridge, long_floor)
   [x, y, z] = wide.positions[0]
   expect refusal_of([loose(wide), prop(x, y, z)])
     == "part 0, vertex 0: its position is shared with part 1, which is tighter, and its own part is too wide for 24 bits at that tolerance"
 }
 
 test "the tighter part that's named may come before the one that's refused" {
-  expect refusal_of([prop(0.0, 0.0, 0.0), prop(100.0009, 50.0, 900.0), loose(ridge)])
+  expect refusal_of([prop(0.0, 0.0, 0.0), prop(100.0009, 50.0, 900.0), loose(off_grid_ridge)])
     == "part 2, vertex 0: its position is shared with part 1, which is tighter, and its own part is too wide for 24 bits at that tolerance"
 }
 

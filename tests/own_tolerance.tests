@@ -1,37 +1,16 @@
 // Worked examples of parts that have their own position tolerance.
 
 import bytes
-import meshquant { DamagedTriangle, PackedMesh, PackedPart, Part, Tolerances }
-import ./samples { field, porch }
+import meshquant { DamagedTriangle, PackedPart, Part, Tolerances }
+import ./helpers { over }
+import ./packing { packed, refusal_of }
+import ./samples { at, field, porch, ridge, rock }
 
-const rock = Part {
-  positions: [[10.3, 0.2, 5.1], [10.3, 1.7, 7.4], [14.9, 0.2, 5.1]],
-  triangles: [[0, 1, 2]],
-}
+const coarse = Tolerances { position: 0.02 }
 
 const key = Part {
   positions: [[3.001, 1.0, 3.0], [3.001, 1.0, 3.004], [3.005, 1.0, 3.0]],
   triangles: [[0, 1, 2]],
-}
-
-const ridge = Part {
-  positions: [[100.0, 50.0, 900.0], [100.0, 80.0, 950.0], [30_100.0, 50.0, 900.0]],
-  triangles: [[0, 1, 2]],
-}
-
-fn at(part: Part, tolerance: F64) -> Part { Part { ..part, position_tolerance: tolerance } }
-
-fn packed(parts: [Part], position: F64 = 0.001) -> PackedMesh {
-  meshquant.pack(parts, Tolerances { position })
-}
-
-fn refusal_of(parts: [Part], position: F64 = 0.001) -> Text {
-  _ = packed(parts, position) catch refusal { return "{refusal}" }
-  "accepted"
-}
-
-fn over(points: [[F32; 3]], divisor: F32) -> List<[F32; 3]> {
-  points.map(([x, y, z]) => [x / divisor, y / divisor, z / divisor])
 }
 
 test "a looser part takes fewer bits, and leaves the others as they were" {
@@ -54,10 +33,10 @@ test "a part with no tolerance of its own uses the mesh's" {
 
 test "a triangle is judged at its own part's tolerance" {
   collapsed: List<DamagedTriangle> = [DamagedTriangle { part: 1, triangle: 0, damage: :collapsed }]
-  expect packed([rock, key], 0.02).damaged == collapsed
+  expect packed([rock, key], coarse).damaged == collapsed
   expect packed([rock, at(key, 0.02)]).damaged == collapsed
 
-  mesh = packed([rock, at(key, 0.0001)], 0.02)
+  mesh = packed([rock, at(key, 0.0001)], coarse)
   expect mesh.damaged.is_empty()
   expect mesh.parts.map(part => part.positions.buffer.widths) == [[9, 7, 8], [7, 0, 7]]
   expect mesh.parts[1].unpack().positions
@@ -98,7 +77,7 @@ test "a part's own tolerance has to be above zero, before any other fault of tha
 }
 
 test "the mesh's tolerance is judged first, even if no part uses it" {
-  expect refusal_of([at(key, each(0.02, 0.0)), at(rock, 0.02)], 0.0)
+  expect refusal_of([at(key, each(0.02, 0.0)), at(rock, 0.02)], Tolerances { position: 0.0 })
     == "the position tolerance isn't above zero"
 }
 
@@ -106,7 +85,7 @@ test "a part's own tolerance isn't stored" {
   part = packed([field, porch, at(rock, 0.02)]).parts[2]
   saved = part.save()
   expect saved.size == 79 and saved.ends_with([0xc7, 0x42, 0x5d, 0x8a])
-  expect saved == packed([rock], 0.02).parts[0].save()
+  expect saved == packed([rock], coarse).parts[0].save()
   expect PackedPart.load(saved) == part and bytes.try_decode<PackedPart>(bytes.encode(part)) == part
 
   unpacked = part.unpack()
@@ -122,7 +101,7 @@ const meadow = Part {
 
 test "a looser part stays sealed to a tighter one, and its other neighbors don't pay" {
   mesh = packed([at(meadow, 0.02), at(field, 0.02), porch])
-  expect mesh.parts[0] == packed([meadow], 0.02).parts[0]
+  expect mesh.parts[0] == packed([meadow], coarse).parts[0]
   expect mesh.parts[2] == packed([porch]).parts[0]
 
   after = mesh.parts.map(part => part.unpack().positions)
@@ -156,7 +135,7 @@ test "a bad tolerance isn't blamed on a part that it touches" {
 
 test "separate calls meet only where the tightest tolerance is the same in both" {
   porch_corner = packed([porch]).parts[0].unpack().positions[0]
-  expect packed([at(field, 0.001)], 0.02).parts[0].unpack().positions[2] == porch_corner
+  expect packed([at(field, 0.001)], coarse).parts[0].unpack().positions[2] == porch_corner
   expect packed([at(field, 0.02), porch]).parts[0].unpack().positions[2] == porch_corner
   expect packed([at(field, 0.02)]).parts[0].unpack().positions[2] != porch_corner
 }

@@ -4,8 +4,10 @@
 import bytes { Bytes }
 import codec
 import crc
-import meshquant { Directions, PackedPart, Part, Points, Tangents, Tolerances }
+import meshquant { Directions, PackedPart, Part, Points, Tangents }
 import random
+import ./packing { packed_alone }
+import ./samples { porch }
 
 // PackedPart as the first release declared it.
 data FirstPart is Bytes {
@@ -24,30 +26,27 @@ fn as_first(part: PackedPart) -> FirstPart {
   }
 }
 
-fn packed(part: Part) -> PackedPart {
-  meshquant.pack([part], Tolerances { position: 0.001 }).parts[0]
-}
-
 fn from_hex(lines: [Str]) -> List<u8> {
   codec.from_hex(lines.join("").replace(" ", "")) else panic("it's hex")
 }
 
-const porch = Part {
+// Every value of a deck packs exactly, so it unpacks to the very part that was given.
+const deck = Part {
   positions: [[0.5, 0.0, 0.0], [0.5, 0.0, 2.0], [1.5, 0.0, 0.0]],
   normals: [[0.0, 1.0, 0.0], [0.0, 0.0, -1.0], [1.0, 0.0, 0.0]],
   uvs: [[0.0, 0.0], [0.0, 1.0], [1.0, 0.0]],
   triangles: [[0, 1, 2], [2, 1, 0]],
 }
 
-const lit_porch = Part { ..porch, light_map_uvs: [[0.5, 0.25], [0.5, 0.5], [0.625, 0.25]] }
+const light_mapped_deck = Part { ..deck, light_map_uvs: [[0.5, 0.25], [0.5, 0.5], [0.625, 0.25]] }
 
-const full_porch = Part {
-  ..lit_porch,
+const full_deck = Part {
+  ..light_mapped_deck,
   tangents: [[1.0, 0.0, 0.0, 1.0], [0.0, 1.0, 0.0, -1.0], [0.0, 0.0, 1.0, 1.0]],
 }
 
 // The first release's program wrote these bytes.
-const saved_porch = [
+const encoded_deck = [
   "84e7ab35c9a3d6aaeb62430001024302010081249d833604b5b545e4420808507ffefefefe7f000000000000",
   "0000000003833043249d4bddf0030000003f0000000000000000833604b5b545e4430b000c54000000000020",
   "000100000000000000000000000003e10000803a833043249d4bddf0020000000000000000833604b5b545e4",
@@ -55,10 +54,10 @@ const saved_porch = [
 ]
 
 test "a file from the first release loads" {
-  saved = from_hex(saved_porch)
-  expect bytes.try_decode<PackedPart>(saved)?.unpack() == porch
-  expect PackedPart.load(saved)?.unpack() == porch
-  expect bytes.encode(as_first(packed(porch))) == saved
+  saved = from_hex(encoded_deck)
+  expect bytes.try_decode<PackedPart>(saved)?.unpack() == deck
+  expect PackedPart.load(saved)?.unpack() == deck
+  expect bytes.encode(as_first(packed_alone(deck))) == saved
 }
 
 // A list of records is written in another way than the records are one by one.
@@ -68,13 +67,17 @@ test "a list of parts from the first release loads, with indices of any size" {
     triangles: [[0, 1, 255], [0, 256, 65_535], [65_536, 2, 69_999]],
   }
 
-  parts: List<PackedPart> = [packed(porch), packed(wide), packed(Part { ..porch, triangles: [] })]
+  parts: List<PackedPart> = [
+    packed_alone(deck),
+    packed_alone(wide),
+    packed_alone(Part { ..deck, triangles: [] }),
+  ]
   expect bytes.try_decode<List<PackedPart>>(bytes.encode(parts.map(as_first))) == parts
   expect bytes.try_decode<List<PackedPart>>(bytes.encode(parts)) == parts
 }
 
 test "an index with no vertex is rejected in a file from the first release" {
-  broken = FirstPart { ..as_first(packed(porch)), triangles: [[0, 1, 2], [0, 3, 1]] }
+  broken = FirstPart { ..as_first(packed_alone(deck)), triangles: [[0, 1, 2], [0, 3, 1]] }
   expect bytes.try_decode<PackedPart>(bytes.encode(broken)) is none
   expect PackedPart.load(bytes.encode(broken)) is none
 }
@@ -89,14 +92,15 @@ data LoosePart is Bytes {
 }
 
 test "tangents or light-map coordinates that don't fit their part are rejected" {
-  PackedPart { positions, normals, tangents, light_map_uvs, triangles, .. } = packed(full_porch)
+  PackedPart { positions, normals, tangents, light_map_uvs, triangles, .. } =
+    packed_alone(full_deck)
   sound = LoosePart { positions, normals, tangents, light_map_uvs, triangles }
-  expect PackedPart.load(bytes.encode(sound))?.unpack() == Part { ..full_porch, uvs: [] }
+  expect PackedPart.load(bytes.encode(sound))?.unpack() == Part { ..full_deck, uvs: [] }
 
-  dot = packed(Part {
+  dot = packed_alone(Part {
     positions: [[0.0; 3]],
-    normals: full_porch.normals[..1],
-    tangents: full_porch.tangents[..1],
+    normals: full_deck.normals[..1],
+    tangents: full_deck.tangents[..1],
     light_map_uvs: [[0.0; 2]],
     triangles: [],
   })
@@ -110,7 +114,7 @@ test "tangents or light-map coordinates that don't fit their part are rejected" 
 }
 
 // What `save` wrote before it had a checksum.
-const unchecked_porch = [
+const deck_without_checksum = [
   "4d515031 0300000000000000 0200000000000000 0700000000000000",
   "00000000 02 a401",
   "0000003f 00000000 00000000 0000803a 0b000c 0000000000200001000000000000000000000000",
@@ -120,10 +124,11 @@ const unchecked_porch = [
 
 test "the format, worked by hand" {
   // The checksum is from zlib's crc32.
-  saved = concat([from_hex(["6d717032"]), from_hex(unchecked_porch)[4..], from_hex(["63f7d088"])])
-  expect packed(porch).save() == saved
+  saved =
+    concat([from_hex(["6d717032"]), from_hex(deck_without_checksum)[4..], from_hex(["63f7d088"])])
+  expect packed_alone(deck).save() == saved
   expect bytes.try_decode<PackedPart>(saved) is none
-  expect PackedPart.load(saved)?.unpack() == porch
+  expect PackedPart.load(saved)?.unpack() == deck
 }
 
 test "the format with every kind of data, worked by hand" {
@@ -137,12 +142,12 @@ test "the format with every kind of data, worked by hand" {
     "0000003f 0000803e 00000039 0b0c 0000000000200001000000000000000000000000",
     "1f8945ec",
   ])
-  expect packed(full_porch).save() == saved
-  expect PackedPart.load(saved)?.unpack() == full_porch
+  expect packed_alone(full_deck).save() == saved
+  expect PackedPart.load(saved)?.unpack() == full_deck
 }
 
 test "a part that's cut short or runs on doesn't load, even if its checksum happens to fit" {
-  saved = packed(each(porch, lit_porch, full_porch)).save()
+  saved = packed_alone(each(deck, light_mapped_deck, full_deck)).save()
   for size in 0..=saved.size {
     forged = concat([saved[..size], crc.crc32(0, saved[..size]).le_bytes()])
     expect (PackedPart.load(forged) is none) == (forged != saved)
@@ -150,35 +155,35 @@ test "a part that's cut short or runs on doesn't load, even if its checksum happ
 }
 
 test "a file with no checksum loads, and not if it's cut short or runs on" {
-  saved = from_hex(unchecked_porch)
+  saved = from_hex(deck_without_checksum)
   expect bytes.try_decode<PackedPart>(saved) is none
-  expect PackedPart.load(saved)?.unpack() == porch
+  expect PackedPart.load(saved)?.unpack() == deck
   expect PackedPart.load(concat([saved, [0]])) is none
   for size in 0..saved.size { expect PackedPart.load(saved[..size]) is none }
 }
 
 test "a file with no checksum can't have a kind of data that came later" {
-  saved = packed(each(lit_porch, Part { ..full_porch, light_map_uvs: [] })).save()
+  saved = packed_alone(each(light_mapped_deck, Part { ..full_deck, light_map_uvs: [] })).save()
   expect PackedPart.load(concat(["MQP1", saved[4..saved.size - 4]])) is none
 }
 
 test "saving a part from an earlier release protects it" {
-  saved = if each(true, false) { from_hex(saved_porch) } else { from_hex(unchecked_porch) }
+  saved = if each(true, false) { from_hex(encoded_deck) } else { from_hex(deck_without_checksum) }
   part = PackedPart.load(saved) else panic("it's sound")
-  expect part.unpack() == porch
+  expect part.unpack() == deck
   expect_protected(part)
 }
 
 test "a part loads whatever it leaves out, and not if it's cut short or runs on" {
-  part = packed(
+  part = packed_alone(
     each(
+      deck,
       porch,
-      readme_porch,
-      lit_porch,
-      full_porch,
-      Part { ..lit_porch, normals: [], uvs: [] },
-      Part { ..porch, normals: [] },
-      Part { ..porch, uvs: [], triangles: [] },
+      light_mapped_deck,
+      full_deck,
+      Part { ..light_mapped_deck, normals: [], uvs: [] },
+      Part { ..deck, normals: [] },
+      Part { ..deck, uvs: [], triangles: [] },
       Part { positions: [], triangles: [] },
     )
   )
@@ -192,9 +197,9 @@ test "a part loads whatever it leaves out, and not if it's cut short or runs on"
 test "a forged or unchecked file is rejected, or unpacks to lists that fit together" {
   is_forged = each(true, false)
   saved = if is_forged {
-    packed(each(porch, lit_porch, full_porch)).save()
+    packed_alone(each(deck, light_mapped_deck, full_deck)).save()
   } else {
-    from_hex(unchecked_porch)
+    from_hex(deck_without_checksum)
   }
 
   for at in 0..saved.size {
@@ -214,15 +219,8 @@ test "a forged or unchecked file is rejected, or unpacks to lists that fit toget
   }
 }
 
-const readme_porch = Part {
-  positions: [[0.7, 0.0, 0.0], [0.7, 0.0, 2.1], [1.5, 0.0, 0.0]],
-  normals: [[0.0, 1.0, 0.0], [0.0, 1.0, 0.0], [0.6, 0.8, 0.0]],
-  uvs: [[0.0, 0.0], [0.0, 1.0], [1.0, 0.0]],
-  triangles: [[0, 1, 2]],
-}
-
 test "README.md's porch saves to at most 135 bytes, and loads as it was" {
-  part = packed(readme_porch)
+  part = packed_alone(porch)
   saved = part.save()
   expect saved.size <= 135
   expect PackedPart.load(saved) == part
@@ -233,14 +231,14 @@ test "README.md's porch saves to at most 135 bytes, and loads as it was" {
 // These bytes are in the positions' origin and step.
 test "a part doesn't load if damage has moved its vertices" {
   (at, was, now) = each((36, 0x33, 0x73), (49, 0x3a, 0x7a))
-  var saved = packed(readme_porch).save()
+  var saved = packed_alone(porch).save()
   expect saved[at] == was
   saved[at] = u8(now)
   expect PackedPart.load(saved)?.unpack().positions is none
 }
 
 test "a part doesn't load with any one byte changed to any other value" {
-  saved = packed(readme_porch).save()
+  saved = packed_alone(porch).save()
   at = each(0..saved.size)
   var damaged = copy saved
   for change in 1..=255 {
@@ -262,14 +260,14 @@ fn expect_protected(part: PackedPart) {
 }
 
 test "a part doesn't load with any one bit flipped, whatever it leaves out" {
-  part = each(Part { positions: [], triangles: [] }, Part { ..readme_porch, normals: [], uvs: [] })
-  expect_protected(packed(part))
+  part = each(Part { positions: [], triangles: [] }, Part { ..porch, normals: [], uvs: [] })
+  expect_protected(packed_alone(part))
 }
 
 test "a half-written patch doesn't load" {
-  moved = readme_porch.positions.map(([x, y, z]) => [x + 1.0, y, z + 1.0])
-  patch = packed(Part { ..readme_porch, positions: moved }).save()
-  original = packed(readme_porch).save()
+  moved = porch.positions.map(([x, y, z]) => [x + 1.0, y, z + 1.0])
+  patch = packed_alone(Part { ..porch, positions: moved }).save()
+  original = packed_alone(porch).save()
   (front, back) = each((original, patch), (patch, original))
   for k in 0..=min(front.size, back.size) {
     mixed = concat([front[..k], back[k..]])
@@ -280,7 +278,7 @@ test "a half-written patch doesn't load" {
 // The seed spreads the damage evenly, where generated bytes would mostly be small.
 test "a part doesn't load with many bytes overwritten" (seed: u64) {
   var rng = random.new(seed)
-  saved = packed(porch).save()
+  saved = packed_alone(deck).save()
   var damaged = copy saved
   for _ in 0..1 + rng.below(4) {
     start = rng.below(saved.size)
