@@ -4,6 +4,7 @@
 import crc
 import meshquant { BadVertex, DamagedTriangle, MissingVertex, PackedPart, Part, Refusal }
 import meshquant { Tolerances, WrongCount }
+import ./checks { Broken, check }
 
 const part_count = 40
 
@@ -89,13 +90,13 @@ fn check_refusals(sound: [Part]) {
 
 fn check_refusal(parts: [Part], expected: Refusal) {
   for _ in 0..rounds {
-    check(refusal_of(parts) == expected, "expected \"{expected}\"")
-  }
-}
+    _ = meshquant.pack(parts, tolerances) catch refusal {
+      check(refusal == expected, "expected \"{expected}\", and not \"{refusal}\"")
+      continue
+    }
 
-fn refusal_of(parts: [Part]) -> Refusal? {
-  _ = meshquant.pack(parts, tolerances) catch refusal { return refusal }
-  none
+    fail Broken { problem: "expected \"{expected}\", but the mesh was accepted" }
+  }
 }
 
 // A large part's triangles and vertices are loaded on different cores, and either may be damaged.
@@ -117,10 +118,4 @@ fn check_damaged_files(part: PackedPart) {
 // Adds the right checksum, so that only the reader's other checks can reject the bytes.
 fn load_forged(contents: [u8]) -> PackedPart? {
   PackedPart.load(concat([contents, crc.crc32(0, contents).le_bytes()]))
-}
-
-data Broken { problem: Text }
-
-fn check(holds: Bool, problem: Str) {
-  if not holds { fail Broken { problem } }
 }

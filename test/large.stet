@@ -4,6 +4,7 @@
 import bytes
 import meshquant { PackedPart, Part, Tolerances }
 import /demo/asteroid
+import ./checks { check }
 
 const side = 300
 
@@ -68,10 +69,4 @@ fn distance<n>(a: [F32; n], b: [F32; n]) -> F64 {
   var total = 0.0
   for k in 0..n { total += (F64(a[k]) - F64(b[k])).powi(2) }
   total.sqrt()
-}
-
-data Broken { problem: Text }
-
-fn check(holds: Bool, problem: Str) {
-  if not holds { fail Broken { problem } }
 }

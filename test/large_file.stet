@@ -1,8 +1,11 @@
 // Saves a part of a million vertices on several cores, loads it, and damages it.
 
 import codec
-import meshquant { PackedPart, Part, Tolerances }
+import meshquant { PackedPart, Part }
 import sha256
+import /tests/packing { packed_alone }
+import /tests/samples { terrain }
+import ./checks { check }
 
 const side = 1000
 
@@ -10,7 +13,7 @@ const side = 1000
 const digest_on_one_core = "14975233ceb825e44d344b82124dc2dc3b5c420787df87d8fee9708a4900c805"
 
 fn main() {
-  part = meshquant.pack([terrain()], Tolerances { position: 0.001 }).parts[0]
+  part = packed_alone(shaded_terrain())
   var saved = part.save()
   digest = codec.hex(sha256.sha256(saved))
   check(digest == digest_on_one_core, "the saved bytes have the digest {digest}")
@@ -25,27 +28,11 @@ fn main() {
   }
 }
 
-fn terrain() -> Part {
-  var part = Part { positions: [], triangles: [] }
-  for row in 0..side {
-    for column in 0..side {
-      (x, z) = (F32(column), F32(row))
-      part.positions.push([0.1 * x, 0.0, 0.1 * z])
-      part.normals.push([x - 500.0, 1000.0, z - 500.0])
-      part.uvs.push([x / 1000.0, z / 1000.0])
-      if row == 0 or column == 0 { continue }
+// Its normals spread out from the middle.
+fn shaded_terrain() -> Part {
+  normals: List<[F32; 3]> = List.filled_by(side * side, vertex => {
+    [F32(vertex % side) - 500.0, 1000.0, F32(vertex / side) - 500.0]
+  })
 
-      corner = u32(row * side + column)
-      part.triangles.push([corner, corner - side, corner - 1])
-      part.triangles.push([corner - 1, corner - side, corner - side - 1])
-    }
-  }
-
-  part
-}
-
-data Broken { problem: Text }
-
-fn check(holds: Bool, problem: Str) {
-  if not holds { fail Broken { problem } }
+  Part { ..terrain(side), normals }
 }

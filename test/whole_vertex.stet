@@ -2,18 +2,20 @@
 
 import bytes
 import codec
-import meshquant { PackedPart, Part, Tolerances }
+import meshquant { PackedPart, Part }
 import sha256
+import /tests/packing { packed_alone, refusal_of }
+import /tests/samples { terrain }
+import ./checks { check }
 
 const side = 1000
-const tolerances = Tolerances { position: 0.001 }
 
 // This was taken with STET_CORES=1.
 const digest_on_one_core = "432d055811a3c72d84ee5b8a64aa8f22f12c8d2f7315087fd24da67aa602eea6"
 
 fn main() {
-  var given = terrain()
-  packed = meshquant.pack([given], tolerances).parts[0]
+  var given = lit_terrain()
+  packed = packed_alone(given)
   saved = packed.save()
   digest = codec.hex(sha256.sha256(saved))
   check(digest == digest_on_one_core, "the saved bytes have the digest {digest}")
@@ -47,32 +49,13 @@ fn check_unpacking(given: Part, packed: PackedPart) {
 }
 
 // Its tangents lie along an axis, and its light-map coordinates on their grid, so neither moves.
-fn terrain() -> Part {
-  var part = Part { positions: [], triangles: [] }
+fn lit_terrain() -> Part {
+  var part = terrain(side)
   for vertex in 0..side * side {
-    (x, z) = (F32(vertex % side), F32(vertex / side))
-    part.positions.push([0.1 * x, 0.0, 0.1 * z])
     part.normals.push([0.0, 1.0, 0.0])
-    part.uvs.push([x / 1000.0, z / 1000.0])
     part.tangents.push([1.0, 0.0, 0.0, if vertex % 3 == 0 { -1.0 } else { 1.0 }])
-    part.light_map_uvs.push([x / 1024.0, z / 2048.0])
-    if x == 0.0 or z == 0.0 { continue }
-
-    corner = u32(vertex)
-    part.triangles.push([corner, corner - side, corner - 1])
-    part.triangles.push([corner - 1, corner - side, corner - side - 1])
+    part.light_map_uvs.push([F32(vertex % side) / 1024.0, F32(vertex / side) / 2048.0])
   }
 
   part
-}
-
-fn refusal_of(parts: [Part]) -> Text {
-  _ = meshquant.pack(parts, tolerances) catch refusal { return "{refusal}" }
-  "accepted"
-}
-
-data Broken { problem: Text }
-
-fn check(holds: Bool, problem: Str) {
-  if not holds { fail Broken { problem } }
 }

@@ -35,3 +35,22 @@ pub fn prop(x: F32, y: F32, z: F32) -> Part {
 pub fn at(part: Part, tolerance: F64) -> Part { Part { ..part, position_tolerance: tolerance } }
 
 pub fn loose(part: Part) -> Part { at(part, 0.02) }
+
+// Flat ground with `side` vertices along each edge, row by row, and texture coordinates.
+pub fn terrain(side: u16) -> Part {
+  var part = Part { positions: [], triangles: [] }
+  for row in 0..Int(side) {
+    for column in 0..Int(side) {
+      (x, z) = (F32(column), F32(row))
+      part.positions.push([0.1 * x, 0.0, 0.1 * z])
+      part.uvs.push([x / F32(side), z / F32(side)])
+      if row == 0 or column == 0 { continue }
+
+      corner = u32(row * side + column)
+      part.triangles.push([corner, corner - side, corner - 1])
+      part.triangles.push([corner - 1, corner - side, corner - side - 1])
+    }
+  }
+
+  part
+}
