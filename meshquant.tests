@@ -1,4 +1,5 @@
 import ./tests/packing { millimeter, refusal_of }
+import ./tests/samples { bare_porch, triangle }
 
 // A wall between two x coordinates. Vertices 0 and 3 are on its left, and 1 and 2 on its right.
 fn wall(left: F32, right: F32) -> Part {
@@ -62,6 +63,14 @@ test "a refusal names the vertex" {
     == "part 1, vertex 3: its texture coordinate isn't finite"
 }
 
+test "the first axis that doesn't fit names the vertex" {
+  fault = "its position is too far from the rest of its part for 24 bits at this tolerance"
+  expect refusal_of([triangle([0.0; 3], [20_000.0, 0.0, 0.0], [0.0, 90_000.0, 0.0])])
+    == "part 0, vertex 1: {fault}"
+  expect refusal_of([triangle([0.0; 3], [0.0, 20_000.0, 0.0], [90_000.0, 0.0, 0.0])])
+    == "part 0, vertex 2: {fault}"
+}
+
 test "a part's lists have to fit together" {
   short = Part { ..wall(1.0, 2.0), uvs: [[0.0, 0.0]] }
   expect refusal_of(after_sound_wall(short)) == "part 1 has 1 texture coordinate for 4 vertices"
@@ -92,6 +101,13 @@ test "damaged triangles are listed, and keep their places" {
     DamagedTriangle { part: 1, triangle: 3, damage: :collapsed },
   ]
   expect mesh.parts[1].triangles == slivers.triangles
+}
+
+test "only positions are judged for damage" {
+  speck = Part { ..bare_porch, uvs: [[0.0, 0.0], [0.0, 0.00001], [0.00001, 0.0]] }
+  mesh = pack([speck], millimeter)
+  expect mesh.parts[0].uvs?.buffer.widths == [0, 0]
+  expect mesh.parts[0].unpack().uvs == [[0.0; 2]; 3] and mesh.damaged.is_empty()
 }
 
 test "a saved part loads as it was, and not if it's cut short" {

@@ -1,8 +1,8 @@
 // Worked examples of the seams that a tighter part moves.
 
-import meshquant { PackedMesh, Part, Refusal, TightSeam }
+import meshquant { DamagedTriangle, PackedMesh, Part, Refusal, TightSeam }
 import ./packing { packed, refusal_of }
-import ./samples { at, field, loose, porch, prop, ridge, triangle }
+import ./samples { at, bare_porch, field, loose, porch, prop, ridge, triangle }
 
 const floor = triangle([0.0, 0.1, 0.0], [0.0, 0.1, 3.0], [3.0, 0.1, 0.0])
 
@@ -25,6 +25,58 @@ test "a prop lists each loose part that a patch has to ship with it" {
   expect after.parts[..2].map(part => part.positions.buffer.widths) == [[20, 0, 12], [10, 0, 12]]
 
   expect entries(packed([field, porch, prop(0.7, 0.0, 0.0)])) == []
+}
+
+test "a patch that moves a prop needs both lists" {
+  before = packed([loose(field), loose(bare_porch), prop(-900.3, 0.0, 0.0)])
+  expect entries(before) == [(0, 0, 2)]
+  expect along(0, before)[0][0] == -900.2998
+    and before.parts[1].positions.buffer.widths == [6, 0, 8]
+
+  after = packed([loose(field), loose(bare_porch), prop(0.7, 0.0, 2.1)])
+  expect entries(after) == [(0, 1, 2), (1, 1, 2)]
+  expect along(0, after)[0][0] == -900.296875
+  expect after.parts[1].positions.buffer.widths == [10, 0, 12]
+}
+
+test "cutting off the strip along a seam keeps the saving" {
+  rest = triangle([-900.3, 0.0, 0.0], [-0.3, 0.0, 2.1], [-0.3, 0.0, 0.0])
+  strip = Part {
+    positions: [[-0.3, 0.0, 0.0], [-0.3, 0.0, 2.1], [0.7, 0.0, 2.1], [0.7, 0.0, 0.0]],
+    triangles: [[0, 1, 2], [0, 2, 3]],
+  }
+
+  mesh = packed([loose(rest), loose(strip), bare_porch])
+  expect entries(mesh) == [(1, 2, 2)]
+  expect mesh.parts[..2].map(part => part.positions.step) == [1.0 / 64.0, 1.0 / 1024.0]
+  expect mesh.parts[..2].map(part => part.positions.buffer.widths) == [[16, 0, 8], [10, 0, 12]]
+  expect along(0, mesh) == [
+    [-900.296875, -0.296875, -0.296875],
+    [-0.296875, -0.296875, 0.7001953, 0.7001953],
+    [0.7001953, 0.7001953, 1.5],
+  ]
+}
+
+test "a tighter part can spoil a mirror" {
+  mirrored = loose(triangle([0.7, 0.0, 0.0], [-0.7, 0.0, 0.0], [0.0, 0.0, 1.0]))
+  expect along(0, packed([mirrored])) == [[0.703125, -0.703125, 0.0]]
+
+  mesh = packed([mirrored, prop(0.7, 0.0, 0.0)])
+  expect along(0, mesh)[0] == [0.7001953, -0.703125, 0.0] and entries(mesh) == [(0, 0, 1)]
+}
+
+test "an infinite tolerance still keeps a seam shut" {
+  unbounded = at(bare_porch, F64.infinity())
+  alone = packed([unbounded])
+  expect alone.parts[0].positions.buffer.widths == [0, 0, 0]
+  expect alone.parts[0].unpack().positions == [[0.0; 3]; 3]
+  expect alone.damaged == [DamagedTriangle { part: 0, triangle: 0, damage: :collapsed }]
+
+  mesh = packed([unbounded, field])
+  expect mesh.parts[0].unpack().positions
+    == [[0.7001953, 0.0, 0.0], [0.7001953, 0.0, 2.0996094], [0.0, 0.0, 0.0]]
+  expect mesh.damaged == [DamagedTriangle { part: 0, triangle: 0, damage: :flipped }]
+  expect entries(mesh) == [(0, 0, 1)]
 }
 
 test "a part that's larger for being loose is listed" {
@@ -78,6 +130,16 @@ test "edges that are nearly equal aren't shared or listed, until they're welded"
   expect along(0, welded) == [[0.0, 0.7001953, 0.7001953], [0.7001953, 0.7001953, 1.5]]
 }
 
+test "a T-junction opens, and isn't listed" {
+  mesh = packed([
+    loose(triangle([0.0, 0.0, 0.0], [2.0, 0.016, 0.0], [0.0, 0.0, 2.0])),
+    loose(triangle([0.0, 0.0, 0.0], [1.0, 0.008, 0.0], [0.0, 0.0, -2.0])),
+  ])
+  expect mesh.parts.map(part => part.unpack().positions[1])
+    == [[2.0, 0.015625, 0.0], [1.0, 0.015625, 0.0]]
+  expect entries(mesh) == [] and mesh.damaged.is_empty()
+}
+
 fn flat(y: F32) -> Part { triangle([0.0, y, 0.0], [0.0, y, 3.0], [3.0, y, 0.0]) }
 
 test "a loose floor can rise through a rug unlisted, unless their tolerances fit between them" {
@@ -91,9 +153,16 @@ test "a loose floor can rise through a rug unlisted, unless their tolerances fit
 // A prop on this ridge's first vertex moves it.
 const off_grid_ridge = triangle([100.0009, 50.0, 900.0], ridge.positions[1], ridge.positions[2])
 
+const long_floor = triangle(floor.positions[0], floor.positions[1], [16_383.995, 0.1, 0.0])
+
+test "loosening a part that only just fits can get a mesh refused" {
+  touching = prop(0.0, 0.1, 0.0)
+  expect packed([long_floor, touching]).parts[0].positions.buffer.widths == [24, 0, 12]
+  expect refusal_of([loose(long_floor)]) == "accepted"
+  expect packed([loose(long_floor), touching]) fails :tight_seam(_)
+}
+
 test "a part that's too wide to meet a tighter one is refused, and both are named" {
-  var long_floor = floor
-  long_floor.positions[2][0] = 16_383.995
   wide = each(off_grid_ridge, long_floor)
   [x, y, z] = wide.positions[0]
   expect refusal_of([loose(wide), prop(x, y, z)])
