@@ -17,7 +17,7 @@ fn pack_parts(parts: [Part], tolerances: Tolerances, seams: Seams) -> List<Outco
   claim if fails refusal {
     part_named(refusal) is some(number)
       and number < parts.size
-      and has_fault_among(parts[number], tolerances, seams, refusal)
+      and has_fault(parts[number], tolerances, seams, refusal)
   }
 
   claim if fails refusal and part_named(refusal) is some(number) {

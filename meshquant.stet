@@ -157,7 +157,7 @@ pub fn pack(parts: [Part], tolerances: Tolerances) -> PackedMesh fails Refusal {
   }
 
   claim if succeeds {
-    every i, part in parts { keeps_values(part, result.parts[i], tolerances) }
+    every i, part in parts { keeps_all_but_positions(part, result.parts[i], tolerances) }
   }
 
   spec seams = Seams.find(parts, tolerances)
@@ -228,22 +228,25 @@ pub fn PackedPart.unpack(self) -> Part {
 
   // The triangles are stored here, and not on another core, so that the compiler can leave out
   // their copy for a caller that's finished with the packed part.
-  (positions, (normals, uvs)) = @unpack_vertices()
-  (tangents, light_map_uvs) = @unpack_lighting()
+  (positions, normals, uvs) = @unpack_positions_normals_and_uvs()
+  (tangents, light_map_uvs) = @unpack_tangents_and_light_map()
   Part { positions, normals, uvs, tangents, light_map_uvs, triangles: @triangles }
 }
 
-fn PackedPart.unpack_vertices(self) -> (List<[F32; 3]>, (List<[F32; 3]>, List<[F32; 2]>)) {
+fn PackedPart.unpack_positions_normals_and_uvs(
+  self,
+) -> (List<[F32; 3]>, List<[F32; 3]>, List<[F32; 2]>) {
   size = @positions.buffer.count
-  sharing.both(
+  (positions, (normals, uvs)) = sharing.both(
     size,
     () => @positions.unpack(),
     () => sharing.both(size, () => @normals?.unpack() else [], () => @uvs?.unpack() else []),
   )
+  (positions, normals, uvs)
 }
 
 // This only wakes another core for a part that has both kinds.
-fn PackedPart.unpack_lighting(self) -> (List<[F32; 4]>, List<[F32; 2]>) {
+fn PackedPart.unpack_tangents_and_light_map(self) -> (List<[F32; 4]>, List<[F32; 2]>) {
   size = min(@tangents?.buffer.count else 0, @light_map_uvs?.buffer.count else 0)
   sharing.both(size, () => @tangents?.unpack() else [], () => @light_map_uvs?.unpack() else [])
 }

@@ -21,11 +21,12 @@ fn pack_part(part: Part, number: Size, tolerances: Tolerances, seams: Seams) -> 
   claim if succeeds { result.is_true_to(part, tolerances, seams) }
   claim if is_well_formed(part) { succeeds or fails :bad_vertex(_) or fails :tight_seam(_) }
   claim if fails refusal {
-    part_named(refusal) == number and has_fault_among(part, tolerances, seams, refusal)
+    part_named(refusal) == number and has_fault(part, tolerances, seams, refusal)
   }
 
   if not part.tolerance(tolerances) > 0.0 { fail :bad_part_tolerance(number) }
-  check_counts(part, number)
+  if part.positions.size > max_vertices { fail :too_many_vertices(number) }
+  check_normal_and_uv_counts(part, number)
   corners = triangles.checked_copy(part.triangles, part.positions.size)
     else fail :missing_vertex(first_missing_vertex(part, number))
 
@@ -72,7 +73,7 @@ fn pack_positions(
   claim if succeeds { lists_moves_in(result.2, part, tolerances, seams) }
   claim succeeds or fails :bad_vertex(_) or fails :tight_seam(_)
   claim if fails refusal {
-    part_named(refusal) == number and has_fault_among(part, tolerances, seams, refusal)
+    part_named(refusal) == number and has_fault(part, tolerances, seams, refusal)
   }
 
   tolerance = part.tolerance(tolerances)
@@ -101,7 +102,8 @@ fn pack_tangents(
   tolerances: Tolerances,
   normals: Directions?,
 ) -> Tangents? fails Refusal {
-  proved require are_positive(tolerances) and has_matching_counts(part)
+  proved require are_positive(tolerances) and part.positions.size <= max_vertices
+  proved require normals_and_uvs_fit(part)
   proved require (normals is none) == part.normals.is_empty()
   proved require if normals is some(stored) {
     stored.buffer.count == part.normals.size
@@ -120,7 +122,8 @@ fn pack_tangents(
   claim if succeeds { keeps_frames(part, tolerances, part.tangents.size) }
   claim if tangents_fit(part) { succeeds or fails :bad_vertex(_) }
   claim if fails refusal {
-    part_named(refusal) == number and has_fault(part, tolerances, refusal)
+    part_named(refusal) == number
+      and every seams: Seams { has_fault(part, tolerances, seams, refusal) }
   }
 
   if part.tangents.is_empty() { return none }
@@ -152,7 +155,8 @@ fn pack_light_map_uvs(part: Part, number: Size, tolerances: Tolerances) -> Point
 
   claim if light_map_fits(part) { succeeds or fails :bad_vertex(_) }
   claim if fails refusal {
-    part_named(refusal) == number and has_fault(part, tolerances, refusal)
+    part_named(refusal) == number
+      and every seams: Seams { has_fault(part, tolerances, seams, refusal) }
   }
 
   if part.light_map_uvs.is_empty() { return none }
@@ -162,15 +166,15 @@ fn pack_light_map_uvs(part: Part, number: Size, tolerances: Tolerances) -> Point
   }
 }
 
-// Refuses a part whose positions, normals and texture coordinates don't fit together.
-fn check_counts(part: Part, number: Size) fails Refusal {
-  claim succeeds == has_matching_counts(part)
+// The other two lists are counted as they're packed, since their faults come later.
+fn check_normal_and_uv_counts(part: Part, number: Size) fails Refusal {
+  claim succeeds == normals_and_uvs_fit(part)
   claim if fails refusal {
-    part_named(refusal) == number
-      and every tolerances: Tolerances { has_fault(part, tolerances, refusal) }
+    part_named(refusal) == number and every tolerances: Tolerances {
+      every seams: Seams { has_fault(part, tolerances, seams, refusal) }
+    }
   }
 
-  if part.positions.size > max_vertices { fail :too_many_vertices(number) }
   check_count(part, number, :normal, part.normals.size)
   check_count(part, number, :uv, part.uvs.size)
 }

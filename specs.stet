@@ -18,7 +18,8 @@ spec fn is_well_formed(part: Part) -> Bool {
 
 // Whether a renderer could draw the part without reading past the end of a list.
 pub spec fn fits_together(part: Part) -> Bool {
-  has_matching_counts(part)
+  part.positions.size <= max_vertices
+    and normals_and_uvs_fit(part)
     and tangents_fit(part)
     and light_map_fits(part)
     and every corners in part.triangles {
@@ -26,10 +27,9 @@ pub spec fn fits_together(part: Part) -> Bool {
     }
 }
 
-spec fn has_matching_counts(part: Part) -> Bool {
+spec fn normals_and_uvs_fit(part: Part) -> Bool {
   count = part.positions.size
-  count <= max_vertices
-    and (part.normals.size == 0 or part.normals.size == count)
+  (part.normals.size == 0 or part.normals.size == count)
     and (part.uvs.size == 0 or part.uvs.size == count)
 }
 
@@ -64,7 +64,11 @@ spec fn keeps_positions(
 
 // Whether each vertex's other values unpack at its index, to what they and the tolerances alone
 // decide.
-pub spec fn keeps_values(part: Part, packed: PackedPart, tolerances: Tolerances) -> Bool {
+pub spec fn keeps_all_but_positions(
+  part: Part,
+  packed: PackedPart,
+  tolerances: Tolerances,
+) -> Bool {
   (packed.normals is not some(normals) or normals.holds(part.normals, tolerances.normal_degrees))
     and (packed.uvs is not some(uvs) or uvs.holds(part.uvs, tolerances.uv))
     and (packed.tangents is not some(stored)
@@ -72,6 +76,11 @@ pub spec fn keeps_values(part: Part, packed: PackedPart, tolerances: Tolerances)
     and keeps_frames(part, tolerances, part.tangents.size)
     and (packed.light_map_uvs is not some(uvs)
       or uvs.holds(part.light_map_uvs, tolerances.light_map_uv))
+}
+
+// The first name of `keeps_all_but_positions`, which callers' claims may still use.
+pub spec fn keeps_values(part: Part, packed: PackedPart, tolerances: Tolerances) -> Bool {
+  keeps_all_but_positions(part, packed, tolerances)
 }
 
 // Whether the tolerance, part, triangle or vertex that a refusal names really has the fault.
@@ -84,7 +93,7 @@ pub spec fn is_justified(refusal: Refusal, parts: [Part], tolerances: Tolerances
     :bad_tolerance(:light_map_uv) => not tolerances.light_map_uv > 0.0
     else => part_named(refusal) is some(number)
       and number < parts.size
-      and has_fault_among(parts[number], tolerances, Seams.find(parts, tolerances), refusal)
+      and has_fault(parts[number], tolerances, Seams.find(parts, tolerances), refusal)
   }
 }
 
@@ -99,24 +108,13 @@ pub spec fn part_named(refusal: Refusal) -> Size? {
   }
 }
 
-spec fn has_fault_among(
-  part: Part,
-  tolerances: Tolerances,
-  seams: Seams,
-  refusal: Refusal,
-) -> Bool {
-  match refusal {
-    :tight_seam(seam) => seam.moved_by is some(other)
-      and seams.is_too_tight(part.positions, part.tolerance(tolerances), seam.vertex, other)
-    else => has_fault(part, tolerances, refusal)
-  }
-}
-
-// Whether the part has the fault by itself.
-spec fn has_fault(part: Part, tolerances: Tolerances, refusal: Refusal) -> Bool {
+// Whether the part has the fault that the refusal gives. Only a tight seam depends on other parts.
+spec fn has_fault(part: Part, tolerances: Tolerances, seams: Seams, refusal: Refusal) -> Bool {
   opaque
   match refusal {
-    :bad_tolerance(_) | :tight_seam(_) => false
+    :bad_tolerance(_) => false
+    :tight_seam(seam) => seam.moved_by is some(other)
+      and seams.is_too_tight(part.positions, part.tolerance(tolerances), seam.vertex, other)
     :bad_part_tolerance(_) => part.position_tolerance is some(own) and not own > 0.0
     :too_many_vertices(_) => part.positions.size > 1 << 32
     :tangents_without_normals(_) => part.tangents.size > 0 and part.normals.size == 0

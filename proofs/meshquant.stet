@@ -8,7 +8,7 @@ spec fn Outcome.is_true_to(self, part: Part, tolerances: Tolerances, seams: Seam
   is_well_formed(part)
     and has_same_shape(part, @part)
     and keeps_positions(part, @part, tolerances, seams)
-    and keeps_values(part, @part, tolerances)
+    and keeps_all_but_positions(part, @part, tolerances)
     and @lists_damage_in(part)
     and lists_moves_in(@moves, part, tolerances, seams)
 }

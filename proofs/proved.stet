@@ -384,8 +384,8 @@ proof fn other_values_are_alike(
   other_tolerances: Tolerances,
 ) {
   require meshquant.has_same_shape(part, packed), meshquant.has_same_shape(other, other_packed)
-  require meshquant.keeps_values(part, packed, tolerances)
-  require meshquant.keeps_values(other, other_packed, other_tolerances)
+  require meshquant.keeps_all_but_positions(part, packed, tolerances)
+  require meshquant.keeps_all_but_positions(other, other_packed, other_tolerances)
   require identical(part.normals, other.normals), identical(part.uvs, other.uvs)
   require identical(tolerances.normal_degrees, other_tolerances.normal_degrees)
   require identical(tolerances.uv, other_tolerances.uv)
@@ -404,8 +404,8 @@ proof fn tangent_is_as_normal(
   its_tolerances: Tolerances,
 ) {
   require meshquant.has_same_shape(part, packed), meshquant.has_same_shape(alone, single)
-  require meshquant.keeps_values(part, packed, tolerances)
-  require meshquant.keeps_values(alone, single, its_tolerances)
+  require meshquant.keeps_all_but_positions(part, packed, tolerances)
+  require meshquant.keeps_all_but_positions(alone, single, its_tolerances)
   require vertex < part.tangents.size
   require alone.normals.size == 1, its_tolerances.normal_degrees == tolerances.tangent_degrees
   require tolerances.tangent_degrees > 0.0
