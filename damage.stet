@@ -1,6 +1,18 @@
 // Decides whether snapping collapsed or flipped a triangle. The answer is exact, even for a sliver.
+//
+// A triangle gets up to two tests. The quick test, `is_plainly_sound`, can only clear it, and only
+// applies if its corners went to their nearest grid points. What's left goes to `exact_test`.
+//
+// There are two ways to learn where the corners went, and each has a function that finds the damage
+// and spec functions that say what it finds:
+// - "By snapping" rounds the corners again, and never reads the packed part. It's the fast way, for
+//   a part whose positions all went to their nearest points on its own grid.
+// - "By unpacking" reads them from the packed part. It's right for any part, so `pack` states its
+//   claim in these terms, but it only runs for one that a tighter part has moved.
+//
+// `snapped_corners_are_real` proves that the two agree wherever the first applies.
 
-part proofs/damage, proofs/first_look
+part proofs/damage, proofs/quick_test
 
 import masks
 import math { ExactSum }
@@ -15,7 +27,7 @@ pub type Corners = [[F32; 3]; 3]
 
 pub data Damaged { triangle: Size, damage: Damage }
 
-// Each term of the estimate in `assess` goes through seven roundings of at most 1.2e-16.
+// Each term of the estimate in `exact_test` goes through seven roundings of at most 1.2e-16.
 const relative_error = 2e-15
 
 // The one in `faces_same_way` is proved to be off by less than three quarters of this.
@@ -24,10 +36,14 @@ const rough_relative_error: F32 = 2e-6
 const block_size = 128
 
 // Lists the triangles that are damaged when the points snap to a grid, which they have to fit.
-pub simd fn find(points: [[F32; 3]], triangles: [[u32; 3]], step: F32) -> List<Damaged> {
+pub simd fn find_by_snapping(
+  points: [[F32; 3]],
+  triangles: [[u32; 3]],
+  step: F32,
+) -> List<Damaged> {
   proved require triangles.all(corners => corners.all(vertex => vertex < points.size))
 
-  claim lists_damage(result, points, triangles, step, triangles.size)
+  claim lists_damage_by_snapping(result, points, triangles, step, triangles.size)
 
   // Corners are fetched in a loop of their own, so that the loop that judges them is vectorized.
   var found = List<Damaged>(), doubts = [u8(0); block_size]
@@ -35,7 +51,7 @@ pub simd fn find(points: [[F32; 3]], triangles: [[u32; 3]], step: F32) -> List<D
   var thirds = [[F32(0); 3]; block_size]
   lines_per_unit = 1.0 / step
   for first in 0..triangles.size by block_size {
-    invariant lists_damage(found, points, triangles, step, min(first, triangles.size))
+    invariant lists_damage_by_snapping(found, points, triangles, step, min(first, triangles.size))
 
     size = min(block_size, triangles.size - first)
     for i in 0..size {
@@ -57,13 +73,13 @@ pub simd fn find(points: [[F32; 3]], triangles: [[u32; 3]], step: F32) -> List<D
     }
 
     for start in 0..size by 64 {
-      invariant lists_damage(found, points, triangles, step, first + min(start, size))
+      invariant lists_damage_by_snapping(found, points, triangles, step, first + min(start, size))
 
       var left = masks.bitmask_x64(k => doubts[start + k] != 0)
       spec var next = start
       while left != 0 {
         invariant start <= next <= min(start + 64, size)
-        invariant lists_damage(found, points, triangles, step, first + next)
+        invariant lists_damage_by_snapping(found, points, triangles, step, first + next)
         invariant every k in 0..64 {
           has_bit(left, k) == (start + k >= next and doubts[start + k] != 0)
         }
@@ -79,7 +95,7 @@ pub simd fn find(points: [[F32; 3]], triangles: [[u32; 3]], step: F32) -> List<D
         spec earlier = found
         proof skips_sound(found, points, triangles, step, first + next, first + i)
         before = [firsts[i], seconds[i], thirds[i]]
-        if assess(before, snap(before, step)) is some(damage) {
+        if exact_test(before, snap(before, step)) is some(damage) {
           found.push(Damaged { triangle: first + i, damage })
         }
 
@@ -98,12 +114,17 @@ pub simd fn find(points: [[F32; 3]], triangles: [[u32; 3]], step: F32) -> List<D
   found
 }
 
-// Like `find`, for points that weren't all packed at their nearest grid points.
-pub fn find_between(points: [[F32; 3]], packed: Points<3>, triangles: [[u32; 3]]) -> List<Damaged> {
+// Lists the triangles that are damaged where the points unpack, even if some aren't at their
+// nearest grid points.
+pub fn find_by_unpacking(
+  points: [[F32; 3]],
+  packed: Points<3>,
+  triangles: [[u32; 3]],
+) -> List<Damaged> {
   proved require packed.buffer.count == points.size
   proved require triangles.all(corners => corners.all(vertex => vertex < points.size))
 
-  claim lists_damage_to(result, points, packed, triangles, triangles.size)
+  claim lists_damage_by_unpacking(result, points, packed, triangles, triangles.size)
 
   unpacked = packed.unpack()
   var found = List<Damaged>()
@@ -113,22 +134,23 @@ pub fn find_between(points: [[F32; 3]], packed: Points<3>, triangles: [[u32; 3]]
       found.push(Damaged { triangle, damage })
     }
 
-    prove verdict_on(points, packed, triangles[triangle]) == judge(before, after, packed.step)
+    prove verdict_by_unpacking(points, packed, triangles[triangle])
+      == judge(before, after, packed.step)
   }
 
   found
 }
 
-// The first look only knows about corners that went to their nearest grid points.
+// Gives one triangle both tests, or only the exact one if the quick one doesn't apply.
 pub fn judge(before: Corners, after: Corners, step: F32) -> Damage? {
   nearest = snap(before, step)
-  if after != nearest { return assess(before, after) }
-  if is_plainly_sound(before, 1.0 / step) { none } else { assess(before, nearest) }
+  if after != nearest { return exact_test(before, after) }
+  if is_plainly_sound(before, 1.0 / step) { none } else { exact_test(before, nearest) }
 }
 
-// Clears nearly every triangle but a sliver, in F32 and with no branch. It measures in steps, so an
-// edge's taxicab length is under 2^26, and snapping adds at most 3 to it. That 3 also outweighs any
-// underflow, and an overflow leaves a NaN, which clears nothing.
+// The quick test. It clears nearly every triangle but a sliver, in F32 and with no branch. It
+// measures in steps, so an edge's taxicab length is under 2^26, and snapping adds at most 3 to it.
+// That 3 also outweighs any underflow, and an overflow leaves a NaN, which clears nothing.
 inline fn is_plainly_sound(corners: Corners, lines_per_unit: F32) -> Bool {
   p = vec3(corners[0][0], corners[0][1], corners[0][2]) * lines_per_unit
   q = vec3(corners[1][0], corners[1][1], corners[1][2]) * lines_per_unit
@@ -164,7 +186,7 @@ pub inline fn snap(corners: Corners, step: F32) -> Corners {
 
 // `after` has to lie within 2^24 steps on one grid, which makes its normal exact in F64. A triangle
 // that had no area before has none to lose and no side to face, so it's never damaged.
-inline fn assess(before: Corners, after: Corners) -> Damage? {
+inline fn exact_test(before: Corners, after: Corners) -> Damage? {
   (a, b) = edges(before)
   (c, d) = edges(after)
   normal = c.cross(d)
@@ -173,10 +195,11 @@ inline fn assess(before: Corners, after: Corners) -> Damage? {
   if estimate > error { return none }
   if estimate < -error { return :flipped }
 
-  assess_exactly(before, normal)
+  settle_close_call(before, normal)
 }
 
-fn assess_exactly(before: Corners, new_normal: Vec3<F64>) -> Damage? {
+// Decides by exact sums, where the estimate in `exact_test` is too near zero to trust.
+fn settle_close_call(before: Corners, new_normal: Vec3<F64>) -> Damage? {
   if not has_area(before) { return none }
   if new_normal == Vec3.zero() { return :collapsed }
   if exact_facing(before, new_normal) > 0.0 { none } else { :flipped }
@@ -216,7 +239,7 @@ inline fn edges(corners: Corners) -> (Vec3<F64>, Vec3<F64>) {
 }
 
 // Whether `found` has each damaged triangle before `end` once, in order, and no other.
-pub spec fn lists_damage(
+pub spec fn lists_damage_by_snapping(
   found: [Damaged],
   points: [[F32; 3]],
   triangles: [[u32; 3]],
@@ -227,16 +250,17 @@ pub spec fn lists_damage(
   end <= triangles.size
     and is_in_order(found)
     and (every listed in found {
-      listed.triangle < end and verdict(points, triangles[listed.triangle], step) == listed.damage
+      listed.triangle < end
+        and verdict_by_snapping(points, triangles[listed.triangle], step) == listed.damage
     })
     and (every triangle in 0..end {
-      verdict(points, triangles[triangle], step) is none
+      verdict_by_snapping(points, triangles[triangle], step) is none
         or any listed in found { listed.triangle == triangle }
     })
 }
 
 // The same, by where the corners really unpack.
-pub spec fn lists_damage_to(
+pub spec fn lists_damage_by_unpacking(
   found: [Damaged],
   points: [[F32; 3]],
   packed: Points<3>,
@@ -248,10 +272,10 @@ pub spec fn lists_damage_to(
     and is_in_order(found)
     and (every listed in found {
       listed.triangle < end
-        and verdict_on(points, packed, triangles[listed.triangle]) == listed.damage
+        and verdict_by_unpacking(points, packed, triangles[listed.triangle]) == listed.damage
     })
     and (every triangle in 0..end {
-      verdict_on(points, packed, triangles[triangle]) is none
+      verdict_by_unpacking(points, packed, triangles[triangle]) is none
         or any listed in found { listed.triangle == triangle }
     })
 }
@@ -262,19 +286,23 @@ pub spec fn is_in_order(found: [Damaged]) -> Bool {
   }
 }
 
-// What the two looks make of one triangle. It's none if the triangle names a missing point.
-pub spec fn verdict(points: [[F32; 3]], triangle: [u32; 3], step: F32) -> Damage? {
+// What the quick and exact tests make of one triangle. It's none if it names a missing point.
+pub spec fn verdict_by_snapping(points: [[F32; 3]], triangle: [u32; 3], step: F32) -> Damage? {
   opaque
   if triangle[0] >= points.size or triangle[1] >= points.size or triangle[2] >= points.size {
     return none
   }
 
   before = corners_of(points, triangle)
-  if is_plainly_sound(before, 1.0 / step) { none } else { assess(before, snap(before, step)) }
+  if is_plainly_sound(before, 1.0 / step) { none } else { exact_test(before, snap(before, step)) }
 }
 
 // The same, by where its corners really unpack.
-pub spec fn verdict_on(points: [[F32; 3]], packed: Points<3>, triangle: [u32; 3]) -> Damage? {
+pub spec fn verdict_by_unpacking(
+  points: [[F32; 3]],
+  packed: Points<3>,
+  triangle: [u32; 3],
+) -> Damage? {
   opaque
   count = min(points.size, packed.buffer.count)
   if triangle[0] >= count or triangle[1] >= count or triangle[2] >= count { return none }

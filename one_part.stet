@@ -65,7 +65,7 @@ fn pack_positions(
   claim if succeeds {
     result.0.buffer.count == part.positions.size
       and seams.holds(result.0, part.positions, part.tolerance(tolerances))
-      and damage.lists_damage_to(
+      and damage.lists_damage_by_unpacking(
         result.1, part.positions, result.0, part.triangles, part.triangles.size,
       )
   }
@@ -76,6 +76,9 @@ fn pack_positions(
     part_named(refusal) == number and has_fault(part, tolerances, seams, refusal)
   }
 
+  // Every part is first packed on its own grid, which is the answer unless a seam moves. Even then
+  // it's needed, since it finds the part's own faults: those are refused before a tight seam, and
+  // `mend` needs finite positions.
   tolerance = part.tolerance(tolerances)
   alone = grid.pack(part.positions, tolerance) catch bad {
     fail refusal_for(bad, number, :position)
@@ -85,12 +88,14 @@ fn pack_positions(
     fail :tight_seam(TightSeam { part: number, vertex: tight.vertex, moved_by: tight.moved_by })
   }
 
+  // A mended part has the finer step, but its unmoved positions are still on its own grid. Snapping
+  // to either step would misplace some corners, so they have to be unpacked.
   if mended is some(sealed) {
-    damaged = damage.find_between(part.positions, sealed.positions, part.triangles)
+    damaged = damage.find_by_unpacking(part.positions, sealed.positions, part.triangles)
     return (sealed.positions, damaged, sealed.moves)
   }
 
-  damaged = damage.find(part.positions, part.triangles, alone.step)
+  damaged = damage.find_by_snapping(part.positions, part.triangles, alone.step)
   proof seams.unmoved_points_hold(alone, part.positions, tolerance)
   proof damage.snapped_corners_are_real(damaged, part.positions, alone, part.triangles, tolerance)
   (alone, damaged, [])

@@ -192,7 +192,7 @@ pub spec fn lists_all_damage(mesh: PackedMesh, parts: [Part]) -> Bool {
 }
 
 spec fn damage_to(part: Part, packed: PackedPart, triangle: Int) -> Damage? {
-  damage.verdict_on(part.positions, packed.positions, try part.triangles.get(triangle))
+  damage.verdict_by_unpacking(part.positions, packed.positions, try part.triangles.get(triangle))
 }
 
 spec fn is_listed(damaged: [DamagedTriangle], part: Int, triangle: Int) -> Bool {

@@ -10,10 +10,13 @@ proof fn skips_sound(
   start: Int,
   end: Int,
 ) {
-  require 0 <= start <= end <= triangles.size, lists_damage(found, points, triangles, step, start)
-  require every triangle in start..end { verdict(points, triangles[triangle], step) is none }
+  require 0 <= start <= end <= triangles.size,
+    lists_damage_by_snapping(found, points, triangles, step, start)
+  require every triangle in start..end {
+    verdict_by_snapping(points, triangles[triangle], step) is none
+  }
 
-  claim lists_damage(found, points, triangles, step, end)
+  claim lists_damage_by_snapping(found, points, triangles, step, end)
 }
 
 proof fn judges_one(
@@ -24,17 +27,19 @@ proof fn judges_one(
   step: F32,
   triangle: Size,
 ) {
-  require triangle < triangles.size, lists_damage(before, points, triangles, step, triangle)
-  require if verdict(points, triangles[triangle], step) is some(damage) {
+  require triangle < triangles.size,
+    lists_damage_by_snapping(before, points, triangles, step, triangle)
+  require if verdict_by_snapping(points, triangles[triangle], step) is some(damage) {
     after == before + [Damaged { triangle, damage }]
   } else {
     after == before
   }
 
-  claim lists_damage(after, points, triangles, step, triangle + 1)
+  claim lists_damage_by_snapping(after, points, triangles, step, triangle + 1)
 }
 
-// `find` judges a triangle without unpacking it, but by the very corners that it unpacks to.
+// `find_by_snapping` judges a triangle without unpacking it, but by the very corners that it
+// unpacks to.
 pub proof fn snapped_corners_are_real(
   found: [Damaged],
   points: [[F32; 3]],
@@ -43,12 +48,13 @@ pub proof fn snapped_corners_are_real(
   tolerance: F64,
 ) {
   require tolerance > 0.0, packed.holds(points, tolerance)
-  require lists_damage(found, points, triangles, packed.step, triangles.size)
+  require lists_damage_by_snapping(found, points, triangles, packed.step, triangles.size)
 
-  claim lists_damage_to(found, points, packed, triangles, triangles.size)
+  claim lists_damage_by_unpacking(found, points, packed, triangles, triangles.size)
 
   prove every t in 0..triangles.size {
-    verdict_on(points, packed, triangles[t]) == verdict(points, triangles[t], packed.step)
+    verdict_by_unpacking(points, packed, triangles[t])
+      == verdict_by_snapping(points, triangles[t], packed.step)
   } by {
     verdicts_agree(points, packed, triangles[t], tolerance)
   }
@@ -57,7 +63,8 @@ pub proof fn snapped_corners_are_real(
 proof fn verdicts_agree(points: [[F32; 3]], packed: Points<3>, triangle: [u32; 3], tolerance: F64) {
   require tolerance > 0.0, packed.holds(points, tolerance)
 
-  claim verdict_on(points, packed, triangle) == verdict(points, triangle, packed.step)
+  claim verdict_by_unpacking(points, packed, triangle)
+    == verdict_by_snapping(points, triangle, packed.step)
 
   if triangle[0] < points.size and triangle[1] < points.size and triangle[2] < points.size {
     after = [packed.at(triangle[0]), packed.at(triangle[1]), packed.at(triangle[2])]

@@ -18,7 +18,7 @@ spec fn lists_moves_in(moves: [Move], part: Part, tolerances: Tolerances, seams:
 }
 
 spec fn Outcome.lists_damage_in(self, part: Part) -> Bool {
-  damage.lists_damage_to(
+  damage.lists_damage_by_unpacking(
     @damaged, part.positions, @part.positions, part.triangles, part.triangles.size,
   )
 }

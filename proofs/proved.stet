@@ -370,8 +370,8 @@ proof fn damage_is_alike(
   claim every listed in mesh.damaged { listed.part != part or other.damaged.has(listed) }
 
   prove every corners in parts[part].triangles {
-    damage.verdict_on(parts[part].positions, mesh.parts[part].positions, corners)
-      == damage.verdict_on(parts[part].positions, other.parts[part].positions, corners)
+    damage.verdict_by_unpacking(parts[part].positions, mesh.parts[part].positions, corners)
+      == damage.verdict_by_unpacking(parts[part].positions, other.parts[part].positions, corners)
   }
 }
 
@@ -430,7 +430,7 @@ proof fn listed_by_verdict(
   require meshquant.lists_all_damage(mesh, parts)
 
   claim mesh.damaged.has(DamagedTriangle { part, triangle, damage: kind })
-    == (damage.verdict_on(
+    == (damage.verdict_by_unpacking(
       parts[part].positions,
       mesh.parts[part].positions,
       parts[part].triangles[triangle],

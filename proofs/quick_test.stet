@@ -1,5 +1,6 @@
-// Follows the rounding errors through `faces_same_way`, one operation at a time. A "rough" value is
-// in F32, and a "fine" one is the same formula in F64. The prover needs a range for every value.
+// Follows the rounding errors through the quick test's `faces_same_way`, one operation at a time. A
+// "rough" value is in F32, and a "fine" one is the same formula in F64. The prover needs a range
+// for every value.
 
 part of damage
 
