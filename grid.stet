@@ -18,7 +18,8 @@ const finest_step = F64(1).ldexp(-149)
 const coarsest_step = F64(1).ldexp(104)
 
 // The steps are numbered from the finest, and each is twice the one before.
-pub type Level = u8 where it <= 253
+pub const coarsest_level = 253
+pub type Level = u8 where it <= coarsest_level
 
 // Coordinate k of a point is origin[k] + offset[k] * step.
 pub data Points<n> { origin: [F32; n], step: F32, buffer: Buffer<n> }

@@ -3,6 +3,11 @@
 // Each position lands on the finest grid of any part that has it. That's one place for all of them,
 // and within all of their tolerances. A coarser part then needs the finer step to store it, but its
 // other positions stay on its own grid. So the finer step doesn't spread to its other neighbors.
+//
+// The part whose grid wins has two names here:
+// - A position's *tightest* part is the first with the finest grid, of those that have it.
+// - It's also the *mover* of a coarser part's vertex there, unless both grids put the position in
+//   one place. Only a mover costs a part its own step.
 
 part proofs/seams
 
@@ -20,10 +25,10 @@ pub type Seams { finest: Level, slots: List<Level>, finer: Map<Place, Tightest> 
 // A position's bits, since a float can't be a key.
 type Place = (u32, u32, u32)
 
-// The first part with the finest grid, of those that have a position.
+// A position's tightest part, and that part's grid.
 pub data Tightest { part: Size, level: Level }
 
-// A tighter part takes this vertex away from where its own part's grid would put it.
+// A vertex that has a mover.
 pub data Move { vertex: Size, mover: Tightest }
 
 // A part's positions at a finer step, and the first move by each part that makes one.
@@ -48,9 +53,10 @@ pub fn Seams.find(parts: [Part], tolerances: Tolerances) -> Seams {
     }
   }
 
-  claim result.has_first_owners(parts, tolerances)
+  claim result.names_first_parts(parts, tolerances)
 
-  var finest: Level = 253, coarsest: Level = 0
+  // Find the finest and the coarsest grid in the mesh. Each starts at the other end of the range.
+  var finest: Level = grid.coarsest_level, coarsest: Level = 0
   for done, part in parts {
     invariant every i in 0..done {
       if level_of(parts[i], tolerances) is some(level) { finest <= level <= coarsest }
@@ -60,6 +66,7 @@ pub fn Seams.find(parts: [Part], tolerances: Tolerances) -> Seams {
     (finest, coarsest) = (min(finest, level), max(coarsest, level))
   }
 
+  // Size the table. Only a position on a grid that's coarser than the finest can be moved.
   var slot_count = 1
   for part in parts {
     if level_of(part, tolerances) is some(level) and level > finest {
@@ -67,6 +74,7 @@ pub fn Seams.find(parts: [Part], tolerances: Tolerances) -> Seams {
     }
   }
 
+  // Have each of those positions raise its slot to its part's grid.
   var seams = Seams { finest, slots: List.filled(slot_count, finest), finer: Map() }
   for done, part in parts {
     invariant every slot in seams.slots { finest <= slot }
@@ -78,10 +86,11 @@ pub fn Seams.find(parts: [Part], tolerances: Tolerances) -> Seams {
     }
   }
 
+  // With the slots complete, record the tightest part of each position that's finer than its slot.
   for done, part in parts {
     invariant seams.has_only_levels_of(parts, tolerances)
     invariant seams.is_as_fine_as(parts, tolerances, done)
-    invariant seams.has_first_owners(parts, tolerances)
+    invariant seams.names_first_parts(parts, tolerances)
 
     if level_of(part, tolerances) is some(level) and level < coarsest {
       seams.add_finer(part.positions, Tightest { part: done, level })
@@ -109,14 +118,14 @@ fn Seams.raise_slots(edit self, points: [[F32; 3]], level: Level) {
 }
 
 // The parts are added in order, so a place stays with the first of those that tie.
-fn Seams.add_finer(edit self, points: [[F32; 3]], owner: Tightest) {
+fn Seams.add_finer(edit self, points: [[F32; 3]], tightest: Tightest) {
   proved require every place: Place { @level_at(place) <= @slot_level(place) }
 
   claim @finest == old @finest and @slots == old @slots
   claim every place: Place {
     @finer.get(place)
-      == if has_place(points, place) and owner.level < (old self).level_at(place) {
-        some(owner)
+      == if has_place(points, place) and tightest.level < (old self).level_at(place) {
+        some(tightest)
       } else {
         (old @finer).get(place)
       }
@@ -124,7 +133,9 @@ fn Seams.add_finer(edit self, points: [[F32; 3]], owner: Tightest) {
 
   for point in points {
     place = place_of(point)
-    if owner.level < @slot_level(place) and owner.level < @level_at(place) { @finer[place] = owner }
+    if tightest.level < @slot_level(place) and tightest.level < @level_at(place) {
+      @finer[place] = tightest
+    }
   }
 }
 
@@ -150,11 +161,15 @@ pub fn Seams.mend(self, points: [[F32; 3]], tolerance: F64) -> Mended? fails Too
   moves = @first_moves(points, own)
   Move { vertex, mover } = moves.min_by(move => move.mover.level) else return none
   landings = points.map(point => @landing(point, own))
+
+  // `grid.pack` takes a tolerance, and a tolerance of one step gives just that step. So the part
+  // gets the mover's grid, whatever tolerance the mover had.
   proof grid.step_gives_itself(mover.level)
   packed = grid.pack(landings, grid.step_of(mover.level)) catch _ {
     fail TooTight { vertex, moved_by: mover.part }
   }
 
+  // That only checked the landings. This is the rounding check for the points that were given.
   for i, after in packed.unpack() {
     step = grid.step_of(@landing_level(points[i], own))
     if not grid.is_snapped(points[i], after, step, tolerance) { buffers.rounding_went_wrong() }
@@ -163,7 +178,7 @@ pub fn Seams.mend(self, points: [[F32; 3]], tolerance: F64) -> Mended? fails Too
   Mended { positions: packed, moves }
 }
 
-// Returns the first vertex that each tighter part moves, in the order of the vertices.
+// Returns the first move by each mover, in the order of the vertices.
 fn Seams.first_moves(self, points: [[F32; 3]], own: Level) -> List<Move> {
   claim @lists_moves(result, points, own, points.size)
 
@@ -176,18 +191,18 @@ fn Seams.first_moves(self, points: [[F32; 3]], own: Level) -> List<Move> {
       movers.has(each) == any move in moves { move.mover == each }
     }
 
-    mover = @tighter(point, own) else continue
-    if not movers.has(mover) and snap(point, mover.level) != snap(point, own) {
-      movers.add(mover)
-      moves.push(Move { vertex, mover })
+    tightest = @tightest_if_finer(point, own) else continue
+    if not movers.has(tightest) and snap(point, tightest.level) != snap(point, own) {
+      movers.add(tightest)
+      moves.push(Move { vertex, mover: tightest })
     }
   }
 
   moves
 }
 
-// The part whose grid a point lands on, if that's finer than the given one of the point's own part.
-fn Seams.tighter(self, point: [F32; 3], own: Level) -> Tightest? {
+// A point's tightest part, if its grid is finer than `own`. It may still not move the point.
+fn Seams.tightest_if_finer(self, point: [F32; 3], own: Level) -> Tightest? {
   if own <= @finest { return none }
   tightest = try @finer.get(place_of(point))
   if tightest.level < own { tightest } else { none }
@@ -195,7 +210,7 @@ fn Seams.tighter(self, point: [F32; 3], own: Level) -> Tightest? {
 
 // The grid that a point lands on, in a part whose own grid is given.
 pub fn Seams.landing_level(self, point: [F32; 3], own: Level) -> Level {
-  @tighter(point, own)?.level else own
+  @tightest_if_finer(point, own)?.level else own
 }
 
 fn Seams.landing(self, point: [F32; 3], own: Level) -> [F32; 3] {
@@ -245,25 +260,26 @@ pub spec fn Seams.needed_level(self, points: [[F32; 3]], own: Level, end: Int) -
   claim result <= own
   claim if own <= @finest { result == own }
   claim result == own or any i in 0..end {
-    @moves(points[i], own) and result == @landing_level(points[i], own)
+    @is_moved(points[i], own) and result == @landing_level(points[i], own)
   }
 
   claim every i in 0..end {
-    if @moves(points[i], own) { result <= @landing_level(points[i], own) }
+    if @is_moved(points[i], own) { result <= @landing_level(points[i], own) }
   }
 
   if end <= 0 { return own }
   (point, earlier) = (points[end - 1], @needed_level(points, own, end - 1))
-  if @moves(point, own) { min(earlier, @landing_level(point, own)) } else { earlier }
+  if @is_moved(point, own) { min(earlier, @landing_level(point, own)) } else { earlier }
 }
 
 // Whether a finer grid takes the point away from where its own would put it.
-spec fn Seams.moves(self, point: [F32; 3], own: Level) -> Bool {
+spec fn Seams.is_moved(self, point: [F32; 3], own: Level) -> Bool {
   @landing_level(point, own) < own and @landing(point, own) != snap(point, own)
 }
 
+// The point's tightest part, if that moves it.
 pub spec fn Seams.mover(self, point: [F32; 3], own: Level) -> Tightest? {
-  if @moves(point, own) { @tighter(point, own) } else { none }
+  if @is_moved(point, own) { @tightest_if_finer(point, own) } else { none }
 }
 
 // Whether the list has just the first move by each part, of the points before `end`, in order.
@@ -353,13 +369,18 @@ pub spec fn is_moved_by(
 }
 
 // Whether the part has the place and that grid, and every earlier part that has it is coarser.
-spec fn is_first_at(parts: [Part], tolerances: Tolerances, place: Place, owner: Tightest) -> Bool {
-  owner.part < parts.size
-    and level_of(parts[owner.part], tolerances) == owner.level
-    and has_place(parts[owner.part].positions, place)
-    and every i in 0..owner.part {
+spec fn is_first_at(
+  parts: [Part],
+  tolerances: Tolerances,
+  place: Place,
+  tightest: Tightest,
+) -> Bool {
+  tightest.part < parts.size
+    and level_of(parts[tightest.part], tolerances) == tightest.level
+    and has_place(parts[tightest.part].positions, place)
+    and every i in 0..tightest.part {
       if level_of(parts[i], tolerances) is some(level) and has_place(parts[i].positions, place) {
-        owner.level < level
+        tightest.level < level
       }
     }
 }

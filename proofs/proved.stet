@@ -202,7 +202,7 @@ proof fn listed_by_mover(
   spec (points, own) = (parts[seam.part].positions, own_level(parts[seam.part], tolerances))
 
   require meshquant.lists_all_moves(mesh, parts, tolerances, found)
-  require found.has_first_owners(parts, tolerances)
+  require found.names_first_parts(parts, tolerances)
   require every point in points {
     seams.is_finest(parts, tolerances, point, found.landing_level(point, own))
   }

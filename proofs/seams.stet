@@ -31,10 +31,10 @@ spec fn Seams.is_as_fine_as(self, parts: [Part], tolerances: Tolerances, end: In
 }
 
 // Whether each place in the Map has the first of the parts with its grid.
-pub spec fn Seams.has_first_owners(self, parts: [Part], tolerances: Tolerances) -> Bool {
+pub spec fn Seams.names_first_parts(self, parts: [Part], tolerances: Tolerances) -> Bool {
   opaque
   every place: Place {
-    @finer.get(place) is not some(owner) or is_first_at(parts, tolerances, place, owner)
+    @finer.get(place) is not some(tightest) or is_first_at(parts, tolerances, place, tightest)
   }
 }
 
@@ -47,7 +47,7 @@ pub proof fn Seams.mover_is_right(
   own: Level,
   other: Size,
 ) {
-  require @has_first_owners(parts, tolerances)
+  require @names_first_parts(parts, tolerances)
   require is_finest(parts, tolerances, point, @landing_level(point, own))
 
   claim (@mover(point, own)?.part == other) == is_moved_by(parts, tolerances, point, own, other)
@@ -83,7 +83,7 @@ proof fn Seams.unmoved_point_is_snapped(
   own: Level,
   tolerance: F64,
 ) {
-  require not @moves(point, own), grid.is_snapped(point, after, grid.step_of(own), tolerance)
+  require not @is_moved(point, own), grid.is_snapped(point, after, grid.step_of(own), tolerance)
 
   claim grid.is_snapped(point, after, grid.step_of(@landing_level(point, own)), tolerance)
 }
