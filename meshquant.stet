@@ -263,7 +263,5 @@ pub fn PackedPart.save(self) -> List<u8> {
 pub fn PackedPart.load(saved: [u8]) -> PackedPart? {
   claim never panics
 
-  if saving.has_checksum(saved) { return saving.load(saved) }
-  rest = saved.strip_prefix(saving.unchecked_magic) else return bytes.try_decode<PackedPart>(saved)
-  saving.load_older(rest)
+  saving.load(saved)
 }

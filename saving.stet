@@ -14,13 +14,18 @@
 //
 // Whatever is in a file is announced before it, so no file is the start of another.
 //
-// Earlier releases wrote the same with `unchecked_magic`, no checksum, and bit 1 never set.
+// `load` opens three stored forms, and tells them apart by how they start:
+// 1. The one above, which is what `save` writes.
+// 2. What `save` wrote before it had a checksum. That's the same with `magic_without_checksum`, no
+//    checksum, and bit 1 never set.
+// 3. What `bytes.encode` writes, which has no magic and no checksum.
 //
 // `bytes.encode` is slow on a list of arrays. It can't be given this format, since every caller
 // that has recorded its saved types would then stop compiling until it vouched for the change.
 
 part proofs/saving
 
+import bytes
 import crc
 import cursor { Cursor }
 import ./buffers { Buffer, VertexCount, Width }
@@ -33,8 +38,8 @@ import ./triangles
 
 // These differ in every byte, so that damage to one doesn't make the other. What `bytes.encode`
 // returns for a record never starts with an ASCII letter.
-pub const magic: [u8] = "mqp2".bytes
-pub const unchecked_magic: [u8] = "MQP1".bytes
+const magic: [u8] = "mqp2".bytes
+const magic_without_checksum: [u8] = "MQP1".bytes
 
 const checksum_bytes = 4
 
@@ -42,9 +47,16 @@ const checksum_bytes = 4
 const rough_bytes_per_vertex = 16
 
 // What a part with every kind of data takes, apart from its triangles and its buffers' bytes.
-const max_header_bytes = 83 + checksum_bytes
+const max_header_bytes = magic.size
+  + 3 * 8                // the counts
+  + (3 * 4 + 4 + 3)      // the positions' origin, step and widths
+  + 2                    // the flags
+  + (2 + 3)              // the normals' widths and the tangents'
+  + 2 * (2 * 4 + 4 + 2)  // the origin, step and widths of the uvs and of the light map
+  + checksum_bytes
 
-data Damaged {}
+// The bytes don't follow the format.
+data Malformed {}
 
 pub fn save(part: PackedPart) -> List<u8> {
   claim is_intact(result) and spells(result[magic.size..result.size - checksum_bytes], part)
@@ -52,7 +64,7 @@ pub fn save(part: PackedPart) -> List<u8> {
   pieces = triangles.encode_in_pieces(part.triangles)
   var index_bytes: Size = 0
   for k, piece in pieces {
-    invariant index_bytes == pieces[..k].flat_map(bytes => bytes).size
+    invariant index_bytes == pieces[..k].flat_map(each => each).size
 
     index_bytes = Size.of(index_bytes + piece.size) else panic("the pieces fit in memory")
   }
@@ -72,13 +84,13 @@ pub fn save(part: PackedPart) -> List<u8> {
 
   spec header = out
   for k, piece in pieces {
-    invariant out == header + pieces[..k].flat_map(bytes => bytes)
+    invariant out == header + pieces[..k].flat_map(each => each)
 
     out.extend(piece)
   }
 
   put_vertices(edit out, part)
-  proof file_spells(out, part, pieces.flat_map(bytes => bytes))
+  proof file_spells(out, part, pieces.flat_map(each => each))
   out.put_le32(crc.crc32(0, out))
   out
 }
@@ -133,13 +145,20 @@ fn put_size(edit out: List<u8>, size: Size) {
   out.put_le64(u64(size))
 }
 
-// Whether the bytes are for `load`. One byte of the magic may be wrong, so that such a file is
-// never left to a reader that has no checksum.
-pub fn has_checksum(saved: [u8]) -> Bool {
+// Returns the part that's in any of the three stored forms, or none.
+pub fn load(saved: [u8]) -> PackedPart? {
+  if should_have_checksum(saved) { return load_with_checksum(saved) }
+  if saved.strip_prefix(magic_without_checksum) is some(body) { return load_without_checksum(body) }
+  bytes.try_decode<PackedPart>(saved)
+}
+
+// Whether the bytes start with `magic`. One byte of it may be wrong, so that such a file is never
+// left to a reader that has no checksum.
+fn should_have_checksum(saved: [u8]) -> Bool {
   saved.size >= magic.size and (saved[0] == magic[0] or saved[1..magic.size] == magic[1..])
 }
 
-pub fn load(saved: [u8]) -> PackedPart? {
+fn load_with_checksum(saved: [u8]) -> PackedPart? {
   claim if result is not none { is_intact(saved) }
   claim every part: PackedPart {
     if is_intact(saved) and spells(saved[magic.size..saved.size - checksum_bytes], part) {
@@ -153,27 +172,26 @@ pub fn load(saved: [u8]) -> PackedPart? {
   // The reader is safe on any bytes, so it needn't wait for the checksum.
   (part, checksum) = sharing.both(
     end / rough_bytes_per_vertex,
-    () => load_unchecked(saved[magic.size..end]),
+    () => read_body(saved[magic.size..end]),
     () => crc.crc32(0, saved[..end]),
   )
   if saved.le32(end) == checksum { part } else { none }
 }
 
-// Takes the bytes after `unchecked_magic`. Only damage can give them a kind of data that came
-// later.
-pub fn load_older(saved: [u8]) -> PackedPart? {
-  part = try load_unchecked(saved)
+// This form is older than tangents and light maps, so only damage can give it either.
+fn load_without_checksum(body: [u8]) -> PackedPart? {
+  part = try read_body(body)
   if part.tangents is none and part.light_map_uvs is none { part } else { none }
 }
 
-// Takes the bytes between the magic and any checksum. No memory is set aside for a count that they
-// couldn't hold.
-fn load_unchecked(saved: [u8]) -> PackedPart? {
+// A body is the bytes between the magic and any checksum. No memory is set aside for a count that
+// they couldn't hold.
+fn read_body(body: [u8]) -> PackedPart? {
   claim every part: PackedPart {
-    if spells(saved, part) { identical(result, some(part)) }
+    if spells(body, part) { identical(result, some(part)) }
   }
 
-  var input = cursor.new(saved)
+  var input = cursor.new(body)
   get_part(edit input) catch _ { none }
 }
 
@@ -182,7 +200,7 @@ fn get_part(edit input: Cursor) -> PackedPart {
     if spells(old input.rest, part) { succeeds and identical(result, part) }
   }
 
-  count = VertexCount.of(get_size(edit input)) else fail Damaged {}
+  count = VertexCount.of(get_size(edit input)) else fail Malformed {}
   triangle_count = get_size(edit input)
   index_bytes = get_size(edit input)
   indices = input.bytes(index_bytes)
@@ -193,12 +211,15 @@ fn get_part(edit input: Cursor) -> PackedPart {
     () => triangles.decode(indices, triangle_count, count),
     () => get_vertices(rest, count),
   )
-  checked = take decoded else fail Damaged {}
+  checked = take decoded else fail Malformed {}
   Vertices { positions, normals, uvs, tangents, light_map_uvs } = take vertices
   if checked.vertex_count != positions.buffer.count { panic("both have the header's count") }
   PackedPart { positions, normals, uvs, tangents, light_map_uvs, triangles: take checked.triangles }
 }
 
+// A part without its triangles, which may be read on another core. It repeats PackedPart's rules on
+// these fields so that they're still known when `get_part` joins the two. Otherwise the compiler
+// couldn't prove that building the PackedPart never panics.
 data Vertices {
   positions: Points<3>,
   normals: Directions?,
@@ -228,13 +249,13 @@ fn get_vertices(saved: [u8], count: VertexCount) -> Vertices {
   var input = cursor.new(saved)
   positions = get_points<3>(edit input, count)
   (has_normals, has_tangents) = get_flags(edit input)
-  if has_tangents and not has_normals { fail Damaged {} }
+  if has_tangents and not has_normals { fail Malformed {} }
   normals: Directions? = if has_normals { get_directions(edit input, count) } else { none }
   tangents: Tangents? = if has_tangents { get_tangents(edit input, count) } else { none }
   (has_uvs, has_light_map) = get_flags(edit input)
   uvs: Points<2>? = if has_uvs { get_points<2>(edit input, count) } else { none }
   light_map_uvs: Points<2>? = if has_light_map { get_points<2>(edit input, count) } else { none }
-  if not input.is_at_end() { fail Damaged {} }
+  if not input.is_at_end() { fail Malformed {} }
   Vertices { positions, normals, uvs, tangents, light_map_uvs }
 }
 
@@ -271,7 +292,7 @@ fn get_directions(edit input: Cursor, count: VertexCount) -> Directions {
     }
   }
 
-  octahedron.from_buffer(get_buffer<2>(edit input, count)) else fail Damaged {}
+  octahedron.from_buffer(get_buffer<2>(edit input, count)) else fail Malformed {}
 }
 
 fn get_tangents(edit input: Cursor, count: VertexCount) -> Tangents {
@@ -282,7 +303,7 @@ fn get_tangents(edit input: Cursor, count: VertexCount) -> Tangents {
     }
   }
 
-  tangents.from_buffer(get_buffer<3>(edit input, count)) else fail Damaged {}
+  tangents.from_buffer(get_buffer<3>(edit input, count)) else fail Malformed {}
 }
 
 fn get_buffer<n>(edit input: Cursor, count: VertexCount) -> Buffer<n> {
@@ -297,10 +318,10 @@ fn get_buffer<n>(edit input: Cursor, count: VertexCount) -> Buffer<n> {
   for k in 0..n {
     invariant every j in 0..k { widths[j] == (old input.rest)[j] }
 
-    widths[k] = Width.of(input.u8()) else fail Damaged {}
+    widths[k] = Width.of(input.u8()) else fail Malformed {}
   }
 
-  buffer = buffers.from_front(input.rest, count, widths) else fail Damaged {}
+  buffer = buffers.from_front(input.rest, count, widths) else fail Malformed {}
   _ = input.bytes(buffer.bytes.size)
   buffer
 }
@@ -322,7 +343,7 @@ fn get_size(edit input: Cursor) -> Size {
     }
   }
 
-  Size.of(input.le64()) else fail Damaged {}
+  Size.of(input.le64()) else fail Malformed {}
 }
 
 fn get_flags(edit input: Cursor) -> (Bool, Bool) {
@@ -331,7 +352,7 @@ fn get_flags(edit input: Cursor) -> (Bool, Bool) {
     1 => (true, false)
     2 => (false, true)
     3 => (true, true)
-    else => fail Damaged {}
+    else => fail Malformed {}
   }
 }
 

@@ -194,7 +194,7 @@ test "a part loads whatever it leaves out, and not if it's cut short or runs on"
   for size in 0..saved.size { expect PackedPart.load(saved[..size]) is none }
 }
 
-test "a forged or unchecked file is rejected, or unpacks to lists that fit together" {
+test "a file that's forged or has no checksum is rejected, or unpacks to lists that fit together" {
   is_forged = each(true, false)
   saved = if is_forged {
     packed_alone(each(deck, light_mapped_deck, full_deck)).save()
