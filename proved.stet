@@ -258,6 +258,49 @@ pub proof fn light_map_uvs_follow_formula(part: PackedPart, vertex: Size) {
   }
 }
 
+// For each kind of data, `unpack_into` gives what `unpack` does, whatever was in the room before.
+// Nothing calls these five: like the other rules here, they're here for their claims. They're plain
+// functions because they edit the room.
+pub fn unpack_into_matches_for_positions(part: PackedPart, edit room: [[F32; 3]]) {
+  require room.size == part.positions.buffer.count
+
+  claim identical(room, part.unpack().positions)
+
+  part.positions.unpack_into(edit room)
+}
+
+pub fn unpack_into_matches_for_normals(part: PackedPart, edit room: [[F32; 3]]) {
+  require room.size == (part.normals?.buffer.count else 0)
+
+  claim identical(room, part.unpack().normals)
+
+  if part.normals is some(normals) { normals.unpack_into(edit room) }
+}
+
+pub fn unpack_into_matches_for_uvs(part: PackedPart, edit room: [[F32; 2]]) {
+  require room.size == (part.uvs?.buffer.count else 0)
+
+  claim identical(room, part.unpack().uvs)
+
+  if part.uvs is some(uvs) { uvs.unpack_into(edit room) }
+}
+
+pub fn unpack_into_matches_for_tangents(part: PackedPart, edit room: [[F32; 4]]) {
+  require room.size == (part.tangents?.buffer.count else 0)
+
+  claim identical(room, part.unpack().tangents)
+
+  if part.tangents is some(tangents) { tangents.unpack_into(edit room) }
+}
+
+pub fn unpack_into_matches_for_light_map_uvs(part: PackedPart, edit room: [[F32; 2]]) {
+  require room.size == (part.light_map_uvs?.buffer.count else 0)
+
+  claim identical(room, part.unpack().light_map_uvs)
+
+  if part.light_map_uvs is some(uvs) { uvs.unpack_into(edit room) }
+}
+
 // A normal comes back as it would if it were packed alone, so it's never another vertex's.
 pub proof fn normals_stay_in_place(
   parts: [Part],
@@ -359,7 +402,7 @@ pub proof fn frames_stay_sound(parts: [Part], tolerances: Tolerances, part: Size
 // Tangents, light-map coordinates and their tolerances never change what the rest of a part unpacks
 // to, or which of its triangles are listed. Nor does it matter whether a position tolerance is the
 // part's own or the mesh's.
-pub proof fn lighting_changes_nothing_else(
+pub proof fn lighting_and_tolerance_source_change_nothing_else(
   parts: [Part],
   tolerances: Tolerances,
   others: [Part],
@@ -448,6 +491,8 @@ pub proof fn changed_parts_dont_load(part: PackedPart, damaged: [u8], at: Size, 
   if at < saved.size and byte != saved[at] { saving.change_shows(saved, at, byte) }
 }
 
+// The rules end here. What follows defines the terms that they use.
+
 spec fn tolerance_of(part: Part, tolerances: Tolerances) -> F64 {
   if part.position_tolerance is some(own) { own } else { tolerances.position }
 }
@@ -504,45 +549,4 @@ spec fn follows_formula<n>(points: Points<n>, vertex: Size, value: [F32; n]) -> 
 
 spec fn squared_gap(before: F32, after: F32) -> F64 {
   (F64(after) - F64(before)) * (F64(after) - F64(before))
-}
-
-// `unpack_into` gives what `unpack` does, whatever was in the room before.
-pub fn fills_positions(part: PackedPart, edit room: [[F32; 3]]) {
-  require room.size == part.positions.buffer.count
-
-  claim identical(room, part.unpack().positions)
-
-  part.positions.unpack_into(edit room)
-}
-
-pub fn fills_normals(part: PackedPart, edit room: [[F32; 3]]) {
-  require room.size == (part.normals?.buffer.count else 0)
-
-  claim identical(room, part.unpack().normals)
-
-  if part.normals is some(normals) { normals.unpack_into(edit room) }
-}
-
-pub fn fills_uvs(part: PackedPart, edit room: [[F32; 2]]) {
-  require room.size == (part.uvs?.buffer.count else 0)
-
-  claim identical(room, part.unpack().uvs)
-
-  if part.uvs is some(uvs) { uvs.unpack_into(edit room) }
-}
-
-pub fn fills_tangents(part: PackedPart, edit room: [[F32; 4]]) {
-  require room.size == (part.tangents?.buffer.count else 0)
-
-  claim identical(room, part.unpack().tangents)
-
-  if part.tangents is some(tangents) { tangents.unpack_into(edit room) }
-}
-
-pub fn fills_light_map_uvs(part: PackedPart, edit room: [[F32; 2]]) {
-  require room.size == (part.light_map_uvs?.buffer.count else 0)
-
-  claim identical(room, part.unpack().light_map_uvs)
-
-  if part.light_map_uvs is some(uvs) { uvs.unpack_into(edit room) }
 }

@@ -1,4 +1,5 @@
-// Times packing and unpacking on one core. The argument is the number of quads along a part's edge.
+// Times packing and unpacking one large model, on all idle cores. Run it with STET_CORES=1 to time
+// one. The argument is the number of quads along a part's edge.
 
 import meshquant { Tolerances }
 import /demo/asteroid
