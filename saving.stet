@@ -218,8 +218,8 @@ fn get_part(edit input: Cursor) -> PackedPart {
 }
 
 // A part without its triangles, which may be read on another core. It repeats PackedPart's rules on
-// these fields so that they're still known when `get_part` joins the two. Otherwise the compiler
-// couldn't prove that building the PackedPart never panics.
+// these fields, as `triangles.Checked` does the one on indices, so that the types alone show that
+// `get_part` builds a valid part. Without them it needs a guard there.
 data Vertices {
   positions: Points<3>,
   normals: Directions?,
