@@ -14,7 +14,7 @@ None.
 8. If any one byte of a newly saved part has changed, it doesn't load.
 9. A new release costs nothing to those who don't use what it adds.
    - Every part that an earlier release saved loads with the same values, and with no kind of data that it didn't have.
-   - Tangents, light-map coordinates and parts' own tolerances leave no trace where they aren't used. A part without the first two has the same saved bytes in every release with a checksum, and a mesh without the last has the same answers and saved bytes, and is no slower.
+   - Tangents, light-map coordinates and parts' own tolerances leave no trace where they aren't used. A part without the first two has the same saved bytes in every release with a checksum, and a mesh without the last has the same answers and saved bytes, and is no slower. Only what `bytes.encode` writes may change.
    - A program that packs, stores and unpacks parts goes on compiling, even if it has recorded its saved types, apart from the matches and patterns that README.md names.
 10. No vertex of a mesh that's accepted has a broken frame. A frame is broken if the cross product of the normal and the tangent is zero as given or as unpacked, or if those two are a right angle or more apart.
 11. Adding tangents or light-map coordinates never changes what the rest of an accepted mesh unpacks to, or which triangles are listed.
